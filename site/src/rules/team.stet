@@ -1,0 +1,48 @@
+// The children, and the row that they make in the road.
+import json { Json }
+
+pub type Letter = u8 where 'A' <= it <= 'Z'
+
+// Several children may wear the same letter, and the number on their backs tells them apart.
+pub data Child { letter: Letter, number: Int }
+Child is Json
+
+// `ball` is the place in the row of the child who has the ball, counting from 0.
+pub data Team { row: List<Child>, ball: Int } where 0 <= ball < row.size
+
+pub const alphabet = letters_of("ABCDEFGHIJKLMNOPQRSTUVWXYZ")
+
+pub fn letters_of(word: Str) -> List<Letter> { word.bytes.filter_map(byte => Letter.of(byte)) }
+
+pub fn Child.shirt(self) -> Text { "{Char(@letter)}" }
+
+pub fn spell(row: [Child]) -> Text { row.map(child => child.shirt()).join("") }
+
+// Someone who wears this letter, and isn't one of the others.
+pub fn newcomer(letter: Letter, others: [Child]) -> Child {
+  claim result.letter == letter and not others.has(result)
+
+  var number = 1
+  for at, other in others {
+    invariant every earlier in others[..at] { earlier.letter != letter or earlier.number < number }
+
+    if other.letter == letter { number = max(number, other.number + 1) }
+  }
+
+  Child { letter, number }
+}
+
+// A team that spells the word, with the ball at its front.
+pub fn Team.new(word: Str) -> Team {
+  claim result.ball == 0
+
+  var row = List<Child>()
+  for letter in letters_of(word) { row.push(newcomer(letter, row)) }
+  Team { row, ball: 0 }
+}
+
+pub fn Team.word(self) -> Text { spell(@row) }
+
+pub fn Team.carrier(self) -> Child { @row[@ball] }
+
+pub fn Team.has_scored(self) -> Bool { @ball == @row.size - 1 }
