@@ -1,0 +1,68 @@
+// How a team runs back on, once the car has gone.
+import ./team { Child, Team, letters_of, newcomer, spell }
+import ./words { is_word }
+
+// The most places that the ball can move for one car.
+pub const reach = 2
+
+// What's wrong with a row that wants to run on.
+pub type Foul = miscounted | ball_left_behind | two_swaps | not_a_word | same_word | out_of_reach
+
+// The rule, as the brief gives it.
+pub spec fn can_follow(before: Team, after: Team) -> Bool {
+  after.row.size == before.row.size
+    and every later in 0..after.row.size {
+      every earlier in 0..later { after.row[earlier] != after.row[later] }
+    }
+    and after.row.count(child => not before.row.has(child)) <= 1
+    and after.row[after.ball] == before.row[before.ball]
+    and before.ball - 2 <= after.ball <= before.ball + 2
+    and is_word(after.word())
+    and after.word() != before.word()
+}
+
+fn has_repeat(row: [Child]) -> Bool {
+  claim result == any later in 0..row.size {
+    any earlier in 0..later { row[earlier] == row[later] }
+  }
+
+  for place, child in row {
+    if row[..place].has(child) { return true }
+  }
+
+  false
+}
+
+pub fn is_in_reach(team: Team, place: Int) -> Bool { (place - team.ball).abs() <= reach }
+
+// The team that this row makes, if it may follow the one before.
+pub fn line_up(before: Team, row: [Child]) -> Team fails Foul {
+  claim succeeds == any ball in 0..row.size { can_follow(before, Team { row, ball }) }
+  claim if succeeds { result.row == row and can_follow(before, result) }
+
+  if row.size != before.row.size or has_repeat(row) { fail Foul.miscounted }
+  ball = row.find(before.carrier()) else fail Foul.ball_left_behind
+  if row.count(child => not before.row.has(child)) > 1 { fail Foul.two_swaps }
+  if not is_word(spell(row)) { fail Foul.not_a_word }
+  if spell(row) == before.word() { fail Foul.same_word }
+  if not is_in_reach(before, ball) { fail Foul.out_of_reach }
+  Team { row, ball }
+}
+
+// Finds children to spell the word, with the ball at the given place. It calls on a bystander only
+// when the team has nobody left with the letter. Whether the row may run on is for `line_up` to
+// say.
+pub fn cast(team: Team, word: Str, ball: Int) -> List<Child> {
+  carrier = team.carrier()
+  var row = List<Child>()
+  for place, letter in letters_of(word) {
+    if place == ball and letter == carrier.letter {
+      row.push(carrier)
+    } else {
+      player = team.row.first_where(it => it.letter == letter and it != carrier and not row.has(it))
+      row.push(player else newcomer(letter, copy team.row + copy row))
+    }
+  }
+
+  row
+}
