@@ -1,0 +1,123 @@
+// A match, from kick-off to a goal or to dusk.
+import json { Json }
+import ./lineup { can_follow, line_up }
+import ./parting { Side, is_parting, word_on }
+import ./team { Child, Team }
+
+pub const cars_before_dusk = 6
+
+pub type Phase = parting | running_on | won | dusk
+
+pub type Move = part(List<Side>) | run_on(List<Child>)
+Move is Json
+
+// `teams` has the kick-off and then each team that ran on. `partings[i]` is how `teams[i]` parted.
+pub type Game { pub readonly teams: List<Team>, pub readonly partings: List<List<Side>> }
+  // The ball starts at the front.
+  claim @teams.size >= 1 and @teams[0].ball == 0
+  // The team runs on once for each car, and no car comes after dusk.
+  claim @teams.size - 1 <= @partings.size <= min(@teams.size, cars_before_dusk)
+  // Every car was let through by two words, and none comes after a goal.
+  claim every i in 0..@partings.size {
+    is_parting(@teams[i].row, @partings[i]) and not @teams[i].has_scored()
+  }
+  // Every new word was a fair one.
+  claim every i in 1..@teams.size { can_follow(@teams[i - 1], @teams[i]) }
+  // Whatever the moves, nobody takes the ball from its child, and it never gets ahead of the cars.
+  claim every i in 0..@teams.size {
+    @teams[i].carrier() == @teams[0].row[0] and @teams[i].ball <= 2 * i
+  }
+
+pub fn Game.new(word: Str) -> Game { Game { teams: [Team(word)], partings: [] } }
+
+pub fn Game.team(self) -> read Team { @teams[@teams.size - 1] }
+
+pub fn Game.cars_passed(self) -> Int { @partings.size }
+
+pub fn Game.phase(self) -> Phase {
+  claim (result == :won) == (@team().ball == @team().row.size - 1)
+  claim (result == :dusk) == (@teams.size == 7 and not @team().has_scored())
+
+  if @partings.size == @teams.size { return :running_on }
+  if @team().has_scored() { return :won }
+  if @partings.size == cars_before_dusk { :dusk } else { :parting }
+}
+
+// What one pavement spelled while a car went by, counting the cars from 0.
+pub fn Game.word_on(self, car: Int, side: Side) -> Text {
+  word_on(@teams[car].row, @partings[car], side)
+}
+
+// Returns false if the move is refused.
+pub fn Game.part(edit self, sides: [Side]) -> Bool {
+  claim result == old (@phase() == :parting and is_parting(@team().row, sides))
+  claim @teams == old @teams
+  claim @partings == if result { old @partings + [sides] } else { old @partings }
+
+  if @phase() != :parting or not is_parting(@team().row, sides) { return false }
+  @partings.push(sides)
+  true
+}
+
+// Returns false if the move is refused.
+pub fn Game.run_on(edit self, row: [Child]) -> Bool {
+  spec is_fair = any ball in 0..row.size { can_follow(old @team(), Team { row, ball }) }
+  claim result == (old @phase() == :running_on and is_fair)
+  claim @partings == old @partings
+  claim if result { @teams == old @teams + [@team()] and @team().row == row }
+  claim if not result { @teams == old @teams }
+
+  if @phase() != :running_on { return false }
+  team = line_up(@team(), row) catch _ { return false }
+  @teams.push(team)
+  true
+}
+
+pub fn Game.play(edit self, move: Move) -> Bool {
+  match move {
+    :part(sides) => @part(sides)
+    :run_on(row) => @run_on(row)
+  }
+}
+
+// Undoes the latest move, if there is one.
+pub fn Game.take_back(edit self) {
+  spec was_parted = old @phase() == :running_on
+  claim @partings == old (if was_parted { @partings[..@partings.size - 1] } else { @partings[..] })
+  claim @teams == old (if was_parted { @teams[..] } else { @teams[..max(1, @teams.size - 1)] })
+
+  if @partings.size == @teams.size {
+    _ = @partings.pop()
+  } else if @teams.size > 1 {
+    _ = @teams.pop()
+  }
+}
+
+pub proof fn any_move_can_be_taken_back(before: Game, move: Move) {
+  claim if played_and_taken_back(before, move) returns after { after == before }
+}
+
+fn played_and_taken_back(take game: Game, move: Move) -> Game {
+  if game.play(move) { game.take_back() }
+  game
+}
+
+pub fn Game.moves(self) -> List<Move> {
+  var moves = List<Move>()
+  for car, sides in @partings {
+    moves.push(:part(sides))
+    if @teams.get(car + 1) is some(team) { moves.push(:run_on(team.row)) }
+  }
+
+  moves
+}
+
+// Plays the moves from kick-off, as far as the rules allow them.
+pub fn replay(word: Str, moves: [Move]) -> Game {
+  var game = Game(word)
+  for move in moves {
+    if not game.play(move) { break }
+  }
+
+  game
+}

@@ -1,0 +1,42 @@
+import ./helpers { played, run_on_as, sides_for }
+
+const five_cars = "HEART HE+ART OTHER OR+THE THERE THE+RE OTHER OR+THE THERE THE+RE OTHER"
+
+expect Game("HEART").phase() == :parting
+expect played("HEART HE+ART").phase() == :running_on
+expect played("HEART HE+ART OTHER").phase() == :parting
+expect played("HEART HE+ART OTHER OR+THE EARTH").phase() == :won
+
+test "the team runs on once more after the last car, and that settles it" {
+  expect played("{five_cars} OR+THE EARTH").phase() == :won
+  var game = played("{five_cars} OR+THE HEART")
+  expect game.phase() == :dusk
+  expect not game.part(sides_for(game, "HE+ART"))
+}
+
+test "a team can't run on without parting, or part twice" {
+  var game = Game("HEART")
+  expect not run_on_as(edit game, "OTHER")
+  sides = sides_for(game, "HE+ART")
+  expect game.part(sides)
+  expect not game.part(sides)
+}
+
+test "moves are taken back one at a time, from a goal to the kick-off" {
+  steps = "HEART HE+ART OTHER OR+THE EARTH".words().list().map(step => Text(step))
+  var game = played(steps.join(" "))
+  for kept in [4, 3, 2, 1, 1] {
+    game.take_back()
+    expect game == played(steps[..kept].join(" "))
+  }
+}
+
+test "a match is rebuilt from its moves" {
+  game = played(each("HEART", "HEART HE+ART", five_cars))
+  expect replay("HEART", game.moves()) == game
+}
+
+test "a replay stops at a move that's refused" {
+  moves = played("HEART HE+ART OTHER OR+THE EARTH").moves()
+  expect replay("HEART", [moves[0], moves[3], moves[1]]) == played("HEART HE+ART")
+}
