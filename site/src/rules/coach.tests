@@ -1,0 +1,22 @@
+import ./helpers { played }
+
+const four_cars = "HEART HE+ART OTHER OR+THE THERE THE+RE OTHER OR+THE HEART"
+
+fn words_to_win(script: Str, vocabulary: Vocabulary) -> Text? {
+  won = try quickest_win(played(script), vocabulary)
+  won.teams.map(team => team.word()).join(" ")
+}
+
+expect words_to_win("HEART", :everyday) == "HEART OTHER NORTH"
+expect words_to_win("HEART HE+ART", :everyday) == "HEART OTHER NORTH"
+expect words_to_win("JUMPY", :generous) is none
+
+test "some wins need a rare word" {
+  expect words_to_win("FRIEND", :everyday) is none
+  expect words_to_win("FRIEND", :generous) == "FRIEND REFINE LIEFER RELIEF"
+}
+
+test "a win has to come before dusk" {
+  expect quickest_win(played(four_cars), :everyday)?.cars_passed() == 6
+  expect words_to_win("{four_cars} HE+ART HEARS", :generous) is none
+}
