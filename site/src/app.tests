@@ -1,4 +1,5 @@
 import test_tabs { css, open_tab }
+import ./steps { advice, jump, part, shirts }
 
 with test_tabs
 
@@ -7,4 +8,38 @@ test "the first match opens with its word in the road, and six empty shops" {
   expect tab.texts(css(".player")) == ["H", "E", "A", "R", "T"]
   expect tab.texts(css(".carrier")) == ["H"]
   expect tab.count(css(".to-let")) == 6
+}
+
+test "children are sent to the pavements by their arrows, or by a click on them" {
+  tab = open_tab("/")
+  tab.click("T in place 5 to the near pavement")
+  tab.click("H in place 1 to the far pavement")
+  for letter in ["E", "A", "A"] { tab.click(css(".player", text: letter)) }
+  expect (shirts(tab, "far"), shirts(tab, "road"), shirts(tab, "near")) == ("HE", "R", "AT")
+  expect tab.texts(css(".is-word")) == ["HE", "AT"]
+  expect advice(tab) == "1 child is still in the road." and tab.is_disabled("Wave it through")
+  tab.click("R in place 4 to the near pavement")
+  expect not tab.is_disabled("Wave it through")
+}
+
+test "a car isn't let through by a bad parting" {
+  (arrows, reason) = each(
+    ("^^^^^", "Each pavement needs a word of its own."),
+    ("^^^^v", "T isn't in the word list."),
+    ("vvv^v", "R isn't in the word list."),
+    ("^^^vv", "Neither HEA nor RT is in the word list."),
+  )
+
+  tab = open_tab("/")
+  part(tab, arrows)
+  expect advice(tab) == reason and tab.is_disabled("Wave it through")
+}
+
+test "Backspace calls back one child, and Escape calls back all of them" {
+  tab = open_tab("/")
+  jump(tab, "^^vvv")
+  tab.press("backspace")
+  expect shirts(tab, "road") == "T"
+  tab.press("escape")
+  expect shirts(tab, "road") == "HEART" and tab.is_disabled("Take back")
 }

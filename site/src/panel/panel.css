@@ -1,0 +1,41 @@
+.panel {
+  display: flex;
+  flex-wrap: wrap;
+  align-items: center;
+  gap: 8px 24px;
+  width: min(100%, 1180px);
+  margin-inline: auto;
+  padding: 10px 20px;
+}
+
+.task { flex: 1 1 20rem; }
+h2 { margin: 0; font-size: 1.25rem; line-height: 2rem; }
+p { margin: 2px 0 0; color: #574c47; line-height: 1.35; }
+
+.letters {
+  display: inline-flex;
+  align-items: center;
+  justify-content: center;
+  gap: 4px;
+  min-width: 3.2rem;
+  padding: 0 10px;
+  border-radius: 6px;
+  background: #e9dcbc;
+  letter-spacing: .08em;
+  vertical-align: top;
+}
+
+.is-word { background: #22593f; color: #ffe590; }
+
+.buttons { display: flex; flex-wrap: wrap; gap: 8px; }
+button { min-height: 44px; font-weight: 600; }
+.primary { min-width: 9.5rem; }
+
+@media (max-width: 640px) {
+  .panel { padding-inline: 12px; }
+  h2 { font-size: 1.05rem; }
+  p { min-height: 2.7em; font-size: .9rem; }
+  .buttons, button { flex: 1 1 auto; }
+  button { padding-inline: 8px; }
+  .primary { min-width: 8.5rem; }
+}

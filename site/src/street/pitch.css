@@ -1,0 +1,66 @@
+.pitch {
+  --width: min(100% - 8px, var(--child) * .92 * var(--columns));
+  position: absolute;
+  inset: 0 calc((100% - var(--width)) / 2);
+}
+
+.pitch > * {
+  position: absolute;
+  left: calc((var(--column) + .5) / var(--columns) * 100%);
+  translate: -50%;
+  min-width: 0;
+  padding: 0;
+  background: none;
+  opacity: 1;
+  -webkit-tap-highlight-color: transparent;
+}
+
+button:enabled { cursor: pointer; }
+button:disabled { cursor: default; }
+button:focus-visible { outline: 3px solid var(--chalk); border-radius: 12px; }
+
+.player {
+  width: calc(var(--child) * .577);
+  transition: left .4s ease-in-out, top .34s cubic-bezier(.3, -.35, .5, 1.3);
+}
+
+.player[data-lane=far] { top: calc(var(--child) * -.7); z-index: 3; }
+.player[data-lane=road] { top: calc(var(--child) * .48); z-index: 5; }
+.player[data-lane=near] { top: calc(var(--child) * 1.72); z-index: 6; }
+
+.player::before {
+  content: "";
+  position: absolute;
+  inset: auto 4% -4%;
+  height: 10%;
+  border-radius: 50%;
+  background: #0004;
+}
+
+.body { position: relative; display: block; animation: fidget 1.3s calc(var(--column) * -.37s) infinite alternate ease-in-out; transform-origin: bottom; }
+.carrier { --shirt: var(--gold); --letter: var(--ink); }
+.ball { position: absolute; right: -18%; bottom: -3%; width: 46%; animation: keep-up .42s infinite alternate ease-out; }
+
+.arrow { display: grid; justify-items: center; width: calc(100% / var(--columns)); height: var(--child); z-index: 2; }
+.arrow[data-lane=far] { top: calc(var(--child) * -.66); align-items: end; }
+.arrow[data-lane=near] { top: calc(var(--child) * 1.62); align-items: start; rotate: 180deg; }
+
+.arrow svg {
+  width: calc(var(--child) * .32);
+  border-radius: 50%;
+  background: #fffdf6e0;
+  fill: none;
+  stroke: var(--kit);
+  stroke-width: 3;
+  stroke-linecap: round;
+  stroke-linejoin: round;
+  transition: scale .15s;
+}
+
+@media (hover: hover) {
+  .player:enabled:hover { --arms: 35deg; }
+  .arrow:hover svg { scale: 1.25; }
+}
+
+@keyframes fidget { from { rotate: -1.5deg; } to { rotate: 1.5deg; } }
+@keyframes keep-up { to { translate: 0 -28%; rotate: 25deg; } }
