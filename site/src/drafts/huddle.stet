@@ -1,0 +1,84 @@
+// A new word that's still being put together. It may break any rule until it's played.
+import ../rules/lineup { cast, line_up }
+import ../rules/team { Child, Letter, Team, newcomer, spell }
+
+pub type Huddle {
+  team: Team,
+  pub readonly spots: List<Child?>,
+  // An empty spot that the player has picked for the next child.
+  chosen: Int? = none,
+}
+
+pub fn Huddle.new(team: Team) -> Huddle { Huddle { team, spots: List.filled(team.row.size, none) } }
+
+fn Huddle.children(self) -> List<Child> { @spots.filter_map(spot => spot) }
+
+pub fn Huddle.is_started(self) -> Bool { not @children().is_empty() }
+
+pub fn Huddle.bystanders(self) -> List<Child> {
+  @children().filter(child => not @team.row.has(child))
+}
+
+pub fn Huddle.place_of(self, child: Child) -> Int? { @spots.find_where(spot => spot == child) }
+
+// Where the next child will run to.
+pub fn Huddle.cursor(self) -> Int? {
+  if @chosen is none { @spots.find_where(spot => spot is none) } else { @chosen }
+}
+
+// The letters so far, as in "__H_R".
+pub fn Huddle.pattern(self) -> Text { @spots.map(spot => spot?.shirt() else "_").join("") }
+
+// The row, once every spot is taken.
+pub fn Huddle.finished(self) -> List<Child>? {
+  if @spots.any(spot => spot is none) { none } else { @children() }
+}
+
+// Whoever is next to be picked from the crowd for this letter.
+pub fn Huddle.bystander(self, letter: Letter) -> Child { newcomer(letter, @team.row + @children()) }
+
+pub fn Huddle.choose(edit self, place: Int) {
+  if @spots[place] is none { @chosen = place }
+}
+
+// Anyone who's there already changes places with the child.
+pub fn Huddle.put(edit self, child: Child, place: Int) {
+  if @place_of(child) is some(from) { @spots.swap(from, place) } else { @spots[place] = child }
+  @chosen = none
+}
+
+pub fn Huddle.send_back(edit self, child: Child) {
+  if @place_of(child) is some(place) { @spots[place] = none }
+}
+
+// Sends back the child before the cursor, as Backspace would, or else the last one.
+pub fn Huddle.recall_last(edit self) {
+  before_cursor = @spots[..@cursor() else @spots.size].filter_map(spot => spot)
+  @send_back(before_cursor.last() else (@children().last() else return))
+  @chosen = none
+}
+
+pub fn Huddle.add(edit self, child: Child) {
+  @put(child, @cursor() else return)
+  if @finished() is some(row) and not @is_fair(row) { @recast() }
+}
+
+pub fn Huddle.type_letter(edit self, letter: Letter) {
+  place = @cursor() else return
+  waiting = @team.row.first_where(child => child.letter == letter and @place_of(child) is none)
+  @put(waiting else @bystander(letter), place)
+  @recast()
+}
+
+fn Huddle.is_fair(self, row: [Child]) -> Bool {
+  _ = line_up(@team, row) catch _ { return false }
+  true
+}
+
+// A word doesn't say which of two children with the same letter stands where. So this looks for a
+// fair way to spell a finished word, with the ball as far forward as it can be.
+fn Huddle.recast(edit self) {
+  word = spell(@finished() else return)
+  rows = List.filled_by(word.size, ball => cast(@team, word, ball))
+  if rows.last_where(row => @is_fair(row)) is some(row) { @spots = row.map(child => some(child)) }
+}
