@@ -1,7 +1,13 @@
 import ./panel/panel { Panel }
 import ./play
+import ./rules/team { Letter }
+import ./street/crowd { Crowd }
 import ./street/road { Road }
 import ./street/terrace { Terrace }
+
+fn letter_for(key: Str) -> Letter? {
+  if key.size == 1 { Letter.of(key.upper_ascii()[0]) } else { none }
+}
 
 fn press_key(event: KeyEvent) {
   if event.ctrl or event.meta or event.alt { return }
@@ -10,7 +16,7 @@ fn press_key(event: KeyEvent) {
     "ArrowDown" if play.phase == :parting => play.jump_next(:near)
     "Backspace" => play.recall_last()
     "Escape" => play.clear_draft()
-    else => return
+    else => play.type_letter(letter_for(event.key) else return)
   }
 
   event.prevent_default()
@@ -21,6 +27,7 @@ view Page() {
     <h1>"Car Coming Through"</h1>
     <Terrace/>
     <Road/>
+    <Crowd/>
     <Panel/>
   </main>
 }

@@ -1,39 +1,66 @@
 // The match that's being played, and everything that a player can do to it.
+import ./drafts/huddle { Huddle }
 import ./drafts/jumps { Jumps }
 import ./rules/fixtures { Fixture }
-import ./rules/game { Game }
-import ./rules/parting { Side, is_parting }
+import ./rules/game { Game, Move }
+import ./rules/parting { Side, can_part }
+import ./rules/team { Child, Letter }
 
 pub var fixture = Fixture.heart
 pub var game = Game(@fixture.kick_off())
+
+// Only the draft for the current phase ever has anything in it.
 pub var jumps = Jumps(@game.team().row)
+pub var huddle = Huddle(@game.team())
 
 pub live phase = @game.phase()
 pub live team = @game.team()
-
-pub live is_ready =
-  @phase == :parting and @jumps.finished() is some(sides) and is_parting(@team.row, sides)
-
-pub live has_draft = @jumps.is_started()
+pub live is_stuck = @phase == :parting and not can_part(@team.row)
+pub live is_ready = drafted_move() is some(move) and @game.allows(move)
+pub live has_draft = @jumps.is_started() or @huddle.is_started()
 pub live can_take_back = @has_draft or @game.cars_passed() > 0
 
-pub fn clear_draft() { @jumps = Jumps(@team.row) }
+fn drafted_move() -> Move? {
+  if @jumps.finished() is some(sides) { :part(sides) } else { :run_on(try @huddle.finished()) }
+}
 
-pub fn jump(place: Int, side: Side) { @jumps.send(place, side) }
+pub fn clear_draft() {
+  @jumps = Jumps(@team.row)
+  @huddle = Huddle(@team)
+}
+
+pub fn jump(place: Int, side: Side?) {
+  if @phase == :parting { @jumps.send(place, side) }
+}
 
 pub fn jump_next(side: Side) {
   if @phase == :parting { @jumps.send_next(side) }
 }
 
-pub fn cross(place: Int) {
-  if @phase == :parting { @jumps.cross(place) }
+pub fn type_letter(letter: Letter) {
+  if @phase == :running_on { @huddle.type_letter(letter) }
 }
 
-pub fn recall_last() { @jumps.recall_last() }
+pub fn choose_spot(place: Int) { @huddle.choose(place) }
+
+pub fn tap(child: Child) {
+  match @phase {
+    :parting => @jumps.cross(@team.row.find(child) else return)
+    :running_on if @huddle.place_of(child) is none => @huddle.add(child)
+    :running_on => @huddle.send_back(child)
+    :won | :dusk => return
+  }
+}
+
+pub fn recall_last() {
+  @jumps.recall_last()
+  @huddle.recall_last()
+}
 
 // Plays the move that has been drafted.
 pub fn confirm() {
-  if @game.part(@jumps.finished() else return) { clear_draft() }
+  move = drafted_move() else return
+  if @game.play(move) { clear_draft() }
 }
 
 // A move that's half made is taken back before any that has been played.

@@ -1,5 +1,5 @@
 // What the page tests do, and what they read back.
-import test_tabs { BrowserTab, css }
+import test_tabs { BrowserTab, css, open_tab, wait }
 
 // "^" sends the next child to the far pavement, and "v" to the near one.
 pub fn jump(tab: BrowserTab, arrows: Str) {
@@ -18,3 +18,28 @@ pub fn shirts(tab: BrowserTab, lane: Str) -> Text {
 }
 
 pub fn advice(tab: BrowserTab) -> Text { tab.texts(css(".task p")).join("") }
+
+pub fn heading(tab: BrowserTab) -> Text { tab.texts(css(".task h2")).join("") }
+
+pub fn type_word(tab: BrowserTab, word: Str) {
+  for letter in word.lower_ascii().chars { tab.press("{letter}") }
+}
+
+// Plays moves such as "^^vvv OTHER" by the keyboard.
+pub fn play_moves(tab: BrowserTab, moves: Str) {
+  for move in moves.words() {
+    if move.has('^') { jump(tab, move) } else { type_word(tab, move) }
+    tab.press("enter")
+    wait(5s)
+  }
+}
+
+// The first match, after these moves.
+pub fn open_after(moves: Str) -> BrowserTab {
+  tab = open_tab("/")
+  play_moves(tab, moves)
+  tab
+}
+
+pub const quick_win = "^^vvv OTHER ^vvv^ EARTH"
+pub const six_partings = "^^vvv OTHER ^vvv^ THERE ^^^vv OTHER ^vvv^ THERE ^^^vv OTHER ^vvv^"

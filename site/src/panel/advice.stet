@@ -1,5 +1,10 @@
 // The sentence that says how a move is coming along.
+import ../drafts/huddle { Huddle }
 import ../drafts/jumps { Jumps }
+import ../rules/game { Game, cars_before_dusk }
+import ../rules/lineup { Foul, line_up }
+import ../rules/parting { can_part }
+import ../rules/team { Team }
 import ../rules/words { is_word }
 
 pub fn for_parting(jumps: Jumps) -> Text {
@@ -18,5 +23,44 @@ pub fn for_parting(jumps: Jumps) -> Text {
     (false, true) => "{far} isn't in the word list."
     (true, false) => "{near} isn't in the word list."
     (false, false) => "Neither {far} nor {near} is in the word list."
+  }
+}
+
+pub fn for_running_on(game: Game, huddle: Huddle) -> Text {
+  before = game.team()
+  row = huddle.finished() else return instructions(before)
+  after = line_up(before, row) catch foul { return explain(foul, huddle.pattern(), before) }
+  if after.has_scored() { return "That puts the ball at the end of the word. Shoot!" }
+  progress = describe_gain(after.ball - before.ball)
+  if game.cars_passed() == cars_before_dusk {
+    "{progress}, but that was the last car, so only a goal will do."
+  } else if not can_part(row) {
+    "{progress}, but {after.word()} won't split for the next car."
+  } else {
+    "{progress}."
+  }
+}
+
+fn instructions(team: Team) -> Text {
+  next = team.ball + 2
+  places = if next == team.row.size { "{next}" } else { "{next} or {next + 1}" }
+  "Tap or type a new word, with one bystander if you like. "
+    + "Try to get {team.carrier().shirt()} and the ball to place {places}."
+}
+
+fn describe_gain(places: Int) -> Text {
+  if places == 0 { return "The ball stays where it is" }
+  verb = if places > 0 { "gains" } else { "drops back" }
+  "The ball {verb} {places.abs().with_noun("place", "places")}"
+}
+
+fn explain(foul: Foul, word: Str, team: Team) -> Text {
+  match foul {
+    :miscounted => "Each place needs a child of its own."
+    :ball_left_behind => "{team.carrier().shirt()} has the ball, and can't be swapped."
+    :two_swaps => "Only one bystander can come on for each car."
+    :not_a_word => "{word} isn't in the word list."
+    :same_word => "They were {word} before. It has to be a new word."
+    :out_of_reach => "{word} is a word, but the ball can only move two places for each car."
   }
 }

@@ -6,14 +6,51 @@ import ./advice
 
 pub view Panel() {
   <section class="panel" aria-label="Your move">
-    <div class="task" role="status"><PartingTask/></div>
+    <div class="task" role="status">
+      match play.phase {
+        :parting if play.is_stuck => <Stuck/>
+        :parting => <PartingTask/>
+        :running_on => <RunningOnTask/>
+        :won => <Won/>
+        :dusk => <Dusk/>
+      }
+    </div>
     <div class="buttons">
-      <button disabled={not play.can_take_back} on.click={play.take_back()}>
+      <button
+        key={play.can_take_back}
+        disabled={not play.can_take_back}
+        on.click={play.take_back()}
+      >
         <Icon name={icons.undo_2}/>"Take back"
       </button>
-      <Confirm label="Wave it through"/>
+      if play.phase == :parting { <Confirm label="Wave it through"/> }
+      if play.phase == :running_on { <Confirm label="Play on"/> }
     </div>
   </section>
+}
+
+view Stuck() {
+  <h2>"{play.team.word()} won't split"</h2>
+  <p>"No two words in the list will clear the road. Take it back, and try another word."</p>
+}
+
+view Won() {
+  <h2>"Goal! You won in {play.game.cars_passed()} cars"</h2>
+  <p>{play.game.teams.map(team => team.word()).join(" → ")}</p>
+}
+
+view Dusk() {
+  live short = play.team.row.size - 1 - play.team.ball
+
+  <h2>"Dusk, and everyone's called in for tea"</h2>
+  <p>
+    "The ball was {@short.with_noun("place", "places")} short. Take back a move or two, or start again."
+  </p>
+}
+
+view RunningOnTask() {
+  <h2>"Run back on as " <Letters letters={play.huddle.pattern()}/></h2>
+  <p>{advice.for_running_on(play.game, play.huddle)}</p>
 }
 
 view PartingTask() {

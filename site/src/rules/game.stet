@@ -80,6 +80,11 @@ pub fn Game.play(edit self, move: Move) -> Bool {
   }
 }
 
+pub fn Game.allows(self, move: Move) -> Bool {
+  var trial = copy self
+  trial.play(move)
+}
+
 // Undoes the latest move, if there is one.
 pub fn Game.take_back(edit self) {
   spec was_parted = old @phase() == :running_on

@@ -46,3 +46,5 @@ pub fn partings(row: [Child], vocabulary: Vocabulary) -> List<List<Side>> {
 
   choices.filter(sides => Side.all.all(side => vocabulary.has(word_on(row, sides, side))))
 }
+
+pub fn can_part(row: [Child]) -> Bool { not partings(row, :generous).is_empty() }

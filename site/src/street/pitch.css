@@ -41,6 +41,40 @@ button:focus-visible { outline: 3px solid var(--chalk); border-radius: 12px; }
 .carrier { --shirt: var(--gold); --letter: var(--ink); }
 .ball { position: absolute; right: -18%; bottom: -3%; width: 46%; animation: keep-up .42s infinite alternate ease-out; }
 
+.spot {
+  top: calc(var(--child) * .9);
+  width: calc(88% / var(--columns));
+  height: calc(var(--child) * .87);
+  padding-top: calc(var(--child) * .7);
+  font: 700 calc(var(--child) * .14) / 1 var(--font-chalk);
+  text-align: center;
+  color: #fdfaf0b0;
+}
+
+.spot::before {
+  content: "";
+  position: absolute;
+  inset: 50% 0 23%;
+  border: 2px dashed;
+  border-radius: 50%;
+}
+
+.spot.ahead { color: var(--gold); }
+.spot.ahead::before { border: 3px solid; background: #f7c94530; }
+
+.spot.next::after {
+  content: "";
+  position: absolute;
+  inset: 24% 39% 58%;
+  background: var(--chalk);
+  clip-path: polygon(0 0, 100% 0, 50% 100%);
+  animation: beckon .6s infinite alternate ease-in-out;
+}
+
+.goal { top: calc(var(--child) * .46); width: calc(var(--child) * .9); max-width: calc(110% / var(--columns)); height: calc(var(--child) * 1.6); pointer-events: none; overflow: visible; }
+.goal-line { stroke: #fdfaf0b0; stroke-width: 2.5; stroke-dasharray: 14 3 6 2; }
+.goal text { font: 700 15px var(--font-chalk); fill: var(--chalk); text-anchor: middle; }
+
 .arrow { display: grid; justify-items: center; width: calc(100% / var(--columns)); height: var(--child); z-index: 2; }
 .arrow[data-lane=far] { top: calc(var(--child) * -.66); align-items: end; }
 .arrow[data-lane=near] { top: calc(var(--child) * 1.62); align-items: start; rotate: 180deg; }
@@ -64,3 +98,4 @@ button:focus-visible { outline: 3px solid var(--chalk); border-radius: 12px; }
 
 @keyframes fidget { from { rotate: -1.5deg; } to { rotate: 1.5deg; } }
 @keyframes keep-up { to { translate: 0 -28%; rotate: 25deg; } }
+@keyframes beckon { to { translate: 0 50%; } }

@@ -1,26 +1,88 @@
 // The children in the road, and the controls that move them.
 import ../play
 import ../rules/parting { Side }
+import ../rules/lineup { is_in_reach }
+import ../rules/team { Child }
 import ./child { Ball, Figure }
+
+// Where a child is standing. With no side, that's in the road.
+type Stand { side: Side?, column: Int }
+
+fn stand_of(child: Child) -> Stand? {
+  if play.huddle.place_of(child) is some(column) { return Stand { side: none, column } }
+  column = try play.team.row.find(child)
+  if play.phase == :running_on {
+    Stand { side: (try play.game.partings.last())[column], column }
+  } else {
+    Stand { side: play.jumps.sides[column], column }
+  }
+}
 
 pub view Pitch() {
   <div class="pitch" id="pitch" style.--columns={play.team.row.size}>
-    for place, child in play.team.row key child {
-      lane = play.jumps.sides[place]?.name else "road"
-      <button
-        class="plain player"
-        class.carrier={place == play.team.ball}
-        aria-label={child.shirt()}
-        data-lane={lane}
-        style.--column={place}
-        on.click={play.cross(place)}
-      >
-        <span class="body"><Figure child={child}/></span>
-        if place == play.team.ball { <span class="ball"><Ball/></span> }
-      </button>
+    for place in 0..play.team.row.size { <Spot place={place}/> }
+    <Goal/>
+    for child in play.team.row + play.huddle.bystanders() key child {
+      stand = stand_of(child) else continue
+      <Player child={child} stand={stand}/>
     }
     if play.phase == :parting { <Arrows/> }
   </div>
+}
+
+view Player(child: Child, stand: Stand) {
+  live has_ball = child == play.team.carrier()
+  live name = if @has_ball { "{child.shirt()} with the ball" } else { child.shirt() }
+  live whereabouts = match stand.side {
+    some(side) => "on the {side.name} pavement"
+    none => "in place {stand.column + 1}"
+  }
+
+  <button
+    class="plain player"
+    class.carrier={@has_ball}
+    aria-label="{@name}, {@whereabouts}"
+    data-lane={stand.side?.name else "road"}
+    style.--column={stand.column}
+    disabled={play.phase is :won | :dusk}
+    on.click={play.tap(child)}
+  >
+    <span class="body"><Figure child={child}/></span>
+    if @has_ball { <span class="ball"><Ball/></span> }
+  </button>
+}
+
+view Spot(place: Int) {
+  live is_running_on = play.phase == :running_on
+
+  <button
+    class="plain spot"
+    class.ahead={@is_running_on and place > play.team.ball and is_in_reach(play.team, place)}
+    class.next={@is_running_on and play.huddle.cursor() == place}
+    aria-label="Fill place {place + 1} next"
+    style.--column={place}
+    disabled={not @is_running_on}
+    on.click={play.choose_spot(place)}
+  >
+    "{place + 1}"
+  </button>
+}
+
+// There are jumpers for goalposts.
+view Goal() {
+  <svg class="goal" style.--column={play.team.row.size - 1} viewBox="0 0 90 160" aria-hidden="true">
+    <path class="goal-line" d="M76 30V135"/>
+    for y in [18, 136] {
+      <g transform="translate(72 {y})">
+        <path
+          d="M-20 9Q-22 1-12-1Q-9-9 2-7Q13-8 15 0Q23 4 19 10Q8 13 4 10Q-6 15-10 9Z"
+          fill="#3f9bb5"
+        />
+        <path d="M-12 3Q0 8 14 2M-4-5Q1 0 6-5" fill="none" stroke="#f6ead2" stroke-width="2"/>
+      </g>
+    }
+    <text x="25" y="151">"GOAL"</text>
+  </svg>
 }
 
 // The keyboard has ↑ and ↓ for these, so Tab passes them by.

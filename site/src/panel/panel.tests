@@ -1,0 +1,83 @@
+import test_tabs { css }
+import ../steps {
+  advice, heading, open_after, play_moves, quick_win, shirts, six_partings, type_word,
+}
+
+with test_tabs
+
+test "a word is built by clicking children, spots and a bystander" {
+  tab = open_after("^^vvv")
+  expect tab.texts(css(".spot.ahead")) == ["2", "3"]
+  expect advice(tab).ends_with("Try to get H and the ball to place 2 or 3.")
+  tab.click("Fill place 3 next")
+  tab.click("H with the ball, on the far pavement")
+  tab.click("A, on the near pavement")
+  expect heading(tab) == "Run back on as A_H__"
+  tab.click("A, in place 1")
+  tab.click("Bystander O")
+  for letter in ["T", "E", "R"] { tab.click(css(".player", text: letter)) }
+  expect shirts(tab, "near") == "A"
+  tab.click("Play on")
+  expect shirts(tab, "road") == "OTHER" and tab.is_visible("H with the ball, in place 3")
+}
+
+test "a foul is explained, and can't be played" {
+  (word, reason) = each(
+    ("TREAT", "H has the ball, and can't be swapped."),
+    ("SHORE", "Only one bystander can come on for each car."),
+    ("THARE", "THARE isn't in the word list."),
+    ("HEART", "They were HEART before. It has to be a new word."),
+    ("EARTH", "EARTH is a word, but the ball can only move two places for each car."),
+  )
+
+  tab = open_after("^^vvv {word}")
+  expect advice(tab) == reason and tab.is_disabled("Play on")
+}
+
+test "a fair word says what it does for the ball" {
+  (moves, word, outlook) = each(
+    ("^^vvv", "OTHER", "The ball gains 2 places."),
+    ("^^vvv", "HEARS", "The ball stays where it is."),
+    ("^^vvv OTHER ^vvv^", "THERE", "The ball drops back 1 place."),
+    ("^^vvv", "CHART", "The ball gains 1 place, but CHART won't split for the next car."),
+  )
+
+  tab = open_after(moves)
+  type_word(tab, word)
+  expect advice(tab) == outlook and tab.is_enabled("Play on")
+}
+
+test "a word that won't split can be played, and taken back" {
+  tab = open_after("^^vvv CHART")
+  expect heading(tab) == "CHART won't split"
+  tab.click("Take back")
+  expect (shirts(tab, "far"), shirts(tab, "near")) == ("HE", "ART")
+}
+
+test "a half-made move is taken back before the last whole one" {
+  tab = open_after("^^vvv")
+  type_word(tab, "OTH")
+  tab.click("Take back")
+  expect heading(tab) == "Run back on as _____"
+  tab.click("Take back")
+  expect shirts(tab, "road") == "HEART" and tab.is_disabled("Take back")
+}
+
+test "a goal ends the match, and later keys do nothing" {
+  tab = open_after(quick_win)
+  tab.press("up")
+  type_word(tab, "HE")
+  expect heading(tab) == "Goal! You won in 2 cars"
+  expect advice(tab) == "HEART → OTHER → EARTH" and shirts(tab, "road") == "EARTH"
+}
+
+test "dusk falls after the sixth car, and a take-back can still save the day" {
+  tab = open_after(six_partings)
+  type_word(tab, "THERE")
+  expect advice(tab).ends_with("that was the last car, so only a goal will do.")
+  tab.press("enter")
+  expect advice(tab).starts_with("The ball was 3 places short.")
+  tab.click("Take back")
+  play_moves(tab, "NORTH")
+  expect heading(tab) == "Goal! You won in 6 cars"
+}
