@@ -7,7 +7,7 @@ test "the first match opens with its word in the road, and six empty shops" {
   tab = open_tab("/")
   expect tab.texts(css(".player")) == ["H", "E", "A", "R", "T"]
   expect tab.texts(css(".carrier")) == ["H"]
-  expect tab.count(css(".to-let")) == 6
+  expect tab.count(css(".notice")) == 6
 }
 
 test "children are sent to the pavements by their arrows, or by a click on them" {

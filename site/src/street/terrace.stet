@@ -1,5 +1,9 @@
 // The row of shops, which has one for each car.
+import page
+import ../play
 import ../rules/game { cars_before_dusk }
+import ../story/signs { Sign, signs_of }
+import ./shopfront { GoldLeaf, Shopfront }
 
 const bricks: [Literal] = ["#b4614a", "#c98d62", "#a5543f", "#d8b98c", "#b86e50", "#9d5a4a"]
 
@@ -7,9 +11,22 @@ const bricks: [Literal] = ["#b4614a", "#c98d62", "#a5543f", "#d8b98c", "#b86e50"
 const houses_each_side = 3
 
 pub view Terrace() {
+  live signs = signs_of(play.game)
+
+  // On a narrow screen, this keeps the newest sign in view.
+  task follow_the_signwriter {
+    restart on @signs.size
+
+    await next_draw()
+    shop = page.rect(".shop") else return
+    middle = (F64(@signs.size) - 0.5) * shop.width - F64(Window.size().0) / 2.0
+    Window.scroll("terrace", middle.to_int_clamped(0, 10_000), 0)
+  }
+
   <div class="terrace" id="terrace">
+    <GoldLeaf/>
     for i in 0..houses_each_side { <House position={i + 1}/> }
-    for car in 0..cars_before_dusk { <Shop car={car}/> }
+    for car in 0..cars_before_dusk { <Shop car={car} sign={@signs.get(car)}/> }
     for i in 0..houses_each_side { <House position={i + 1}/> }
   </div>
 }
@@ -49,22 +66,14 @@ view House(position: Int) {
   </svg>
 }
 
-view Shop(car: Int) {
-  <svg class="shop" viewBox="0 0 200 230" role="img" aria-label="An empty shop">
+view Shop(car: Int, sign: Sign?) {
+  <svg
+    class="shop"
+    viewBox="0 0 200 230"
+    role="img"
+    aria-label={sign?.wording() else "An empty shop"}
+  >
     <Building position={car}/>
-    <rect class="woodwork" x="5" y="94" width="190" height="136"/>
-    <path d="M2 92H198V97H2Z" fill="#f0e3c6"/>
-    <rect class="fascia" x="10" y="101" width="180" height="45" rx="2"/>
-    <path class="glass" d="M15 153H135V208H15ZM151 158H179V194H151Z"/>
-    <path class="panels" d="M15 214H135V225H15ZM145 230V153H185V230M151 201H179V223H151Z"/>
-    <Whitewash/>
+    <Shopfront sign={sign} notice="TO LET"/>
   </svg>
-}
-
-view Whitewash() {
-  <path class="whitewash" d="M25 172q14-18 22-6t-16 30q26-4 40-28t14 26q22-40 32-30t-10 32l18-12"/>
-  <g transform="rotate(-4 75 180)">
-    <rect x="50" y="170" width="50" height="19" fill="#f6ead2"/>
-    <text class="to-let" x="75" y="183.5">"TO LET"</text>
-  </g>
 }

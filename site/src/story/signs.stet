@@ -1,0 +1,45 @@
+// What gets painted on the shops.
+import ../rules/game { Game }
+
+// A firm goes into the trade that one of its names suggests, if it can.
+pub table Trade | title: Str        | paint: Literal | names: Str {
+  fish          | "FISHMONGERS"     | "#1d4f75"      | "FIN FINS COD EEL EELS NET SEA RAY REEL ROD TAIL"
+  frames        | "PICTURE FRAMERS" | "#1f5a43"      | "ART ARTS HANG OIL TINT"
+  tea           | "TEA MERCHANTS"   | "#6e2431"      | "TEA TEAS CUP POT URN TIN TINS CHAT"
+  bread         | "FAMILY BAKERS"   | "#8a4420"      | "PIE BUN ATE EAT EATS RISE BRED OAT RYE"
+  meat          | "PORK BUTCHERS"   | "#8f2727"      | "HAM HAMS RIB FAT LEAN RAM RAW HOG"
+  pets          | "PET SUPPLIES"    | "#56601f"      | "CAT CATS DOG RAT RATS WAG APE ANT ANTS PET PAW NEST DEER"
+  flowers       | "FLORISTS"        | "#7a2d5a"      | "ROSE BED BUD HOE REED SOD SEED"
+  music         | "PIANO TUNERS"    | "#2c2f5e"      | "SING EAR DRUM HEAR HUM DIN TONE"
+  jewels        | "JEWELLERS"       | "#4a2a6b"      | "RING RINGS GEM ORE PIN WED"
+  law           | "SOLICITORS"      | "#28353a"      | "SUE SIN SLY SIR LAW ACT CON"
+  cloth         | "BESPOKE TAILORS" | "#5a3a2a"      | "HEM TIE TIED RAG HAT HATS SEW SPIN MEN"
+  pills         | "CHEMISTS"        | "#17616a"      | "ACHE PAIN AID CARE ILL SPA SORE"
+  cycles        | "CYCLE REPAIRS"   | "#a04a14"      | "GO RAN RIDE AIR TAR"
+  books         | "BOOKSELLERS"     | "#3d5530"      | "PEN PENS READ TALE INK"
+  clocks        | "CLOCKMAKERS"     | "#393f73"      | "DAY AM LATE ERA AGE TEN"
+  locks         | "LOCKSMITHS"      | "#633046"      | "KEY HID SAFE BAR"
+  umbrellas     | "UMBRELLA MAKERS" | "#26536b"      | "RAIN WET DAM DEW"
+}
+
+pub data Sign { name: Text, trade: Trade }
+
+fn Trade.suits(self, names: [Text]) -> Bool {
+  @names.words().list().any(word => names.any(name => name == word))
+}
+
+// One sign for each parting. The street never gets two of a trade.
+pub fn signs_of(game: Game) -> List<Sign> {
+  var signs = List<Sign>()
+  for car in 0..game.cars_passed() {
+    names = [game.word_on(car, :far), game.word_on(car, :near)]
+    name = names.join(" & ")
+    open = Trade.all.filter(trade => signs.all(sign => sign.trade != trade))
+    by_chance = open[name.bytes.sum(byte => Int(byte)) % open.size]
+    signs.push(Sign { name, trade: open.first_where(trade => trade.suits(names)) else by_chance })
+  }
+
+  signs
+}
+
+pub fn Sign.wording(self) -> Text { "{@name}, {@trade.title}" }
