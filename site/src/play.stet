@@ -13,12 +13,23 @@ pub var game = Game(@fixture.kick_off())
 pub var jumps = Jumps(@game.team().row)
 pub var huddle = Huddle(@game.team())
 
+pub var is_car_passing = false
+
 pub live phase = @game.phase()
 pub live team = @game.team()
 pub live is_stuck = @phase == :parting and not can_part(@team.row)
 pub live is_ready = drafted_move() is some(move) and @game.allows(move)
 pub live has_draft = @jumps.is_started() or @huddle.is_started()
 pub live can_take_back = @has_draft or @game.cars_passed() > 0
+
+// A car takes its time, unless the player is ready to get on.
+task see_the_car_off {
+  run while @is_car_passing
+  restart on @has_draft
+
+  if not @has_draft { await sleep(3.4s) }
+  @is_car_passing = false
+}
 
 fn drafted_move() -> Move? {
   if @jumps.finished() is some(sides) { :part(sides) } else { :run_on(try @huddle.finished()) }
@@ -60,11 +71,14 @@ pub fn recall_last() {
 // Plays the move that has been drafted.
 pub fn confirm() {
   move = drafted_move() else return
-  if @game.play(move) { clear_draft() }
+  if not @game.play(move) { return }
+  clear_draft()
+  @is_car_passing = move is :part(_)
 }
 
 // A move that's half made is taken back before any that has been played.
 pub fn take_back() {
   if not @has_draft { @game.take_back() }
+  @is_car_passing = false
   clear_draft()
 }

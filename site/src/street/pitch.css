@@ -1,8 +1,4 @@
-.pitch {
-  --width: min(100% - 8px, var(--child) * .92 * var(--columns));
-  position: absolute;
-  inset: 0 calc((100% - var(--width)) / 2);
-}
+.pitch { position: absolute; inset: 0 auto 0 var(--run-up); width: var(--pitch); }
 
 .pitch > * {
   position: absolute;

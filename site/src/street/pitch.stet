@@ -19,7 +19,7 @@ fn stand_of(child: Child) -> Stand? {
 }
 
 pub view Pitch() {
-  <div class="pitch" id="pitch" style.--columns={play.team.row.size}>
+  <div class="pitch" id="pitch">
     for place in 0..play.team.row.size { <Spot place={place}/> }
     <Goal/>
     for child in play.team.row + play.huddle.bystanders() key child {

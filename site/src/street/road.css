@@ -1,5 +1,8 @@
 .road {
+  --pitch: min(100% - 28px, var(--child) * .92 * var(--columns));
+  --run-up: max(22px, (100% - var(--pitch)) / 2);
   position: relative;
+  overflow-x: clip;
   height: calc(var(--child) * 2.8);
   user-select: none;
   background:
@@ -10,3 +13,52 @@
     ),
     repeating-linear-gradient(100deg, #c4b9a3 0 68px, #a99e8a 69px 70px, #c4b9a3 71px);
 }
+
+.car {
+  position: absolute;
+  z-index: 4;
+  bottom: calc(var(--child) * 1.02);
+  width: calc(var(--child) * 2.9);
+  translate: -100%;
+  pointer-events: none;
+}
+
+.car[data-progress=waiting] { left: calc(var(--run-up) * .9); animation: arrive 1.3s ease-out; }
+.car[data-progress=passing] { left: calc(100% + var(--child) * 3); transition: left 3.4s cubic-bezier(.35, .1, .8, .8); --wheels: running; }
+
+/* If the children run on early, the car puts its foot down. */
+.car[data-progress=gone] { left: calc(100% + var(--child) * 4); transition: left .3s; }
+
+.shout {
+  position: absolute;
+  z-index: 2;
+  top: calc(var(--child) * -.42);
+  left: max(6px, var(--run-up) - var(--child) * 1.5);
+  margin: 0;
+  padding: .1em .5em;
+  border-radius: .6em;
+  background: var(--chalk);
+  color: var(--kit);
+  font: 800 calc(var(--child) * .28) / 1.3 var(--font-heading);
+  text-transform: uppercase;
+  rotate: -6deg;
+  filter: drop-shadow(0 3px 0 #0004);
+  pointer-events: none;
+  animation: shout .4s .5s backwards cubic-bezier(.3, 1.8, .6, 1);
+}
+
+.shout::after {
+  content: "";
+  position: absolute;
+  inset: 95% -.2em -.6em auto;
+  width: 1.3em;
+  background: inherit;
+  clip-path: polygon(0 0, 55% 0, 100% 100%);
+}
+
+@media (max-width: 760px) {
+  .shout { top: calc(var(--child) * -.62); }
+}
+
+@keyframes arrive { from { left: 0; } }
+@keyframes shout { from { scale: 0; } }

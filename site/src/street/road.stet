@@ -1,6 +1,35 @@
-// The road and its two pavements, where the match is played.
+// The road and its two pavements, with whatever is coming through.
+import ../play
+import ../rules/game { cars_before_dusk }
+import ../story/traffic { vehicle }
 import ./pitch { Pitch }
+import ./vehicles
 
 pub view Road() {
-  <div class="road"><Pitch/></div>
+  // This is the car that's waiting, or the one that has just been let through.
+  live car = play.game.teams.size - 1
+
+  <div class="road" style.--columns={play.team.row.size}>
+    if play.phase is :parting | :running_on { <Car key={(play.fixture, @car)} car={@car}/> }
+    <Pitch key={play.fixture}/>
+  </div>
+}
+
+view Car(car: Int) {
+  live progress = if play.phase == :parting {
+    "waiting"
+  } else if play.is_car_passing {
+    "passing"
+  } else {
+    "gone"
+  }
+
+  <div class="car" data-progress={@progress}>
+    <vehicles.Drawing vehicle={vehicle(play.fixture, car)}/>
+  </div>
+  if play.phase == :parting {
+    <p class="shout">
+      if car == cars_before_dusk - 1 { "Last car!" } else { "Car!" }
+    </p>
+  }
 }

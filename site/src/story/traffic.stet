@@ -1,0 +1,21 @@
+// What comes down the road, and in what order.
+import ../rules/fixtures { Fixture }
+import ../rules/game { cars_before_dusk }
+
+pub table Vehicle | title: Str          | manner: Str {
+  van             | "the baker's van"   | "passes like royalty"
+  milk_float      | "the milk float"    | "thunders by at four miles an hour"
+  learner         | "a learner driver"  | "gets through in a series of brave hops"
+  ice_cream       | "the ice cream van" | "sails past, and not one head turns. What discipline"
+  bubble_car      | "a bubble car"      | "goes by like a thought"
+  coal_lorry      | "the coal lorry"    | "rolls through like the end of an empire"
+  steamroller     | "a steamroller"     | "leaves the pitch better than it found it"
+  bus             | "the last bus"      | "glides home, lit up like a liner"
+}
+
+// The bus always comes last.
+pub fn vehicle(fixture: Fixture, car: Int) -> Vehicle {
+  if car == cars_before_dusk - 1 { return :bus }
+  others = Vehicle.all.filter(it => it != :bus)
+  others[(2 * Int(fixture) + car) % others.size]
+}
