@@ -1,4 +1,4 @@
-.terrace { position: relative; display: flex; justify-content: center; overflow: hidden; }
+.terrace { position: relative; display: flex; justify-content: center; overflow-x: clip; }
 .shop, .house { flex: none; width: var(--shop); overflow: visible; }
 
 /* One very wide dashed line makes all the courses of bricks. */
@@ -8,5 +8,6 @@
 /* Once the shops no longer fit, they scroll sideways. */
 @media (max-width: 915px) {
   .terrace { justify-content: start; overflow-x: auto; scrollbar-width: none; scroll-behavior: smooth; }
+  .shop { width: var(--narrow-shop); }
   .house { display: none; }
 }

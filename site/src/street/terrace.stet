@@ -1,5 +1,4 @@
 // The row of shops, which has one for each car.
-import page
 import ../play
 import ../rules/game { cars_before_dusk }
 import ../story/signs { Sign, signs_of }
@@ -10,6 +9,9 @@ const bricks: [Literal] = ["#b4614a", "#c98d62", "#a5543f", "#d8b98c", "#b86e50"
 // Houses carry the terrace to the edges of a wide screen.
 const houses_each_side = 3
 
+// In pixels, on a screen that's too narrow for all the shops.
+const narrow_shop_width = 160
+
 pub view Terrace() {
   live signs = signs_of(play.game)
 
@@ -18,12 +20,10 @@ pub view Terrace() {
     restart on @signs.size
 
     await next_draw()
-    shop = page.rect(".shop") else return
-    middle = (F64(@signs.size) - 0.5) * shop.width - F64(Window.size().0) / 2.0
-    Window.scroll("terrace", middle.to_int_clamped(0, 10_000), 0)
+    Window.scroll("terrace", max(0, @signs.size - 2) * narrow_shop_width, 0)
   }
 
-  <div class="terrace" id="terrace">
+  <div class="terrace" id="terrace" style.--narrow-shop="{narrow_shop_width}px">
     <GoldLeaf/>
     for i in 0..houses_each_side { <House position={i + 1}/> }
     for car in 0..cars_before_dusk { <Shop car={car} sign={@signs.get(car)}/> }
