@@ -16,4 +16,6 @@
   --shop: max(150px, min(100vw / 6.1, 27vh));
 }
 
-body { background: var(--paper); color: var(--ink); }
+@media (prefers-reduced-motion: reduce) {
+  *, ::before, ::after { animation: none !important; transition: none !important; }
+}

@@ -1,8 +1,11 @@
+import ./masthead { Masthead }
 import ./panel/panel { Panel }
 import ./play
+import ./rules/game { cars_before_dusk }
 import ./rules/team { Letter }
 import ./street/crowd { Crowd }
 import ./street/road { Road }
+import ./street/sky { Sky }
 import ./street/terrace { Terrace }
 
 fn letter_for(key: Str) -> Letter? {
@@ -23,11 +26,18 @@ fn press_key(event: KeyEvent) {
 }
 
 view Page() {
-  <main class="light" on.keydown={press_key(event)}>
-    <h1>"Car Coming Through"</h1>
-    <Terrace/>
-    <Road/>
-    <Crowd/>
+  live evening = F64(play.game.cars_passed()) / F64(cars_before_dusk)
+
+  <main class="light" style.--evening={@evening} on.keydown={press_key(event)}>
+    <div class="scene">
+      <div class="skyline">
+        <Sky cars_passed={play.game.cars_passed()}/>
+        <Masthead/>
+        <Terrace/>
+      </div>
+      <Road/>
+      <Crowd/>
+    </div>
     <Panel/>
   </main>
 }

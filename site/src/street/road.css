@@ -5,6 +5,8 @@
   overflow-x: clip;
   height: calc(var(--child) * 2.8);
   user-select: none;
+  box-shadow: inset 0 0 0 100vmax rgb(36 24 80 / var(--gloom));
+  transition: box-shadow 3s;
   background:
     linear-gradient(
       #00000030, transparent 3% 13%,

@@ -3,6 +3,7 @@ import ../play
 import ../rules/game { cars_before_dusk }
 import ../story/traffic { vehicle }
 import ./pitch { Pitch }
+import ./sky { Lamp }
 import ./vehicles
 
 pub view Road() {
@@ -12,6 +13,8 @@ pub view Road() {
   <div class="road" style.--columns={play.team.row.size}>
     if play.phase is :parting | :running_on { <Car key={(play.fixture, @car)} car={@car}/> }
     <Pitch key={play.fixture}/>
+    <Lamp is_on_right={false}/>
+    <Lamp is_on_right={true}/>
   </div>
 }
 

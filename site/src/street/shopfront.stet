@@ -4,7 +4,7 @@ import ../story/signs { Sign, Trade }
 
 table wares(trade: Trade) -> icons.Drawing {
   :fish      => icons.fish
-  :frames    => icons.image
+  :frames    => icons.palette
   :tea       => icons.coffee
   :bread     => icons.croissant
   :meat      => icons.ham
@@ -48,6 +48,7 @@ pub view Shopfront(sign: Sign?, notice: Str) {
     <Lettering sign={painted}/>
   } else {
     <Whitewash notice={notice}/>
+    <rect class="gloom" x="5" y="92" width="190" height="138"/>
   }
 }
 

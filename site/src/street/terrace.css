@@ -3,7 +3,10 @@
 
 /* One very wide dashed line makes all the courses of bricks. */
 .mortar { stroke: #3a1d1420; stroke-width: 200; stroke-dasharray: 1 6; }
-.glass { fill: #46607a; }
+.gloom { fill: #241850; opacity: var(--gloom); transition: opacity 3s; }
+
+/* The lights come on upstairs after the fourth car. */
+.glass { fill: color-mix(in srgb, #ffd873 clamp(0%, var(--evening) * 600% - 300%, 100%), #46607a); transition: fill 3s; }
 
 /* Once the shops no longer fit, they scroll sideways. */
 @media (max-width: 915px) {

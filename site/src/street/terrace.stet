@@ -39,6 +39,7 @@ view Building(position: Int) {
   <rect y="42" width="201" height="188" fill={bricks[position % bricks.size]}/>
   <path class="mortar" d="M100 48V230"/>
   <path d="M0 44H201M0 44V230" stroke="#2d2733" stroke-width="4" opacity=".55"/>
+  <path class="gloom" d="M0 20H201V230H0Z"/>
   for x in [38, 126] { <Sash x={x} y={53}/> }
 }
 

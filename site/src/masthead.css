@@ -1,0 +1,37 @@
+header {
+  position: relative;
+  display: grid;
+  grid-template-columns: 1fr auto 1fr;
+  align-items: start;
+  gap: 8px 12px;
+  padding: 10px 16px 0;
+}
+
+/* The title is an enamel street sign. */
+h1 {
+  justify-self: start;
+  margin: 0;
+  padding: .45em .8em;
+  border-radius: 8px;
+  outline: 2px solid var(--ink);
+  outline-offset: -5px;
+  background: var(--chalk);
+  box-shadow: 0 3px 0 #0003;
+  font: 700 clamp(.7rem, 3.2vw, 1.15rem) / 1.3 var(--font-heading);
+  letter-spacing: .03em;
+  text-transform: uppercase;
+  white-space: nowrap;
+}
+
+.scoreboard { display: grid; justify-items: center; padding: 4px 16px; border-radius: 8px; background: #272130d8; color: var(--chalk); font-size: .88rem; }
+p { margin: 0; line-height: 1.45; white-space: nowrap; }
+.clock { display: flex; align-items: center; }
+.clock span { display: flex; margin-right: 3px; color: var(--gold); transition: opacity 1s; }
+.clock span:last-of-type { margin-right: 8px; }
+.passed { opacity: .25; }
+
+@media (max-width: 915px) {
+  header { grid-template-columns: 1fr auto; padding: 8px 8px 0; }
+  .scoreboard { grid-area: 2 / 1 / 3 / 3; display: flex; flex-wrap: wrap; justify-content: space-between; padding-inline: 8px; font-size: .74rem; }
+  .clock span { margin-right: 1px; }
+}
