@@ -31,8 +31,14 @@ p { margin: 2px 0 0; color: #574c47; line-height: 1.35; }
 button { min-height: 44px; font-weight: 600; }
 .primary { min-width: 9.5rem; }
 
+aside { display: flex; align-items: center; justify-content: center; gap: 10px; min-height: 42px; padding: 6px 16px; background: var(--ink); color: var(--gold); }
+aside :global(svg) { flex: none; }
+q { color: var(--paper); font: italic .98rem / 1.3 var(--font-heading); }
+
 @media (max-width: 640px) {
   .panel { padding-inline: 12px; }
+  aside { min-height: 64px; }
+  q { font-size: .8rem; }
   h2 { font-size: 1.05rem; }
   p { min-height: 2.7em; font-size: .9rem; }
   .buttons, button { flex: 1 1 auto; }

@@ -2,6 +2,7 @@
 import icons { Icon }
 import ../play
 import ../rules/words { is_word }
+import ../story/commentary { remark }
 import ./advice
 
 pub view Panel() {
@@ -27,6 +28,9 @@ pub view Panel() {
       if play.phase == :running_on { <Confirm label="Play on"/> }
     </div>
   </section>
+  <aside aria-label="Commentary">
+    <Icon name={icons.mic_vocal}/><q>{remark(play.fixture, play.game)}</q>
+  </aside>
 }
 
 view Stuck() {

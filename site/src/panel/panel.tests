@@ -67,7 +67,7 @@ test "a goal ends the match, and later keys do nothing" {
   tab = open_after(quick_win)
   tab.press("up")
   type_word(tab, "HE")
-  expect heading(tab) == "Goal! You won in 2 cars"
+  expect heading(tab) == "Goal! You won in 2 cars" and tab.has_text(css("q"), "H has done it!")
   expect advice(tab) == "HEART → OTHER → EARTH" and shirts(tab, "road") == "EARTH"
 }
 
