@@ -30,6 +30,14 @@ p { margin: 0; line-height: 1.45; white-space: nowrap; }
 .clock span:last-of-type { margin-right: 8px; }
 .passed { opacity: .25; }
 
+nav { display: flex; justify-self: end; gap: 6px; }
+button { min-height: 36px; padding-inline: 10px; background: #fdfaf0e0; box-shadow: 0 2px 0 #0002; color: var(--ink); white-space: nowrap; }
+button:hover { background: #fff; }
+
+@media (max-width: 1240px) {
+  .caption { display: none; }
+}
+
 @media (max-width: 915px) {
   header { grid-template-columns: 1fr auto; padding: 8px 8px 0; }
   .scoreboard { grid-area: 2 / 1 / 3 / 3; display: flex; flex-wrap: wrap; justify-content: space-between; padding-inline: 8px; font-size: .74rem; }

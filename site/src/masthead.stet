@@ -1,13 +1,27 @@
 // The title, the scoreboard and the menu.
 import icons { Icon }
+import ./fixture_list { FixtureList }
 import ./play
 import ./rules/game { cars_before_dusk }
 
 pub view Masthead() {
+  var is_choosing = false
+
   <header>
     <h1>"Car Coming Through"</h1>
     <Scoreboard/>
+    <nav>
+      <MenuButton label="Start again" icon={icons.rotate_ccw} on.press={play.start_again()}/>
+      <MenuButton label="Matches" icon={icons.trophy} on.press={@is_choosing = true}/>
+    </nav>
   </header>
+  if @is_choosing { <FixtureList on.close={@is_choosing = false}/> }
+}
+
+view MenuButton(label: Str, icon: icons.Drawing, on.press) {
+  <button aria-label={label} title={label} on.click={on.press()}>
+    <Icon name={icon}/><span class="caption">{label}</span>
+  </button>
 }
 
 view Scoreboard() {

@@ -1,13 +1,18 @@
 // The match that's being played, and everything that a player can do to it.
+import storage
 import ./drafts/huddle { Huddle }
 import ./drafts/jumps { Jumps }
 import ./rules/fixtures { Fixture }
 import ./rules/game { Game, Move }
 import ./rules/parting { Side, can_part }
+import ./rules/season { Season }
 import ./rules/team { Child, Letter }
 
-pub var fixture = Fixture.heart
-pub var game = Game(@fixture.kick_off())
+live saved = storage.slot("season", Season {})
+pub live season = @saved.value
+
+pub var fixture = @season.latest_fixture()
+pub var game = @season.game(@fixture)
 
 // Only the draft for the current phase ever has anything in it.
 pub var jumps = Jumps(@game.team().row)
@@ -68,17 +73,36 @@ pub fn recall_last() {
   @huddle.recall_last()
 }
 
+// This follows every change to the match.
+fn settle() {
+  clear_draft()
+  @is_car_passing = false
+  (played_fixture, played_game) = (@fixture, @game)
+  @saved.change(it => it.record(played_fixture, played_game))
+}
+
 // Plays the move that has been drafted.
 pub fn confirm() {
   move = drafted_move() else return
   if not @game.play(move) { return }
-  clear_draft()
+  settle()
   @is_car_passing = move is :part(_)
 }
 
 // A move that's half made is taken back before any that has been played.
 pub fn take_back() {
   if not @has_draft { @game.take_back() }
-  @is_car_passing = false
-  clear_draft()
+  settle()
+}
+
+pub fn start_again() {
+  @game = Game(@fixture.kick_off())
+  settle()
+}
+
+// Picks a match up where it was left.
+pub fn open(chosen: Fixture) {
+  @fixture = chosen
+  @game = @season.game(chosen)
+  settle()
 }

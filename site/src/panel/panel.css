@@ -30,6 +30,7 @@ p { margin: 2px 0 0; color: #574c47; line-height: 1.35; }
 .buttons { display: flex; flex-wrap: wrap; gap: 8px; }
 button { min-height: 44px; font-weight: 600; }
 .primary { min-width: 9.5rem; }
+.treble { display: flex; align-items: center; gap: 6px; color: #8a5a00; }
 
 aside { display: flex; align-items: center; justify-content: center; gap: 10px; min-height: 42px; padding: 6px 16px; background: var(--ink); color: var(--gold); }
 aside :global(svg) { flex: none; }

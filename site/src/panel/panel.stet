@@ -26,6 +26,7 @@ pub view Panel() {
       </button>
       if play.phase == :parting { <Confirm label="Wave it through"/> }
       if play.phase == :running_on { <Confirm label="Play on"/> }
+      if play.phase == :won { <NextMatch/> }
     </div>
   </section>
   <aside aria-label="Commentary">
@@ -39,7 +40,9 @@ view Stuck() {
 }
 
 view Won() {
-  <h2>"Goal! You won in {play.game.cars_passed()} cars"</h2>
+  <h2>
+    "Goal! You won in {play.game.cars_passed()} cars, {play.fixture.against_par(play.game.cars_passed())}"
+  </h2>
   <p>{play.game.teams.map(team => team.word()).join(" → ")}</p>
 }
 
@@ -86,4 +89,27 @@ view Confirm(label: Str) {
   >
     {label}
   </button>
+}
+
+// This appears where "Play on" was, so it waits a moment, or a double click would skip the goal.
+view NextMatch() {
+  var is_offered = false
+
+  task offer {
+    await sleep(1s)
+    @is_offered = true
+  }
+
+  if play.season.next_to_win(play.fixture) is some(next) {
+    <button
+      class="primary"
+      disabled={not @is_offered}
+      autofocus={@is_offered}
+      on.click={play.open(next)}
+    >
+      "Next match"
+    </button>
+  } else {
+    <strong class="treble"><Icon name={icons.trophy}/>"All three cups are yours!"</strong>
+  }
 }

@@ -67,7 +67,8 @@ test "a goal ends the match, and later keys do nothing" {
   tab = open_after(quick_win)
   tab.press("up")
   type_word(tab, "HE")
-  expect heading(tab) == "Goal! You won in 2 cars" and tab.has_text(css("q"), "H has done it!")
+  expect heading(tab) == "Goal! You won in 2 cars, on par"
+    and tab.has_text(css("q"), "H has done it!")
   expect advice(tab) == "HEART → OTHER → EARTH" and shirts(tab, "road") == "EARTH"
 }
 
@@ -79,5 +80,5 @@ test "dusk falls after the sixth car, and a take-back can still save the day" {
   expect advice(tab).starts_with("The ball was 3 places short.")
   tab.click("Take back")
   play_moves(tab, "NORTH")
-  expect heading(tab) == "Goal! You won in 6 cars"
+  expect heading(tab) == "Goal! You won in 6 cars, 4 over par"
 }

@@ -23,12 +23,7 @@ pub fn newcomer(letter: Letter, others: [Child]) -> Child {
   claim result.letter == letter and not others.has(result)
 
   var number = 1
-  for at, other in others {
-    invariant every earlier in others[..at] { earlier.letter != letter or earlier.number < number }
-
-    if other.letter == letter { number = max(number, other.number + 1) }
-  }
-
+  while others.has(Child { letter, number }) { number += 1 }
   Child { letter, number }
 }
 

@@ -1,0 +1,57 @@
+import test_tabs { BrowserTab, css, open_tab }
+import ./steps { heading, open_after, play_moves, quick_win, shirts, six_partings, type_word }
+
+with test_tabs
+
+fn choose(tab: BrowserTab, word: Str) {
+  tab.click("Matches")
+  tab.click(css(".tie strong", text: word))
+}
+
+fn first_results(tab: BrowserTab) -> List<Text> {
+  tab.click("Matches")
+  tab.texts(css(".result"))[..3]
+}
+
+test "a match is kept through a reload, and while another is played" {
+  tab = open_after("^^vvv OTHER ^vvv^")
+  choose(tab, "PIRATE")
+  tab.reload()
+  expect shirts(tab, "road") == "PIRATE" and tab.count(css(".gold")) == 0
+  choose(tab, "HEART")
+  expect tab.texts(css(".gold")) == ["HE & ART", "OR & THE"] and shirts(tab, "near") == "THE"
+}
+
+test "the best result outlasts a slower win" {
+  tab = open_after(quick_win)
+  tab.click("Start again")
+  play_moves(tab, "{six_partings} EARTH")
+  expect first_results(tab) == ["Won in 2, on par", "Par 2", "Par 2"]
+}
+
+test "a double click on the winning move doesn't skip the goal" {
+  tab = open_after("^^vvv OTHER ^vvv^")
+  type_word(tab, "EARTH")
+  tab.click("Play on")
+  expect heading(tab).starts_with("Goal!") and tab.is_disabled("Next match")
+}
+
+test "two tabs that play at once both keep their wins" {
+  (first, second) = (open_tab("/"), open_tab("/"))
+  choose(second, "GROAN")
+  play_moves(first, "^^vvv OTHER")
+  play_moves(second, "^v^vv WAGON ^^^vv WRONG")
+  play_moves(first, "^vvv^ EARTH")
+  first.click("Next match")
+  expect shirts(first, "road") == "MEANT"
+  expect first_results(second) == ["Won in 2, on par", "Won in 2, on par", "Par 2"]
+}
+
+test "a match can be played with a damaged save, and no room for a new one" {
+  tab = open_tab("/")
+  tab.store(:local, "season", "[oops")
+  tab.reload()
+  tab.set_storage_full(true)
+  play_moves(tab, quick_win)
+  expect heading(tab).starts_with("Goal!")
+}

@@ -1,0 +1,45 @@
+// All that's kept between visits. A match is saved as its moves, and the rules judge them again
+// when it's opened.
+import json { Json }
+import ./fixtures { Cup, Fixture }
+import ./game { Game, Move, replay }
+
+// `best` is the fewest cars that the match has ever been won in.
+pub data Record { moves: List<Move> = [], best: Int? = none }
+Record is Json
+
+// Fixtures are saved by name, so that dropping one doesn't make a season unreadable.
+pub data Season { latest: Text = "", records: Map<Text, Record> = Map() }
+Season is Json
+
+pub fn Season.latest_fixture(self) -> Fixture { Fixture.from_name(@latest) else Fixture.all[0] }
+
+pub fn Season.game(self, fixture: Fixture) -> Game {
+  replay(fixture.kick_off(), @records.get(fixture.name)?.moves else [])
+}
+
+pub fn Season.best(self, fixture: Fixture) -> Int? { @records.get(fixture.name)?.best }
+
+pub fn Season.has_won(self, cup: Cup) -> Bool {
+  Fixture.all.all(fixture => fixture.cup != cup or @best(fixture) is not none)
+}
+
+// The next match that hasn't been won, going round to the start of the list if need be.
+pub fn Season.next_to_win(self, after: Fixture) -> Fixture? {
+  unwon = Fixture.all.filter(fixture => @best(fixture) is none)
+  unwon.min_by(fixture => (Int(fixture) - Int(after) - 1).floor_mod(Fixture.all.size))
+}
+
+pub fn Season.record(edit self, fixture: Fixture, game: Game) {
+  // A win is never forgotten, or replaced by a slower one.
+  claim every other: Fixture {
+    if (old self).best(other) is some(before) { @best(other) is some(after) and after <= before }
+  }
+
+  @latest = fixture.name
+  edit record = @records.get_or_insert(fixture.name, Record {})
+  record.moves = game.moves()
+  if game.phase() == :won {
+    record.best = min(game.cars_passed(), record.best else game.cars_passed())
+  }
+}
