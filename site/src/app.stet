@@ -4,6 +4,7 @@ import ./play
 import ./rules/game { cars_before_dusk }
 import ./rules/team { Letter }
 import ./street/crowd { Crowd }
+import ./street/nan { Nan }
 import ./street/road { Road }
 import ./street/sky { Sky }
 import ./street/terrace { Terrace }
@@ -34,6 +35,7 @@ view Page() {
         <Sky cars_passed={play.game.cars_passed()}/>
         <Masthead/>
         <Terrace/>
+        if play.offered_hint is some(hint) { <Nan hint={hint}/> }
       </div>
       <Road/>
       <Crowd/>

@@ -7,6 +7,7 @@ import ./rules/game { Game, Move }
 import ./rules/parting { Side, can_part }
 import ./rules/season { Season }
 import ./rules/team { Child, Letter }
+import ./story/hint { Hint, hint_for }
 
 live saved = storage.slot("season", Season {})
 pub live season = @saved.value
@@ -19,6 +20,7 @@ pub var jumps = Jumps(@game.team().row)
 pub var huddle = Huddle(@game.team())
 
 pub var is_car_passing = false
+pub var offered_hint: Hint? = none
 
 pub live phase = @game.phase()
 pub live team = @game.team()
@@ -77,6 +79,7 @@ pub fn recall_last() {
 fn settle() {
   clear_draft()
   @is_car_passing = false
+  @offered_hint = none
   (played_fixture, played_game) = (@fixture, @game)
   @saved.change(it => it.record(played_fixture, played_game))
 }
@@ -105,4 +108,20 @@ pub fn open(chosen: Fixture) {
   @fixture = chosen
   @game = @season.game(chosen)
   settle()
+}
+
+pub fn toggle_hint() {
+  @offered_hint = if @offered_hint is none { hint_for(@game) } else { none }
+}
+
+// A hinted move is only drafted, so that the player still gets to play it.
+pub fn follow_hint() {
+  match @offered_hint.take() else return {
+    :part(sides) => for place, side in sides { @jumps.send(place, side) }
+    :run_on(next, _) => for place, child in next.row { @huddle.put(child, place) }
+    :go_back(earlier) => {
+      @game = earlier
+      settle()
+    }
+  }
 }

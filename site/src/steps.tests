@@ -13,8 +13,11 @@ pub fn part(tab: BrowserTab, arrows: Str) {
   tab.press("enter")
 }
 
+// The letters in one lane, from left to right.
 pub fn shirts(tab: BrowserTab, lane: Str) -> Text {
-  tab.texts(css(".player[data-lane={lane}]")).join("")
+  players = ".player[data-lane={lane}]"
+  if lane != "road" { return tab.texts(css(players)).join("") }
+  List.filled_by(7, i => tab.texts(css("{players}[aria-label$='place {i + 1}']")).join("")).join("")
 }
 
 pub fn advice(tab: BrowserTab) -> Text { tab.texts(css(".task p")).join("") }

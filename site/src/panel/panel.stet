@@ -17,6 +17,9 @@ pub view Panel() {
       }
     </div>
     <div class="buttons">
+      if play.phase != :won {
+        <button on.click={play.toggle_hint()}><Icon name={icons.glasses}/>"Ask Nan"</button>
+      }
       <button
         key={play.can_take_back}
         disabled={not play.can_take_back}

@@ -41,3 +41,10 @@ pub fn Team.word(self) -> Text { spell(@row) }
 pub fn Team.carrier(self) -> Child { @row[@ball] }
 
 pub fn Team.has_scored(self) -> Bool { @ball == @row.size - 1 }
+
+// Who goes off and who comes on, to make the next team.
+pub fn Team.substitution(self, next: Team) -> (Child, Child)? {
+  off = try @row.first_where(child => not next.row.has(child))
+  on = try next.row.first_where(child => not @row.has(child))
+  (off, on)
+}

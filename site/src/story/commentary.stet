@@ -57,8 +57,7 @@ fn on_new_word(game: Game) -> Text {
   (before, after) = (game.teams[game.teams.size - 2], game.team())
   run = on_run(after, after.ball - before.ball)
   if game.cars_passed() == cars_before_dusk - 1 { return "{run} It is now or it is bath time." }
-  on = after.row.first_where(child => not before.row.has(child)) else return run
-  off = before.row.first_where(child => not after.row.has(child)) else return run
+  (off, on) = before.substitution(after) else return run
   farewell = one_of(
     [
       "who leaves to a standing ovation",

@@ -1,0 +1,54 @@
+// What Nan, who has seen it all from her window, would do next.
+import ../rules/coach { quickest_win }
+import ../rules/game { Game }
+import ../rules/parting { Side, word_on }
+import ../rules/team { Team }
+
+pub type Hint = part(List<Side>) | run_on(Team, is_everyday: Bool) | go_back(Game)
+
+// She would rather take longer with everyday words than be quick with rare ones.
+fn way_forward(game: Game) -> Hint? {
+  everyday = quickest_win(game, :everyday)
+  is_everyday = everyday is not none
+  won = everyday else try quickest_win(game, :generous)
+  match game.phase() {
+    :parting => :part(won.partings[game.partings.size])
+    :running_on => :run_on(won.teams[game.teams.size], is_everyday)
+    :won | :dusk => none
+  }
+}
+
+pub fn hint_for(game: Game) -> Hint {
+  if way_forward(game) is some(hint) { return hint }
+  var earlier = game
+  loop {
+    earlier.take_back()
+    if earlier.cars_passed() == 0 or quickest_win(earlier, :everyday) is not none {
+      return :go_back(earlier)
+    }
+  }
+}
+
+// This points the way, and stops short of the whole answer.
+pub fn Hint.clue(self, team: Team) -> Text {
+  match self {
+    :part(sides) =>
+      "I can see {word_on(team.row, sides, :far)} from here, love. Look at who's left."
+    :run_on(next, true) => "{swap(team, next)}, and try {outline(next)}."
+    :run_on(next, false) =>
+      "You'll need a rare word before you're done. {swap(team, next)}, and try {outline(next)}."
+    :go_back(game) => "There's no goal this way, love. Go back to car {game.teams.size}, when they were {game.team().word()}."
+  }
+}
+
+fn swap(before: Team, after: Team) -> Text {
+  (off, on) = before.substitution(after) else return "Keep the same team"
+  "Swap {off.shirt()} for {on.shirt()}"
+}
+
+// The word's first letter, and the letter with the ball.
+fn outline(team: Team) -> Text {
+  List
+    .filled_by(team.row.size, i => if i == 0 or i == team.ball { team.row[i].shirt() } else { "_" })
+    .join(" ")
+}
