@@ -47,7 +47,7 @@ pub fn clear_draft() {
   @huddle = Huddle(@team)
 }
 
-pub fn jump(place: Int, side: Side?) {
+pub fn jump(place: Int, side: Side) {
   if @phase == :parting { @jumps.send(place, side) }
 }
 
@@ -65,6 +65,16 @@ pub fn tap(child: Child) {
   match @phase {
     :parting => @jumps.cross(@team.row.find(child) else return)
     :running_on if @huddle.place_of(child) is none => @huddle.add(child)
+    :running_on => @huddle.send_back(child)
+    :won | :dusk => return
+  }
+}
+
+// Puts a child down on a pavement, or else at a place in the road.
+pub fn drop(child: Child, side: Side?, place: Int) {
+  match @phase {
+    :parting => @jumps.send(@team.row.find(child) else return, side)
+    :running_on if side is none => @huddle.put(child, place)
     :running_on => @huddle.send_back(child)
     :won | :dusk => return
   }

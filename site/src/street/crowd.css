@@ -25,7 +25,7 @@ button {
 
 span { position: absolute; inset: 14% 2% auto; pointer-events: none; transition: translate .25s, filter .4s; }
 button:disabled span { filter: saturate(.55); }
-button:enabled { cursor: pointer; }
+button:enabled { cursor: pointer; touch-action: none; }
 button:enabled span { translate: 0 -5%; }
 
 @media (hover: hover) {

@@ -1,6 +1,7 @@
 // The bystanders, who watch over a wall. There's always one more of every letter.
 import ../play
 import ../rules/team { alphabet }
+import ./carrying
 import ./child { Figure }
 
 const jumpers: [Literal] = ["#3f7f9c", "#4f8558", "#7d639e", "#a8682f", "#55658f"]
@@ -19,6 +20,7 @@ pub view Crowd() {
         style.--shirt={jumpers[i % jumpers.size]}
         style.--seat={i}
         disabled={not @is_wanted}
+        on.pointerdown={if @is_wanted { carrying.begin(child, event) }}
         on.click={play.tap(child)}
       >
         <span><Figure child={child}/></span>

@@ -24,6 +24,18 @@ button:focus-visible { outline: 3px solid var(--chalk); border-radius: 12px; }
 .player[data-lane=road] { top: calc(var(--child) * .48); z-index: 5; }
 .player[data-lane=near] { top: calc(var(--child) * 1.72); z-index: 6; }
 
+.player:enabled { touch-action: none; }
+
+/* The pointer passes through a child who's held, so that letting go isn't a click on them. */
+.player.held {
+  --arms: 140deg;
+  z-index: 9;
+  left: calc(var(--across) * 100%);
+  top: calc(var(--down) * 100% - var(--child) / 2);
+  transition: none;
+  pointer-events: none;
+}
+
 .player::before {
   content: "";
   position: absolute;
@@ -35,6 +47,8 @@ button:focus-visible { outline: 3px solid var(--chalk); border-radius: 12px; }
 
 .body { position: relative; display: block; animation: fidget 1.3s calc(var(--column) * -.37s) infinite alternate ease-in-out; transform-origin: bottom; }
 .carrier { --shirt: var(--gold); --letter: var(--ink); }
+.newcomer { --shirt: #3f7f9c; animation: run-in .35s ease-out; }
+.newcomer.held { animation-duration: 0s; }
 .ball { position: absolute; right: -18%; bottom: -3%; width: 46%; animation: keep-up .42s infinite alternate ease-out; }
 
 .spot {
@@ -95,3 +109,4 @@ button:focus-visible { outline: 3px solid var(--chalk); border-radius: 12px; }
 @keyframes fidget { from { rotate: -1.5deg; } to { rotate: 1.5deg; } }
 @keyframes keep-up { to { translate: 0 -28%; rotate: 25deg; } }
 @keyframes beckon { to { translate: 0 50%; } }
+@keyframes run-in { from { transform: translateY(170%); opacity: 0; } }

@@ -1,20 +1,31 @@
 // The children in the road, and the controls that move them.
 import ../play
-import ../rules/parting { Side }
 import ../rules/lineup { is_in_reach }
+import ../rules/parting { Side }
 import ../rules/team { Child }
+import ./carrying
 import ./child { Ball, Figure }
 
 // Where a child is standing. With no side, that's in the road.
 type Stand { side: Side?, column: Int }
 
-fn stand_of(child: Child) -> Stand? {
+fn stand_of(child: Child) -> Stand {
   if play.huddle.place_of(child) is some(column) { return Stand { side: none, column } }
-  column = try play.team.row.find(child)
-  if play.phase == :running_on {
-    Stand { side: (try play.game.partings.last())[column], column }
+  column = play.team.row.find(child) else return Stand { side: :near, column: 0 }
+  if play.phase == :running_on and play.game.partings.last() is some(sides) {
+    Stand { side: sides[column], column }
   } else {
     Stand { side: play.jumps.sides[column], column }
+  }
+}
+
+// The team, and any bystanders who have run on or are being carried on.
+fn everyone() -> List<Child> {
+  children = play.team.row + play.huddle.bystanders()
+  if carrying.held is some(held) and not children.has(held.child) {
+    children + [held.child]
+  } else {
+    children
   }
 }
 
@@ -22,16 +33,14 @@ pub view Pitch() {
   <div class="pitch" id="pitch">
     for place in 0..play.team.row.size { <Spot place={place}/> }
     <Goal/>
-    for child in play.team.row + play.huddle.bystanders() key child {
-      stand = stand_of(child) else continue
-      <Player child={child} stand={stand}/>
-    }
+    for child in everyone() key child { <Player child={child} stand={stand_of(child)}/> }
     if play.phase == :parting { <Arrows/> }
   </div>
 }
 
 view Player(child: Child, stand: Stand) {
   live has_ball = child == play.team.carrier()
+  live held = if carrying.held?.child == child { carrying.held } else { none }
   live name = if @has_ball { "{child.shirt()} with the ball" } else { child.shirt() }
   live whereabouts = match stand.side {
     some(side) => "on the {side.name} pavement"
@@ -41,10 +50,15 @@ view Player(child: Child, stand: Stand) {
   <button
     class="plain player"
     class.carrier={@has_ball}
+    class.newcomer={not play.team.row.has(child)}
+    class.held={@held is not none}
     aria-label="{@name}, {@whereabouts}"
     data-lane={stand.side?.name else "road"}
     style.--column={stand.column}
+    style.--across={@held?.across}
+    style.--down={@held?.down}
     disabled={play.phase is :won | :dusk}
+    on.pointerdown={if play.phase is :parting | :running_on { carrying.begin(child, event) }}
     on.click={play.tap(child)}
   >
     <span class="body"><Figure child={child}/></span>
