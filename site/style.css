@@ -16,6 +16,9 @@
   --shop: max(150px, min(100vw / 6.1, 27vh));
 }
 
+/* In their usual corner, toasts would cover the buttons. */
+.toasts { --toasts-inset: 4rem 1rem auto auto; }
+
 @media (prefers-reduced-motion: reduce) {
   *, ::before, ::after { animation: none !important; transition: none !important; }
 }

@@ -3,6 +3,7 @@ import ./panel/panel { Panel }
 import ./play
 import ./rules/game { cars_before_dusk }
 import ./rules/team { Letter }
+import ./street/celebration { Bunting, Confetti }
 import ./street/crowd { Crowd }
 import ./street/nan { Nan }
 import ./street/road { Road }
@@ -35,10 +36,12 @@ view Page() {
         <Sky cars_passed={play.game.cars_passed()}/>
         <Masthead/>
         <Terrace/>
+        if play.phase == :won { <Bunting/> }
         if play.offered_hint is some(hint) { <Nan hint={hint}/> }
       </div>
       <Road/>
       <Crowd/>
+      if play.phase == :won { <Confetti/> }
     </div>
     <Panel/>
   </main>

@@ -1,11 +1,23 @@
 // What to do next, and the buttons that do it.
 import icons { Icon }
+import widgets/toasts
 import ../play
 import ../rules/words { is_word }
 import ../story/commentary { remark }
+import ../story/report { match_report, words_played }
 import ./advice
 
+action copy_report() {
+  skip if running
+
+  is_copied = await Clipboard.write(match_report(play.fixture, play.game))
+  toasts.show(
+    if is_copied { "The match report is copied." } else { "This browser wouldn't copy it." }
+  )
+}
+
 pub view Panel() {
+  <toasts.ToastList/>
   <section class="panel" aria-label="Your move">
     <div class="task" role="status">
       match play.phase {
@@ -17,7 +29,9 @@ pub view Panel() {
       }
     </div>
     <div class="buttons">
-      if play.phase != :won {
+      if play.phase == :won {
+        <button on.click={copy_report()}><Icon name={icons.copy_icon}/>"Copy report"</button>
+      } else {
         <button on.click={play.toggle_hint()}><Icon name={icons.glasses}/>"Ask Nan"</button>
       }
       <button
@@ -46,7 +60,7 @@ view Won() {
   <h2>
     "Goal! You won in {play.game.cars_passed()} cars, {play.fixture.against_par(play.game.cars_passed())}"
   </h2>
-  <p>{play.game.teams.map(team => team.word()).join(" → ")}</p>
+  <p>{words_played(play.game)}</p>
 }
 
 view Dusk() {

@@ -82,3 +82,17 @@ test "dusk falls after the sixth car, and a take-back can still save the day" {
   play_moves(tab, "NORTH")
   expect heading(tab) == "Goal! You won in 6 cars, 4 over par"
 }
+
+test "a goal gets an inn named after it, and a report to copy" {
+  tab = open_after("^^vvv OTHER v^^^v EARTH")
+  expect tab.texts(css(".gold")) == ["HE & ART", "THE & OR", "THE EARTH"]
+  tab.click("Copy report")
+  expect tab.copied() == """
+    Car Coming Through: Jubilee Street
+    HEART → OTHER → EARTH
+    Won in 2 cars, on par. Now open:
+    HE & ART, PICTURE FRAMERS
+    THE & OR, SOLICITORS
+    THE EARTH, FREE HOUSE
+    """
+}

@@ -20,6 +20,7 @@ pub table Trade | title: Str        | paint: Literal | names: Str {
   clocks        | "CLOCKMAKERS"     | "#393f73"      | "DAY AM LATE ERA AGE TEN"
   locks         | "LOCKSMITHS"      | "#633046"      | "KEY HID SAFE BAR"
   umbrellas     | "UMBRELLA MAKERS" | "#26536b"      | "RAIN WET DAM DEW"
+  inn           | "FREE HOUSE"      | "#7c1f2a"      | ""
 }
 
 pub data Sign { name: Text, trade: Trade }
@@ -28,15 +29,20 @@ fn Trade.suits(self, names: [Text]) -> Bool {
   @names.words().list().any(word => names.any(name => name == word))
 }
 
-// One sign for each parting. The street never gets two of a trade.
+// One sign for each parting, and then an inn that's named after the winning word. The street never
+// gets two of a trade.
 pub fn signs_of(game: Game) -> List<Sign> {
   var signs = List<Sign>()
   for car in 0..game.cars_passed() {
     names = [game.word_on(car, :far), game.word_on(car, :near)]
     name = names.join(" & ")
-    open = Trade.all.filter(trade => signs.all(sign => sign.trade != trade))
+    open = Trade.all.filter(trade => trade != :inn and signs.all(sign => sign.trade != trade))
     by_chance = open[name.bytes.sum(byte => Int(byte)) % open.size]
     signs.push(Sign { name, trade: open.first_where(trade => trade.suits(names)) else by_chance })
+  }
+
+  if game.phase() == :won {
+    signs.push(Sign { name: "THE {game.team().word()}", trade: :inn })
   }
 
   signs

@@ -28,6 +28,8 @@ button:disabled span { filter: saturate(.55); }
 button:enabled { cursor: pointer; touch-action: none; }
 button:enabled span { translate: 0 -5%; }
 
+.cheering button span { --arms: 150deg; filter: none; animation: mexican-wave .5s calc(var(--seat) * -.09s) infinite alternate; }
+
 @media (hover: hover) {
   button:enabled:hover { --arms: 150deg; }
 }
@@ -36,3 +38,5 @@ button:enabled span { translate: 0 -5%; }
 @media (max-width: 760px) {
   .wanted { --seat-width: calc(100vw / 13.6); }
 }
+
+@keyframes mexican-wave { to { translate: 0 -16%; } }

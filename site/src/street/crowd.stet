@@ -9,7 +9,13 @@ const jumpers: [Literal] = ["#3f7f9c", "#4f8558", "#7d639e", "#a8682f", "#55658f
 pub view Crowd() {
   live is_wanted = play.phase == :running_on
 
-  <div class="crowd" class.wanted={@is_wanted} role="group" aria-label="Bystanders">
+  <div
+    class="crowd"
+    class.wanted={@is_wanted}
+    class.cheering={play.phase == :won}
+    role="group"
+    aria-label="Bystanders"
+  >
     for i, letter in alphabet key letter {
       child = play.huddle.bystander(letter)
       // Typing a letter does the same, so Tab passes these by.

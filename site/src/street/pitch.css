@@ -51,6 +51,11 @@ button:focus-visible { outline: 3px solid var(--chalk); border-radius: 12px; }
 .newcomer.held { animation-duration: 0s; }
 .ball { position: absolute; right: -18%; bottom: -3%; width: 46%; animation: keep-up .42s infinite alternate ease-out; }
 
+.saluting { --arms: 125deg; }
+.cheering { --arms: 150deg; }
+.cheering .body { animation: leap .34s calc(var(--column) * -.13s) infinite alternate ease-out; }
+.cheering .ball { animation: shoot .9s forwards ease-out; }
+
 .spot {
   top: calc(var(--child) * .9);
   width: calc(88% / var(--columns));
@@ -110,3 +115,5 @@ button:focus-visible { outline: 3px solid var(--chalk); border-radius: 12px; }
 @keyframes keep-up { to { translate: 0 -28%; rotate: 25deg; } }
 @keyframes beckon { to { translate: 0 50%; } }
 @keyframes run-in { from { transform: translateY(170%); opacity: 0; } }
+@keyframes leap { to { translate: 0 -16%; } }
+@keyframes shoot { to { translate: min(330%, (100vw - 380px) / 5); rotate: 720deg; } }

@@ -30,7 +30,12 @@ fn everyone() -> List<Child> {
 }
 
 pub view Pitch() {
-  <div class="pitch" id="pitch">
+  <div
+    class="pitch"
+    id="pitch"
+    class.cheering={play.phase == :won}
+    class.saluting={play.is_car_passing}
+  >
     for place in 0..play.team.row.size { <Spot place={place}/> }
     <Goal/>
     for child in everyone() key child { <Player child={child} stand={stand_of(child)}/> }

@@ -20,6 +20,7 @@ table wares(trade: Trade) -> icons.Drawing {
   :clocks    => icons.alarm_clock
   :locks     => icons.key_round
   :umbrellas => icons.umbrella
+  :inn       => icons.trophy
 }
 
 pub view Shopfront(sign: Sign?, notice: Str) {

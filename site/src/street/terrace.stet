@@ -75,6 +75,6 @@ view Shop(car: Int, sign: Sign?) {
     aria-label={sign?.wording() else "An empty shop"}
   >
     <Building position={car}/>
-    <Shopfront sign={sign} notice="TO LET"/>
+    <Shopfront sign={sign} notice={if play.phase == :won { "WE WON!" } else { "TO LET" }}/>
   </svg>
 }
