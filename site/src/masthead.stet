@@ -1,20 +1,28 @@
 // The title, the scoreboard and the menu.
 import icons { Icon }
 import ./fixture_list { FixtureList }
+import ./help { Help }
 import ./play
 import ./rules/game { cars_before_dusk }
 
 pub view Masthead() {
   var is_choosing = false
+  var is_reading_help = false
 
   <header>
     <h1>"Car Coming Through"</h1>
     <Scoreboard/>
     <nav>
+      <MenuButton
+        label="How to play"
+        icon={icons.circle_question_mark}
+        on.press={@is_reading_help = true}
+      />
       <MenuButton label="Start again" icon={icons.rotate_ccw} on.press={play.start_again()}/>
       <MenuButton label="Matches" icon={icons.trophy} on.press={@is_choosing = true}/>
     </nav>
   </header>
+  if @is_reading_help { <Help on.close={@is_reading_help = false}/> }
   if @is_choosing { <FixtureList on.close={@is_choosing = false}/> }
 }
 

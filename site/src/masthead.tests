@@ -9,3 +9,13 @@ test "the scoreboard counts down the cars, and back up for a move that's taken b
   tab.click("Take back")
   expect tab.texts(css(".clock")) == ["1 car till dusk"] and tab.count(css(".passed")) == 5
 }
+
+test "keys don't reach the match while the rules are open" {
+  tab = open_after("")
+  tab.click("How to play")
+  expect tab.has_text(css("dialog"), "You have 6 cars before dusk.")
+  tab.press("up")
+  tab.click("Game on")
+  expect tab.is_disabled("Take back")
+  expect tab.is_visible("Get H and the ball to place 5 before dusk")
+}

@@ -58,6 +58,23 @@
   clip-path: polygon(0 0, 55% 0, 100% 100%);
 }
 
+.aim {
+  position: absolute;
+  top: 44%;
+  left: calc(var(--run-up) + var(--pitch) + var(--child) * .55);
+  width: 9.5em;
+  margin: 0;
+  color: #fdfaf0d0;
+  font: 700 calc(var(--child) * .17) / 1.35 var(--font-chalk);
+  text-align: center;
+  translate: 0 -50%;
+  rotate: -4deg;
+}
+
+@media (max-width: 1000px) {
+  .aim { top: auto; bottom: 25.5%; left: 0; width: 100%; font-size: 11px; translate: none; rotate: none; }
+}
+
 @media (max-width: 760px) {
   .shout { top: calc(var(--child) * -.62); }
 }

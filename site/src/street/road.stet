@@ -13,6 +13,11 @@ pub view Road() {
   <div class="road" style.--columns={play.team.row.size}>
     if play.phase is :parting | :running_on { <Car key={(play.fixture, @car)} car={@car}/> }
     <Pitch key={play.fixture}/>
+    if play.phase is :parting | :running_on {
+      <p class="aim">
+        "Get {play.team.carrier().shirt()} and the ball to place {play.team.row.size} before dusk"
+      </p>
+    }
     <Lamp is_on_right={false}/>
     <Lamp is_on_right={true}/>
   </div>
