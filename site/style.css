@@ -12,8 +12,8 @@
   --kit: #c9352d;
 
   /* The whole street is measured by the height of a child and the width of a shop. */
-  --child: clamp(74px, min(13.2vh, 21vw), 170px);
-  --shop: max(150px, min(100vw / 6.1, 27vh));
+  --child: clamp(70px, min(13vh, 46px + 6vw), 170px);
+  --shop: max(150px, min(100vw / 6.1, 26vh));
 }
 
 /* In their usual corner, toasts would cover the buttons. */

@@ -43,3 +43,18 @@ test "Backspace calls back one child, and Escape calls back all of them" {
   tab.press("escape")
   expect shirts(tab, "road") == "HEART" and tab.is_disabled("Take back")
 }
+
+test "the longest word fits a phone, a tablet and a laptop" {
+  (width, height) = each((360, 740), (768, 1024), (1366, 650))
+  tab = open_tab("/")
+  tab.resize(width, height)
+  tab.click("Matches")
+  tab.click(css(".tie strong", text: "EARDRUM"))
+  boxes = tab.bounding_boxes(css(".player"))
+  for place in 1..7 {
+    expect boxes[place].x >= boxes[place - 1].x + boxes[place - 1].width
+  }
+
+  expect boxes[0].x >= 0.0 and boxes[6].x + boxes[6].width <= F64(width)
+  expect not tab.overflows_horizontally(css("html"))
+}

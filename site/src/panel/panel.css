@@ -29,6 +29,8 @@ p { margin: 2px 0 0; color: #574c47; line-height: 1.35; }
 
 .buttons { display: flex; flex-wrap: wrap; gap: 8px; }
 button { min-height: 44px; font-weight: 600; }
+button:not(.primary) { background: #e9dcbc; }
+button:not(.primary):enabled:hover { background: #dfcfa6; }
 .primary { min-width: 9.5rem; }
 .treble { display: flex; align-items: center; gap: 6px; color: #8a5a00; }
 
@@ -44,5 +46,6 @@ q { color: var(--paper); font: italic .98rem / 1.3 var(--font-heading); }
   p { min-height: 2.7em; font-size: .9rem; }
   .buttons, button { flex: 1 1 auto; }
   button { padding-inline: 8px; }
+  button :global(svg) { display: none; }
   .primary { min-width: 8.5rem; }
 }

@@ -4,6 +4,8 @@ import ../rules/game { Game }
 import ../rules/parting { Side, word_on }
 import ../rules/team { Team }
 
+const no_break_space = "\u{a0}"
+
 pub type Hint = part(List<Side>) | run_on(Team, is_everyday: Bool) | go_back(Game)
 
 // She would rather take longer with everyday words than be quick with rare ones.
@@ -50,5 +52,5 @@ fn swap(before: Team, after: Team) -> Text {
 fn outline(team: Team) -> Text {
   List
     .filled_by(team.row.size, i => if i == 0 or i == team.ball { team.row[i].shirt() } else { "_" })
-    .join(" ")
+    .join(no_break_space)
 }

@@ -3,7 +3,7 @@ import ../rules/helpers { played }
 
 fn clue_after(script: Str) -> Text {
   game = played(script)
-  hint_for(game).clue(game.team())
+  hint_for(game).clue(game.team()).replace(no_break_space, " ")
 }
 
 expect clue_after("HEART") == "I can see HER from here, love. Look at who's left."

@@ -2,10 +2,10 @@
 import ../rules/team { Child }
 
 const skins: [Literal] = [
-  "#f6cfae", "#8d5a3b", "#e8b48a", "#fadcc4", "#b97c50", "#6b4229", "#f0c19c",
+  "#f6cfae", "#8d5a3b", "#e8b48a", "#fadcc4", "#b97c50", "#7a4c30", "#f0c19c",
 ]
 
-const hair_colors: [Literal] = ["#3a2518", "#c8622b", "#1e1a1f", "#dcae4f", "#6d4424"]
+const hair_colors: [Literal] = ["#3a2518", "#c8622b", "#1e1a1f", "#dcae4f", "#4d2c16"]
 
 // Each has a path to draw behind the head, and one to draw over it.
 table Haircut | back: Str                | front: Str {

@@ -51,8 +51,8 @@ button:focus-visible { outline: 3px solid var(--chalk); border-radius: 12px; }
 .newcomer.held { animation-duration: 0s; }
 .ball { position: absolute; right: -18%; bottom: -3%; width: 46%; animation: keep-up .42s infinite alternate ease-out; }
 
-.saluting { --arms: 125deg; }
-.cheering { --arms: 150deg; }
+.saluting { --arms: 115deg; }
+.cheering { --arms: 132deg; }
 .cheering .body { animation: leap .34s calc(var(--column) * -.13s) infinite alternate ease-out; }
 .cheering .ball { animation: shoot .9s forwards ease-out; }
 
@@ -104,6 +104,11 @@ button:focus-visible { outline: 3px solid var(--chalk); border-radius: 12px; }
   stroke-linecap: round;
   stroke-linejoin: round;
   transition: scale .15s;
+}
+
+@media (min-width: 1001px) {
+  .goal { translate: -22%; }
+  .goal text { translate: 100px -6px; }
 }
 
 @media (hover: hover) {

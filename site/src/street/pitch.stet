@@ -94,10 +94,10 @@ view Goal() {
     for y in [18, 136] {
       <g transform="translate(72 {y})">
         <path
-          d="M-20 9Q-22 1-12-1Q-9-9 2-7Q13-8 15 0Q23 4 19 10Q8 13 4 10Q-6 15-10 9Z"
+          d="M-5-9Q0-5 5-9L13-7L23 3L17 7L11 1L12 11H-12L-11 1L-18 6L-23 1L-13-7Z"
           fill="#3f9bb5"
         />
-        <path d="M-12 3Q0 8 14 2M-4-5Q1 0 6-5" fill="none" stroke="#f6ead2" stroke-width="2"/>
+        <path d="M-11 1H11M-11 6H11" stroke="#f6ead2" stroke-width="2"/>
       </g>
     }
     <text x="25" y="151">"GOAL"</text>

@@ -34,8 +34,8 @@
 .shout {
   position: absolute;
   z-index: 2;
-  top: calc(var(--child) * -.42);
-  left: max(6px, var(--run-up) - var(--child) * 1.5);
+  top: calc(var(--child) * -.54);
+  right: calc(100% - var(--run-up) + 12px);
   margin: 0;
   padding: .1em .5em;
   border-radius: .6em;
@@ -61,7 +61,7 @@
 .aim {
   position: absolute;
   top: 44%;
-  left: calc(var(--run-up) + var(--pitch) + var(--child) * .55);
+  left: calc(var(--run-up) + var(--pitch) + var(--child) * .6);
   width: 9.5em;
   margin: 0;
   color: #fdfaf0d0;
@@ -73,10 +73,8 @@
 
 @media (max-width: 1000px) {
   .aim { top: auto; bottom: 25.5%; left: 0; width: 100%; font-size: 11px; translate: none; rotate: none; }
-}
-
-@media (max-width: 760px) {
-  .shout { top: calc(var(--child) * -.62); }
+  .road:has(:global(.player[data-lane=near])) .aim { opacity: 0; }
+  .shout { top: calc(var(--child) * -.66); right: auto; left: 6px; }
 }
 
 @keyframes arrive { from { left: 0; } }

@@ -23,14 +23,14 @@ table wares(trade: Trade) -> icons.Drawing {
   :inn       => icons.trophy
 }
 
-pub view Shopfront(sign: Sign?, notice: Str) {
+pub view Shopfront(sign: Sign?, notice: Str, old_paint: Literal) {
   <rect
     class="woodwork"
     x="5"
     y="94"
     width="190"
     height="136"
-    fill={sign?.trade.paint else "#97958a"}
+    fill={sign?.trade.paint else old_paint}
   />
   <path d="M2 92H198V97H2Z" fill="#f0e3c6"/>
   <rect

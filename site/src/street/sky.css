@@ -35,8 +35,8 @@
   animation: drift 240s calc(var(--cloud) * -67s - 50s) infinite linear;
 }
 
-.lamp { position: absolute; z-index: 6; left: 3%; bottom: 5%; width: calc(var(--child) * .42); pointer-events: none; }
-.right { left: auto; right: 9%; }
+.lamp { position: absolute; z-index: 6; left: 1%; bottom: 5%; width: calc(var(--child) * .42); pointer-events: none; }
+.right { left: auto; right: 1%; }
 .lamp svg { position: relative; display: block; }
 .flame { fill: color-mix(in srgb, #ffe27a calc(var(--evening) * 100%), #cfe0e4); transition: fill 3s; }
 

@@ -5,6 +5,7 @@ import ../story/signs { Sign, signs_of }
 import ./shopfront { GoldLeaf, Shopfront }
 
 const bricks: [Literal] = ["#b4614a", "#c98d62", "#a5543f", "#d8b98c", "#b86e50", "#9d5a4a"]
+const old_paints: [Literal] = ["#8fa394", "#a89a8c", "#8d9bab", "#ab9290"]
 
 // Houses carry the terrace to the edges of a wide screen.
 const houses_each_side = 3
@@ -75,6 +76,10 @@ view Shop(car: Int, sign: Sign?) {
     aria-label={sign?.wording() else "An empty shop"}
   >
     <Building position={car}/>
-    <Shopfront sign={sign} notice={if play.phase == :won { "WE WON!" } else { "TO LET" }}/>
+    <Shopfront
+      sign={sign}
+      notice={if play.phase == :won { "WE WON!" } else { "TO LET" }}
+      old_paint={old_paints[car % old_paints.size]}
+    />
   </svg>
 }
