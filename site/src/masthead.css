@@ -17,7 +17,7 @@ h1 {
   outline-offset: -5px;
   background: var(--chalk);
   box-shadow: 0 3px 0 #0003;
-  font: 700 clamp(.7rem, 3.2vw, 1.15rem) / 1.3 var(--font-heading);
+  font: 700 clamp(.6rem, 2.9vw, 1.15rem) / 1.3 var(--font-heading);
   letter-spacing: .03em;
   text-transform: uppercase;
   white-space: nowrap;
@@ -42,4 +42,6 @@ button:hover { background: #fff; }
   header { grid-template-columns: 1fr auto; padding: 8px 8px 0; }
   .scoreboard { grid-area: 2 / 1 / 3 / 3; display: flex; flex-wrap: wrap; justify-content: space-between; padding-inline: 8px; font-size: .74rem; }
   .clock span { margin-right: 1px; }
+  nav { gap: 4px; }
+  button { padding-inline: 8px; }
 }

@@ -4,6 +4,7 @@ import ./fixture_list { FixtureList }
 import ./help { Help }
 import ./play
 import ./rules/game { cars_before_dusk }
+import ./sound
 
 pub view Masthead() {
   var is_choosing = false
@@ -20,6 +21,12 @@ pub view Masthead() {
       />
       <MenuButton label="Start again" icon={icons.rotate_ccw} on.press={play.start_again()}/>
       <MenuButton label="Matches" icon={icons.trophy} on.press={@is_choosing = true}/>
+      <button
+        aria-label={if sound.is_muted { "Turn sound on" } else { "Turn sound off" }}
+        on.click={sound.toggle()}
+      >
+        <Icon name={if sound.is_muted { icons.volume_x } else { icons.volume_2 }}/>
+      </button>
     </nav>
   </header>
   if @is_reading_help { <Help on.close={@is_reading_help = false}/> }

@@ -19,3 +19,10 @@ test "keys don't reach the match while the rules are open" {
   expect tab.is_disabled("Take back")
   expect tab.is_visible("Get H and the ball to place 5 before dusk")
 }
+
+test "the sound stays off after a reload" {
+  tab = open_after("")
+  tab.click("Turn sound off")
+  tab.reload()
+  expect tab.is_visible("Turn sound on")
+}

@@ -7,6 +7,7 @@ import ./rules/game { Game, Move }
 import ./rules/parting { Side, can_part }
 import ./rules/season { Season }
 import ./rules/team { Child, Letter }
+import ./sound
 import ./story/hint { Hint, hint_for }
 
 live saved = storage.slot("season", Season {})
@@ -100,6 +101,7 @@ pub fn confirm() {
   if not @game.play(move) { return }
   settle()
   @is_car_passing = move is :part(_)
+  sound.announce(@phase)
 }
 
 // A move that's half made is taken back before any that has been played.
