@@ -1,10 +1,21 @@
 // The title, the scoreboard and the menu.
 import icons { Icon }
+import widgets/dialog
 import ./fixture_list { FixtureList }
 import ./help { Help }
 import ./play
 import ./rules/game { cars_before_dusk }
 import ./sound
+
+// Unlike a move, this can't be taken back, so it asks first if a match is under way.
+action start_again() {
+  skip if running
+
+  is_under_way = play.game.cars_passed() > 0 and play.phase is :parting | :running_on
+  if not is_under_way or await dialog.confirm("Go back to kick-off?", accept: "Back to kick-off") {
+    play.start_again()
+  }
+}
 
 pub view Masthead() {
   var is_choosing = false
@@ -19,7 +30,7 @@ pub view Masthead() {
         icon={icons.circle_question_mark}
         on.press={@is_reading_help = true}
       />
-      <MenuButton label="Start again" icon={icons.rotate_ccw} on.press={play.start_again()}/>
+      <MenuButton label="Start again" icon={icons.rotate_ccw} on.press={start_again()}/>
       <MenuButton label="Matches" icon={icons.trophy} on.press={@is_choosing = true}/>
       <button
         aria-label={if sound.is_muted { "Turn sound on" } else { "Turn sound off" }}
@@ -29,6 +40,7 @@ pub view Masthead() {
       </button>
     </nav>
   </header>
+  <dialog.ConfirmDialog/>
   if @is_reading_help { <Help on.close={@is_reading_help = false}/> }
   if @is_choosing { <FixtureList on.close={@is_choosing = false}/> }
 }

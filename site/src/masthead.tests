@@ -26,3 +26,13 @@ test "the sound stays off after a reload" {
   tab.reload()
   expect tab.is_visible("Turn sound on")
 }
+
+test "a slip on Start again doesn't lose a match that's under way" {
+  tab = open_after("^^vvv OTHER")
+  tab.click("Start again")
+  tab.click("Cancel")
+  expect tab.texts(css(".gold")) == ["HE & ART"]
+  tab.click("Start again")
+  tab.click("Back to kick-off")
+  expect tab.count(css(".gold")) == 0
+}

@@ -19,7 +19,8 @@ test "a hint doesn't outlive the position that it was for" {
   tab = open_after("^^vvv")
   tab.click("Ask Nan")
   expect tab.is_visible("Show me")
-  tab.click(each("Take back", "Start again"))
+  buttons: List<Text> = each(["Take back"], ["Start again", "Back to kick-off"])
+  for button in buttons { tab.click(button) }
   expect not tab.is_visible("Show me")
 }
 
