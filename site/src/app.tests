@@ -1,5 +1,5 @@
 import test_tabs { css, open_tab }
-import ./steps { advice, jump, part, shirts }
+import ./steps { advice, jump, open_after, part, shirts }
 
 with test_tabs
 
@@ -57,4 +57,9 @@ test "the longest word fits a phone, a tablet and a laptop" {
 
   expect boxes[0].x >= 0.0 and boxes[6].x + boxes[6].width <= F64(width)
   expect not tab.overflows_horizontally(css("html"))
+}
+
+test "clicking about at random never breaks the page" {
+  set_time_limit(120s)
+  open_after(each("", "^^vvv", "^^vvv OTHER ^vvv^")).run_random_steps(40)
 }

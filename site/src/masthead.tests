@@ -1,4 +1,4 @@
-import test_tabs { css }
+import test_tabs { css, open_tab }
 import ./steps { open_after, six_partings }
 
 with test_tabs
@@ -21,7 +21,7 @@ test "keys don't reach the match while the rules are open" {
 }
 
 test "the sound stays off after a reload" {
-  tab = open_after("")
+  tab = open_tab("/")
   tab.click("Turn sound off")
   tab.reload()
   expect tab.is_visible("Turn sound on")

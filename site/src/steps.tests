@@ -37,9 +37,10 @@ pub fn play_moves(tab: BrowserTab, moves: Str) {
   }
 }
 
-// The first match, after these moves.
+// The first match, after these moves. It's muted, since sound needs the slower, real browser.
 pub fn open_after(moves: Str) -> BrowserTab {
   tab = open_tab("/")
+  tab.store(:local, "muted", "true")
   play_moves(tab, moves)
   tab
 }
