@@ -12,8 +12,8 @@
   --kit: #c9352d;
 
   /* The whole street is measured by the height of a child and the width of a shop. */
-  --child: clamp(70px, min(13vh, 46px + 6vw), 170px);
-  --shop: max(150px, min(100vw / 6.1, 26vh));
+  --child: clamp(70px, min(17vh - 34px, 46px + 6vw), 170px);
+  --shop: max(150px, min(100vw / 6.1, 34.5vh - 68px));
 }
 
 /* In their usual corner, toasts would cover the buttons. */

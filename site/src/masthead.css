@@ -34,7 +34,7 @@ nav { display: flex; justify-self: end; gap: 6px; }
 button { min-height: 36px; padding-inline: 10px; background: #fdfaf0e0; box-shadow: 0 2px 0 #0002; color: var(--ink); white-space: nowrap; }
 button:hover { background: #fff; }
 
-@media (max-width: 1240px) {
+@media (max-width: 1270px) {
   .caption { display: none; }
 }
 

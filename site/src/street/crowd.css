@@ -6,6 +6,8 @@
   flex-wrap: wrap;
   justify-content: center;
   background: linear-gradient(#6f9459, #94b56f var(--row), #e2d9c6 0 calc(var(--row) + 4px), #a5543f 0) 0 0 / 100% calc(var(--row) + var(--wall));
+  box-shadow: inset 0 0 0 100vmax rgb(36 24 80 / var(--gloom));
+  transition: box-shadow 3s;
   user-select: none;
 }
 
