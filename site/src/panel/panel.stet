@@ -73,24 +73,27 @@ view Dusk() {
 }
 
 view RunningOnTask() {
-  <h2>"Run back on as " <Letters letters={play.huddle.pattern()}/></h2>
+  <h2>"Run back on as " <Letters letters={play.huddle.pattern()} is_good={play.is_ready}/></h2>
   <p>{advice.for_running_on(play.game, play.huddle)}</p>
 }
 
 view PartingTask() {
+  live far = play.jumps.letters_on(:far)
+  live near = play.jumps.letters_on(:near)
+
   <h2>
     "Split into "
-    <Letters letters={play.jumps.letters_on(:far)}/>
+    <Letters letters={@far} is_good={is_word(@far)}/>
     " & "
-    <Letters letters={play.jumps.letters_on(:near)}/>
+    <Letters letters={@near} is_good={is_word(@near)}/>
   </h2>
   <p>{advice.for_parting(play.jumps)}</p>
 }
 
-view Letters(letters: Str) {
-  <span class="letters" class.is-word={is_word(letters)}>
+view Letters(letters: Str, is_good: Bool) {
+  <span class="letters" class.is-word={is_good}>
     if letters.is_empty() { "?" } else { {letters} }
-    if is_word(letters) { <Icon name={icons.check}/> }
+    if is_good { <Icon name={icons.check}/> }
   </span>
 }
 

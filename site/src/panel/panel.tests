@@ -32,6 +32,7 @@ test "a foul is explained, and can't be played" {
 
   tab = open_after("^^vvv {word}")
   expect advice(tab) == reason and tab.is_disabled("Play on")
+  expect tab.count(css(".is-word")) == 0
 }
 
 test "a fair word says what it does for the ball" {

@@ -5,9 +5,10 @@ import ../rules/parting { can_part }
 import ../rules/team { Team }
 import ./traffic { vehicle }
 
-// The choice goes by a word, so a move that's played again gets the same line.
-fn one_of(lines: [Text], word: Str) -> Text {
-  lines[word.bytes.sum(byte => Int(byte)) % lines.size]
+// The choice goes by a word, so a move that's played again gets the same line. Each turn
+// moves on to the next.
+fn one_of(lines: [Text], word: Str, turn: Int = 0) -> Text {
+  lines[(word.bytes.sum(byte => Int(byte)) + turn) % lines.size]
 }
 
 pub fn remark(fixture: Fixture, game: Game) -> Text {
@@ -46,8 +47,10 @@ fn on_parting(fixture: Fixture, game: Game) -> Text {
       "They open like a theatre curtain, {far} and {near},",
       "Oh, {far}! Oh, {near}! Grown men are weeping at the bus stop,",
       "It's {far}, it's {near}, it's poetry on a kerbstone,",
+      "{far} to the shops, {near} to the wall, a guard of honour,",
     ],
-    "{game.team().word()}{car}",
+    fixture.name,
+    turn: car,
   )
 
   "{opening} and {passer.title} {passer.manner}."

@@ -77,5 +77,6 @@
   .shout { top: calc(var(--child) * -.66); right: auto; left: 6px; }
 }
 
-@keyframes arrive { from { left: 0; } }
+/* If this animated `left`, a car that was waved through as it arrived would skip its drive. */
+@keyframes arrive { from { transform: translateX(-40vw); } }
 @keyframes shout { from { scale: 0; } }

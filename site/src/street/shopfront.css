@@ -18,10 +18,11 @@ text { font-family: var(--font-heading); font-weight: 700; text-anchor: middle; 
 .flourish { fill: none; stroke: #e3b341; stroke-linecap: round; }
 
 .lettering { animation: paint 1.8s .5s backwards linear; }
-.brush { opacity: 0; animation: sweep 1.8s .5s linear, dab .13s 18 alternate; }
+.brush { opacity: 0; animation: sweep 1.8s .5s linear; }
+.brush path { animation: dab .13s 18 alternate; }
 .display { font-size: 28px; animation: stock .8s .3s backwards; }
 
 @keyframes paint { from { clip-path: inset(0 100% 0 0); } to { clip-path: inset(0); } }
-@keyframes sweep { from { opacity: 1; } to { opacity: 1; translate: 172px; } }
+@keyframes sweep { from { opacity: 1; } to { opacity: 1; transform: translateX(172px); } }
 @keyframes dab { to { transform: translateY(-14px); } }
 @keyframes stock { from { opacity: 0; } }
