@@ -19,6 +19,7 @@ fn press_key(event: KeyEvent) {
   match event.key {
     "ArrowUp" if play.phase == :parting => play.jump_next(:far)
     "ArrowDown" if play.phase == :parting => play.jump_next(:near)
+    "Enter" if event.target_is_self => play.confirm()
     "Backspace" => play.recall_last()
     "Escape" => play.clear_draft()
     else => play.type_letter(letter_for(event.key) else return)

@@ -33,3 +33,10 @@ test "a drag that's interrupted leaves the child where they were" {
   tab.cancel_touch()
   expect tab.count(css(".held")) == 0 and shirts(tab, "road") == "HEART"
 }
+
+test "a finger that doesn't move is a tap" {
+  tab = open_after("^^vvv")
+  tab.tap("Bystander O")
+  tab.tap("T, on the near pavement")
+  expect heading(tab) == "Run back on as OT___"
+}

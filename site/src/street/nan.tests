@@ -30,3 +30,12 @@ test "after dusk, Nan winds back to where a goal was still on" {
   tab.click("Take me back")
   expect heading(tab) == "Run back on as _____" and tab.count(css(".gold")) == 6
 }
+
+test "Enter still plays a move that was ready before Nan showed it" {
+  tab = open_after("^^vvv")
+  type_word(tab, "OTHER")
+  tab.click("Ask Nan")
+  tab.click("Show me")
+  tab.press("enter")
+  expect tab.is_visible("Car!")
+}
