@@ -1,4 +1,22 @@
-main { display: flex; flex-direction: column; min-height: 100dvh; background: var(--paper); color: var(--ink); touch-action: manipulation; }
+main {
+  display: flex;
+  flex-direction: column;
+  min-height: 100dvh;
+  background: var(--paper);
+  color: var(--ink);
+  touch-action: manipulation;
+}
 
-.scene, .skyline { position: relative; display: flex; flex: 1; flex-direction: column; justify-content: space-between; }
-.scene { --gloom: calc(var(--evening) * var(--evening) * .45); isolation: isolate; overflow-x: clip; }
+.scene, .skyline {
+  position: relative;
+  display: flex;
+  flex: 1;
+  flex-direction: column;
+  justify-content: space-between;
+}
+
+.scene {
+  --gloom: calc(var(--evening) * var(--evening) * .45);
+  isolation: isolate;
+  overflow-x: clip;
+}

@@ -6,9 +6,25 @@ h3 { display: flex; flex-wrap: wrap; align-items: baseline; gap: 0 10px; margin:
 small { font: .85rem var(--font-sans); color: #574c47; }
 .lifted { display: flex; align-items: center; gap: 5px; margin-left: auto; color: #8a5a00; }
 
-.ties { display: grid; grid-template-columns: repeat(auto-fit, minmax(8rem, 1fr)); gap: 8px; margin-top: 8px; }
+.ties {
+  display: grid;
+  grid-template-columns: repeat(auto-fit, minmax(8rem, 1fr));
+  gap: 8px;
+  margin-top: 8px;
+}
 
-.tie { display: grid; justify-content: center; gap: 2px; padding: 12px 4px; border-radius: 6px; background: #eadfc2; font-size: .8rem; text-align: center; cursor: pointer; }
+.tie {
+  display: grid;
+  justify-content: center;
+  gap: 2px;
+  padding: 12px 4px;
+  border-radius: 6px;
+  background: #eadfc2;
+  font-size: .8rem;
+  text-align: center;
+  cursor: pointer;
+}
+
 .tie:hover { filter: brightness(1.06); }
 .tie[aria-current=true] { box-shadow: 0 0 0 3px var(--kit); }
 strong { font-size: 1.15rem; letter-spacing: .05em; }

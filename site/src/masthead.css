@@ -23,7 +23,16 @@ h1 {
   white-space: nowrap;
 }
 
-.scoreboard { display: grid; justify-items: center; padding: 4px 16px; border-radius: 8px; background: #272130d8; color: var(--chalk); font-size: .88rem; }
+.scoreboard {
+  display: grid;
+  justify-items: center;
+  padding: 4px 16px;
+  border-radius: 8px;
+  background: #272130d8;
+  color: var(--chalk);
+  font-size: .88rem;
+}
+
 p { margin: 0; line-height: 1.45; white-space: nowrap; }
 .clock { display: flex; align-items: center; }
 .clock span { display: flex; margin-right: 3px; color: var(--gold); transition: opacity 1s; }
@@ -31,7 +40,16 @@ p { margin: 0; line-height: 1.45; white-space: nowrap; }
 .passed { opacity: .25; }
 
 nav { display: flex; justify-self: end; gap: 6px; }
-button { min-height: 36px; padding-inline: 10px; background: #fdfaf0e0; box-shadow: 0 2px 0 #0002; color: var(--ink); white-space: nowrap; }
+
+button {
+  min-height: 36px;
+  padding-inline: 10px;
+  background: #fdfaf0e0;
+  box-shadow: 0 2px 0 #0002;
+  color: var(--ink);
+  white-space: nowrap;
+}
+
 button:hover { background: #fff; }
 
 @media (max-width: 1270px) {
@@ -40,7 +58,16 @@ button:hover { background: #fff; }
 
 @media (max-width: 915px) {
   header { grid-template-columns: 1fr auto; padding: 8px 8px 0; }
-  .scoreboard { grid-area: 2 / 1 / 3 / 3; display: flex; flex-wrap: wrap; justify-content: space-between; padding-inline: 8px; font-size: .74rem; }
+
+  .scoreboard {
+    grid-area: 2 / 1 / 3 / 3;
+    display: flex;
+    flex-wrap: wrap;
+    justify-content: space-between;
+    padding-inline: 8px;
+    font-size: .74rem;
+  }
+
   .clock span { margin-right: 1px; }
   nav { gap: 4px; }
   button { padding-inline: 8px; }

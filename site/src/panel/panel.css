@@ -34,7 +34,17 @@ button:not(.primary):enabled:hover { background: #dfcfa6; }
 .primary { min-width: 9.5rem; }
 .treble { display: flex; align-items: center; gap: 6px; color: #8a5a00; }
 
-aside { display: flex; align-items: center; justify-content: center; gap: 10px; min-height: 42px; padding: 6px 16px; background: var(--ink); color: var(--gold); }
+aside {
+  display: flex;
+  align-items: center;
+  justify-content: center;
+  gap: 10px;
+  min-height: 42px;
+  padding: 6px 16px;
+  background: var(--ink);
+  color: var(--gold);
+}
+
 aside :global(svg) { flex: none; }
 q { color: var(--paper); font: italic .98rem / 1.3 var(--font-heading); }
 

@@ -1,8 +1,30 @@
-.bunting { position: absolute; bottom: calc(var(--shop) * .68); width: 100%; min-width: 915px; height: calc(var(--shop) * .3); pointer-events: none; animation: hang .7s ease-out; }
+.bunting {
+  position: absolute;
+  bottom: calc(var(--shop) * .68);
+  width: 100%;
+  min-width: 915px;
+  height: calc(var(--shop) * .3);
+  pointer-events: none;
+  animation: hang .7s ease-out;
+}
 
-.confetti { position: absolute; z-index: 9; inset: 0; display: grid; place-items: start center; overflow: hidden; pointer-events: none; }
+.confetti {
+  position: absolute;
+  z-index: 9;
+  inset: 0;
+  display: grid;
+  place-items: start center;
+  overflow: hidden;
+  pointer-events: none;
+}
 
-i { position: absolute; top: -20px; width: 8px; height: 13px; animation: fall calc(2.4s + var(--lateness) * .05s) calc(var(--lateness) * .09s) ease-in; }
+i {
+  position: absolute;
+  top: -20px;
+  width: 8px;
+  height: 13px;
+  animation: fall calc(2.4s + var(--lateness) * .05s) calc(var(--lateness) * .09s) ease-in;
+}
 
 strong {
   margin-top: .35em;

@@ -25,12 +25,22 @@ button {
   clip-path: inset(-50% -50% 0);
 }
 
-span { position: absolute; inset: 14% 2% auto; pointer-events: none; transition: translate .25s, filter .4s; }
+span {
+  position: absolute;
+  inset: 14% 2% auto;
+  pointer-events: none;
+  transition: translate .25s, filter .4s;
+}
+
 button:disabled span { filter: saturate(.55); }
 button:enabled { cursor: pointer; touch-action: none; }
 button:enabled span { translate: 0 -5%; }
 
-.cheering button span { --arms: 150deg; filter: none; animation: mexican-wave .5s calc(var(--seat) * -.09s) infinite alternate; }
+.cheering button span {
+  --arms: 150deg;
+  filter: none;
+  animation: mexican-wave .5s calc(var(--seat) * -.09s) infinite alternate;
+}
 
 @media (hover: hover) {
   button:enabled:hover { --arms: 150deg; }

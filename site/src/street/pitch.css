@@ -45,11 +45,24 @@ button:focus-visible { outline: 3px solid var(--chalk); border-radius: 12px; }
   background: #0004;
 }
 
-.body { position: relative; display: block; animation: fidget 1.3s calc(var(--column) * -.37s) infinite alternate ease-in-out; transform-origin: bottom; }
+.body {
+  position: relative;
+  display: block;
+  animation: fidget 1.3s calc(var(--column) * -.37s) infinite alternate ease-in-out;
+  transform-origin: bottom;
+}
+
 .carrier { --shirt: var(--gold); --letter: var(--ink); }
 .newcomer { --shirt: #3f7f9c; animation: run-in .35s ease-out; }
 .newcomer.held { animation-duration: 0s; }
-.ball { position: absolute; right: -18%; bottom: -3%; width: 46%; animation: keep-up .42s infinite alternate ease-out; }
+
+.ball {
+  position: absolute;
+  right: -18%;
+  bottom: -3%;
+  width: 46%;
+  animation: keep-up .42s infinite alternate ease-out;
+}
 
 .saluting { --arms: 115deg; }
 .cheering { --arms: 132deg; }
@@ -86,11 +99,26 @@ button:focus-visible { outline: 3px solid var(--chalk); border-radius: 12px; }
   animation: beckon .6s infinite alternate ease-in-out;
 }
 
-.goal { top: calc(var(--child) * .46); width: calc(var(--child) * .9); max-width: calc(110% / var(--columns)); height: calc(var(--child) * 1.6); pointer-events: none; overflow: visible; }
+.goal {
+  top: calc(var(--child) * .46);
+  width: calc(var(--child) * .9);
+  max-width: calc(110% / var(--columns));
+  height: calc(var(--child) * 1.6);
+  pointer-events: none;
+  overflow: visible;
+}
+
 .goal-line { stroke: #fdfaf0b0; stroke-width: 2.5; stroke-dasharray: 14 3 6 2; }
 .goal text { font: 700 15px var(--font-chalk); fill: var(--chalk); text-anchor: middle; }
 
-.arrow { display: grid; justify-items: center; width: calc(100% / var(--columns)); height: var(--child); z-index: 2; }
+.arrow {
+  display: grid;
+  justify-items: center;
+  width: calc(100% / var(--columns));
+  height: var(--child);
+  z-index: 2;
+}
+
 .arrow[data-lane=far] { top: calc(var(--child) * -.66); align-items: end; }
 .arrow[data-lane=near] { top: calc(var(--child) * 1.62); align-items: start; rotate: 180deg; }
 

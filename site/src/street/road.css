@@ -26,7 +26,12 @@
 }
 
 .car[data-progress=waiting] { left: calc(var(--run-up) * .9); animation: arrive 1.3s ease-out; }
-.car[data-progress=passing] { left: calc(100% + var(--child) * 3); transition: left 3.4s cubic-bezier(.35, .1, .8, .8); --wheels: running; }
+
+.car[data-progress=passing] {
+  left: calc(100% + var(--child) * 3);
+  transition: left 3.4s cubic-bezier(.35, .1, .8, .8);
+  --wheels: running;
+}
 
 /* If the children run on early, the car puts its foot down. */
 .car[data-progress=gone] { left: calc(100% + var(--child) * 4); transition: left .3s; }
@@ -72,7 +77,16 @@
 }
 
 @media (max-width: 1000px) {
-  .aim { top: auto; bottom: 25.5%; left: 0; width: 100%; font-size: 11px; translate: none; rotate: none; }
+  .aim {
+    top: auto;
+    bottom: 25.5%;
+    left: 0;
+    width: 100%;
+    font-size: 11px;
+    translate: none;
+    rotate: none;
+  }
+
   .road:has(:global(.player[data-lane=near])) .aim { opacity: 0; }
   .shout { top: calc(var(--child) * -.66); right: auto; left: 6px; }
 }

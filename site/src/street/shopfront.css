@@ -6,7 +6,15 @@ text { font-family: var(--font-heading); font-weight: 700; text-anchor: middle; 
 .fascia { fill: #00000048; stroke: #ffffff30; }
 .gilded { stroke: #e3b341; }
 .panels { fill: none; stroke: #00000048; stroke-width: 2; }
-.whitewash { fill: none; stroke: #ffffff50; stroke-width: 13; stroke-linecap: round; stroke-linejoin: round; }
+
+.whitewash {
+  fill: none;
+  stroke: #ffffff50;
+  stroke-width: 13;
+  stroke-linecap: round;
+  stroke-linejoin: round;
+}
+
 .gloom { fill: #241850; opacity: var(--gloom); transition: opacity 3s; }
 .notice { font-size: 10px; fill: #8b3a30; }
 

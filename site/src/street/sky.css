@@ -3,7 +3,11 @@
 .sky { overflow: hidden; transition: background-color 3s, color 3s; }
 
 /* A gradient can't fade from one color to another, but a masked color can. */
-.sky::before { content: ""; background: currentColor; mask-image: linear-gradient(transparent, #000 calc(100% - var(--shop))); }
+.sky::before {
+  content: "";
+  background: currentColor;
+  mask-image: linear-gradient(transparent, #000 calc(100% - var(--shop)));
+}
 
 .stars {
   background:
@@ -35,10 +39,22 @@
   animation: drift 240s calc(var(--cloud) * -67s - 50s) infinite linear;
 }
 
-.lamp { position: absolute; z-index: 6; left: 1%; bottom: 5%; width: calc(var(--child) * .42); pointer-events: none; }
+.lamp {
+  position: absolute;
+  z-index: 6;
+  left: 1%;
+  bottom: 5%;
+  width: calc(var(--child) * .42);
+  pointer-events: none;
+}
+
 .right { left: auto; right: 1%; }
 .lamp svg { position: relative; display: block; }
-.flame { fill: color-mix(in srgb, #ffe27a calc(var(--evening) * 100%), #cfe0e4); transition: fill 3s; }
+
+.flame {
+  fill: color-mix(in srgb, #ffe27a calc(var(--evening) * 100%), #cfe0e4);
+  transition: fill 3s;
+}
 
 .lamp::before {
   content: "";

@@ -6,11 +6,20 @@
 .gloom { fill: #241850; opacity: var(--gloom); transition: opacity 3s; }
 
 /* The lights come on upstairs after the fourth car. */
-.glass { fill: color-mix(in srgb, #ffd873 clamp(0%, var(--evening) * 600% - 300%, 100%), #46607a); transition: fill 3s; }
+.glass {
+  fill: color-mix(in srgb, #ffd873 clamp(0%, var(--evening) * 600% - 300%, 100%), #46607a);
+  transition: fill 3s;
+}
 
 /* Once the shops no longer fit, they scroll sideways. */
 @media (max-width: 915px) {
-  .terrace { justify-content: start; overflow-x: auto; scrollbar-width: none; scroll-behavior: smooth; }
+  .terrace {
+    justify-content: start;
+    overflow-x: auto;
+    scrollbar-width: none;
+    scroll-behavior: smooth;
+  }
+
   .shop { width: var(--narrow-shop); }
   .house { display: none; }
 }
