@@ -81,7 +81,7 @@
     top: auto;
     bottom: 25.5%;
     left: 0;
-    width: 100%;
+    width: calc(100% - var(--child));
     font-size: 11px;
     translate: none;
     rotate: none;
