@@ -28,13 +28,18 @@ pub type Game { pub readonly teams: List<Team>, pub readonly partings: List<List
     @teams[i].carrier() == @teams[0].row[0] and @teams[i].ball <= 2 * i
   }
 
-pub fn Game.new(word: Str) -> Game { Game { teams: [Team(word)], partings: [] } }
+pub fn Game.new(word: Str) -> Game {
+  claim result.teams == [Team(word)] and result.partings.is_empty()
+
+  Game { teams: [Team(word)], partings: [] }
+}
 
 pub fn Game.team(self) -> read Team { @teams[@teams.size - 1] }
 
 pub fn Game.cars_passed(self) -> Int { @partings.size }
 
 pub fn Game.phase(self) -> Phase {
+  claim (result == :running_on) == (@partings.size == @teams.size)
   claim (result == :won) == (@team().ball == @team().row.size - 1)
   claim (result == :dusk) == (@teams.size == 7 and not @team().has_scored())
 
@@ -73,7 +78,29 @@ pub fn Game.run_on(edit self, row: [Child]) -> Bool {
   true
 }
 
+// It's this kind of move's turn, and the move keeps the rules.
+pub spec fn Game.is_legal(self, move: Move) -> Bool {
+  match move {
+    :part(sides) => @phase() == :parting and is_parting(@team().row, sides)
+    :run_on(row) => @phase() == :running_on
+      and any ball in 0..row.size { can_follow(@team(), Team { row, ball }) }
+  }
+}
+
+// This is the match before, with that move added and nothing else changed.
+pub spec fn Game.is_after(self, before: Game, move: Move) -> Bool {
+  match move {
+    :part(sides) => @teams == before.teams and @partings == before.partings + [sides]
+    :run_on(row) =>
+      @teams == before.teams + [@team()] and @team().row == row and @partings == before.partings
+  }
+}
+
+// Returns false if the move is refused.
 pub fn Game.play(edit self, move: Move) -> Bool {
+  claim result == (old self).is_legal(move)
+  claim if result { @is_after(old self, move) } else { identical(self, old self) }
+
   match move {
     :part(sides) => @part(sides)
     :run_on(row) => @run_on(row)
@@ -81,6 +108,8 @@ pub fn Game.play(edit self, move: Move) -> Bool {
 }
 
 pub fn Game.allows(self, move: Move) -> Bool {
+  claim result == @is_legal(move)
+
   var trial = copy self
   trial.play(move)
 }

@@ -24,6 +24,9 @@ pub fn on_side(row: [Child], sides: [Side], side: Side) -> List<Child> {
 pub fn word_on(row: [Child], sides: [Side], side: Side) -> Text { spell(on_side(row, sides, side)) }
 
 pub fn is_parting(row: [Child], sides: [Side]) -> Bool {
+  claim result
+    == (sides.size == row.size and every side: Side { is_word(spell(on_side(row, sides, side))) })
+
   sides.size == row.size
     and is_word(word_on(row, sides, :far))
     and is_word(word_on(row, sides, :near))

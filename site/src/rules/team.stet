@@ -14,9 +14,18 @@ pub const alphabet = letters_of("ABCDEFGHIJKLMNOPQRSTUVWXYZ")
 
 pub fn letters_of(word: Str) -> List<Letter> { word.bytes.filter_map(byte => Letter.of(byte)) }
 
-pub fn Child.shirt(self) -> Text { "{Char(@letter)}" }
+pub fn Child.shirt(self) -> Text {
+  claim result.bytes == [@letter]
 
-pub fn spell(row: [Child]) -> Text { row.map(child => child.shirt()).join("") }
+  "{Char(@letter)}"
+}
+
+pub fn spell(row: [Child]) -> Text {
+  claim result.size == row.size
+  claim every place, child in row { result[place] == child.letter }
+
+  row.map(child => child.shirt()).join("")
+}
 
 // Someone who wears this letter, and isn't one of the others.
 pub fn newcomer(letter: Letter, others: [Child]) -> Child {
@@ -30,6 +39,7 @@ pub fn newcomer(letter: Letter, others: [Child]) -> Child {
 // A team that spells the word, with the ball at its front.
 pub fn Team.new(word: Str) -> Team {
   claim result.ball == 0
+  claim result.row.map(child => child.letter) == letters_of(word)
 
   var row = List<Child>()
   for letter in letters_of(word) { row.push(newcomer(letter, row)) }
