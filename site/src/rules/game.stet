@@ -137,8 +137,14 @@ fn played_and_taken_back(take game: Game, move: Move) -> Game {
 }
 
 pub fn Game.moves(self) -> List<Move> {
+  claim result.size == @partings.size + @teams.size - 1
+  claim every car, sides in @partings { result[2 * car] == :part(sides) }
+  claim every car in 1..@teams.size { result[2 * car - 1] == :run_on(@teams[car].row) }
+
   var moves = List<Move>()
   for car, sides in @partings {
+    invariant moves.size == car + min(car, @teams.size - 1)
+
     moves.push(:part(sides))
     if @teams.get(car + 1) is some(team) { moves.push(:run_on(team.row)) }
   }

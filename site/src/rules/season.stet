@@ -31,6 +31,23 @@ pub fn Season.next_to_win(self, after: Fixture) -> Fixture? {
 }
 
 pub fn Season.record(edit self, fixture: Fixture, game: Game) {
+  spec is_goal = game.team().ball == game.team().row.size - 1
+  spec cars = game.partings.size
+  claim @latest_fixture() == fixture
+  claim @records.get(fixture.name)?.moves == game.moves()
+
+  // A goal always makes a win, and nothing else does.
+  claim if is_goal {
+    @best(fixture) == min(cars, (old self).best(fixture) else cars)
+  }
+
+  claim if not is_goal { @best(fixture) == (old self).best(fixture) }
+
+  // Every other match keeps its moves and its result.
+  claim every name: Text {
+    name == fixture.name or @records.get(name) == (old @records).get(name)
+  }
+
   // A win is never forgotten, or replaced by a slower one.
   claim every other: Fixture {
     if (old self).best(other) is some(before) { @best(other) is some(after) and after <= before }

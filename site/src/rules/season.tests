@@ -1,3 +1,5 @@
+import ./helpers { played }
+
 fn having_won(fixtures: [Fixture]) -> Season {
   Season { records: Map.of(fixtures, fixture => (Text(fixture.name), Record { best: 5 })) }
 }
@@ -6,3 +8,12 @@ expect having_won([:heart, :groan]).next_to_win(:heart) == :meant
 expect having_won([:heart, :eardrum]).next_to_win(:eardrum) == :groan
 expect having_won(Fixture.all).next_to_win(:heart) is none
 expect Cup.all.map(cup => having_won(Fixture.all[..11]).has_won(cup)) == [true, false, false]
+
+test "a match that ends at dusk isn't a win, and a goal after the last car is" {
+  six_cars = "HEART HE+ART OTHER OR+THE THERE THE+RE OTHER OR+THE THERE THE+RE OTHER OR+THE"
+  var season = Season {}
+  season.record(:heart, played("{six_cars} HEART"))
+  expect season.game(:heart).phase() == :dusk and season.best(:heart) is none
+  season.record(:heart, played("{six_cars} EARTH"))
+  expect season.best(:heart) == 6
+}
