@@ -4,6 +4,8 @@ import ./lineup { can_follow, line_up }
 import ./parting { Side, is_parting, word_on }
 import ./team { Child, Team }
 
+part proofs/game
+
 pub const cars_before_dusk = 6
 
 pub type Phase = parting | running_on | won | dusk
@@ -154,10 +156,22 @@ pub fn Game.moves(self) -> List<Move> {
 
 // Plays the moves from kick-off, as far as the rules allow them.
 pub fn replay(word: Str, moves: [Move]) -> Game {
+  claim result.teams[0] == Team(word) and result.moves().is_prefix_of(moves)
+  claim if moves.get(result.moves().size) is some(refused) { not result.is_legal(refused) }
+
   var game = Game(word)
-  for move in moves {
+  for played, move in moves {
+    invariant game.teams[0] == Team(word) and game.moves() == moves[..played]
+
     if not game.play(move) { break }
   }
 
   game
+}
+
+pub proof fn a_match_is_rebuilt_from_its_moves(game: Game, word: Str) {
+  require game.teams[0] == Team(word)
+  claim if replay(word, game.moves()) returns again { again == game }
+
+  if replay(word, game.moves()) returns again { a_replay_goes_all_the_way(game, again) }
 }

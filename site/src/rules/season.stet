@@ -2,7 +2,8 @@
 // when it's opened.
 import json { Json }
 import ./fixtures { Cup, Fixture }
-import ./game { Game, Move, replay }
+import ./game { Game, Move, a_match_is_rebuilt_from_its_moves, replay }
+import ./team { Team }
 
 // `best` is the fewest cars that the match has ever been won in.
 pub data Record { moves: List<Move> = [], best: Int? = none }
@@ -59,4 +60,16 @@ pub fn Season.record(edit self, fixture: Fixture, game: Game) {
   if game.phase() == :won {
     record.best = min(game.cars_passed(), record.best else game.cars_passed())
   }
+}
+
+pub proof fn a_match_comes_back_as_it_was_left(season: Season, fixture: Fixture, game: Game) {
+  require game.teams[0] == Team(fixture.kick_off())
+  claim if recorded_and_reopened(season, fixture, game) returns again { again == game }
+
+  a_match_is_rebuilt_from_its_moves(game, fixture.kick_off())
+}
+
+fn recorded_and_reopened(take season: Season, fixture: Fixture, game: Game) -> Game {
+  season.record(fixture, game)
+  season.game(season.latest_fixture())
 }
