@@ -1,5 +1,6 @@
 // What gets painted on the shops.
 import ../rules/game { Game }
+import ../rules/parting { word_on }
 
 // A firm goes into the trade that one of its names suggests, if it can.
 pub table Trade | title: Str        | paint: Literal | names: Str {
@@ -29,13 +30,35 @@ fn Trade.suits(self, names: [Text]) -> Bool {
   @names.words().list().any(word => names.any(name => name == word))
 }
 
+spec fn is_painted(game: Game, car: Int, sign: Sign) -> Bool {
+  require 0 <= car < game.partings.size
+
+  (row, sides) = (game.teams[car].row, game.partings[car])
+  sign.name == "{word_on(row, sides, :far)} & {word_on(row, sides, :near)}"
+}
+
 // One sign for each parting, and then an inn that's named after the winning word. The street never
 // gets two of a trade.
 pub fn signs_of(game: Game) -> List<Sign> {
+  spec is_goal = game.team().ball == game.team().row.size - 1
+  claim result.size == game.partings.size + Int(is_goal)
+  claim every car in 0..game.partings.size { is_painted(game, car, result[car]) }
+  claim if is_goal {
+    result[game.partings.size].name == "THE {game.team().word()}"
+  }
+
+  claim every later in 0..result.size {
+    every earlier in 0..later { result[earlier].trade != result[later].trade }
+  }
+
   var signs = List<Sign>()
   for car in 0..game.cars_passed() {
+    invariant signs.size == car
+      and every earlier in 0..car { is_painted(game, earlier, signs[earlier]) }
+
     names = [game.word_on(car, :far), game.word_on(car, :near)]
     name = names.join(" & ")
+    prove name == "{names[0]} & {names[1]}"
     open = Trade.all.filter(trade => trade != :inn and signs.all(sign => sign.trade != trade))
     by_chance = open[name.bytes.sum(byte => Int(byte)) % open.size]
     signs.push(Sign { name, trade: open.first_where(trade => trade.suits(names)) else by_chance })
