@@ -3,6 +3,8 @@ import json { Json }
 import ./team { Child, spell }
 import ./words { Vocabulary, is_word }
 
+part proofs/parting
+
 // The far pavement is the one with the shops.
 pub type Side = far | near
 Side is Json
@@ -39,15 +41,57 @@ pub proof fn nobody_is_left_in_the_road(row: [Child], sides: [Side]) {
   }
 }
 
+pub spec fn is_parting_in(row: [Child], sides: [Side], vocabulary: Vocabulary) -> Bool {
+  sides.size == row.size
+    and vocabulary.has(word_on(row, sides, :far))
+    and vocabulary.has(word_on(row, sides, :near))
+}
+
+// Every way for this many children to jump, with the first taking the far pavement.
+fn ways_to_jump(children: Int) -> List<List<Side>> {
+  require children >= 1
+  claim every sides: List<Side> {
+    result.has(sides) == (sides.size == children and sides[0] == :far)
+  }
+
+  if children == 1 { return [[:far]] }
+  shorter = ways_to_jump(children - 1)
+  longer = shorter.flat_map(sides => Side.all.map(side => sides + [side]))
+  prove every sides: List<Side> {
+    if sides.size == children and sides[0] == :far { longer.has(sides) }
+  } by {
+    prove shorter.has(sides[..children - 1])
+    prove sides == sides[..children - 1] + [sides[children - 1]]
+  }
+
+  longer
+}
+
 // Every way to part the row into two words. Swapping the pavements makes nothing new, so the first
 // child always takes the far one.
 pub fn partings(row: [Child], vocabulary: Vocabulary) -> List<List<Side>> {
-  var choices: List<List<Side>> = [[:far]]
-  for _ in 1..row.size {
-    choices = choices.flat_map(sides => Side.all.map(side => sides + [side]))
+  claim every sides in result { is_parting_in(row, sides, vocabulary) }
+  claim every sides: List<Side> {
+    if is_parting_in(row, sides, vocabulary) { not result.is_empty() }
   }
 
-  choices.filter(sides => Side.all.all(side => vocabulary.has(word_on(row, sides, side))))
+  found = ways_to_jump(row.size)
+    .filter(sides => Side.all.all(side => vocabulary.has(word_on(row, sides, side))))
+  prove every sides: List<Side> {
+    if is_parting_in(row, sides, vocabulary) and sides[0] == :far { found.has(sides) }
+  }
+
+  prove every sides: List<Side> {
+    if is_parting_in(row, sides, vocabulary) and sides[0] == :near { not found.is_empty() }
+  } by {
+    swapping_pavements_swaps_the_words(row, sides, swapped(sides))
+  }
+
+  found
 }
 
-pub fn can_part(row: [Child]) -> Bool { not partings(row, :generous).is_empty() }
+pub fn can_part(row: [Child]) -> Bool {
+  claim result == any sides: List<Side> { is_parting(row, sides) }
+
+  not partings(row, :generous).is_empty()
+}
