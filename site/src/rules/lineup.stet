@@ -1,6 +1,8 @@
 // How a team runs back on, once the car has gone.
-import ./team { Child, Team, letters_of, newcomer, spell }
+import ./team { Child, Letter, Team, a_word_has_its_rows_letters, letters_of, newcomer, spell }
 import ./words { is_word }
+
+part proofs/lineup
 
 // The most places that the ball can move for one car.
 pub const reach = 2
@@ -49,13 +51,39 @@ pub fn line_up(before: Team, row: [Child]) -> Team fails Foul {
   Team { row, ball }
 }
 
+// Nobody in the team who wears this letter is left out of the row, apart from the ball's child.
+spec fn is_used_up(team: Team, row: [Child], letter: Letter) -> Bool {
+  every player in team.row {
+    player.letter != letter or player == team.carrier() or row.has(player)
+  }
+}
+
 // Finds children to spell the word, with the ball at the given place. It calls on a bystander only
 // when the team has nobody left with the letter. Whether the row may run on is for `line_up` to
 // say.
 pub fn cast(team: Team, word: Str, ball: Int) -> List<Child> {
+  claim result.map(child => child.letter) == letters_of(word)
+  claim not has_repeat(result)
+  claim if result.get(ball)?.letter == team.carrier().letter { result[ball] == team.carrier() }
+  claim every child in result {
+    team.row.has(child) or is_used_up(team, result, child.letter)
+  }
+
   carrier = team.carrier()
   var row = List<Child>()
   for place, letter in letters_of(word) {
+    invariant row.size == place
+    invariant every i in 0..place { row[i].letter == letters_of(word)[i] }
+    invariant every i in 0..place {
+      (row[i] == carrier) == (i == ball and row[i].letter == carrier.letter)
+    }
+
+    invariant every later in 0..place {
+      every earlier in 0..later { row[earlier] != row[later] }
+    }
+
+    invariant every child in row { team.row.has(child) or is_used_up(team, row, child.letter) }
+
     if place == ball and letter == carrier.letter {
       row.push(carrier)
     } else {
@@ -65,4 +93,19 @@ pub fn cast(team: Team, word: Str, ball: Int) -> List<Child> {
   }
 
   row
+}
+
+pub proof fn a_cast_is_fair_if_any_row_is(team: Team, fair: Team) {
+  require can_follow(team, fair)
+  claim if cast(team, fair.word(), fair.ball) returns row {
+    row.size == fair.row.size and can_follow(team, Team { row, ball: fair.ball })
+  }
+
+  a_word_has_its_rows_letters(fair.row)
+  if cast(team, fair.word(), fair.ball) returns row {
+    prove row.size == fair.row.size
+    prove every i in 0..row.size { row[i].letter == fair.row[i].letter }
+    prove spell(row) == fair.word()
+    no_row_has_fewer_bystanders(team, row, fair.row)
+  }
 }

@@ -12,7 +12,13 @@ pub data Team { row: List<Child>, ball: Int } where 0 <= ball < row.size
 
 pub const alphabet = letters_of("ABCDEFGHIJKLMNOPQRSTUVWXYZ")
 
-pub fn letters_of(word: Str) -> List<Letter> { word.bytes.filter_map(byte => Letter.of(byte)) }
+pub fn letters_of(word: Str) -> List<Letter> {
+  claim if word.bytes.all(byte => 'A' <= byte <= 'Z') {
+    result.size == word.size and every i in 0..word.size { result[i] == word[i] }
+  }
+
+  word.bytes.filter_map(byte => Letter.of(byte))
+}
 
 pub fn Child.shirt(self) -> Text {
   claim result.bytes == [@letter]
@@ -25,6 +31,10 @@ pub fn spell(row: [Child]) -> Text {
   claim every place, child in row { result[place] == child.letter }
 
   row.map(child => child.shirt()).join("")
+}
+
+pub proof fn a_word_has_its_rows_letters(row: [Child]) {
+  claim letters_of(spell(row)) == row.map(child => child.letter)
 }
 
 // Someone who wears this letter, and isn't one of the others.
