@@ -1,6 +1,6 @@
 // A new word that's still being put together. It may break any rule until it's played.
-import ../rules/lineup { cast, line_up }
-import ../rules/team { Child, Letter, Team, newcomer, spell }
+import ../rules/lineup { a_cast_is_fair_if_any_row_is, can_follow, cast, line_up }
+import ../rules/team { Child, Letter, Team, a_word_has_its_rows_letters, newcomer, spell }
 
 pub type Huddle {
   team: Team,
@@ -8,6 +8,8 @@ pub type Huddle {
   // An empty spot that the player has picked for the next child.
   chosen: Int? = none,
 }
+  claim @spots.size == @team.row.size
+  claim if @chosen is some(place) { 0 <= place < @spots.size and @spots[place] is none }
 
 pub fn Huddle.new(team: Team) -> Huddle { Huddle { team, spots: List.filled(team.row.size, none) } }
 
@@ -23,6 +25,11 @@ pub fn Huddle.place_of(self, child: Child) -> Int? { @spots.find_where(spot => s
 
 // Where the next child will run to.
 pub fn Huddle.cursor(self) -> Int? {
+  claim match result {
+    some(place) => 0 <= place < @spots.size and @spots[place] is none
+    none => every spot in @spots { spot is not none }
+  }
+
   if @chosen is none { @spots.find_where(spot => spot is none) } else { @chosen }
 }
 
@@ -31,6 +38,11 @@ pub fn Huddle.pattern(self) -> Text { @spots.map(spot => spot?.shirt() else "_")
 
 // The row, once every spot is taken.
 pub fn Huddle.finished(self) -> List<Child>? {
+  claim (result is none) == any spot in @spots { spot is none }
+  claim if result is some(row) {
+    row.size == @spots.size and every i, child in row { @spots[i] == child }
+  }
+
   if @spots.any(spot => spot is none) { none } else { @children() }
 }
 
@@ -58,12 +70,36 @@ pub fn Huddle.recall_last(edit self) {
   @chosen = none
 }
 
+// The letter has gone where the cursor was, and every other letter has stayed where it was.
+spec fn Huddle.has_gained(self, letter: Letter, before: Huddle) -> Bool {
+  @team == before.team and every place, spot in @spots {
+    spot?.letter
+      == if before.cursor() == place { some(letter) } else { before.spots[place]?.letter }
+  }
+}
+
+// A finished word is only refused if no fair row spells it.
+spec fn Huddle.is_fair_if_it_can_be(self) -> Bool {
+  row = @finished() else return true
+  every other: Team {
+    if can_follow(@team, other) and other.word() == spell(row) {
+      any ball in 0..row.size { can_follow(@team, Team { row, ball }) }
+    }
+  }
+}
+
 pub fn Huddle.add(edit self, child: Child) {
+  claim if old @place_of(child) is none { @has_gained(child.letter, old self) }
+  claim if old @cursor() is not none { @is_fair_if_it_can_be() }
+
   @put(child, @cursor() else return)
   if @finished() is some(row) and not @is_fair(row) { @recast() }
 }
 
 pub fn Huddle.type_letter(edit self, letter: Letter) {
+  claim @has_gained(letter, old self)
+  claim if old @cursor() is not none { @is_fair_if_it_can_be() }
+
   place = @cursor() else return
   waiting = @team.row.first_where(child => child.letter == letter and @place_of(child) is none)
   @put(waiting else @bystander(letter), place)
@@ -71,6 +107,8 @@ pub fn Huddle.type_letter(edit self, letter: Letter) {
 }
 
 fn Huddle.is_fair(self, row: [Child]) -> Bool {
+  claim result == any ball in 0..row.size { can_follow(@team, Team { row, ball }) }
+
   _ = line_up(@team, row) catch _ { return false }
   true
 }
@@ -78,7 +116,22 @@ fn Huddle.is_fair(self, row: [Child]) -> Bool {
 // A word doesn't say which of two children with the same letter stands where. So this looks for a
 // fair way to spell a finished word, with the ball as far forward as it can be.
 fn Huddle.recast(edit self) {
-  word = spell(@finished() else return)
+  claim @team == old @team
+    and every place, spot in @spots { spot?.letter == (old @spots)[place]?.letter }
+  claim @is_fair_if_it_can_be()
+
+  drafted = @finished() else return
+  word = spell(drafted)
+  proof a_word_has_its_rows_letters(drafted)
   rows = List.filled_by(word.size, ball => cast(@team, word, ball))
+  prove every row in rows { spell(row) == word }
+  prove every other: Team {
+    if can_follow(@team, other) and other.word() == word {
+      can_follow(@team, Team { row: rows[other.ball], ball: other.ball })
+    }
+  } by {
+    a_cast_is_fair_if_any_row_is(@team, other)
+  }
+
   if rows.last_where(row => @is_fair(row)) is some(row) { @spots = row.map(child => some(child)) }
 }

@@ -36,5 +36,10 @@ pub fn Jumps.letters_on(self, side: Side) -> Text {
 
 // The parting, once the road is clear.
 pub fn Jumps.finished(self) -> List<Side>? {
+  claim (result is none) == any side in @sides { side is none }
+  claim if result is some(sides) {
+    sides.size == @sides.size and every i, side in sides { @sides[i] == side }
+  }
+
   if @in_road() > 0 { none } else { @sides.filter_map(side => side) }
 }

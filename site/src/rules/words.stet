@@ -13,7 +13,7 @@ const other_shelves = read_shelves(other_text)
 pub type Vocabulary = everyday | generous
 
 // All of a file's words that have one length.
-type Shelf { length: Int, text: Text }
+type Shelf { length: Size, text: Text } where text.bytes.all(byte => byte < 128)
 
 fn read_shelves(file: Str) -> List<Shelf> {
   paragraphs = file.trim().split_text("\n\n").list()
@@ -23,11 +23,16 @@ fn read_shelves(file: Str) -> List<Shelf> {
 fn Shelf.count(self) -> Int { (@text.size + 1) / (@length + 1) }
 
 fn Shelf.word(self, index: Int) -> Str {
+  require 0 <= index < @count()
+
   start = index * (@length + 1)
   @text[start..start + @length]
 }
 
 fn is_shelved(shelves: [Shelf], word: Str) -> Bool {
+  claim never panics
+  claim terminates
+
   shelf = shelves.get(word.size - 1) else return false
   var low = 0, high = shelf.count()
   while low < high {
