@@ -39,6 +39,8 @@ fn best_parting(team: Team, vocabulary: Vocabulary) -> List<Side>? {
 
 // The match as it would be with each new word that could be next, and could still lead to a goal.
 fn Search.continuations(edit self, take game: Game) -> List<Game> {
+  claim every next in result { (old game).leads_to(next) }
+
   if game.phase() == :parting {
     _ = game.part(best_parting(game.team(), @vocabulary) else return [])
   }
@@ -63,11 +65,13 @@ fn Search.continuations(edit self, take game: Game) -> List<Game> {
 
 // The match played on to a goal in as few cars as the vocabulary allows.
 pub fn quickest_win(game: Game, vocabulary: Vocabulary) -> Game? {
-  claim if result is some(won) { won.team().has_scored() }
+  claim if result is some(won) { game.leads_to(won) and won.team().has_scored() }
 
   var search = Search(game.team(), vocabulary)
   var games: List<Game> = [game]
   while not games.is_empty() {
+    invariant every later in games { game.leads_to(later) }
+
     if games.first_where(it => it.team().has_scored()) is some(won) { return won }
     games = games.flat_map(it => search.continuations(it)).sorted_by(it => -it.team().ball)
   }

@@ -116,6 +116,11 @@ pub fn Game.allows(self, move: Move) -> Bool {
   trial.play(move)
 }
 
+// The later match is this one, with none or more moves added.
+pub spec fn Game.leads_to(self, later: Game) -> Bool {
+  @teams.is_prefix_of(later.teams) and @partings.is_prefix_of(later.partings)
+}
+
 // Undoes the latest move, if there is one.
 pub fn Game.take_back(edit self) {
   spec was_parted = old @phase() == :running_on

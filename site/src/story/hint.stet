@@ -1,6 +1,6 @@
 // What Nan, who has seen it all from her window, would do next.
 import ../rules/coach { quickest_win }
-import ../rules/game { Game }
+import ../rules/game { Game, Move }
 import ../rules/parting { Side, word_on }
 import ../rules/team { Team }
 
@@ -8,8 +8,28 @@ const no_break_space = "\u{a0}"
 
 pub type Hint = part(List<Side>) | run_on(Team, is_everyday: Bool) | go_back(Game)
 
+// The move is legal, and is the next one in some match that ends in a goal.
+spec fn keeps_a_goal_on(game: Game, move: Move) -> Bool {
+  game.is_legal(move) and any won: Game {
+    game.leads_to(won) and won.team().has_scored() and won.moves().get(game.moves().size) == move
+  }
+}
+
+spec fn is_sound(hint: Hint, game: Game) -> Bool {
+  match hint {
+    :part(sides) => keeps_a_goal_on(game, :part(sides))
+    :run_on(team, _) => keeps_a_goal_on(game, :run_on(team.row))
+    :go_back(earlier) => earlier.leads_to(game)
+      and (game.cars_passed() == 0 or earlier != game)
+      and (earlier.cars_passed() == 0
+        or any won: Game { earlier.leads_to(won) and won.team().has_scored() })
+  }
+}
+
 // She would rather take longer with everyday words than be quick with rare ones.
 fn way_forward(game: Game) -> Hint? {
+  claim if result is some(hint) { hint is not :go_back(_) and is_sound(hint, game) }
+
   everyday = quickest_win(game, :everyday)
   is_everyday = everyday is not none
   won = everyday else try quickest_win(game, :generous)
@@ -21,9 +41,13 @@ fn way_forward(game: Game) -> Hint? {
 }
 
 pub fn hint_for(game: Game) -> Hint {
+  claim is_sound(result, game)
+
   if way_forward(game) is some(hint) { return hint }
   var earlier = game
   loop {
+    invariant earlier.leads_to(game)
+
     earlier.take_back()
     if earlier.cars_passed() == 0 or quickest_win(earlier, :everyday) is not none {
       return :go_back(earlier)
