@@ -1,4 +1,7 @@
-import ./helpers { played, run_on_as, sides_for }
+import ./fixtures { Fixture }
+import ./helpers { played, position_of, run_on_as, sides_for, sides_of, wander }
+import ./lineup { cast }
+import ./model { Position, is_split, listed }
 
 const five_cars = "HEART HE+ART OTHER OR+THE THERE THE+RE OTHER OR+THE THERE THE+RE OTHER"
 
@@ -39,4 +42,29 @@ test "a match is rebuilt from its moves" {
 test "a replay stops at a move that's refused" {
   moves = played("HEART HE+ART OTHER OR+THE EARTH").moves()
   expect replay("HEART", [moves[0], moves[3], moves[1]]) == played("HEART HE+ART")
+}
+
+test "a match allows just the moves that the model does" (fixture: Fixture, seed: u64) {
+  words = listed(:generous)
+  for turn, game in wander(fixture, seed, words) {
+    here = position_of(game)
+    is_parting_next = turn % 2 == 0 and turn < 12 and not here.is_goal()
+    for split in 0..(1 << here.word.size) {
+      expect game.allows(:part(sides_of(split, here.word.size)))
+        == (is_parting_next and is_split(here.word, split, words))
+    }
+
+    if turn % 2 == 0 { continue }
+    var allowed = List<Position>()
+    for word in words {
+      if word.size != here.word.size { continue }
+      for ball, letter in word.bytes {
+        if letter == here.word[here.ball] and game.allows(:run_on(cast(game.team(), word, ball))) {
+          allowed.push(Position { word, ball })
+        }
+      }
+    }
+
+    expect allowed == here.next(words)
+  }
 }

@@ -1,6 +1,10 @@
-// Plays matches that are written out as words, as in "HEART HE+ART OTHER OR+THE EARTH".
+// Plays matches that are written out as words, as in "HEART HE+ART OTHER OR+THE EARTH", and
+// matches that wander wherever the model allows.
+import random
+import ./fixtures { Fixture }
 import ./game { Game }
 import ./lineup { cast }
+import ./model { Position, splits }
 import ./parting { Side, partings, word_on }
 
 pub fn sides_for(game: Game, sign: Str) -> List<Side> {
@@ -33,4 +37,37 @@ pub fn played(script: Str) -> Game {
   }
 
   game
+}
+
+pub fn position_of(game: Game) -> Position {
+  Position { word: game.team().word(), ball: game.team().ball }
+}
+
+pub fn sides_of(split: Int, children: Int) -> List<Side> {
+  List.filled_by(children, place => if (split >> place) & 1 == 1 { :near } else { :far })
+}
+
+// A match after each of its moves, which are drawn from the model's and have to be accepted. Most
+// words don't split, so it prefers those that do, or few matches would get as far as dusk.
+pub fn wander(fixture: Fixture, seed: u64, words: Set<Text>) -> List<Game> {
+  var dice = random.new(seed), game = Game(fixture.kick_off())
+  var stages: List<Game> = [game]
+  while game.phase() == :parting {
+    here = position_of(game)
+    ways = splits(here.word, words)
+    if ways.is_empty() { break }
+    expect game.play(:part(sides_of(ways[dice.below(ways.size)], here.word.size)))
+    stages.push(game)
+
+    var choices = here.next(words)
+    dice.shuffle(edit choices)
+    any_choice = choices.first() else break
+    splitting = choices.first_where(choice => not splits(choice.word, words).is_empty())
+    next = if dice.below(8) == 0 { any_choice } else { splitting else any_choice }
+    expect game.play(:run_on(cast(game.team(), next.word, next.ball)))
+    expect position_of(game) == next
+    stages.push(game)
+  }
+
+  stages
 }

@@ -1,3 +1,5 @@
+import ./model { listed }
+
 expect ["FRIEND", "FIN", "RED", "A", "I"].all(word => Vocabulary.everyday.has(word))
 expect is_word("FEN") and not Vocabulary.everyday.has("FEN")
 expect ["COLOUR", "COLOR", "ZYGOTES"].all(word => is_word(word))
@@ -20,3 +22,15 @@ test "every listed word is found, and is listed once" {
   expect words.all(word => is_word(word))
   expect Set.of(words).size == words.size
 }
+
+test "the lookup agrees with a plain reading of the files, on every word and on near misses" {
+  vocabulary = each(Vocabulary.everyday, Vocabulary.generous)
+  words = listed(vocabulary)
+  expect Set.of(List.filled_by(9, n => n).flat_map(n => vocabulary.words_of_length(n))) == words
+  for word in listed(:generous) {
+    tries: List<Text> = [word, word[1..], "{word}S", "{word[..word.size - 1]}E"]
+    for tried in tries { expect vocabulary.has(tried) == words.has(tried) }
+  }
+}
+
+expect Vocabulary.generous.words_of_length(1).sorted() == ["A", "I", "O"]

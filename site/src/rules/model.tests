@@ -1,0 +1,79 @@
+// A slow, plain version of the game, written from the README's rules. It knows nothing of children,
+// and reads the word files for itself, so that it shares no mistake with the code that it checks.
+import ./words { Vocabulary }
+
+const everyday_file: Str = embed "everyday_words.txt"
+const other_file: Str = embed "other_words.txt"
+
+pub fn listed(vocabulary: Vocabulary) -> Set<Text> {
+  var words = Set<Text>()
+  for word in everyday_file.words() { words.add(word) }
+  if vocabulary == :generous {
+    for word in other_file.words() { words.add(word) }
+  }
+
+  words
+}
+
+pub data Position { word: Text, ball: Int }
+
+pub fn Position.is_goal(self) -> Bool { @ball == @word.size - 1 }
+
+// A split has a bit for each letter, which is set if it takes the near pavement.
+pub fn is_split(word: Str, split: Int, words: Set<Text>) -> Bool {
+  var far = "", near = ""
+  for place, letter in word.bytes {
+    if (split >> place) & 1 == 1 { near.push(letter) } else { far.push(letter) }
+  }
+
+  words.has(far) and words.has(near)
+}
+
+pub fn splits(word: Str, words: Set<Text>) -> List<Int> {
+  List.filled_by(1 << word.size, split => split).filter(split => is_split(word, split, words))
+}
+
+fn is_one_swap_at_most(before: Str, after: Str) -> Bool {
+  var spare = [0; 26], swaps = 0
+  for letter in before.bytes { spare[letter - 'A'] += 1 }
+  for letter in after.bytes {
+    if spare[letter - 'A'] > 0 { spare[letter - 'A'] -= 1 } else { swaps += 1 }
+  }
+
+  swaps <= 1
+}
+
+pub fn Position.next(self, words: Set<Text>) -> List<Position> {
+  var found = List<Position>()
+  for word in words {
+    if word.size != @word.size or word == @word or not is_one_swap_at_most(@word, word) { continue }
+    for ball, letter in word.bytes {
+      if letter == @word[@ball] and (ball - @ball).abs() <= 2 {
+        found.push(Position { word, ball })
+      }
+    }
+  }
+
+  found
+}
+
+// The fewest cars in which a goal can be scored, from any of these teams that have just run on.
+pub fn fewest_cars(starts: [Position], cars_passed: Int, words: Set<Text>) -> Int? {
+  var seen = Set.of(starts), positions: List<Position> = starts
+  for cars in cars_passed..=6 {
+    if positions.any(position => position.is_goal()) { return cars }
+    var later = List<Position>()
+    for position in positions {
+      if cars == 6 or splits(position.word, words).is_empty() { continue }
+      for next in position.next(words) {
+        if seen.has(next) { continue }
+        seen.add(next)
+        later.push(next)
+      }
+    }
+
+    positions = later
+  }
+
+  none
+}
