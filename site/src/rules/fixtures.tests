@@ -1,6 +1,7 @@
 import ./coach { quickest_win }
 import ./game { Game, cars_before_dusk }
-import ./helpers { played }
+import ./helpers { fewest_cars_for, played }
+import ./model { listed }
 import ./words { Vocabulary }
 
 // A table has to cover every case, so a fixture can't be added without its solution.
@@ -37,9 +38,11 @@ test "every match can be won with everyday words before the last car" {
 test "everyday words can't beat par" {
   for fixture in Fixture.all {
     expect quickest_win(Game(fixture.kick_off()), :everyday)?.cars_passed() == fixture.par
+    expect fewest_cars_for(Game(fixture.kick_off()), listed(:everyday)) == fixture.par
   }
 }
 
+expect Fixture.all.all(fixture => Vocabulary.everyday.has(fixture.kick_off()))
 expect Fixture.all.all(fixture => fixture.kick_off().size == 5 + Int(fixture.cup))
 
 expect [2, 3, 5].map(cars => Fixture.roast.against_par(cars))

@@ -4,7 +4,7 @@ import random
 import ./fixtures { Fixture }
 import ./game { Game }
 import ./lineup { cast }
-import ./model { Position, splits }
+import ./model { Position, fewest_cars, splits }
 import ./parting { Side, partings, word_on }
 
 pub fn sides_for(game: Game, sign: Str) -> List<Side> {
@@ -41,6 +41,13 @@ pub fn played(script: Str) -> Game {
 
 pub fn position_of(game: Game) -> Position {
   Position { word: game.team().word(), ball: game.team().ball }
+}
+
+// The model's answer, for a match at any stage.
+pub fn fewest_cars_for(game: Game, words: Set<Text>) -> Int? {
+  here = position_of(game)
+  starts: List<Position> = if game.phase() == :running_on { here.next(words) } else { [here] }
+  fewest_cars(starts, game.cars_passed(), words)
 }
 
 pub fn sides_of(split: Int, children: Int) -> List<Side> {

@@ -1,5 +1,7 @@
 import ../rules/fixtures { Fixture }
-import ../rules/helpers { played }
+import ../rules/helpers { fewest_cars_for, played, wander }
+import ../rules/model { listed }
+import ../rules/words { Vocabulary }
 
 fn clue_after(script: Str) -> Text {
   game = played(script)
@@ -23,5 +25,27 @@ test "doing as Nan says wins every match on par" {
     }
 
     expect game.phase() == :won
+  }
+}
+
+test "Nan only gives up, or warns of a rare word, when the model does" (
+  fixture: Fixture,
+  seed: u64,
+  stage: u8,
+  vocabulary: Vocabulary,
+) {
+  everyday = listed(:everyday)
+  stages = wander(fixture, seed, listed(vocabulary)).filter(game => game.phase() != :won)
+  now = Int(stage) % stages.size
+  game = stages[now]
+  hint = hint_for(game)
+  expect (hint is :go_back(_)) == (fewest_cars_for(game, listed(:generous)) is none)
+  match hint {
+    :part(sides) => if fewest_cars_for(game, everyday) is not none {
+      expect Side.all.all(side => everyday.has(word_on(game.team().row, sides, side)))
+    }
+    :run_on(_, is_everyday) => expect is_everyday == (fewest_cars_for(game, everyday) is not none)
+    :go_back(earlier) =>
+      expect stages[..now].last_where(it => fewest_cars_for(it, everyday) is not none) == earlier
   }
 }
