@@ -1,12 +1,9 @@
 import test_tabs { BrowserTab, css, open_tab }
-import ./steps { heading, open_after, play_moves, quick_win, shirts, six_partings, type_word }
+import ./steps {
+  choose, heading, open_after, play_moves, quick_win, shirts, six_partings, type_word,
+}
 
 with test_tabs
-
-fn choose(tab: BrowserTab, word: Str) {
-  tab.click("Matches")
-  tab.click(css(".tie strong", text: word))
-}
 
 fn first_results(tab: BrowserTab) -> List<Text> {
   tab.click("Matches")
@@ -27,6 +24,10 @@ test "the best result outlasts a slower win" {
   tab.click("Start again")
   play_moves(tab, "{six_partings} EARTH")
   expect first_results(tab) == ["Won in 2, on par", "Par 2", "Par 2"]
+}
+
+test "a match that ends at dusk is still to be won" {
+  expect first_results(open_after("{six_partings} THERE")) == ["Par 2", "Par 2", "Par 2"]
 }
 
 test "a double click on the winning move doesn't skip the goal" {

@@ -6,7 +6,7 @@ import ./rules/fixtures { Fixture }
 import ./rules/game { Game, Move }
 import ./rules/parting { Side, can_part }
 import ./rules/season { Season }
-import ./rules/team { Child, Letter }
+import ./rules/team { Child, Letter, Team }
 import ./sound
 import ./story/hint { Hint, hint_for }
 
@@ -16,7 +16,6 @@ pub live season = @saved.value
 pub var fixture = @season.latest_fixture()
 pub var game = @season.game(@fixture)
 
-// Only the draft for the current phase ever has anything in it.
 pub var jumps = Jumps(@game.team().row)
 pub var huddle = Huddle(@game.team())
 
@@ -29,6 +28,14 @@ pub live is_stuck = @phase == :parting and not can_part(@team.row)
 pub live is_ready = drafted_move() is some(move) and @game.allows(move)
 pub live has_draft = @jumps.is_started() or @huddle.is_started()
 pub live can_take_back = @has_draft or @game.cars_passed() > 0
+
+// The match is this fixture's, which a save relies on, and the drafts are for its latest team.
+tested claim @game.teams[0] == Team(@fixture.kick_off())
+tested claim @jumps.row == @team.row and @huddle.team == @team
+
+// Only the draft for the current phase ever has anything in it.
+tested claim if @jumps.is_started() { @phase == :parting }
+tested claim if @huddle.is_started() { @phase == :running_on }
 
 // A car takes its time, unless the player is ready to get on.
 task see_the_car_off {

@@ -45,5 +45,10 @@ pub fn open_after(moves: Str) -> BrowserTab {
   tab
 }
 
+pub fn choose(tab: BrowserTab, word: Str) {
+  tab.click("Matches")
+  tab.click(css(".tie strong", text: word))
+}
+
 pub const quick_win = "^^vvv OTHER ^vvv^ EARTH"
 pub const six_partings = "^^vvv OTHER ^vvv^ THERE ^^^vv OTHER ^vvv^ THERE ^^^vv OTHER ^vvv^"

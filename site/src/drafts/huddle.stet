@@ -3,7 +3,7 @@ import ../rules/lineup { a_cast_is_fair_if_any_row_is, can_follow, cast, line_up
 import ../rules/team { Child, Letter, Team, a_word_has_its_rows_letters, newcomer, spell }
 
 pub type Huddle {
-  team: Team,
+  pub readonly team: Team,
   pub readonly spots: List<Child?>,
   // An empty spot that the player has picked for the next child.
   chosen: Int? = none,

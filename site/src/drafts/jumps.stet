@@ -3,7 +3,7 @@ import ../rules/parting { Side }
 import ../rules/team { Child }
 
 // A child whose side is none is still in the road.
-pub type Jumps { row: List<Child>, pub readonly sides: List<Side?> }
+pub type Jumps { pub readonly row: List<Child>, pub readonly sides: List<Side?> }
 
 pub fn Jumps.new(row: [Child]) -> Jumps { Jumps { row, sides: List.filled(row.size, none) } }
 

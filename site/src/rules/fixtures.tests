@@ -5,7 +5,7 @@ import ./model { listed }
 import ./words { Vocabulary }
 
 // A table has to cover every case, so a fixture can't be added without its solution.
-table solution(fixture: Fixture) -> Str {
+pub table solution(fixture: Fixture) -> Str {
   :heart   => "HE+ART OTHER OR+THE EARTH"
   :groan   => "GO+RAN WAGON WAG+ON WRONG"
   :meant   => "ME+ANT TAMER TAR+ME DREAM"
