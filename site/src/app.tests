@@ -1,5 +1,5 @@
 import test_tabs { css, open_tab }
-import ./steps { advice, jump, open_after, part, shirts }
+import ./steps { advice, heading, jump, open_after, part, shirts }
 
 with test_tabs
 
@@ -42,6 +42,12 @@ test "Backspace calls back one child, and Escape calls back all of them" {
   expect shirts(tab, "road") == "T"
   tab.press("escape")
   expect shirts(tab, "road") == "HEART" and tab.is_disabled("Take back")
+}
+
+test "the browser's shortcuts aren't typed, and Enter doesn't play half a word" {
+  tab = open_after("^^vvv")
+  for key in ["o", "ctrl+c", "alt+t", "meta+h", "enter"] { tab.press(key) }
+  expect heading(tab) == "Run back on as O____"
 }
 
 test "the longest word fits a phone, a tablet and a laptop" {

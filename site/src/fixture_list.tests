@@ -1,4 +1,6 @@
+import json
 import test_tabs { BrowserTab, css, open_tab }
+import ./rules/season { Record, Season }
 import ./steps {
   choose, heading, open_after, play_moves, quick_win, shirts, six_partings, type_word,
 }
@@ -55,4 +57,17 @@ test "a match can be played with a damaged save, and no room for a new one" {
   tab.set_storage_full(true)
   play_moves(tab, quick_win)
   expect heading(tab).starts_with("Goal!")
+}
+
+test "the last win lifts its cup, and all three" {
+  records = Map.of(Fixture.all[1..], fixture => (Text(fixture.name), Record { best: 5 }))
+  tab = open_after("")
+  tab.store(:local, "season", json.encode(Season { records }))
+  tab.click("Matches")
+  expect tab.count(css(".lifted")) == 2
+  tab.click("Close")
+  play_moves(tab, quick_win)
+  expect tab.is_visible("All three cups are yours!")
+  tab.click("Matches")
+  expect tab.count(css(".lifted")) == 3
 }

@@ -1,4 +1,5 @@
-import ./helpers { played }
+import ./helpers { played, wander }
+import ./model { listed }
 
 fn having_won(fixtures: [Fixture]) -> Season {
   Season { records: Map.of(fixtures, fixture => (Text(fixture.name), Record { best: 5 })) }
@@ -16,4 +17,18 @@ test "a match that ends at dusk isn't a win, and a goal after the last car is" {
   expect season.game(:heart).phase() == :dusk and season.best(:heart) is none
   season.record(:heart, played("{six_cars} EARTH"))
   expect season.best(:heart) == 6
+}
+
+test "a season's matches come back from its saved text" (seed: u64) {
+  words = listed(:everyday)
+  left = [Fixture.shame, :heater, :nearest].map(fixture => {
+    stages = wander(fixture, seed, words)
+    (fixture, copy stages[Int(seed % 13) % stages.size])
+  })
+
+  var season = Season {}
+  for (fixture, game) in left { season.record(fixture, game) }
+  loaded = json.decode<Season>(json.encode(season))
+  expect loaded == season
+  for (fixture, game) in left { expect loaded.game(fixture) == game }
 }

@@ -10,6 +10,10 @@ fn clue_after(script: Str) -> Text {
 
 expect clue_after("HEART") == "I can see HER from here, love. Look at who's left."
 expect clue_after("HEART HE+ART") == "Swap A for O, and try O _ H _ _."
+
+expect clue_after("SHAME SHE+AM SHADE SAD+HE BASED BED+AS")
+  == "Keep the same team, and try B _ _ _ S."
+
 expect clue_after("FRIEND FIN+RED").starts_with("You'll need a rare word")
 expect clue_after("HEART HE+ART CHART").ends_with("Go back to car 1, when they were HEART.")
 
