@@ -130,7 +130,7 @@ fn Huddle.recast(edit self) {
       can_follow(@team, Team { row: rows[other.ball], ball: other.ball })
     }
   } by {
-    a_cast_is_fair_if_any_row_is(@team, other)
+    a_cast_is_fair_if_any_row_is(@team, @team, other)
   }
 
   if rows.last_where(row => @is_fair(row)) is some(row) { @spots = row.map(child => some(child)) }

@@ -23,6 +23,8 @@ pub type Game { pub readonly teams: List<Team>, pub readonly partings: List<List
   claim every i in 0..@partings.size {
     is_parting(@teams[i].row, @partings[i]) and not @teams[i].has_scored()
   }
+  // No child stands in two places.
+  claim every team in @teams { team.row.all_distinct(child => child) }
   // Every new word was a fair one.
   claim every i in 1..@teams.size { can_follow(@teams[i - 1], @teams[i]) }
   // Whatever the moves, nobody takes the ball from its child, and it never gets ahead of the cars.

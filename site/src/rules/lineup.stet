@@ -95,10 +95,12 @@ pub fn cast(team: Team, word: Str, ball: Int) -> List<Child> {
   row
 }
 
-pub proof fn a_cast_is_fair_if_any_row_is(team: Team, fair: Team) {
-  require can_follow(team, fair)
+// The fair row may follow the team itself, or other children in the same shirts.
+pub proof fn a_cast_is_fair_if_any_row_is(team: Team, twin: Team, fair: Team) {
+  require twin == team or (team.is_twin(twin) and team.row.all_distinct(child => child))
+  require can_follow(twin, fair)
   claim if cast(team, fair.word(), fair.ball) returns row {
-    row.size == fair.row.size and can_follow(team, Team { row, ball: fair.ball })
+    spell(row) == fair.word() and can_follow(team, Team { row, ball: fair.ball })
   }
 
   a_word_has_its_rows_letters(fair.row)
@@ -106,6 +108,6 @@ pub proof fn a_cast_is_fair_if_any_row_is(team: Team, fair: Team) {
     prove row.size == fair.row.size
     prove every i in 0..row.size { row[i].letter == fair.row[i].letter }
     prove spell(row) == fair.word()
-    no_row_has_fewer_bystanders(team, row, fair.row)
+    no_row_has_fewer_bystanders(team, row, twin, fair.row)
   }
 }

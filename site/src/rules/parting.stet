@@ -47,6 +47,20 @@ pub spec fn is_parting_in(row: [Child], sides: [Side], vocabulary: Vocabulary) -
     and vocabulary.has(word_on(row, sides, :near))
 }
 
+pub proof fn shirts_alone_decide_a_parting(
+  row: [Child],
+  other: [Child],
+  sides: [Side],
+  vocabulary: Vocabulary,
+) {
+  require spell(row) == spell(other) and is_parting_in(row, sides, vocabulary)
+  claim is_parting_in(other, sides, vocabulary)
+
+  prove every i in 0..row.size { row[i].letter == other[i].letter }
+  prove word_on(row, sides, :far) == word_on(other, sides, :far)
+  prove word_on(row, sides, :near) == word_on(other, sides, :near)
+}
+
 // Every way for this many children to jump, with the first taking the far pavement.
 fn ways_to_jump(children: Int) -> List<List<Side>> {
   require children >= 1

@@ -48,7 +48,7 @@ pub fn newcomer(letter: Letter, others: [Child]) -> Child {
 
 // A team that spells the word, with the ball at its front.
 pub fn Team.new(word: Str) -> Team {
-  claim result.ball == 0
+  claim result.ball == 0 and result.row.all_distinct(child => child)
   claim result.row.map(child => child.letter) == letters_of(word)
 
   var row = List<Child>()
@@ -61,6 +61,11 @@ pub fn Team.word(self) -> Text { spell(@row) }
 pub fn Team.carrier(self) -> Child { @row[@ball] }
 
 pub fn Team.has_scored(self) -> Bool { @ball == @row.size - 1 }
+
+// They spell the same word with the ball in the same place, though the children may differ.
+pub spec fn Team.is_twin(self, other: Team) -> Bool {
+  @word() == other.word() and @ball == other.ball
+}
 
 // Who goes off and who comes on, to make the next team.
 pub fn Team.substitution(self, next: Team) -> (Child, Child)? {

@@ -32,6 +32,10 @@ fn Shelf.word(self, index: Int) -> Str {
 fn is_shelved(shelves: [Shelf], word: Str) -> Bool {
   claim never panics
   claim terminates
+  claim if result {
+    shelves.get(word.size - 1) is some(shelf)
+      and any i in 0..shelf.count() { shelf.word(i) == word }
+  }
 
   shelf = shelves.get(word.size - 1) else return false
   var low = 0, high = shelf.count()
@@ -44,6 +48,10 @@ fn is_shelved(shelves: [Shelf], word: Str) -> Bool {
 }
 
 fn shelved_words(shelves: [Shelf], length: Int) -> List<Text> {
+  claim every word: Text {
+    if word.size == length and is_shelved(shelves, word) { result.has(word) }
+  }
+
   shelf = shelves.get(length - 1) else return []
   List.filled_by(shelf.count(), i => Text(shelf.word(i)))
 }
@@ -54,6 +62,10 @@ pub fn Vocabulary.has(self, word: Str) -> Bool {
 
 // The everyday words come first.
 pub fn Vocabulary.words_of_length(self, length: Int) -> List<Text> {
+  claim every word: Text {
+    if word.size == length and @has(word) { result.has(word) }
+  }
+
   everyday = shelved_words(everyday_shelves, length)
   if self == :everyday { everyday } else { everyday + shelved_words(other_shelves, length) }
 }

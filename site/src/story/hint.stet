@@ -1,5 +1,5 @@
 // What Nan, who has seen it all from her window, would do next.
-import ../rules/coach { quickest_win }
+import ../rules/coach { is_a_win, quickest_win }
 import ../rules/game { Game, Move }
 import ../rules/parting { Side, word_on }
 import ../rules/team { Team }
@@ -7,6 +7,11 @@ import ../rules/team { Team }
 const no_break_space = "\u{a0}"
 
 pub type Hint = part(List<Side>) | run_on(Team, is_everyday: Bool) | go_back(Game)
+
+// Some legal moves would carry the match on to a goal.
+spec fn can_be_won(game: Game) -> Bool {
+  any won: Game { game.leads_to(won) and won.team().has_scored() }
+}
 
 // The move is legal, and is the next one in some match that ends in a goal.
 spec fn keeps_a_goal_on(game: Game, move: Move) -> Bool {
@@ -21,14 +26,18 @@ spec fn is_sound(hint: Hint, game: Game) -> Bool {
     :run_on(team, _) => keeps_a_goal_on(game, :run_on(team.row))
     :go_back(earlier) => earlier.leads_to(game)
       and (game.cars_passed() == 0 or earlier != game)
-      and (earlier.cars_passed() == 0
-        or any won: Game { earlier.leads_to(won) and won.team().has_scored() })
+      and (earlier.cars_passed() == 0 or can_be_won(earlier))
   }
 }
 
 // She would rather take longer with everyday words than be quick with rare ones.
 fn way_forward(game: Game) -> Hint? {
   claim if result is some(hint) { hint is not :go_back(_) and is_sound(hint, game) }
+  claim (result is none) == (game.phase() == :won or not can_be_won(game))
+
+  prove every won: Game {
+    if game.leads_to(won) and won.team().has_scored() { is_a_win(game, won, :generous) }
+  }
 
   everyday = quickest_win(game, :everyday)
   is_everyday = everyday is not none
@@ -42,6 +51,9 @@ fn way_forward(game: Game) -> Hint? {
 
 pub fn hint_for(game: Game) -> Hint {
   claim is_sound(result, game)
+
+  // The page doesn't ask her after a goal.
+  claim if game.phase() != :won { (result is :go_back(_)) == not can_be_won(game) }
 
   if way_forward(game) is some(hint) { return hint }
   var earlier = game

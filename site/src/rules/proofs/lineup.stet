@@ -2,17 +2,29 @@ part of lineup
 
 // Both rows have as many places for the letters that the first has used up, and the other can't
 // fill more of them from the team.
-proof fn no_row_has_fewer_bystanders(team: Team, row: [Child], other: [Child]) {
+proof fn no_row_has_fewer_bystanders(team: Team, row: [Child], twin: Team, other: [Child]) {
+  require twin == team or (team.is_twin(twin) and team.row.all_distinct(child => child))
   require row.size == other.size and every i in 0..row.size { row[i].letter == other[i].letter }
   require row.has(team.carrier()) and not has_repeat(other)
   require every child in row { team.row.has(child) or is_used_up(team, row, child.letter) }
-  claim row.count(child => not team.row.has(child)) <= other.count(child => not team.row.has(child))
+  claim row.count(child => not team.row.has(child)) <= other.count(child => not twin.row.has(child))
 
   ours = row.filter(child => is_used_up(team, row, child.letter) and team.row.has(child))
-  theirs = other.filter(child => is_used_up(team, row, child.letter) and team.row.has(child))
+  theirs = other.filter(child => is_used_up(team, row, child.letter) and twin.row.has(child))
   places = row.count(child => is_used_up(team, row, child.letter))
   prove places == other.count(child => is_used_up(team, row, child.letter))
-  pigeonhole(theirs, child => child, ours)
+  if twin == team {
+    pigeonhole(theirs, child => child, ours)
+  } else {
+    our_bench = team.row.filter(child => is_used_up(team, row, child.letter))
+    their_bench = twin.row.filter(child => is_used_up(team, row, child.letter))
+    prove team.row.size == twin.row.size
+      and every i, child in team.row { child.letter == twin.row[i].letter }
+    prove our_bench.size == their_bench.size
+    pigeonhole(theirs, child => child, their_bench)
+    pigeonhole(our_bench, child => child, ours)
+  }
+
   prove row.count(child => not team.row.has(child)) + ours.size <= places
-  prove places <= other.count(child => not team.row.has(child)) + theirs.size
+  prove places <= other.count(child => not twin.row.has(child)) + theirs.size
 }
