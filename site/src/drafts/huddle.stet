@@ -133,5 +133,12 @@ fn Huddle.recast(edit self) {
     a_cast_is_fair_if_any_row_is(@team, @team, other)
   }
 
-  if rows.last_where(row => @is_fair(row)) is some(row) { @spots = row.map(child => some(child)) }
+  row = rows.last_where(it => @is_fair(it)) else {
+    // Stating this keeps the proof short.
+    prove every other: Team { not can_follow(@team, other) or other.word() != word }
+    return
+  }
+
+  @spots = row.map(child => some(child))
+  prove @finished() == row  // So does this.
 }

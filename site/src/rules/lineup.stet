@@ -103,11 +103,7 @@ pub proof fn a_cast_is_fair_if_any_row_is(team: Team, twin: Team, fair: Team) {
     spell(row) == fair.word() and can_follow(team, Team { row, ball: fair.ball })
   }
 
-  a_word_has_its_rows_letters(fair.row)
   if cast(team, fair.word(), fair.ball) returns row {
-    prove row.size == fair.row.size
-    prove every i in 0..row.size { row[i].letter == fair.row[i].letter }
-    prove spell(row) == fair.word()
     no_row_has_fewer_bystanders(team, row, twin, fair.row)
   }
 }

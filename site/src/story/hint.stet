@@ -58,8 +58,6 @@ pub fn hint_for(game: Game) -> Hint {
   if way_forward(game) is some(hint) { return hint }
   var earlier = game
   loop {
-    invariant earlier.leads_to(game)
-
     earlier.take_back()
     if earlier.cars_passed() == 0 or quickest_win(earlier, :everyday) is not none {
       return :go_back(earlier)

@@ -135,10 +135,9 @@ proof fn the_wins_next_team_is_reached(
   require start.leads_to(game) and not game.team().has_scored() and search.has_explored(game)
   claim car + 1 < won.teams.size and search.has_reached(won.teams[car + 1])
 
-  prove car + 1 < won.teams.size
-
   the_goal_is_in_reach(won, car + 1)
-  prove can_follow(won.teams[car], won.teams[car + 1])
+
+  // The win scores in time, so its next team is never cut for being too far back.
   prove is_worth_trying(game, won.teams[car + 1], search.vocabulary)
   if game.phase() != :running_on {
     prove game.phase() == :parting and car >= start.partings.size
@@ -148,7 +147,6 @@ proof fn the_wins_next_team_is_reached(
       won.partings[car],
       search.vocabulary,
     )
-    prove splits(game.team(), search.vocabulary)
   }
 }
 
@@ -191,7 +189,6 @@ proof fn the_next_word_is_filed(search: Search, team: Team, next: Team) {
   require search.covers(team) and could_follow(team, next, search.vocabulary)
   claim any stem in stems(team.word()) { is_filed(next.word(), stem, search.words_by_stem) }
 
-  prove next.row.size == team.row.size and next.word()[next.ball] == team.carrier().letter
   prove every twin: Team {
     if team.is_twin(twin) and can_follow(twin, next) {
       any stem in stems(team.word()) { stems(next.word()).has(stem) }
@@ -207,15 +204,12 @@ proof fn is_a_stem(word: Str, place: Int) {
   claim stems(word).has(letters_of(word).without(place).sorted())
 
   letters = letters_of(word)
-  prove letters.sorted().has(letters[place])
   if letters.sorted().find(letters[place]) is some(i) {
-    prove is_permutation(letters.sorted().without(i), letters.without(place))
     permutation_sorted(
       letters.sorted().without(i),
       letters.without(place).sorted(),
       (a, b) => a < b,
     )
-    prove stems(word)[i] == letters.sorted().without(i)
   }
 }
 
@@ -231,7 +225,6 @@ proof fn one_stays_off(row: [Child], kept: [Child]) {
   }
 
   if range_list(0, row.size).first_where(place => not places.has(place)) is some(off) {
-    prove every child in kept { row.without(off).has(child) }
     pigeonhole(kept, child => child, row.without(off))
     prove is_permutation(row.without(off), kept)
   }
@@ -244,8 +237,6 @@ proof fn a_fair_word_shares_a_stem(before: Team, after: Team) {
   on = after.row.find_where(child => not before.row.has(child)) else 0
   kept = after.row.without(on)
   one_stays_off(before.row, kept)
-  a_word_has_its_rows_letters(before.row)
-  a_word_has_its_rows_letters(after.row)
   if range_list(0, before.row.size).first_where(i => is_permutation(before.row.without(i), kept))
       is some(off) {
     ours = letters_of(before.word()).without(off)
@@ -255,6 +246,6 @@ proof fn a_fair_word_shares_a_stem(before: Team, after: Team) {
     prove theirs == kept.map(child => child.letter)
     permutation_sorted(ours.sorted(), theirs.sorted(), (a, b) => a < b)
     is_a_stem(before.word(), off)
-    is_a_stem(after.word(), on)
+    is_a_stem(after.word(), on)  // The children who stay on make a stem of both words.
   }
 }

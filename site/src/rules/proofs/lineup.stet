@@ -12,7 +12,6 @@ proof fn no_row_has_fewer_bystanders(team: Team, row: [Child], twin: Team, other
   ours = row.filter(child => is_used_up(team, row, child.letter) and team.row.has(child))
   theirs = other.filter(child => is_used_up(team, row, child.letter) and twin.row.has(child))
   places = row.count(child => is_used_up(team, row, child.letter))
-  prove places == other.count(child => is_used_up(team, row, child.letter))
   if twin == team {
     pigeonhole(theirs, child => child, ours)
   } else {
