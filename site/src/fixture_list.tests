@@ -50,6 +50,15 @@ test "two tabs that play at once both keep their wins" {
   expect first_results(second) == ["Won in 2, on par", "Won in 2, on par", "Par 2"]
 }
 
+test "a tab that was left open doesn't wipe the moves that another has played" {
+  idle = open_tab("/")
+  busy = open_after("^^vvv OTHER")
+  idle.press("up")
+  idle.click("Take back")
+  busy.reload()
+  expect busy.texts(css(".gold")) == ["HE & ART"] and shirts(busy, "road") == "OTHER"
+}
+
 test "a match can be played with a damaged save, and no room for a new one" {
   tab = open_tab("/")
   tab.store(:local, "season", "[oops")
