@@ -33,6 +33,9 @@ pub live can_take_back = @has_draft or @game.cars_passed() > 0
 tested claim @game.teams[0] == Team(@fixture.kick_off())
 tested claim @jumps.row == @team.row and @huddle.team == @team
 
+// The match on the screen is the one that's saved, whichever tab saved it.
+tested claim @game == @season.game(@fixture)
+
 // Only the draft for the current phase ever has anything in it.
 tested claim if @jumps.is_started() { @phase == :parting }
 tested claim if @huddle.is_started() { @phase == :running_on }

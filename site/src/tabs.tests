@@ -1,0 +1,64 @@
+// Several tabs that have the same match open.
+import random
+import test_tabs { BrowserTab, css, open_tab }
+import ./steps { choose, heading, open_after, play_moves, shirts, six_partings, type_word }
+
+with test_tabs
+
+fn moves_shown(tab: BrowserTab) -> Int {
+  2 * tab.count(css(".passed")) - Int(heading(tab).starts_with("Run back on"))
+}
+
+test "two tabs play one match between them, whatever each does in its turn" {
+  set_time_limit(120s)
+  var dice = random.new(u64(each(0..3))), played = 0
+  moves = six_partings.words().list()
+  tabs = [open_after(""), open_tab("/")]
+  for _ in moves {
+    tab = tabs[dice.below(2)]
+    match dice.below(8) {
+      0 => tab.reload()
+      1 => for word in ["GROAN", "HEART"] { choose(tab, word) }
+      2 => {
+        tab.press(if played % 2 == 0 { "up" } else { "x" })
+        tab.click("Take back")
+      }
+      3 if played > 0 => {
+        tab.click("Take back")
+        played -= 1
+      }
+      else => {
+        play_moves(tab, moves[played])
+        played += 1
+      }
+    }
+
+    expect tabs.map(moves_shown) == [played, played]
+  }
+}
+
+test "a tab that slept through another's moves catches up, and doesn't save over them" {
+  asleep = open_after("^^vvv")
+  elsewhere = open_tab("/", browser: "another")
+  elsewhere.click("Turn sound off")
+  play_moves(elsewhere, "^^vvv OTHER ^vvv^ THERE")
+  asleep.store(:local, "season", elsewhere.stored(:local, "season"), is_heard: false)
+  match each(0..4) {
+    0 => play_moves(asleep, "CHART")
+    1 => asleep.click("Take back")
+    2 => for button in ["Start again", "Back to kick-off"] { asleep.click(button) }
+    else => choose(asleep, "HEART")
+  }
+
+  expect shirts(asleep, "road") == "THERE"
+  asleep.reload()
+  expect moves_shown(asleep) == 4
+}
+
+test "a half-made move outlasts another tab's moves in a different match" {
+  (first, second) = (open_after("^^vvv"), open_tab("/"))
+  type_word(first, "OTH")
+  choose(second, "GROAN")
+  play_moves(second, "^v^vv")
+  expect heading(first) == "Run back on as OTH__"
+}
