@@ -68,6 +68,16 @@ test "a match can be played with a damaged save, and no room for a new one" {
   expect heading(tab).starts_with("Goal!")
 }
 
+test "a saved match plays on when there's no more room, and is saved once there is" {
+  tab = open_after("^^vvv")
+  tab.set_storage_full(true)
+  play_moves(tab, "OTHER ^vvv^")
+  tab.set_storage_full(false)
+  play_moves(tab, "EARTH")
+  tab.reload()
+  expect heading(tab).starts_with("Goal!")
+}
+
 test "the last win lifts its cup, and all three" {
   records = Map.of(Fixture.all[1..], fixture => (Text(fixture.name), Record { best: 5 }))
   tab = open_after("")

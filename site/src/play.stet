@@ -10,7 +10,7 @@ import ./rules/team { Child, Letter, Team }
 import ./sound
 import ./story/hint { Hint, hint_for }
 
-live saved = storage.slot("season", Season {})
+live saved = storage.slot("season", Season {}, on.outside_change: follow_other_tabs())
 pub live season = @saved.value
 
 pub var fixture = @season.latest_fixture()
@@ -96,40 +96,48 @@ pub fn recall_last() {
   @huddle.recall_last()
 }
 
-// This follows every change to the match.
-fn settle() {
+fn show_saved_match() {
+  @game = @season.game(@fixture)
   clear_draft()
   @is_car_passing = false
   @offered_hint = none
-  (played_fixture, played_game) = (@fixture, @game)
-  @saved.change(it => it.record(played_fixture, played_game))
+}
+
+fn follow_other_tabs() {
+  if @season.game(@fixture) != @game { show_saved_match() }
+}
+
+// Every change to the match is made here. Returns false if another tab got there first.
+fn change_match(changed: Game) -> Bool {
+  (played_fixture, seen) = (@fixture, @game)
+  is_changed = @saved.change(it => it.update(played_fixture, seen, changed))
+  show_saved_match()
+  is_changed
 }
 
 // Plays the move that has been drafted.
 pub fn confirm() {
   move = drafted_move() else return
-  if not @game.play(move) { return }
-  settle()
+  var later = copy @game
+  if not (later.play(move) and change_match(later)) { return }
   @is_car_passing = move is :part(_)
   sound.announce(@phase)
 }
 
 // A move that's half made is taken back before any that has been played.
 pub fn take_back() {
-  if not @has_draft { @game.take_back() }
-  settle()
+  var earlier = copy @game
+  if not @has_draft { earlier.take_back() }
+  _ = change_match(earlier)
 }
 
-pub fn start_again() {
-  @game = Game(@fixture.kick_off())
-  settle()
-}
+pub fn start_again() { _ = change_match(Game(@fixture.kick_off())) }
 
 // Picks a match up where it was left.
 pub fn open(chosen: Fixture) {
   @fixture = chosen
-  @game = @season.game(chosen)
-  settle()
+  @saved.change(it => it.latest = chosen.name)
+  show_saved_match()
 }
 
 pub fn toggle_hint() {
@@ -141,9 +149,6 @@ pub fn follow_hint() {
   match @offered_hint.take() else return {
     :part(sides) => for place, side in sides { @jumps.send(place, side) }
     :run_on(next, _) => for place, child in next.row { @huddle.put(child, place) }
-    :go_back(earlier) => {
-      @game = earlier
-      settle()
-    }
+    :go_back(earlier) => _ = change_match(earlier)
   }
 }

@@ -31,7 +31,18 @@ pub fn Season.next_to_win(self, after: Fixture) -> Fixture? {
   unwon.min_by(fixture => (Int(fixture) - Int(after) - 1).floor_mod(Fixture.all.size))
 }
 
-pub fn Season.record(edit self, fixture: Fixture, game: Game) {
+// Records a match that has changed from `seen`. Returns false if the season has some other match
+// by now, so that nobody's moves are replaced by a tab that hasn't seen them.
+pub fn Season.update(edit self, fixture: Fixture, seen: Game, game: Game) -> Bool {
+  claim result == ((old self).game(fixture) == seen)
+  claim identical(self, if result { recorded(old self, fixture, game) } else { old self })
+
+  if @game(fixture) != seen { return false }
+  @record(fixture, game)
+  true
+}
+
+fn Season.record(edit self, fixture: Fixture, game: Game) {
   spec is_goal = game.team().ball == game.team().row.size - 1
   spec cars = game.partings.size
   claim @latest_fixture() == fixture
@@ -69,7 +80,12 @@ pub proof fn a_match_comes_back_as_it_was_left(season: Season, fixture: Fixture,
   a_match_is_rebuilt_from_its_moves(game, fixture.kick_off())
 }
 
-fn recorded_and_reopened(take season: Season, fixture: Fixture, game: Game) -> Game {
+fn recorded(take season: Season, fixture: Fixture, game: Game) -> Season {
   season.record(fixture, game)
-  season.game(season.latest_fixture())
+  season
+}
+
+fn recorded_and_reopened(season: Season, fixture: Fixture, game: Game) -> Game {
+  saved = recorded(season, fixture, game)
+  saved.game(saved.latest_fixture())
 }
