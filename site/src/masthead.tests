@@ -1,5 +1,5 @@
 import test_tabs { css, open_tab }
-import ./steps { open_after, six_partings }
+import ./steps { open_after, quick_win, six_partings }
 
 with test_tabs
 
@@ -33,6 +33,15 @@ test "a slip on Start again doesn't lose a match that's under way" {
   tab.click("Cancel")
   expect tab.texts(css(".gold")) == ["HE & ART"]
   tab.click("Start again")
+  tab.click("Back to kick-off")
+  expect tab.count(css(".gold")) == 0
+}
+
+test "a slip on Start again doesn't whitewash the street after a goal or at dusk" {
+  (moves, shops) = each((Text(quick_win), 3), ("{six_partings} THERE", 6))
+  tab = open_after(moves)
+  tab.click("Start again")
+  expect tab.count(css(".gold")) == shops
   tab.click("Back to kick-off")
   expect tab.count(css(".gold")) == 0
 }
