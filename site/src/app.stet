@@ -1,3 +1,4 @@
+import widgets/dialog
 import ./masthead { Masthead }
 import ./panel/panel { Panel }
 import ./play
@@ -9,6 +10,9 @@ import ./street/nan { Nan }
 import ./street/road { Road }
 import ./street/sky { Sky }
 import ./street/terrace { Terrace }
+
+// Unlike a move, starting again can't be taken back.
+claim before play.start_again() { dialog.confirm returned true }
 
 fn letter_for(key: Str) -> Letter? {
   if key.size == 1 { Letter.of(key.upper_ascii()[0]) } else { none }
