@@ -24,6 +24,7 @@ test "a match is kept through a reload, and while another is played" {
 test "the best result outlasts a slower win" {
   tab = open_after(quick_win)
   tab.click("Start again")
+  tab.click("Back to kick-off")
   play_moves(tab, "{six_partings} EARTH")
   expect first_results(tab) == ["Won in 2, on par", "Par 2", "Par 2"]
 }

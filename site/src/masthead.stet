@@ -7,12 +7,13 @@ import ./play
 import ./rules/game { cars_before_dusk }
 import ./sound
 
-// Unlike a move, this can't be taken back, so it asks first if a match is under way.
+// At the kick-off there are no moves to lose, so it needn't ask.
 action start_again() {
   skip if running
 
-  is_under_way = play.game.cars_passed() > 0 and play.phase is :parting | :running_on
-  if not is_under_way or await dialog.confirm("Go back to kick-off?", accept: "Back to kick-off") {
+  if play.game.cars_passed() == 0 {
+    play.clear_draft()
+  } else if await dialog.confirm("Go back to kick-off?", accept: "Back to kick-off") {
     play.start_again()
   }
 }
