@@ -55,6 +55,13 @@ test "a word that won't split can be played, and taken back" {
   expect (shirts(tab, "far"), shirts(tab, "near")) == ("HE", "ART")
 }
 
+test "Enter on a foul doesn't press Take back again" {
+  tab = open_after("^^vvv CHART")
+  tab.click("Take back")
+  play_moves(tab, "THARE")
+  expect advice(tab) == "THARE isn't in the word list."
+}
+
 test "a half-made move is taken back before the last whole one" {
   tab = open_after("^^vvv")
   type_word(tab, "OTH")
