@@ -1,5 +1,5 @@
 import test_tabs { css, open_tab }
-import ./steps { advice, heading, jump, open_after, part, shirts }
+import ./steps { advice, heading, jump, open_after, part, shirts, type_word }
 
 with test_tabs
 
@@ -48,6 +48,23 @@ test "the browser's shortcuts aren't typed, and Enter doesn't play half a word" 
   tab = open_after("^^vvv")
   for key in ["o", "ctrl+c", "alt+t", "meta+h", "enter"] { tab.press(key) }
   expect heading(tab) == "Run back on as O____"
+}
+
+test "Enter does nothing to a typed move that can't be played, whatever had the focus" {
+  set_time_limit(120s)
+  move = each("^v", "^^^^v", "OT", "THARE")
+  for stop in 1..=if move.has('^') { 10 } else { 16 } {
+    tab = open_tab("/", browser: "stop {stop}")
+    tab.store(:local, "muted", "true")
+    if not move.has('^') { part(tab, "^^vvv") }
+    tab.focus("How to play")
+    for _ in 1..stop { tab.press("tab") }
+    if move.has('^') { jump(tab, move) } else { type_word(tab, move) }
+    typed = tab.screen()
+    tab.press("enter")
+    expect tab.screen() == typed
+    tab.close()
+  }
 }
 
 test "the longest word fits a phone, a tablet and a laptop" {
