@@ -4,6 +4,7 @@ main {
   min-height: 100dvh;
   background: var(--paper);
   color: var(--ink);
+  outline: none;
   touch-action: manipulation;
 }
 

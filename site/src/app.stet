@@ -30,12 +30,22 @@ fn press_key(event: KeyEvent) {
   }
 
   event.prevent_default()
+
+  // Enter is for the move now, and mustn't press whichever button had the focus. A move that's
+  // ready gives the focus to its own button.
+  if play.has_draft and not play.is_ready { Window.focus("match") }
 }
 
 view Page() {
   live evening = F64(play.game.cars_passed()) / F64(cars_before_dusk)
 
-  <main class="light" style.--evening={@evening} on.keydown={press_key(event)}>
+  <main
+    id="match"
+    tabindex="-1"
+    class="light"
+    style.--evening={@evening}
+    on.keydown={press_key(event)}
+  >
     <div class="scene">
       <div class="skyline">
         <Sky cars_passed={play.game.cars_passed()}/>
