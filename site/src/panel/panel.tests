@@ -1,4 +1,4 @@
-import test_tabs { css }
+import test_tabs { BrowserTab, css, wait }
 import ../steps {
   advice, heading, open_after, play_moves, quick_win, shirts, six_partings, type_word,
 }
@@ -103,4 +103,22 @@ test "a goal gets an inn named after it, and a report to copy" {
     THE & OR, SOLICITORS
     THE EARTH, FREE HOUSE
     """
+}
+
+// Both clicks land on the same point, whatever the first one leaves there.
+fn click_twice(tab: BrowserTab, target: Str) {
+  box = tab.bounding_box(target)
+  tab.point_at(target, box.width / 2.0, box.height / 2.0)
+  for _ in 0..2 {
+    tab.pointer_down()
+    tab.pointer_up()
+    wait(120ms)
+  }
+}
+
+test "a double click on the last move doesn't take it back" {
+  tab = open_after(six_partings)
+  type_word(tab, "THERE")
+  click_twice(tab, "Play on")
+  expect heading(tab).starts_with("Dusk")
 }
