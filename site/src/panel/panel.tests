@@ -1,6 +1,6 @@
 import test_tabs { BrowserTab, css, wait }
 import ../steps {
-  advice, heading, open_after, play_moves, quick_win, shirts, six_partings, type_word,
+  advice, heading, jump, open_after, play_moves, quick_win, shirts, six_partings, type_word,
 }
 
 with test_tabs
@@ -121,4 +121,22 @@ test "a double click on the last move doesn't take it back" {
   type_word(tab, "THERE")
   click_twice(tab, "Play on")
   expect heading(tab).starts_with("Dusk")
+}
+
+test "a double click plays any move once, whatever it leads to" {
+  set_time_limit(120s)
+  (width, height) = each((390, 800), (1366, 768))
+  (earlier, move, outcome) = each(
+    ("", "^^vvv", "Run back on as _____"),
+    ("^^vvv", "OTHER", "Split into ? & ?"),
+    ("^^vvv", "CHART", "CHART won't split"),
+    ("^^vvv OTHER ^vvv^", "EARTH", "Goal! You won in 2 cars, on par"),
+    (six_partings, "THERE", "Dusk, and everyone's called in for tea"),
+  )
+
+  tab = open_after(earlier)
+  tab.resize(width, height)
+  if move.has('^') { jump(tab, move) } else { type_word(tab, move) }
+  click_twice(tab, css(".buttons .primary"))
+  expect heading(tab) == outcome and tab.count(css(".nan")) == 0
 }
