@@ -42,7 +42,8 @@ pub view Panel() {
         <Icon name={icons.undo_2}/>"Take back"
       </button>
       if play.phase == :parting { <Confirm label="Wave it through"/> }
-      if play.phase == :running_on { <Confirm label="Play on"/> }
+      // This keeps its place at dusk, or a double click would land on "Take back".
+      if play.phase is :running_on | :dusk { <Confirm label="Play on"/> }
       if play.phase == :won { <NextMatch/> }
     </div>
   </section>
