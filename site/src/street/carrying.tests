@@ -1,5 +1,5 @@
 import test_tabs { BrowserTab, css, wait }
-import ../steps { heading, open_after, shirts }
+import ../steps { advice, heading, open_after, shirts, type_word }
 
 with test_tabs
 
@@ -23,6 +23,13 @@ test "children and bystanders are dragged on, past each other and off again" {
   expect heading(tab) == "Run back on as O_H__"
   carry(tab, "O, in place 1", "Bystander M")
   expect heading(tab) == "Run back on as __H__"
+}
+
+test "a good word counts when a drag finishes it, as it does when a tap does" {
+  tab = open_after("^^vvv")
+  type_word(tab, "OTHE")
+  carry(tab, "Bystander R", "Fill place 5 next")
+  expect advice(tab) == "The ball gains 2 places." and tab.is_enabled("Play on")
 }
 
 test "a drag that's interrupted leaves the child where they were" {
