@@ -10,6 +10,7 @@ pub type Huddle {
 }
   claim @spots.size == @team.row.size
   claim if @chosen is some(place) { 0 <= place < @spots.size and @spots[place] is none }
+  claim is_fair_if_it_can_be(@team, @spots)
 
 pub fn Huddle.new(team: Team) -> Huddle { Huddle { team, spots: List.filled(team.row.size, none) } }
 
@@ -37,14 +38,16 @@ pub fn Huddle.cursor(self) -> Int? {
 pub fn Huddle.pattern(self) -> Text { @spots.map(spot => spot?.shirt() else "_").join("") }
 
 // The row, once every spot is taken.
-pub fn Huddle.finished(self) -> List<Child>? {
-  claim (result is none) == any spot in @spots { spot is none }
+fn full_row(spots: [Child?]) -> List<Child>? {
+  claim (result is none) == any spot in spots { spot is none }
   claim if result is some(row) {
-    row.size == @spots.size and every i, child in row { @spots[i] == child }
+    row.size == spots.size and every i, child in row { spots[i] == child }
   }
 
-  if @spots.any(spot => spot is none) { none } else { @children() }
+  if spots.any(spot => spot is none) { none } else { spots.filter_map(spot => spot) }
 }
+
+pub fn Huddle.finished(self) -> List<Child>? { full_row(@spots) }
 
 // Whoever is next to be picked from the crowd for this letter.
 pub fn Huddle.bystander(self, letter: Letter) -> Child { newcomer(letter, @team.row + @children()) }
@@ -79,66 +82,63 @@ spec fn Huddle.has_gained(self, letter: Letter, before: Huddle) -> Bool {
 }
 
 // A finished word is only refused if no fair row spells it.
-spec fn Huddle.is_fair_if_it_can_be(self) -> Bool {
-  row = @finished() else return true
+spec fn is_fair_if_it_can_be(team: Team, spots: [Child?]) -> Bool {
+  row = full_row(spots) else return true
   every other: Team {
-    if can_follow(@team, other) and other.word() == spell(row) {
-      any ball in 0..row.size { can_follow(@team, Team { row, ball }) }
+    if can_follow(team, other) and other.word() == spell(row) {
+      any ball in 0..row.size { can_follow(team, Team { row, ball }) }
     }
   }
 }
 
 pub fn Huddle.add(edit self, child: Child) {
   claim if old @place_of(child) is none { @has_gained(child.letter, old self) }
-  claim if old @cursor() is not none { @is_fair_if_it_can_be() }
 
   @put(child, @cursor() else return)
-  if @finished() is some(row) and not @is_fair(row) { @recast() }
+  if @finished() is some(row) and not is_fair(@team, row) { recast(@team, edit @spots) }
 }
 
 pub fn Huddle.type_letter(edit self, letter: Letter) {
   claim @has_gained(letter, old self)
-  claim if old @cursor() is not none { @is_fair_if_it_can_be() }
 
   place = @cursor() else return
   waiting = @team.row.first_where(child => child.letter == letter and @place_of(child) is none)
   @put(waiting else @bystander(letter), place)
-  @recast()
+  recast(@team, edit @spots)
 }
 
-fn Huddle.is_fair(self, row: [Child]) -> Bool {
-  claim result == any ball in 0..row.size { can_follow(@team, Team { row, ball }) }
+fn is_fair(team: Team, row: [Child]) -> Bool {
+  claim result == any ball in 0..row.size { can_follow(team, Team { row, ball }) }
 
-  _ = line_up(@team, row) catch _ { return false }
+  _ = line_up(team, row) catch _ { return false }
   true
 }
 
 // A word doesn't say which of two children with the same letter stands where. So this looks for a
 // fair way to spell a finished word, with the ball as far forward as it can be.
-fn Huddle.recast(edit self) {
-  claim @team == old @team
-    and every place, spot in @spots { spot?.letter == (old @spots)[place]?.letter }
-  claim @is_fair_if_it_can_be()
+fn recast(team: Team, edit spots: List<Child?>) {
+  claim every place, spot in spots { spot?.letter == (old spots)[place]?.letter }
+  claim is_fair_if_it_can_be(team, spots)
 
-  drafted = @finished() else return
+  drafted = full_row(spots) else return
   word = spell(drafted)
   proof a_word_has_its_rows_letters(drafted)
-  rows = List.filled_by(word.size, ball => cast(@team, word, ball))
+  rows = List.filled_by(word.size, ball => cast(team, word, ball))
   prove every row in rows { spell(row) == word }
   prove every other: Team {
-    if can_follow(@team, other) and other.word() == word {
-      can_follow(@team, Team { row: rows[other.ball], ball: other.ball })
+    if can_follow(team, other) and other.word() == word {
+      can_follow(team, Team { row: rows[other.ball], ball: other.ball })
     }
   } by {
-    a_cast_is_fair_if_any_row_is(@team, @team, other)
+    a_cast_is_fair_if_any_row_is(team, team, other)
   }
 
-  row = rows.last_where(it => @is_fair(it)) else {
+  row = rows.last_where(it => is_fair(team, it)) else {
     // Stating this keeps the proof short.
-    prove every other: Team { not can_follow(@team, other) or other.word() != word }
+    prove every other: Team { not can_follow(team, other) or other.word() != word }
     return
   }
 
-  @spots = row.map(child => some(child))
-  prove @finished() == row  // So does this.
+  spots = row.map(child => some(child))
+  prove full_row(spots) == row  // So does this.
 }
