@@ -148,7 +148,11 @@ pub fn toggle_hint() {
 pub fn follow_hint() {
   match @offered_hint.take() else return {
     :part(sides) => for place, side in sides { @jumps.send(place, side) }
-    :run_on(next, _) => for place, child in next.row { @huddle.put(child, place) }
+    :run_on(next, _) => {
+      // A full row could be recast when it was only halfway to hers.
+      clear_draft()
+      for place, child in next.row { @huddle.put(child, place) }
+    }
     :go_back(earlier) => _ = change_match(earlier)
   }
 }

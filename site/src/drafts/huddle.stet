@@ -58,8 +58,11 @@ pub fn Huddle.choose(edit self, place: Int) {
 
 // Anyone who's there already changes places with the child.
 pub fn Huddle.put(edit self, child: Child, place: Int) {
+  claim @spots[place]?.letter == child.letter
+
   if @place_of(child) is some(from) { @spots.swap(from, place) } else { @spots[place] = child }
   @chosen = none
+  if full_row(@spots) is some(row) and not is_fair(@team, row) { recast(@team, edit @spots) }
 }
 
 pub fn Huddle.send_back(edit self, child: Child) {
@@ -95,7 +98,6 @@ pub fn Huddle.add(edit self, child: Child) {
   claim if old @place_of(child) is none { @has_gained(child.letter, old self) }
 
   @put(child, @cursor() else return)
-  if @finished() is some(row) and not is_fair(@team, row) { recast(@team, edit @spots) }
 }
 
 pub fn Huddle.type_letter(edit self, letter: Letter) {

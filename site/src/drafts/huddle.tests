@@ -27,6 +27,18 @@ test "a fair row that was picked by hand is left as it is" {
   expect huddle.place_of(based.carrier()) == 2
 }
 
+test "a drag may hold the ball back, but can't take it out of reach" {
+  based = Team { ..Team("BASED"), ball: 2 }
+  var bases = typed(based, "BASES")
+  bases.put(based.carrier(), 2)
+  expect bases.place_of(based.carrier()) == 2
+
+  shame = Team("SHAME")
+  var ashes = typed(shame, "ASHES")
+  ashes.put(shame.carrier(), 4)
+  expect ashes.pattern() == "ASHES" and ashes.place_of(shame.carrier()) == 1
+}
+
 test "a bystander who wasn't needed doesn't spoil a good word" {
   var huddle = Huddle(Team("HEART"))
   for letter in letters_of("OTHER") { huddle.add(huddle.bystander(letter)) }
