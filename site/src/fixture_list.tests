@@ -69,6 +69,18 @@ test "a match can be played with a damaged save, and no room for a new one" {
   expect heading(tab).starts_with("Goal!")
 }
 
+test "a saved result that no match could have isn't taken for a win" {
+  var season = Season {}
+  season.records["heart"] = Record { best: each(Int.min_value(), -3, 7) }
+  season.records["groan"] = Record { best: 6 }
+  tab = open_after("")
+  tab.store(:local, "season", json.encode(season))
+  expect first_results(tab) == ["Par 2", "Won in 6, 4 over par", "Par 2"]
+  tab.click("Close")
+  play_moves(tab, quick_win)
+  expect first_results(tab)[0] == "Won in 2, on par"
+}
+
 test "a saved match plays on when there's no more room, and is saved once there is" {
   tab = open_after("^^vvv")
   tab.set_storage_full(true)
