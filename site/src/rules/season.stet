@@ -2,7 +2,7 @@
 // when it's opened.
 import json { Json }
 import ./fixtures { Cup, Fixture }
-import ./game { Game, Move, a_match_is_rebuilt_from_its_moves, replay }
+import ./game { Game, Move, a_match_is_rebuilt_from_its_moves, cars_before_dusk, replay }
 import ./team { Team }
 
 // `best` is the fewest cars that the match has ever been won in.
@@ -19,7 +19,11 @@ pub fn Season.game(self, fixture: Fixture) -> Game {
   replay(fixture.kick_off(), @records.get(fixture.name)?.moves else [])
 }
 
-pub fn Season.best(self, fixture: Fixture) -> Int? { @records.get(fixture.name)?.best }
+pub fn Season.best(self, fixture: Fixture) -> Int? {
+  claim if result is some(cars) { 0 <= cars <= cars_before_dusk }
+
+  @records.get(fixture.name)?.best
+}
 
 pub fn Season.has_won(self, cup: Cup) -> Bool {
   Fixture.all.all(fixture => fixture.cup != cup or @best(fixture) is not none)
