@@ -19,10 +19,12 @@ pub fn Season.game(self, fixture: Fixture) -> Game {
   replay(fixture.kick_off(), @records.get(fixture.name)?.moves else [])
 }
 
+// A save can be edited by hand, so it may have any number here.
 pub fn Season.best(self, fixture: Fixture) -> Int? {
   claim if result is some(cars) { 0 <= cars <= cars_before_dusk }
 
-  @records.get(fixture.name)?.best
+  cars = try @records.get(fixture.name)?.best
+  if 0 <= cars <= cars_before_dusk { cars } else { none }
 }
 
 pub fn Season.has_won(self, cup: Cup) -> Bool {
@@ -69,11 +71,12 @@ fn Season.record(edit self, fixture: Fixture, game: Game) {
     if (old self).best(other) is some(before) { @best(other) is some(after) and after <= before }
   }
 
+  best = @best(fixture)
   @latest = fixture.name
   edit record = @records.get_or_insert(fixture.name, Record {})
   record.moves = game.moves()
   if game.phase() == :won {
-    record.best = min(game.cars_passed(), record.best else game.cars_passed())
+    record.best = min(game.cars_passed(), best else game.cars_passed())
   }
 }
 
