@@ -45,6 +45,7 @@ pub fn signs_of(game: Game) -> List<Sign> {
   claim every car in 0..game.partings.size { is_painted(game, car, result[car]) }
   claim if is_goal {
     result[game.partings.size].name == "THE {game.team().word()}"
+      and result[game.partings.size].trade == :inn
   }
 
   claim every later in 0..result.size {
