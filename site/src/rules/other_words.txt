@@ -215,7 +215,7 @@ JOWLS JOWLY JOYED JUDOS JULEP JUMBO JUMPY JUNCO JUNKS JUNKY JUNTA JUROR JUSTS JU
 KANJI KAONS KAPOK KAPPA KAPUT KARAT KARMA KARTS KAURI KAYAK KAYOS KAZOO KBYTE KEBAB KEELS KEENS
 KELPS KENDO KEPIS KERBS KETCH KEYED KEYER KHAKI KHANS KICKY KIDDO KILNS KILOS KILTS KINDA KINES
 KINKS KINKY KIOSK KIRKS KITED KITER KITHS KITTY KIWIS KLUGE KLUTZ KNACK KNAVE KNEAD KNEED KNELL
-KNICK KNISH KNOBS KNOLL KNURL KOANS KOLAS KOOKS KOOKY KORMA KRAAL KRAFT KRAUT KRILL KRONA KRONE
+KNICK KNISH KNOBS KNOLL KNURL KOANS KOLAS KOOKS KOOKY KORMA KRAAL KRAFT KRILL KRONA KRONE
 KUDOS KUDZU KYLIE KYUDO LABIA LABOR LACER LADED LADEN LADES LAGER LAIRD LAIRY LAITY LAMAS LAMED
 LAMER LAMES LANAI LANCE LANKY LAPIN LAPIS LAPSE LARCH LARDS LARDY LARGO LARVA LASED LASES LASSO
 LATCH LATEX LATHS LATTE LAUDS LAVED LAVES LAXER LAXES LAXLY LAYUP LAZED LAZES LEACH LEAFS LEANT
@@ -225,7 +225,7 @@ LIKER LILAC LILLY LILOS LILTS LIMBO LIMED LIMEY LIMNS LIMOS LINGO LINGS LINTS LI
 LISLE LISPS LITER LITES LITHE LIVEN LIVID LLAMA LLANO LOAFS LOAMS LOAMY LOATH LOBAR LOBED LOBES
 LOCHS LOCOS LOCUM LOCUS LODES LOFTY LOGES LOGIA LOGIC LOGIN LOGON LOINS LOLLS LOLLY LONER LOONS
 LOONY LOOPY LOPED LOPER LOPES LORES LORIS LOSSY LOTTO LOTUS LOUGH LOUPE LOURS LOUSE LOUSY LOUTS
-LOVEY LOWED LOWLY LUAUS LUBED LUBES LUBRA LUCID LUCKS LUCRE LUDIC LUFFS LUGER LUGES LULLS LULUS
+LOVEY LOWED LOWLY LUAUS LUBED LUBES LUCID LUCKS LUCRE LUDIC LUFFS LUGER LUGES LULLS LULUS
 LUMEN LUNGE LUPIN LUPUS LURCH LURER LUREX LURGY LURID LURKS LUSTS LUSTY LUTED LUXES LYCEE LYING
 LYMPH LYNCH LYRES LYRIC LYTIC MACAW MACED MACER MACES MACHO MACRO MAFIA MAFIC MAGES MAGMA MAGUS
 MAIMS MAIZE MALAR MALLS MALTS MALTY MAMAS MAMBA MAMBO MAMMA MAMMY MANED MANGA MANGE MANGY MANIA
@@ -548,12 +548,12 @@ GOODER GOODIE GOODLY GOOFED GOOGLE GOOGLY GOOIER GOOSED GOOSES GOPHER GORGED GOR
 GORIER GORILY GORING GORSES GOSHES GOSPEL GOSSIP GOTCHA GOTTEN GOUGED GOUGER GOUGES GOURDE GOURDS
 GOVERN GOWNED GRABBY GRADER GRAFTS GRAHAM GRAILS GRAINY GRAMMA GRAMME GRANDS GRANGE GRANNY GRAPHS
 GRATER GRATIN GRATIS GRAVED GRAVEN GRAVER GRAVID GRAYED GRAYER GRAZER GREATS GREBES GREEDS GREYED
-GREYER GREYLY GRIDED GRIEFS GRIEVE GRILLE GRILSE GRIMED GRIMLY GRINGO GRIOTS GRIPED GRIPER GRIPES
+GREYER GREYLY GRIDED GRIEFS GRIEVE GRILLE GRILSE GRIMED GRIMLY GRIOTS GRIPED GRIPER GRIPES
 GRIPPE GRISLY GRITTY GRIVET GROATS GROGGY GROINS GROOVE GROOVY GROPER GROTTO GROTTY GROUCH GROUSE
 GROUTS GROVEL GROVER GROVES GROWER GROWTH GROYNE GRUBBY GRUDGE GRUELS GRUFFS GRUMES GRUMPS GRUMPY
 GRUNGE GRUNGY GUANOS GUAVAS GUFFAW GUIDER GUILDS GUILTS GUILTY GUINEA GUISES GULAGS GULDEN GULLED
 GULLET GULLEY GULPED GULPER GUMBOS GUMMED GUNMAN GUNMEN GUNNED GUNNEL GUNNER GUNYAH GURGLE GURNEY
-GUSHED GUSHER GUSHES GUSSET GUSTED GUTTED GUVNOR GUYERS GUYING GUZZLE GYBING GYPPED GYPSUM GYRATE
+GUSHED GUSHER GUSHES GUSSET GUSTED GUTTED GUVNOR GUYERS GUYING GUZZLE GYBING GYPSUM GYRATE
 GYVING HABEAS HACKED HACKER HACKLE HADRON HAFNES HAFTED HAGGIS HAGGLE HAILER HAIRDO HAIRED HAJJES
 HAJJIS HALALS HALEST HALIDE HALING HALITE HALLOO HALLOS HALLOW HALOED HALOES HALTER HALVED HALVES
 HAMMED HANDER HANGAR HANGUP HANKER HANKIE HANSOM HARASS HARBOR HARDEN HAREMS HARING HARKED HARKEN
@@ -600,7 +600,7 @@ KEENLY KEGGED KELPED KELVIN KENNED KERNED KETONE KEYERS KEYING KEYPAD KEYPAL KHA
 KIBOSH KICKER KIDDED KIDDER KIDDIE KIDDOS KIDNEY KILLER KILNED KILOHM KILTED KILTER KIMONO KINDLE
 KINGED KINGLY KINKED KIOSKS KIPPED KIPPER KIRSCH KISMET KISSER KITBAG KITERS KITING KITSCH KITTED
 KLAXON KLUDGE KLUGED KLUGES KLUTZY KNACKS KNAVES KNEADS KNELLS KNIFED KNIFES KNIVES KNOBBY KNOLLS
-KNOTTY KNOWER KNOWNS KNURLS KOPECK KOPEKS KOSHER KOTUKU KOWHAI KOWTOW KRAALS KRAUTS KRILLS KRONER
+KNOTTY KNOWER KNOWNS KNURLS KOPECK KOPEKS KOSHER KOTUKU KOWHAI KOWTOW KRAALS KRILLS KRONER
 KRONOR KRONUR KUCHEN KUDZUS KULAKS KUMARA KVETCH KWANZA KYLIES LABIAL LABILE LABIUM LABORS LABOUR
 LACIER LACKEY LACTIC LACUNA LADDED LADDIE LADING LADLED LAGERS LAGOON LAIRDS LAIRED LAMBDA LAMBED
 LAMBER LAMELY LAMENT LAMERS LAMEST LAMINA LAMING LAMISH LAMMED LAMPED LAMPER LANAIS LANCED LANCER
@@ -645,7 +645,7 @@ MIRTHS MISCUE MISDID MISERS MISERY MISFIT MISHAP MISHIT MISLAY MISLED MISSAL MIS
 MISTLE MISUSE MITERS MITRED MITRES MIXERS MIZZEN MOANER MOATED MOBBED MOBBER MOBCAP MOBILE MOCHAS
 MOCKED MOCKER MODALS MODDED MODDER MODEMS MODIFY MODISH MODULE MODULI MODULO MOGGIE MOGULS MOHAIR
 MOIETY MOILED MOIRES MOLARS MOLDED MOLDER MOLEST MOLTED MOLTEN MOLTER MOMMAS MONADS MONEYS MONGER
-MONGOL MONIES MONISM MONIST MONODY MOOING MOONED MOORED MOOTED MOOTER MOPEDS MOPERS MOPIER MOPILY
+MONIES MONISM MONIST MONODY MOOING MOONED MOORED MOOTED MOOTER MOPEDS MOPERS MOPIER MOPILY
 MOPING MOPISH MOPOKE MOPPET MORALE MORALS MORASS MORAYS MORBID MORELS MORGUE MORONS MOROSE MORPHS
 MORRIS MORROW MORSEL MORTAR MORTEM MOSAIC MOSEYS MOSHED MOSHES MOSQUE MOSSED MOTETS MOTIFS MOTILE
 MOTIVE MOTLEY MOTTLE MOUING MOULDS MOULDY MOULTS MOURNS MOUSED MOUSER MOUSES MOUSEY MOUSSE MOUTHY
@@ -677,7 +677,7 @@ OUTRUN OUTSET OUTWIT OVALLY OVATES OVERDO OVERLY OVOIDS OVULAR OVULES OWLETS OWL
 OXCART OXFORD OXIDES OXISOL OXTAIL OXYGEN PABLUM PACERS PACIER PACIFY PACKER PADDLE PADRES PAEANS
 PAELLA PAEONY PAGANS PAGERS PAGODA PAINED PAJAMA PAKEHA PALATE PALEAE PALELY PALEST PALING PALISH
 PALLED PALLET PALLID PALLOR PALMED PALMER PALPAL PALPUS PALTRY PAMPAS PAMPER PANAMA PANDAN PANDAS
-PANDER PANICS PANNED PANTIE PANTOS PANZER PAPACY PAPAWS PAPAYA PAPERY PAPIST PAPPUS PAPULE PAPYRI
+PANDER PANICS PANNED PANTIE PANTOS PANZER PAPACY PAPAWS PAPAYA PAPERY PAPPUS PAPULE PAPYRI
 PARERS PARIAH PARING PARISH PARITY PARKAS PARLAY PARLEY PARLOR PARODY PAROLE PARRED PARSEC PARSED
 PARSER PARSES PARSON PARTER PARTLY PASCAL PASHAS PASSEL PASSER PASSIM PASTED PASTER PASTIE PASTIS
 PATCHY PATENT PATHOS PATINA PATINE PATIOS PATOIS PATRON PATTEN PATTER PAUNCH PAUPER PAVERS PAWING
@@ -1266,7 +1266,7 @@ GRANDAM GRANDEE GRANDER GRANDLY GRANGES GRANOLA GRANTEE GRANTER GRANULE GRAPHED 
 GRAPPLE GRASPER GRASSED GRATERS GRATIFY GRATINS GRAVELY GRAVERS GRAVEST GRAVING GRAVITY GRAVLAX
 GRAYEST GRAYING GRAYISH GRAZERS GREASER GREATLY GREENED GREENIE GREENLY GREETER GREMLIN GRENADE
 GREPPED GREYEST GREYING GREYISH GREYLAG GRIBBLE GRIDDED GRIDDLE GRIEFED GRIEFER GRIEVED GRIEVER
-GRIEVES GRIFFIN GRIFFON GRILLER GRILLES GRIMIER GRIMING GRIMMER GRINDER GRINGOS GRINNER GRIPERS
+GRIEVES GRIFFIN GRIFFON GRILLER GRILLES GRIMIER GRIMING GRIMMER GRINDER GRINNER GRIPERS
 GRIPING GRIPPER GRISTLE GRISTLY GRITTED GRITTER GRIZZLE GRIZZLY GROANER GROCERY GROINED GROKKED
 GROMMET GROOMED GROOMER GROOVED GROOVES GROPERS GROSSED GROSSER GROSSES GROSSLY GROTTOS GROUCHY
 GROUPED GROUPER GROUPIE GROUSED GROUSER GROUSES GROUTED GROUTER GROVELS GROVERS GROWERS GROWLER
@@ -1276,7 +1276,7 @@ GUILDER GUINEAS GULCHES GULDENS GULLETS GULLEYS GULLIED GULLIES GULLING GULPERS 
 GUMBOIL GUMBOOT GUMDROP GUMMIER GUMMING GUMSHOE GUMTREE GUNBOAT GUNFIRE GUNKIER GUNNELS GUNNERS
 GUNNERY GUNNIES GUNNING GUNSHIP GUNSHOT GUNWALE GUPPIES GURGLED GURGLES GURNARD GURNEYS GUSHERS
 GUSHIER GUSHING GUSSETS GUSSIED GUSSIES GUSTIER GUSTILY GUSTING GUTLESS GUTSIER GUTTIER GUTTING
-GUVNORS GUYVERS GUZZLED GUZZLER GUZZLES GYMNAST GYMSLIP GYPPERS GYPPING GYPSIES GYPSITE GYPSTER
+GUVNORS GUYVERS GUZZLED GUZZLER GUZZLES GYMNAST GYMSLIP GYPSIES GYPSITE
 GYPSUMS GYRATED GYRATES GYRATOR GZIPPED HABITAT HABITED HABITUE HACKERS HACKING HACKISH HACKLED
 HACKLER HACKLES HACKNEY HACKSAW HADDOCK HADRONS HAFNIUM HAFTING HAGFISH HAGGARD HAGGISH HAGGLED
 HAGGLER HAGGLES HAHNIUM HAILERS HAIRDOS HAIRIER HAIRNET HALBERD HALCYON HALFWAY HALFWIT HALIBUT
@@ -1312,7 +1312,7 @@ HOTSHOT HOTSPOT HOTTERS HOTTIES HOTTING HOUNDED HOUNDER HOUSING HOVERER HOWBEIT 
 HOYDENS HUBBIES HUBBUBS HUBCAPS HUDDLED HUDDLER HUDDLES HUELESS HUFFIER HUFFILY HUFFING HULAING
 HULKING HULLERS HULLING HULLOED HUMANER HUMANLY HUMBLED HUMBLER HUMBLES HUMBUGS HUMDRUM HUMERAL
 HUMERUS HUMIDLY HUMIDOR HUMMERS HUMMOCK HUMORAL HUMORED HUMOURS HUMPHED HUMPING HUMUSES HUNCHED
-HUNCHES HUNKERS HUNKIER HUNKIES HURDLED HURDLER HURLERS HURLING HURRAHS HURRAYS HURRIER HURTFUL
+HUNCHES HUNKERS HUNKIER HURDLED HURDLER HURLERS HURLING HURRAHS HURRAYS HURRIER HURTFUL
 HURTLED HURTLES HUSHING HUSKERS HUSKIER HUSKIES HUSKILY HUSKING HUSSARS HUSSIES HUSTLER HUTCHED
 HUTCHES HUTTING HUZZAHS HYAENAS HYALINE HYBRIDS HYDRANT HYDRATE HYDRIDE HYDROID HYDROUS HYGIENE
 HYMNALS HYMNARY HYMNING HYMNODY HYPERON HYPHENS HYPOING HYPOXIA HYPOXIC HYSSOPS IAMBICS ICEBERG
@@ -1431,7 +1431,7 @@ MISUSED MISUSER MISUSES MITERED MITOGEN MITOSES MITOSIS MITOTIC MITRING MIXABLE 
 MOATING MOBBING MOBCAPS MOBILES MOBILIS MOBSTER MOCKERS MOCKERY MOCKING MODALLY MODDERS MODDING
 MODELED MODELER MODERNS MODESTY MODICUM MODULAR MODULES MODULUS MOGGIES MOHAIRS MOILING MOISTEN
 MOISTER MOISTLY MOLDERS MOLDIER MOLDING MOLESTS MOLLIES MOLLIFY MOLLUSC MOLLUSK MOLTERS MOLTING
-MOMENTA MOMMIES MONADIC MONARCH MONEYED MONGERS MONGOLS MONGREL MONIKER MONISMS MONISTS MONITOR
+MOMENTA MOMMIES MONADIC MONARCH MONEYED MONGERS MONGREL MONIKER MONISMS MONISTS MONITOR
 MONKERY MONKISH MONOCLE MONOCOT MONODIC MONOECY MONOMER MONSOON MONTAGE MONTHLY MOOCHED MOOCHER
 MOOCHES MOODIER MOODILY MOONING MOONLIT MOONSET MOORHEN MOORING MOOTING MOPIEST MOPPETS MORAINE
 MORALES MORALLY MORDANT MOREISH MORGUES MOROCCO MORONIC MORPHED MORPHIA MORROWS MORSELS MORTALS
@@ -1493,7 +1493,7 @@ PACIFIC PACKERS PADDIES PADDLED PADDLER PADDLES PADDOCK PADLOCK PAELLAS PAGEANT 
 PAGODAS PAILFUL PAINING PAISLEY PAJAMAS PALADIN PALATAL PALATES PALAVER PALAZZI PALAZZO PALETTE
 PALFREY PALINGS PALLETS PALLING PALLORS PALMATE PALMIER PALMING PALMIST PALMTOP PALPATE PALSIED
 PALSIES PALUDAL PAMPERS PANACEA PANACHE PANAMAS PANDERS PANELED PANICKY PANNIER PANNING PANOPLY
-PANSIES PANTIES PANTILE PANTOUM PAPALLY PAPAYAS PAPERED PAPERER PAPILLA PAPISTS PAPOOSE PAPPIES
+PANSIES PANTIES PANTILE PANTOUM PAPALLY PAPAYAS PAPERED PAPERER PAPILLA PAPOOSE PAPPIES
 PAPPOSE PAPRIKA PAPULAE PAPULAR PAPULES PAPYRUS PARABLE PARADER PARADOX PARAGON PARAPET PARAPOD
 PARASOL PARBOIL PARCHED PARCHES PARDNER PARESES PARESIS PARFAIT PARIAHS PARINGS PARKERS PARKIER
 PARKWAY PARLAYS PARLEYS PARLORS PARLOUR PARLOUS PAROLED PAROLEE PAROLES PARQUET PARRIED PARRIES
@@ -1773,7 +1773,7 @@ TORRENT TORSION TORTONI TORTURE TORUSES TOSSERS TOSSUPS TOSTADA TOSTADO TOTALED 
 TOTTERS TOTTING TOUCANS TOUCHER TOUGHED TOUGHEN TOUGHER TOUGHIE TOUGHLY TOUPEES TOURERS TOURISM
 TOURNEY TOUSLED TOUSLES TOUTING TOWBARS TOWBOAT TOWELED TOWHEAD TOWHEES TOWLINE TOWNEES TOWNIES
 TOWPATH TOWROPE TOXEMIA TOXOIDS TOYBOYS TOYSHOP TRACERS TRACERY TRACHEA TRACKER TRADUCE TRAINEE
-TRAIPSE TRAMCAR TRAMMED TRAMMEL TRAMPER TRAMWAY TRANCHE TRANNIE TRANSIT TRANSOM TRAPEZE TRAPPER
+TRAIPSE TRAMCAR TRAMMED TRAMMEL TRAMPER TRAMWAY TRANCHE TRANSIT TRANSOM TRAPEZE TRAPPER
 TRASHED TRAUMAS TRAVAIL TRAWLED TRAWLER TREACLE TREACLY TREADLE TREASON TREBLED TREBLES TREEING
 TREFOIL TREKKED TREKKER TRELLIS TREMBLY TREMOLO TREMORS TRENDED TRESSES TRESTLE TRIABLE TRIADIC
 TRIAGED TRIAGES TRIALED TRIBUNE TRICEPS TRICKER TRIDENT TRIFFID TRIFLED TRIFLER TRIGGED TRIGGER
