@@ -126,8 +126,9 @@ pub fn confirm() {
 
 // A move that's half made is taken back before any that has been played.
 pub fn take_back() {
+  if @has_draft { return show_saved_match() }
   var earlier = copy @game
-  if not @has_draft { earlier.take_back() }
+  earlier.take_back()
   _ = change_match(earlier)
 }
 
