@@ -1,6 +1,6 @@
 import test_tabs { BrowserTab, css, wait }
 import ../steps {
-  advice, heading, jump, open_after, play_moves, quick_win, shirts, six_partings, type_word,
+  advice, choose, heading, jump, open_after, play_moves, quick_win, shirts, six_partings, type_word,
 }
 
 with test_tabs
@@ -139,4 +139,25 @@ test "a double click plays any move once, whatever it leads to" {
   if move.has('^') { jump(tab, move) } else { type_word(tab, move) }
   click_twice(tab, css(".buttons .primary"))
   expect heading(tab) == outcome and tab.count(css(".nan")) == 0
+}
+
+test "a rude word isn't painted on a shop" {
+  tab = open_after("")
+  choose(tab, "HEATER")
+  play_moves(tab, "v^^^vv HEARSE ^^vvvv")
+  expect advice(tab) == "ARSE isn't in the word list." and tab.is_disabled("Wave it through")
+  tab.press("escape")
+  play_moves(tab, "^vvvv^")
+  expect tab.texts(css(".gold")) == ["EAT & HER", "HE & EARS"]
+}
+
+test "the team doesn't line up as a rude word" {
+  tab = open_after("")
+  choose(tab, "NECTAR")
+  play_moves(tab, "^^v^vv ENACTS ^^vvvv INCEST")
+  expect advice(tab) == "INCEST isn't in the word list." and tab.is_disabled("Play on")
+  tab.press("escape")
+  play_moves(tab, "INSECT")
+  expect shirts(tab, "road") == "INSECT" and tab.is_visible("N with the ball, in place 2")
+  expect tab.texts(css(".gold")) == ["NET & CAR", "EN & ACTS"] and tab.is_visible("Car!")
 }
