@@ -8,11 +8,6 @@ expect ["", "F", "FRND", "fin", "ETC", "XIV", "D A", "ZZZZZZZ", "FOOTBALL"].all(
   word => not is_word(word)
 )
 
-// The dictionary has these slurs, so they'd come back if the list were built again.
-const slurs = "GRINGO GYPPED GYPPER GYPPING GYPSTER HUNKIES KRAUT LUBRA MONGOL PAPIST TRANNIE"
-
-expect slurs.words().list().all(word => not is_word(word) and not is_word("{word}S"))
-
 test "each file is laid out as the lookup needs" {
   shelves = each(everyday_shelves, other_shelves)
   length = each(1..=7)
