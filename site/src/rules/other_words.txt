@@ -5,7 +5,7 @@ AW AX AY EH EM EN ER EX FA HA HM HO ID LA LO MI MU NU OI OK OP OW PI QI RE TA TI
 AAH ABS ADO AFT AHA AIL AIN AIT ALB ALP ALT AMP ANE APP APT ARC ARR ASP ASS AUK AVE AWE AWL AWN AYE
 BAA BAH BAP BEY BIO BIS BIZ BOA BOD BOG BOO BOP BOT BRO BUB BUM BUR BYE CAD CAM CAW CAY CEL CHI CIG
 CIS COL CON COO COR COS COX COY CRU CUD CUR DAG DAL DAP DEB DIN DIS DOB DOC DOE DOH DOS DUB DUH DUN
-DUO EBB ECU EEK EFF EFT EGO EKE ELK ELL EMO EMS EMU EON ERE ERG ERN ERR ETA EWW FAB FAH FAX FAY FEN
+DUO EBB ECU EEK EFT EGO EKE ELK ELL EMO EMS EMU EON ERE ERG ERN ERR ETA EWW FAB FAH FAX FAY FEN
 FEY FEZ FID FIE FOB FOP FRO FUG GAB GAD GAL GAR GAY GEE GEN GID GIT GNU GOA GOB GOO GUV HAJ HAP HAW
 HEH HEP HEW HEX HIE HMM HOB HOD HOI HON HOY HUE HUH ICK IDS IFS ILK INS ION IRE IRK ISM IWI JAG JAY
 JIB JIG JOT JOW JUN JUT KAT KEA KEF KEN KIF KIN KIP KOI LAC LAM LAR LAV LAX LEA LEE LEI LEY LIB LIN
@@ -13,7 +13,7 @@ LOB LOP LOX LUG LUV LUX LYE MAG MAM MAR MAS MAW MAX MAY MED MEG MEH MEW MIC MID 
 MOM MOO MOS MOT MUN MUS NAB NAE NAH NAN NAY NEB NEE NIL NIX NOB NON NOS NTH NUB OAF OBA OBI OCH ODE
 OFT OHM OHO OHS OIK OLE OOF OOH OPE OPS ORB ORC OUD OVA PAH PAP PAR PAS PAX PEC PED PEE PEP PER PHI
 PHO PIC PIX PLY POI POM POO POW POX PRO PRY PSI PUD PUG PUS PYX QUA RAD RAH RAI REC REG REM REP RET
-REV RHO RIA ROC ROE RUE SAB SAC SAL SAX SEC SER SEX SHH SIB SIC SIM SIS SKA SOL SOP SOT SOU SOY SUP
+REV RHO RIA ROC ROE RUE SAB SAC SAL SAX SEC SER SHH SIB SIC SIM SIS SKA SOL SOP SOT SOU SOY SUP
 SUS TAD TAE TAJ TAM TAO TAT TAU TAW TED TEE TEG TET THO THY TIC TIL TIT TOD TOG TOM TOR TSK TUI TUM
 TUN TUT TUX UGH ULU UMP UNI UPS URB UTE VAC VEE VEX VIA VIE VIG VIM VIS VOX WAD WAN WEN WHA WIZ WOO
 WOT WRY WYE XIS YAH YAM YAP YAW YAY YEA YEH YEN YEP YEW YIN YIP YOB YON YOW YUK YUM YUP ZAG ZAP ZED
@@ -21,32 +21,32 @@ ZEN ZIG ZIT
 
 ABBE ABED ABET ABLY ABUT ACED ACER ACHY ACME ACNE ADZE AEON AERO AFAR AFRO AGAR AGOG AGUE AHAS AHEM
 AHOY AIDE AILS AIRY AKIN ALAS ALBA ALBS ALEE ALGA ALIT ALLS ALLY ALMS ALOE ALPS ALTO ALTS ALUM AMID
-AMMO AMOK AMPS AMYL ANAL ANDS ANEW ANKH ANON ANTE ANTI ANUS APED APER APEX APPS APSE AQUA ARCS ARES
-ARIA ARID ARSE ARTY ARUM ARVO ARYL ASHY ASPS ATES ATOP AUKS AURA AUTO AVER AVES AVID AVOW AWED AWES
+AMMO AMOK AMPS AMYL ANDS ANEW ANKH ANON ANTE ANTI APED APER APEX APPS APSE AQUA ARCS ARES
+ARIA ARID ARTY ARUM ARVO ARYL ASHY ASPS ATES ATOP AUKS AURA AUTO AVER AVES AVID AVOW AWED AWES
 AWLS AWNS AWRY AXED AXIL AXIS AXLE AXON AYAH AYES BAAS BABE BACH BADE BAHS BAHT BAIL BALE BALK BALM
-BANE BANI BAPS BARB BARD BARF BASH BASK BASS BAST BATE BATT BAUD BAWD BAWL BEAU BECK BEEP BEET BERG
+BANE BANI BAPS BARB BARD BARF BASH BASK BASS BAST BATE BATT BAUD BAWL BEAU BECK BEEP BEET BERG
 BERK BERM BETA BEVY BEYS BIAS BICE BIDE BIER BIFF BIGS BILE BILK BING BIOS BISE BLAB BLAG BLAH BLAT
 BLED BLIP BLOB BLOC BLOG BLOT BLUE BLUR BOAS BOCK BODE BODS BOGS BOLA BOLE BOLL BOMB BOND BONG BONK
-BOOB BOOM BOON BOOR BOOS BOPS BORA BOSH BOSK BOTS BOUT BOXY BOZO BRAD BRAE BRAG BRAN BRAY BREW BRIE
+BOOM BOON BOOR BOOS BOPS BORA BOSH BOSK BOTS BOUT BOXY BOZO BRAD BRAE BRAG BRAN BRAY BREW BRIE
 BRIG BRIO BROS BUBO BUBS BUCK BUDO BUFF BULK BUMF BUMS BUNG BUNK BUNT BURG BURL BURP BURR BURS BUSK
 BUSS BUST BUTS BUTT BUZZ BYES BYRE BYTE CADS CAFF CALK CAMS CANT CAPO CAPT CARK CARP CATE CAWS CAYS
 CECA CEDE CERT CHAD CHAR CHIC CHIS CHIT CHOC CHOW CHUB CHUG CHUM CIAO CIGS CINE CITE CLAD CLAM CLEF
 CLEW CLOD CLOG CLOP CLOT CLOY COAX COCA COCK COCO CODA CODS COED COHO COIF COIR COKE COLS COLT COMA
-COMP CONK CONS CONY COOP COOS COOT CORF CORM COSH COTE COUP COVE COWL COYS COZY CRAG CRAM CRAP CRAW
+COMP CONK CONS CONY COOP COOS COOT CORF CORM COSH COTE COUP COVE COWL COYS COZY CRAG CRAM CRAW
 CRAY CRED CRIB CRUD CRUS CRUX CUDS CUED CUFF CULL CULT CURB CURD CURS CURT CUSP CUSS CYAN CYST CZAR
-DACE DADO DAFT DAGS DAIS DALE DAMN DANG DANK DARN DAUB DAZE DEBS DEEM DEFT DEFY DELI DELL DEMI DERE
-DERV DEVS DEWS DEWY DHOW DIBS DICK DIDO DIFF DIKE DILL DIME DING DINK DINS DINT DIRK DIRL DISK DITZ
+DACE DADO DAFT DAGS DAIS DALE DANG DANK DARN DAUB DAZE DEBS DEEM DEFT DEFY DELI DELL DEMI DERE
+DERV DEVS DEWS DEWY DHOW DIBS DIDO DIFF DIKE DILL DIME DING DINK DINS DINT DIRK DIRL DISK DITZ
 DIVA DOBS DOCK DOCS DODO DOER DOFF DOGE DOJO DOLE DOLT DONA DONG DOOM DOPA DOPE DORK DORM DORY DOSH
 DOSS DOST DOTH DOUR DOZY DRAB DRAM DRAT DRAY DREE DREG DRUB DRUG DRYS DUBS DUCT DUDE DUEL DUES DUFF
 DUGS DULY DUMB DUNG DUNK DUNS DUOS DUPE DUSK DYAD DYER DYNE EARL EAVE EBBS ECHO ECRU ECUS EDDY EDGY
-EELY EFFS EGAD EGOS EIDE EKED EKES ELAN ELKS ELLS EMIR EMIT EMOS EMUS ENVY EONS EPEE EPIC ERGO ERGS
+EELY EGAD EGOS EIDE EKED EKES ELAN ELKS ELLS EMIR EMIT EMOS EMUS ENVY EONS EPEE EPIC ERGO ERGS
 ERRS ERST ESPY ETAS ETCH ETUI EURO EWER EXEC EXES EXIT EXPO EYER FABS FADO FAFF FAIN FANE FANG FARO
-FART FATS FAUN FAUX FAVE FAWN FAYS FAZE FEAT FEDS FEND FENS FESS FEST FETA FETE FEUD FIAT FIEF FIFE
+FATS FAUN FAUX FAVE FAWN FAYS FAZE FEAT FEDS FEND FENS FESS FEST FETA FETE FEUD FIAT FIEF FIFE
 FILO FINK FIRN FIST FIVE FIZZ FLAB FLAK FLAM FLAN FLAW FLAX FLAY FLEE FLEX FLIT FLOE FLOG FLOP FLUB
 FLUE FLUX FOAL FOBS FOCI FOGY FOHN FONT FOPS FORA FORB FORD FOUL FOUR FOWL FOXY FRAG FRAP FRAT FRAY
-FRET FRIG FROS FUME FUMY FUND FUNK FURL FURN FURY FUSS FUTZ FUZZ GABS GADS GAFF GAGA GAGE GAIT GALL
+FRET FROS FUME FUMY FUND FUNK FURL FURN FURY FUSS FUTZ FUZZ GABS GADS GAFF GAGA GAGE GAIT GALL
 GALS GAMY GAOL GARB GARS GASH GAWD GAWK GAWP GAYS GEED GEEK GEES GEEZ GELD GELT GENS GENT GHAT GHEE
-GIBE GILD GILL GILT GIMP GIRD GIRN GIRO GIRT GIST GITE GITS GLAM GLEE GLEN GLIB GLIM GLOB GLOP GLUM
+GIBE GILD GILL GILT GIRD GIRN GIRO GIRT GIST GITE GITS GLAM GLEE GLEN GLIB GLIM GLOB GLOP GLUM
 GLUT GNAT GNAW GNUS GOAD GOBS GOER GONG GONK GOOF GOON GOOP GORE GORP GOTH GOUT GRAD GRAM GRAN GRAY
 GREP GROG GROK GRUB GRUE GUFF GULP GUNK GURU GUSH GUST GUVS GYBE GYRO GYVE HAAR HACK HAEM HAFT HAJJ
 HAKA HAKE HALE HALO HANK HAPS HARK HART HASH HASP HAST HATH HAWS HAYS HAZE HEBE HECK HEED HEFT HELL
@@ -58,10 +58,10 @@ JAPE JAVA JAYS JAZZ JEAN JEEP JEER JEEZ JELL JERK JESS JEST JIBE JIBS JIFF JIGS 
 JIVE JOCK JOEY JOHN JOKY JOLT JOSH JOSS JOTS JOWL JUDO JUJU JUNK JURY JUTE JUTS KAKA KALE KANA KAON
 KART KAYO KEEL KELP KENO KENS KEPI KERB KHAN KILN KILO KILT KINE KINK KINS KIPS KIRK KITH KIWI KNOB
 KOAN KOBO KOHL KOLA KOOK KORU KUKU LACS LACY LADE LAIN LAMA LAMS LANK LANT LARI LASE LATH LATS LAUD
-LAVE LAVS LAZE LEAR LEAS LECH LEER LEES LEIS LEST LEVY LEWD LIBS LIDO LIEF LIEN LIEU LILO LILT LIMN
+LAVE LAVS LAZE LEAR LEAS LEER LEES LEIS LEST LEVY LIBS LIDO LIEF LIEN LIEU LILO LILT LIMN
 LIMO LIMY LING LINO LINT LIRA LIRE LISP LITE LOAM LOBE LOBS LOCH LOCI LOCO LODE LOGE LOGY LOIN LOLL
 LOON LOPE LOPS LORE LORN LOTI LOUR LOUT LOWS LUAU LUBE LUDO LUFF LUGE LUGS LULL LULU LUNE LURK LUSH
-LUST LUXE LYNX LYRE MACE MACH MACK MADS MAGE MAGI MAGS MAIM MALL MALT MAMA MAMS MANA MANS MARA MARL
+LUXE LYNX LYRE MACE MACH MACK MADS MAGE MAGI MAGS MAIM MALL MALT MAMA MAMS MANA MANS MARA MARL
 MARS MART MASS MATH MATT MAUL MAWS MAXI MAYO MAZY MEED MEGA MEGS MELD MEME MEMO MEOW MESA MESH META
 METE MEWL MEWS MICA MICS MIDI MIEN MIFF MIKE MILS MILT MIME MINK MINS MINX MIRE MIRY MITT MOCK MODE
 MODI MODS MOIL MOLD MOLL MOLT MOMS MONK MONO MOOR MOOS MOOT MOPE MOPY MORN MOSH MOTE MOTS MOUE MUCK
@@ -69,18 +69,18 @@ MUDS MUFF MULL MUNG MUON MURK MUSH MUSK MUSS MUST MUTE MUTT MYNA MYTH NAAN NABS 
 NARC NARK NARY NAVE NAVY NAYS NEAP NEEM NEEP NERD NETT NEVI NEWT NICK NIFF NIGH NITE NOBS NOCK NODE
 NOEL NOES NOIR NOOB NOOK NOPE NORM NOSH NOSY NOTS NOUS NOVA NOWT NUBS NUDE NUKE NULL OAFS OBIS OBIT
 OBOE ODDS ODES ODIC ODOR OFFS OGEE OGLE OGRE OHED OHMS OHOS OIKS OINK OKAY OKRA OLDS OLEO OLES OLIO
-OMIT OMNI ONER ONUS ONYX OOHS OOZE OOZY OPED OPES OPUS ORBS ORCA ORCS ORGY ORLE ORTS ORZO OUST OUTS
+OMIT OMNI ONER ONUS ONYX OOHS OOZE OOZY OPED OPES OPUS ORBS ORCA ORCS ORLE ORTS ORZO OUST OUTS
 OUZO OVAL OVER OVUM PACY PALL PALP PAPA PAPS PARA PARE PARR PARS PATE PAUA PAWL PEAL PECK PECS PEED
-PEEK PEEN PEES PEKE PELF PELL PEND PENT PEON PEPS PERI PERM PERT PERV PESO PHAT PHEW PHIS PHIZ PICA
-PICO PICS PIED PIMP PING PINY PION PITA PITH PIXY PLAT PLEB PLOD PLOP PLOW PLOY PLUS POCK POGO POKY
-POLL POLO POLY POMP POMS PONE PONG PONS POOH POOP POOS POPE PORN POSY POUF POUT PRAT PREP PRIG PRIM
+PEEK PEEN PEES PEKE PELF PELL PEND PENT PEON PEPS PERI PERM PERT PESO PHAT PHEW PHIS PHIZ PICA
+PICO PICS PIED PING PINY PION PITA PITH PIXY PLAT PLEB PLOD PLOP PLOW PLOY PLUS POCK POGO POKY
+POLL POLO POLY POMP POMS PONE PONG PONS POOH POOP POOS POPE POSY POUF POUT PRAT PREP PRIG PRIM
 PROB PROD PROF PROM PROS PROW PSIS PUCE PUCK PUDS PUFF PUGS PUKE PULE PULP PUMA PUNK PUNT PUNY PUPA
 PURL PURR PUSS PUTT PUTZ PYRE QUAD QUAY QUID QUIN QUIP QUIZ QUOT RACY RADS RAFF RAGA RALE RAND RANI
 RANS RAPT RASE RASP RATA RAZE RAZZ REAM REDO REDS REEK REFT REMS REND REPO REPS RETE RETS REVS RHEA
 RHOS RIAL RICK RIFE RIFF RIFT RILE RILL RIME RIMU RITE RIVE ROAN ROES ROIL ROMP ROOD ROOK ROPY ROTA
 ROTE ROUE ROUT ROUX RUBE RUBY RUCK RUED RUES RUFF RUMP RUNE RUNT RUSE RUSK SACS SAGA SAGO SAKE SANS
 SARI SASS SATE SAWN SCAB SCAD SCAG SCAM SCAT SCOT SCOW SCUD SCUM SEAR SECS SECT SEEP SEER SEGO SELF
-SEMI SEPT SERE SERF SETA SETT SEXT SEXY SHAD SHAG SHAH SHAM SHAY SHES SHEW SHIM SHIV SHOD SHUN SICS
+SEMI SEPT SERE SERF SETA SETT SHAD SHAG SHAH SHAM SHAY SHES SHEW SHIM SHIV SHOD SHUN SICS
 SILD SILL SILO SILT SIMS SINE SIRE SKEW SKIM SKIT SKOL SKUA SLAG SLAT SLAW SLAY SLEW SLOB SLOE SLOG
 SLOP SLUB SLUE SLUM SLUR SMEW SMOG SMUG SMUT SNAG SNIT SNOB SNOG SNOT SNUB SOLO SOLS SOMA SOOK SOPS
 SOTS SOUK SOUS SOYA SPAE SPAM SPAR SPAT SPAY SPEC SPED SPEW SPIV SPRY SPUD SPUN STAT STET STOW STUB
@@ -89,7 +89,7 @@ SWUM SYNC TACO TADS TAEL TAIN TALC TALI TAMP TAMS TANG TARE TARN TARO TARP TATS 
 TEAK TEAL TEAT TECH TEDS TEED TEEL TEEM TEES TELE TEMP TERN TERR THAW THEE THEW THOU THRU THUG THUS
 TICS TIER TIFF TIKI TILL TINE TING TIRO TITS TIZZ TOCK TOED TOFF TOFU TOGA TOGS TOKE TOLE TOME TOMS
 TONG TONY TOOT TOPI TORR TORS TORT TOSH TOTE TOUT TRAD TREK TRET TREY TRIG TRIN TROD TROW TROY TRUG
-TSAR TUBA TUFT TULE TUMS TUNS TURD TURF TUSH TUTS TUTU TWAS TWEE TWIT TYKE TYNE TYPO TYRO TZAR ULNA
+TSAR TUBA TUFT TULE TUMS TUNS TURF TUSH TUTS TUTU TWAS TWEE TWIT TYKE TYNE TYPO TYRO TZAR ULNA
 UMBO UMPS UNDO UNIS UNTO UREA URIC VACS VAGI VAIR VALE VAMP VANE VAPE VARY VEEP VEER VELA VELD VEND
 VERT VETO VIAL VIBE VIDE VIED VIES VINO VIOL VISA VISE VITA VIVA VIVO VLOG VOID WACK WADI WADS WAFT
 WAIF WAIN WAKA WALE WANE WARE WARP WAST WATT WAXY WEAL WEAN WEDS WEEN WEER WEES WEFT WEKA WELT WEND
@@ -107,54 +107,54 @@ ALEPH ALGAE ALGAL ALIAS ALIBI ALIGN ALKYD ALKYL ALLAY ALLOT ALLOY ALOES ALOFT AL
 ALTOS ALUMS AMASS AMBIT AMENS AMIDE AMIGO AMINE AMINO AMISS AMITY AMMOS AMOUR AMPED AMPLE AMPLY
 AMUCK ANDED ANENT ANGST ANIMA ANIME ANION ANISE ANKHS ANNAL ANNEX ANNUL ANNUM ANODE ANONS ANTED
 ANTES ANTIS ANTRA ANTSY ANVIL AORTA APACE APERY APHID APING APISH APPAL APSES APSIS APTER APTLY
-AQUAS ARBOR ARCED ARDOR AREAL ARGON ARGOT ARIAS ARITH ARMER ARMOR ARRAS ARRAY ARSED ARSES ARSON
+AQUAS ARBOR ARCED ARDOR AREAL ARGON ARGOT ARIAS ARITH ARMER ARMOR ARRAS ARRAY ARSON
 ARTSY ARUMS ASANA ASCOT ASHED ASHEN ASHER ASKER ASKEW ASPEN ASPIC ASSAY ASSEN ASSES ASSOC ASTER
 ASTIR ATILT ATLAS ATOLL ATONE ATONY ATOPY ATRIA ATTAR ATTIC AUDAX AUDIO AUDIT AUGER AUGHT AUGUR
 AUNTY AURAL AURAS AURIC AUTOS AUXIN AVAIL AVANT AVAST AVENS AVERS AVERT AVGAS AVIAN AVOWS AWASH
 AWING AWNED AXIAL AXILS AXING AXIOM AXLES AXONS AYAHS AZURE BAAED BABEL BABES BACCY BADDY BAGEL
 BAGGY BAHTS BAILS BAIRN BAIZE BALDS BALDY BALED BALER BALES BALKS BALKY BALLY BALMS BALMY BALSA
 BALUN BANAL BANDY BANES BANNS BARBS BARDS BARER BARFS BARGY BARMY BARRE BASAL BASER BASIL BASIS
-BASKS BASSO BASTE BATCH BATED BATER BATES BATIK BATTS BATTY BAUDS BAULK BAWDS BAWDY BAWLS BAYED
+BASKS BASSO BASTE BATCH BATED BATER BATES BATIK BATTS BATTY BAUDS BAULK BAWLS BAYED
 BAYOU BEADY BEANO BEAUS BEAUT BEAUX BEBOP BECKS BEDIM BEECH BEEFS BEEFY BEEPS BEERY BEETS BEFIT
 BEFOG BEGAT BEGET BEGOT BEGUM BEIGE BELAY BELCH BELIE BELLE BELLY BEMAN BENDY BENTS BERGS BERKS
 BERMS BERTH BERYL BESET BESOM BESOT BESTS BETAS BETEL BEVEL BEVVY BEZEL BHAJI BIBLE BICEP BIDDY
 BIDED BIDER BIDES BIDET BIERS BIFFS BIFID BIGHA BIGHT BIGOT BIJOU BIKED BIKER BILBY BILES BILGE
-BILKS BILLY BIMBO BINGE BIOME BIOTA BIPED BIRCH BISON BITER BITTY BLABS BLAGS BLAHS BLANC BLASE
+BILKS BILLY BINGE BIOME BIOTA BIPED BIRCH BISON BITER BITTY BLABS BLAGS BLAHS BLANC BLASE
 BLATS BLEAR BLEEP BLIMP BLING BLINI BLIPS BLISS BLITZ BLOAT BLOBS BLOCS BLOGS BLOKE BLOOP BLOTS
 BLOWN BLOWY BLUED BLUER BLUES BLUET BLUEY BLUFF BLURB BLURS BLURT BLUSH BOBBY BOCCE BOCKS BODED
-BODES BODGE BOFFO BOGAN BOGEY BOGGY BOGIE BOGON BOGUS BOING BOINK BOKEH BOLAS BOLES BOLLS BOLUS
-BOMBS BONCE BONDS BONED BONER BONGO BONGS BONKS BONNY BOOBS BOOBY BOOED BOOMS BOOMY BOONS BOORS
+BODES BODGE BOFFO BOGAN BOGEY BOGGY BOGIE BOGON BOGUS BOING BOKEH BOLAS BOLES BOLLS BOLUS
+BOMBS BONCE BONDS BONED BONGO BONGS BONKS BONNY BOOBY BOOED BOOMS BOOMY BOONS BOORS
 BOOST BOOTH BOOTY BOOZE BOOZY BORAX BORER BORIC BORNE BORON BOSOM BOSON BOSSY BOSUN BOTCH BOTHY
 BOTTY BOUND BOUTS BOWEL BOWER BOWIE BOXEN BOXER BOYER BOZOS BRACT BRADS BRAES BRAGS BRANS BRASH
 BRAVO BRAWL BRAWN BRAYS BRAZE BREAM BREVE BREWS BRIAR BRIER BRIGS BRILL BRINE BRINK BRINY BROIL
 BRONC BROOD BROOK BROSE BROTH BRUIN BRUIT BRUNT BUCKS BUDDY BUDGE BUFFO BUFFS BUGGY BUGLE BULGE
 BULGY BULKS BULKY BULLA BULLY BUMPH BUNCH BUNCO BUNGS BUNKS BUNNY BUNTS BURBS BURGH BURGS BURKA
-BURLS BURLY BURPS BURQA BURRO BURRS BURSA BUSBY BUSED BUSHY BUSKS BUSTS BUSTY BUTCH BUTTE BUTTS
-BUTTY BUTYL BUXOM BUZZY BYERS BYLAW BYRES BYSSI BYTES BYWAY CABAL CABBY CABER CACAO CACHE CACTI
+BURLS BURLY BURPS BURQA BURRO BURRS BURSA BUSBY BUSED BUSHY BUSKS BUSTS BUTCH BUTTE BUTTS
+BUTTY BUTYL BUZZY BYERS BYLAW BYRES BYSSI BYTES BYWAY CABAL CABBY CABER CACAO CACHE CACTI
 CADDY CADET CADGE CADRE CAECA CAFFS CAGER CAGEY CAIRN CAKED CALKS CALLA CALVE CALYX CAMEO CAMPY
 CANED CANER CANNY CANON CANST CANTO CANTS CAPED CAPER CAPON CAPOS CARAT CARBS CARET CARKS CARNY
 CAROB CAROM CARPI CARPS CARTE CASTE CATTY CAULK CAVED CAVER CAVIL CAWED CECAL CECUM CEDED CEDER
 CEDES CELEB CERED CERTS CHADS CHAFE CHAFF CHARD CHARS CHARY CHASM CHEEP CHEMO CHERT CHEWY CHICK
 CHIDE CHILI CHILL CHIMP CHINE CHING CHINK CHINO CHIRP CHIRR CHITS CHIVE CHIVY CHOCK CHOCS CHOMP
 CHOOK CHORD CHOUX CHOWS CHUBS CHUCK CHUFF CHUGS CHUMP CHUMS CHUNK CHURL CHURN CHURR CHUTE CHYME
-CIAOS CILIA CINCH CIRCA CIRRI CISSY CITED CITES CIVET CIVIC CLACK CLADE CLADS CLAMP CLAMS CLANG
+CIAOS CILIA CINCH CIRCA CIRRI CITED CITES CIVET CIVIC CLACK CLADE CLADS CLAMP CLAMS CLANG
 CLANK CLAST CLAVE CLAYS CLEAT CLEFS CLEFT CLEWS CLIME CLINK CLODS CLOGS CLOMP CLONE CLONK CLOPS
 CLOTS CLOUT CLOVE CLOYS CLUCK CLUED CLUMP CLUNG CLUNK COBLE COCAS COCCI COCKS COCKY COCOS CODAS
 CODEC CODED CODER CODEX CODON COEDS COHOS COIFS COKED COKES COKEY COLEY COLIC COLON COLOR COLTS
 COMAE COMAS COMBO COMER COMFY COMIC COMMA COMMS COMPO COMPS CONCH CONDO CONED CONGA CONIC CONKS
 CONTD COOED COOEE COOPS COOTS COPAY COPER COPRA COPSE CORED CORER CORGI CORKY CORMS CORNY CORPS
 COSES COTES COUCH COUGH COUPE COUPS COVED COVEN COVES COVET COVEY COWED COWER COWLS COXED COXES
-COYED COYER COYLY COYPU COZEN CRAGS CRAMP CRAMS CRANK CRAPE CRAPS CRASS CRAWS CRAYS CRAZE CREDO
+COYED COYER COYLY COYPU COZEN CRAGS CRAMP CRAMS CRANK CRAPE CRASS CRAWS CRAYS CRAZE CREDO
 CREED CREEK CREEL CREME CREPE CRESS CRIBS CRICK CRIER CRIMP CRISS CROAK CROCK CROFT CRONE CRONY
 CROOK CROON CROUP CRUDS CRUET CRUFT CRUMP CRURA CRUSE CRYPT CUBED CUBER CUBIC CUBIT CUFFS CUING
 CULLS CULPA CULTS CUMIN CUPID CUPPA CURBS CURDS CURER CURIA CURIE CURIO CURRY CURSO CURVY CUSHY
 CUSPS CUTER CUTES CUTEY CUTIE CUTUP CYANS CYBER CYCAD CYDER CYNIC CYSTS CZARS DACES DACHA DADDY
-DADOS DAFFY DAGGY DALES DALLY DAMNS DAMPS DANDY DANGS DARER DARKS DARNS DATER DATUM DAUBS DAUNT
+DADOS DAFFY DAGGY DALES DALLY DAMPS DANDY DANGS DARER DARKS DARNS DATER DATUM DAUBS DAUNT
 DAVIT DAYAN DAZED DAZES DDING DEARS DEARY DEBAR DEBIT DEBUG DEBUT DECAF DECAL DECAY DECOR DECOY
 DECRY DEEMS DEEPS DEFAT DEFER DEFOG DEGAS DEICE DEIFY DEIGN DEISM DEIST DEITY DELES DELFT DELIS
-DELLS DELTA DELVE DEMIT DEMOB DEMOI DEMUR DEPOT DERBY DESEX DETER DETOX DEUCE DEWAR DEWED DEXES
-DHOTI DHOWS DICED DICER DICES DICEY DICKS DICOT DICTA DIDST DIFFS DIKED DIKER DIKES DILLS DILLY
-DIMER DIMES DIMLY DINAR DINGO DINGS DINGY DINKY DINTS DIODE DIPPY DIPSO DIRER DIRGE DIRKS DIRTS
+DELLS DELTA DELVE DEMIT DEMOB DEMOI DEMUR DEPOT DERBY DETER DETOX DEUCE DEWAR DEWED DEXES
+DHOTI DHOWS DICED DICER DICES DICEY DICOT DICTA DIDST DIFFS DIKED DIKER DIKES DILLS DILLY
+DIMER DIMES DIMLY DINAR DINGO DINGS DINGY DINKY DINTS DIODE DIPPY DIRER DIRGE DIRKS DIRTS
 DISHY DISKS DITSY DITTO DITTY DIVAN DIVAS DIVOT DIVVY DOBRA DOBRO DOCKS DODGE DODGY DODOS DOERS
 DOEST DOFFS DOGES DOGGO DOGGY DOGIE DOGMA DOILY DOING DOJOS DOLED DOLES DOLLY DOLOR DOLTS DOMED
 DONAS DONGS DOOMS DOOMY DOPAS DOPED DOPER DOPES DOPEY DORKS DORKY DORMS DORSA DOTER DOTTY DOUBT
@@ -163,14 +163,14 @@ DRAWL DRAYS DREAR DRECK DREGS DRIER DRIES DRILY DROID DROLL DROOL DROSS DRUBS DR
 DRYAD DRYER DRYLY DUALS DUCAL DUCAT DUCHY DUCKY DUCTS DUDED DUDES DUELS DUFFS DULLS DULLY DUMBO
 DUMMY DUMPY DUNCE DUNGS DUNKS DUNNO DUNNY DUPED DUPER DUPES DUPLE DURST DURUM DUSKS DUSKY DUTCH
 DUVET DUXES DWARF DWEEB DWELL DWELT DYADS DYERS DYING EARED EARLS EASER EAVES EBBED ECHOS ECLAT
-EDEMA EDGED EDGER EDICT EDIFY EDUCE EERIE EFFED EGGED EGGER EGRET EIDER EJECT EKING ELAND ELANS
+EDEMA EDGED EDGER EDICT EDIFY EDUCE EERIE EGGED EGGER EGRET EIDER EJECT EKING ELAND ELANS
 ELATE ELEGY ELFIN ELIDE ELITE ELOPE ELUDE ELUTE ELVAN ELVEN ELVER ELVES EMAIL EMBED EMBER EMCEE
 EMEND EMERY EMIRS EMITS EMMET EMOJI EMOTE ENACT ENDER ENDOW ENDUE ENEMA ENNUI ENROL ENSUE ENVOY
 EPEES EPICS EPOCH EPOXY EQUIP EQUIV ERECT ERGOT ERODE ERRED ERUCT ESTER ETHER ETHIC ETHNO ETHOS
 ETHYL ETUDE EUROS EVENS EVERT EVICT EVILS EVOKE EWERS EXALT EXCEL EXECS EXERT EXILE EXITS EXPAT
 EXPEL EXPOS EXTOL EXUDE EXULT EXURB EYERS EYRES FACER FACET FACTO FADDY FADER FADOS FAERY FAFFS
-FAIRE FAKER FAKIE FAKIR FAMED FAMES FANCY FANGS FANNY FARAD FARCE FARED FARER FARTS FASTS FATED
-FATLY FATSO FATTY FATWA FAUNA FAUNS FAVES FAVOR FAWNS FAXED FAXES FAYER FAYRE FAZED FAZES FEATS
+FAIRE FAKER FAKIE FAKIR FAMED FAMES FANCY FANGS FARAD FARCE FARED FARER FASTS FATED
+FATLY FATTY FATWA FAUNA FAUNS FAVES FAVOR FAWNS FAXED FAXES FAYER FAYRE FAZED FAZES FEATS
 FECAL FECES FEELY FEIGN FEINT FELLA FELLS FELON FELTS FEMME FEMUR FENDS FERAL FERNY FEROX FERRO
 FESTS FETAL FETAS FETED FETES FETID FETUS FEUDS FEYER FIATS FIBER FICHE FICHU FICUS FIEFS FIFED
 FIFER FIFES FIGGY FILCH FILED FILER FILET FILLY FILMY FILTH FINCH FINIS FINKS FINNY FIORD FIRER
@@ -179,31 +179,31 @@ FLANK FLANS FLAWS FLAYS FLECK FLEER FLEES FLEWS FLICK FLIED FLIER FLING FLINT FL
 FLOGS FLOPS FLORA FLOSS FLOUT FLUBS FLUES FLUFF FLUKE FLUKY FLUME FLUNG FLUNK FLUSH FLUTY FLYBY
 FLYER FOALS FOCAL FOCUS FOGEY FOGGY FOIST FOLIC FOLIO FOLLY FONTS FOOTS FOOTY FORAY FORBS FORDS
 FORES FORGO FORMA FORTE FORTH FORUM FOSSA FOULS FOUNT FOURS FOVEA FOWLS FOXED FOYER FRACK FRAGS
-FRAIL FRANC FRANK FRAPS FRATS FRAUD FRAYS FREAK FREER FREON FRETS FRIAR FRIGS FRILL FRISK FRITZ
+FRAIL FRANC FRANK FRAPS FRATS FRAUD FRAYS FREAK FREER FREON FRETS FRIAR FRILL FRISK FRITZ
 FRIZZ FROCK FROID FROND FRONS FROSH FROTH FRUMP FRYER FUDGE FUGAL FUGGY FUGUE FULLS FULLY FUMED
 FUMES FUNDI FUNDS FUNGI FUNKS FUNKY FURLS FUROR FURRY FURZE FUSEE FUSEL FUSTY FUTON FUZZY GABBY
 GAFFE GAFFS GAGES GAILY GAITS GALAH GALEA GALEN GALLS GAMED GAMER GAMIN GAMMA GAMMY GAMUT GANJA
 GAOLS GAPER GARBS GARDE GASSY GATED GATOR GAUDY GAUGE GAUSS GAUZE GAUZY GAVEL GAWKS GAWKY GAWPS
 GAYER GAZER GECKO GEEKS GEEKY GELDS GELID GEMMY GENET GENII GENRE GENTS GENUS GEODE GEOID GESSO
-GETUP GHATS GHOUL GIBED GIBER GIBES GIDDY GILDS GILET GILLS GILTS GIMME GIMPS GIMPY GIPSY GIRDS
-GIRLY GIROS GIRTH GIRTS GISMO GISTS GITES GIVER GIZMO GLACE GLADS GLAMS GLAND GLANS GLEAN GLEES
+GETUP GHATS GHOUL GIBED GIBER GIBES GIDDY GILDS GILET GILLS GILTS GIMME GIRDS
+GIRLY GIROS GIRTH GIRTS GISMO GISTS GITES GIVER GIZMO GLACE GLADS GLAMS GLAND GLEAN GLEES
 GLENS GLINT GLITZ GLOBS GLOMS GLOOM GLOOP GLORY GLOSS GLOWY GLUER GLUEY GLUMS GLUON GLUTS GLYPH
-GMAIL GNARL GNASH GNATS GNAWS GNOME GOADS GOATY GODLY GOERS GOFER GOLDS GOLFS GOLLY GONAD GONER
+GMAIL GNARL GNASH GNATS GNAWS GNOME GOADS GOATY GODLY GOERS GOFER GOLDS GOLFS GOLLY GONER
 GONGS GONKS GONNA GONZO GOODS GOODY GOOEY GOOFS GOOFY GOONS GOOPY GORED GORES GORGE GORPS GORSE
 GOTHS GOTTA GOUGE GOURD GOUTS GOUTY GRADS GRAFT GRAIL GRAMS GRANS GRAPH GRAYS GREBE GREED GREPS
 GREYS GRIMY GRIOT GRIPE GRIST GROAT GROIN GROKS GROSS GROUT GROVE GRUBS GRUEL GRUES GRUFF GRUME
 GRUMP GUANO GUAVA GUFFS GUILD GUILE GUILT GUISE GULAG GULCH GULLY GULPS GUMBO GUMMY GUNGE GUNGY
 GUNKS GUNKY GUNNY GUNYA GUPPY GURUS GUSHY GUSSY GUSTO GUSTS GUSTY GUTSY GUTTA GUTTY GUYED GUYER
-GYBED GYBES GYPSY GYROS GYVED GYVES HACKS HADES HADST HAEMS HAFTS HAIKU HAJJI HAKES HALAL HALED
+GYBED GYBES GYROS GYVED GYVES HACKS HADES HADST HAEMS HAFTS HAIKU HAJJI HAKES HALAL HALED
 HALER HALES HALLO HALON HALOS HALVE HAMES HAMMY HANGI HANKS HANKY HAPLY HARDS HARDY HARED HAREM
 HARKS HARPY HARRY HARTS HASPS HATER HAVEN HAVER HAVES HAVOC HAWED HAYED HAYER HAZED HAZEL HAZER
 HAZES HEADY HEEDS HEFTS HEFTY HEIGH HEIST HELIX HELLS HELMS HELOT HELVE HEMPS HENCE HENGE HENNA
 HENRY HERBY HERTZ HEWED HEWER HEXED HEXER HEXES HICKS HIDED HIDER HIDEY HIGHS HIGHT HILLY HILTS
 HINDS HIPPO HIPPY HIRER HITCH HIVED HOARD HOARY HOBBY HOBOS HOCKS HOCUS HODGE HOERS HOGAN HOICK
 HOIST HOITY HOKED HOKES HOKEY HOKUM HOLED HOLEY HOLLY HOMED HOMER HOMEY HONED HONER HONES HONKS
-HONOR HOOCH HOODY HOOEY HOOKY HOONS HOOTS HOPER HORAS HORDE HORNY HORSY HOSED HOTLY HOTTY HOUGH
+HONOR HOOCH HOODY HOOEY HOOKY HOONS HOOTS HOPER HORAS HORDE HORSY HOSED HOTLY HOTTY HOUGH
 HOURI HOVEL HOWDY HUBBY HUFFS HUFFY HUGER HULAS HULKS HULLO HUMOR HUMPH HUMPS HUMPY HUMUS HUNCH
-HUNKS HUNKY HURLS HURLY HUSKS HUSKY HUSSY HUTCH HYDRA HYDRO HYENA HYING HYMEN HYMNS HYPED HYPER
+HUNKS HUNKY HURLS HURLY HUSKS HUSKY HUTCH HYDRA HYDRO HYENA HYING HYMNS HYPED HYPER
 HYPES HYPOS HYRAX IAMBI IAMBS ICIER ICILY ICTUS IDIOM IDIOT IDLED IDLER IDLES IDOLS IDYLL IGLOO
 ILEUM ILIAC ILIUM ILLUS IMAGO IMAMS IMBUE IMPED IMPEL IMPER IMPLY INANE INAPT INBOX INCED INCUR
 INDEX INDIE INEPT INERT INFER INFIX INFOS INFRA INGLE INKED INKER INLAY INNIT INSET INSTR INTER
@@ -214,9 +214,9 @@ JINKS JINNI JINNS JITSU JIVED JIVES JOCKS JOEYS JOHNS JOIST JOKER JOKEY JOLTS JO
 JOWLS JOWLY JOYED JUDOS JULEP JUMBO JUMPY JUNCO JUNKS JUNKY JUNTA JUROR JUSTS JUTES KABOB KALES
 KANJI KAONS KAPOK KAPPA KAPUT KARAT KARMA KARTS KAURI KAYAK KAYOS KAZOO KBYTE KEBAB KEELS KEENS
 KELPS KENDO KEPIS KERBS KETCH KEYED KEYER KHAKI KHANS KICKY KIDDO KILNS KILOS KILTS KINDA KINES
-KINKS KINKY KIOSK KIRKS KITED KITER KITHS KITTY KIWIS KLUGE KLUTZ KNACK KNAVE KNEAD KNEED KNELL
+KINKS KIOSK KIRKS KITED KITER KITHS KITTY KIWIS KLUGE KLUTZ KNACK KNAVE KNEAD KNEED KNELL
 KNICK KNISH KNOBS KNOLL KNURL KOANS KOLAS KOOKS KOOKY KORMA KRAAL KRAFT KRILL KRONA KRONE
-KUDOS KUDZU KYLIE KYUDO LABIA LABOR LACER LADED LADEN LADES LAGER LAIRD LAIRY LAITY LAMAS LAMED
+KUDOS KUDZU KYLIE KYUDO LABOR LACER LADED LADEN LADES LAGER LAIRD LAIRY LAITY LAMAS LAMED
 LAMER LAMES LANAI LANCE LANKY LAPIN LAPIS LAPSE LARCH LARDS LARDY LARGO LARVA LASED LASES LASSO
 LATCH LATEX LATHS LATTE LAUDS LAVED LAVES LAXER LAXES LAXLY LAYUP LAZED LAZES LEACH LEAFS LEANT
 LEASH LEECH LEERS LEERY LEFTY LEGGY LEGIT LEMMA LEMME LEMUR LENTO LEPER LEPTA LETUP LEVEE LEWIS
@@ -226,7 +226,7 @@ LISLE LISPS LITER LITES LITHE LIVEN LIVID LLAMA LLANO LOAFS LOAMS LOAMY LOATH LO
 LOCHS LOCOS LOCUM LOCUS LODES LOFTY LOGES LOGIA LOGIC LOGIN LOGON LOINS LOLLS LOLLY LONER LOONS
 LOONY LOOPY LOPED LOPER LOPES LORES LORIS LOSSY LOTTO LOTUS LOUGH LOUPE LOURS LOUSE LOUSY LOUTS
 LOVEY LOWED LOWLY LUAUS LUBED LUBES LUCID LUCKS LUCRE LUDIC LUFFS LUGER LUGES LULLS LULUS
-LUMEN LUNGE LUPIN LUPUS LURCH LURER LUREX LURGY LURID LURKS LUSTS LUSTY LUTED LUXES LYCEE LYING
+LUMEN LUNGE LUPIN LUPUS LURCH LURER LUREX LURGY LURID LURKS LUSTY LUTED LUXES LYCEE LYING
 LYMPH LYNCH LYRES LYRIC LYTIC MACAW MACED MACER MACES MACHO MACRO MAFIA MAFIC MAGES MAGMA MAGUS
 MAIMS MAIZE MALAR MALLS MALTS MALTY MAMAS MAMBA MAMBO MAMMA MAMMY MANED MANGA MANGE MANGY MANIA
 MANIC MANKY MANLY MANNA MANSE MANTA MARAE MARAS MARDY MARGE MARIA MARLS MARSH MARTS MASER MATAI
@@ -236,7 +236,7 @@ MESAS MESON METED METES METHS METRO MEWED MEWLS MEZZO MICAS MICRO MIDDY MIDGE MI
 MIFFS MIGHT MIKED MIKES MILCH MILDS MILER MILTS MIMED MIMEO MIMER MIMES MIMIC MINAS MINCE MINGY
 MINIM MINIS MINKE MINKS MINTY MINUS MIRED MIRES MIRTH MISDO MISER MISES MITER MITRE MITTS MIXER
 MOCHA MOCKS MODAL MODEM MODES MODUS MOGGY MOGUL MOILS MOIRE MOLAL MOLAR MOLDS MOLDY MOLLS MOLLY
-MOLTS MOMMA MOMMY MONAD MONGS MONKS MONOS MOOCH MOODY MOOED MOORS MOOTS MOPED MOPER MOPES MOPEY
+MOLTS MOMMA MOMMY MONAD MONKS MONOS MOOCH MOODY MOOED MOORS MOOTS MOPED MOPER MOPES MOPEY
 MORAY MOREL MORES MORNS MORON MORPH MOSEY MOSSY MOTES MOTET MOTIF MOUED MOUES MOULT MOURN MOUSY
 MOVER MOXIE MUCKS MUCKY MUCUS MUFFS MUFTI MUGGY MULCH MULCT MULED MULLS MULTI MUMBO MUMPS MUNCH
 MUNGA MUNGE MUNGS MUONS MURAL MURKS MURKY MURRI MUSER MUSKY MUSSY MUSTS MUSTY MUTED MUTER MUTES
@@ -244,8 +244,8 @@ MUTTS MUZAK MUZZY MYNAH MYNAS MYRRH MYTHS NAANS NABOB NACHO NACRE NADIR NAIAD NA
 NAMBY NAMER NANNY NAPES NAPPY NARCS NARKS NARKY NASAL NATAL NATCH NATTY NAVAL NAVEL NAVES NAVIG
 NAVVY NEAPS NEATH NEEDY NEEPS NEIGH NERDS NERDY NERVY NETTS NEVUS NEWEL NEWLY NEWSY NEWTS NEXUS
 NICHE NICKS NIECE NIFFY NIFTY NILLY NIMBI NIMBY NINES NINJA NINNY NIPPY NISEI NITER NITID NITRE
-NITRO NIXED NIXES NOBLY NOCKS NODAL NODDY NODES NOELS NOHOW NOIRE NOIRS NOMAD NONCE NONES NONGS
-NOOBS NOOKS NOOKY NOOSE NORMS NOSED NOSEY NOTCH NOVAE NOVAS NOWAY NROFF NUBBY NUDER NUDES NUDGE
+NITRO NIXED NIXES NOBLY NOCKS NODAL NODDY NODES NOELS NOHOW NOIRE NOIRS NOMAD NONES NONGS
+NOOBS NOOKS NOOSE NORMS NOSED NOSEY NOTCH NOVAE NOVAS NOWAY NROFF NUBBY NUDER NUDES NUDGE
 NUKED NUKES NULLS NUMBS NUTTY NYLON NYMPH OAKED OAKEN OAKUM OARED OASES OASIS OATEN OBESE OBITS
 OBOES OCCUR OCHER OCHRE OCKER OCTAL OCTET ODDER ODDLY ODIUM ODORS ODOUR OECUS OFFAL OFFED OGIVE
 OGLED OGLER OGLES OGRES OHING OHMIC OILER OINKS OKAPI OKAYS OKRAS OLDEN OLDIE OLEOS OLOGY OMEGA
@@ -256,22 +256,22 @@ PALEA PALED PALES PALLS PALLY PALMY PALPI PALPS PALSY PAMBY PANAX PANDA PANED PA
 PANTO PAPAL PAPAS PAPAW PAPPI PAPPY PARAS PARCH PARED PARER PARES PARKA PARKY PARRY PARSE PASHA
 PASSE PASTS PASTY PATCH PATEN PATER PATES PATIO PATSY PATTY PAVER PAWED PAWLS PAXES PAYED PAYEE
 PAYER PEAKY PEALS PEATS PEATY PECAN PECKS PEEKS PEENS PEEPY PEEVE PEGGY PEKES PEKOE PENAL PENCE
-PENDS PENIS PENNE PENTS PEONS PEONY PEPPY PERCH PERKY PERMS PERRY PERTS PERVS PESKY PESOS PESTO
+PENDS PENNE PENTS PEONS PEONY PEPPY PERCH PERKY PERMS PERRY PERTS PESKY PESOS PESTO
 PETER PETTY PEWEE PEWIT PHAGE PHEWS PHIAL PHISH PHLOX PHONY PHYLA PICAS PICKY PICOT PIETY PIGGY
-PIING PIKED PIKER PILAF PIMPS PINCE PINEY PINGS PINKO PINKS PINKY PINNA PINNY PINON PINTO PINUP
+PIING PIKED PIKER PILAF PINCE PINEY PINGS PINKS PINKY PINNA PINNY PINON PINTO PINUP
 PIONS PIOUS PIPED PIPER PIPET PIPIT PIQUE PISTE PITAS PITHS PITHY PITON PITTA PIVOT PIXEL PIXIE
 PIZZA PLAGE PLAID PLAIT PLASH PLASM PLATS PLATY PLAZA PLEAT PLEBE PLEBS PLIED PLIES PLODS PLONK
 PLOPS PLOWS PLOYS PLUCK PLUMB PLUME PLUMY PLUNK PLUSH POCKS POCUS PODGY POESY POKER POKEY POLED
-POLER POLIO POLKA POLLS POLOS POLYP POLYS POMMY POMPS PONCE PONCY PONES PONGS POOCH POOED POOHS
-POOPS POPES POPPA POPPY PORGY PORKS PORKY PORNO PORNS POSER POSEY POSIT POSSE POTTY POUCH POUFS
+POLER POLIO POLKA POLLS POLOS POLYP POLYS POMPS PONES PONGS POOCH POOED POOHS
+POOPS POPES POPPA POPPY PORGY PORKS PORKY POSER POSEY POSIT POSSE POTTY POUCH POUFS
 POUTS POXES PRANG PRANK PRATE PRATS PRECE PREEN PREPS PRICK PRIED PRIER PRIES PRIGS PRIMP PRION
 PRIOR PRISE PRISM PRIVY PRODS PROFS PROLE PROMO PROMS PRONE PRONG PROSE PROSY PROWL PROWS PROXY
-PRUDE PSALM PSEUD PSHAW PSYCH PUBES PUBIC PUBIS PUCES PUCKS PUDGY PUFFS PUFFY PUKED PUKES PUKKA
+PRUDE PSALM PSEUD PSHAW PSYCH PUBIS PUCES PUCKS PUDGY PUFFS PUFFY PUKED PUKES PUKKA
 PULED PULES PULPS PULPY PUMAS PUNCH PUNKS PUNKY PUNTS PUPAE PUPAL PUREE PURER PURGE PURIS PURLS
 PURRS PUSHY PUSSY PUTTS PUTTY PWNED PYGMY PYLON PYRES PYXES PYXIS PZAZZ QUACK QUADS QUAFF QUAIL
 QUAKE QUAKY QUALM QUARK QUART QUASH QUASI QUAYS QUBIT QUEER QUELL QUERN QUERY QUEST QUEUE QUIDS
 QUIFF QUILL QUILT QUINE QUINS QUINT QUIPS QUIRE QUIRK QUIRT QUOIN QUOIT QUOLL QUOTA QUOTH RABBI
-RABID RADAR RADII RADIX RADON RAGAS RAGGA RAJAH RAKER RALLY RAMIE RANCH RANDY RANEE RANGY RARED
+RABID RADAR RADII RADIX RADON RAGAS RAGGA RAJAH RAKER RALLY RAMIE RANCH RANEE RANGY RARED
 RARER RARES RASPS RASPY RATER RATTY RAVEL RAVER RAWER RAWLY RAYED RAYON RAZED RAZES RAZOR READD
 REALS REAMS REARM REBAR REBID REBUS REBUT RECAP RECCE RECON RECTI RECTO RECUR REDDY REDID REDLY
 REDOX REDYE REEDY REEKS REEVE REFER REFIT REGAL REGEX REHAB REIKI REJIG RELIC RELIT REMAP REMIT
@@ -287,12 +287,12 @@ SARAN SARGE SARIS SARKY SASSY SATAY SATED SATES SATYR SAUCY SAUNA SAUTE SAVER SA
 SAXES SAYER SCABS SCADS SCAGS SCALD SCALP SCALY SCAMP SCAMS SCANT SCAPE SCARP SCATS SCHMO SCHWA
 SCION SCOFF SCOOT SCOPE SCORN SCOWS SCRAG SCRAM SCREE SCREW SCRIM SCRIP SCROD SCROG SCRUB SCRUM
 SCUBA SCUDS SCUFF SCULL SCUMS SCURF SCUTE SEAMY SEARS SEBUM SECTS SEDAN SEDGE SEDGY SEDUM SEEDY
-SEEPS SEERS SEGUE SEINE SEIZE SELFY SEMEN SEMIS SENNA SENOR SEPAL SEPIA SEPOY SEPTA SERER SERFS
-SERGE SERIF SERUM SERVO SETAE SETAL SETTS SETUP SEVER SEXED SEXER SEXES SHACK SHADS SHAFT SHAGS
+SEEPS SEERS SEGUE SEINE SEIZE SELFY SEMIS SENNA SENOR SEPAL SEPIA SEPOY SEPTA SERER SERFS
+SERGE SERIF SERUM SERVO SETAE SETAL SETTS SETUP SEVER SHACK SHADS SHAFT SHAGS
 SHAHS SHALE SHALT SHALY SHAMS SHANK SHARD SHAWL SHAWM SHAYS SHCHI SHEAF SHEEN SHEIK SHEWN SHEWS
 SHIED SHIER SHIES SHILL SHIMS SHIRE SHIRK SHIRR SHIVS SHOAL SHOAT SHORN SHOWY SHRED SHREW SHRUB
 SHRUG SHUCK SHUNS SHUNT SHUSH SHUTS SHYER SHYLY SIBYL SICKO SICKS SIDLE SIEGE SIEVE SIGHT SIGIL
-SIGMA SILKY SILLS SILOS SILTS SILTY SIMON SINES SINEW SINGE SINUS SIRED SIRES SISAL SISES SISSY
+SIGMA SILKY SILLS SILOS SILTS SILTY SIMON SINES SINEW SINGE SINUS SIRED SIRES SISAL SISES
 SITAR SITED SIXER SIXES SIZER SKEET SKEIN SKEWS SKIFF SKIMP SKIMS SKINT SKITE SKITS SKIVE SKOAL
 SKUAS SKULK SKUNK SKYEY SLACK SLAGS SLAIN SLAKE SLANG SLATS SLATY SLAWS SLAYS SLEEK SLEET SLEWS
 SLICK SLIER SLIMS SLIMY SLING SLINK SLOBS SLOES SLOGS SLOOP SLOPS SLOSH SLOTH SLUED SLUES SLUMP
@@ -300,7 +300,7 @@ SLUMS SLUNG SLUNK SLURP SLURS SLUSH SLYER SLYLY SMACK SMELT SMILY SMIRK SMITE SM
 SMOKO SMOKY SMOLT SMOTE SMURF SMUTS SNAFU SNAGS SNAKY SNARF SNARK SNICK SNIDE SNIFF SNIPE SNITS
 SNOBS SNOGS SNOOD SNOOK SNOOP SNOOT SNOTS SNUBS SNUFF SNUGS SOCIO SOFTY SOGGY SOLED SOLOS SONAR
 SONIC SONNY SOOKS SOOTH SOOTY SOPPY SORER SORES SORTA SOUGH SOUKS SOUPY SOURS SOUSE SOWER SPAKE
-SPAMS SPANK SPARS SPASM SPATE SPATS SPAWN SPAYS SPECK SPECS SPERM SPEWS SPIEL SPIFF SPINY SPIRY
+SPAMS SPANK SPARS SPASM SPATE SPATS SPAWN SPAYS SPECK SPECS SPEWS SPIEL SPIFF SPINY SPIRY
 SPIVS SPLAT SPLAY SPOOF SPOOK SPOOL SPOOR SPOUT SPRAT SPREE SPRIG SPROG SPRUE SPUDS SPUME SPUMY
 SPUNK SPURN SPUTA SQUAB SQUAT SQUEE SQUIB SQUID STAGY STAID STALK STANE STAPH STARK STASH STATS
 STAVE STDIO STEAD STEED STEIN STELE STENO STENT STETS STILE STILT STINT STOCK STOIC STOKE STOMA
@@ -310,31 +310,31 @@ SUNUP SUPPL SUPRA SURFS SURLY SUSHI SWABS SWAGS SWAIN SWAMI SWAMP SWANK SWARD SW
 SWATS SWEDE SWELL SWIGS SWILL SWIRL SWISH SWIZZ SWOON SWOTS SWUNG SYLPH SYNCH SYNCS SYNOD SYNTH
 SYRUP SYSOP TABBY TABLA TABOO TABOR TACIT TACKY TACOS TAFFY TAGMA TAIGA TAINT TAKER TALKY TALLY
 TALUS TAMPS TANGS TANGY TANSY TAPAS TAPIR TARDY TARED TARES TARNS TAROS TAROT TARPS TARRY TARSI
-TARTY TASER TATER TATTY TAUPE TAWNY TAXED TAXER TAXON TEAKS TEALS TEARY TEATS TECHS TECHY TEDDY
+TASER TATER TATTY TAUPE TAWNY TAXED TAXER TAXON TEAKS TEALS TEARY TEATS TECHS TECHY TEDDY
 TEEMS TEENY TELCO TELEX TELLY TEMPI TEMPO TEMPS TEMPT TENCH TENET TENON TENOR TEPEE TEPID TERNS
 TERRY TERSE TESTY TETRA THANE THAWS THECA THEES THERM THETA THEWS THIGH THINE THINS THOLE THONG
 THOUS THROB THROE THRUM THUGS THUMP THUNK THYME TIARA TIBIA TIDAL TIDED TIERS TIFFS TIKIS TILDE
-TILER TILLS TILTH TINES TINGE TINGS TINNY TIPSY TITAN TITCH TITHE TITRE TITTY TIZZY TOADY TOCKS
+TILER TILLS TILTH TINES TINGE TINGS TINNY TIPSY TITAN TITCH TITHE TITRE TIZZY TOADY TOCKS
 TODDY TOFFS TOFUS TOGAS TOITY TOKED TOKES TOMES TONAL TONGS TONNE TOOTS TOPAZ TOPEE TOPER TOPSY
 TOQUE TORTE TORTS TORUS TOTED TOTEM TOTES TOUTS TOXIC TOXIN TOYED TRACT TRAGI TRANS TRAWL TREAS
 TREED TREKS TRESS TREWS TREYS TRIAD TRICE TRIER TRIGS TRIKE TRILL TRINE TRITE TROLL TROMP TROOP
 TROPE TROTH TROVE TROWS TROYS TRUCE TRUED TRUER TRUES TRUGS TRULY TRUMP TRUSS TRYST TSARS TUBAL
-TUBAS TUBED TUBER TUFTS TUFTY TULLE TUMID TUMOR TUNER TUNIC TUNNY TUPLE TUQUE TURBO TURDS TURFS
-TURFY TURPS TURVY TUTTI TUTUS TUXES TWAIN TWANG TWEAK TWEEN TWEER TWEET TWERK TWERP TWILL TWINE
-TWINK TWIRL TWITS TWIXT TYING TYKES TYPOS TYRED TYROS TZARS UDDER UKASE ULCER ULNAE ULNAR ULTRA
+TUBAS TUBED TUBER TUFTS TUFTY TULLE TUMID TUMOR TUNER TUNIC TUNNY TUPLE TUQUE TURBO TURFS
+TURFY TURPS TURVY TUTTI TUTUS TUXES TWAIN TWANG TWEAK TWEEN TWEER TWEET TWERP TWILL TWINE
+TWIRL TWITS TWIXT TYING TYKES TYPOS TYRED TYROS TZARS UDDER UKASE ULCER ULNAE ULNAR ULTRA
 UMBEL UMBER UMBOS UMBRA UMIAK UMPED UNARM UNARY UNBAN UNBAR UNBID UNCAP UNCUT UNDID UNDUE UNFED
-UNFIX UNIFY UNITY UNJAM UNLAP UNLAY UNLET UNMAN UNMET UNPEG UNPIN UNSAY UNSET UNSEX UNWED UNZIP
+UNFIX UNIFY UNITY UNJAM UNLAP UNLAY UNLET UNMAN UNMET UNPEG UNPIN UNSAY UNSET UNWED UNZIP
 UPEND UPPED URINE USAGE USURP USURY UTERI UTERO UTILE UTTER UVULA VACUA VAGUS VALES VALET VALOR
 VALVE VAMPS VANES VAPED VAPES VAPID VAPOR VARIX VASTS VAULT VAUNT VEEPS VEERS VEGAN VEGES VELAR
 VELDS VELDT VELUM VENAL VENDS VENOM VENUE VERGE VERSA VERSO VERTS VERVE VETCH VEXED VEXES VIALS
 VIAND VIBES VICAR VICED VIGIL VIGOR VILER VILLI VINYL VIOLS VIRAL VIREO VIRUS VISAS VISED VISES
 VISOR VISTA VITAE VITRO VIVAS VIVID VIXEN VLOGS VOCAB VOCAL VODKA VOGUE VOIDS VOILA VOILE VOLTE
-VOMIT VOTER VOUCH VROOM VULVA VYING WACKO WACKS WACKY WADDY WADER WADGE WADIS WAFTS WAGED WAIFS
+VOMIT VOTER VOUCH VROOM VYING WACKO WACKS WACKY WADDY WADER WADGE WADIS WAFTS WAGED WAIFS
 WAINS WAIVE WAKED WAKEN WALDO WALED WALES WALLY WALTZ WANED WANES WANLY WANNA WARES WAREZ WARPS
-WARTY WASHY WATTS WAVER WAXED WAXEN WAZOO WEALS WEANS WEDGE WEEDY WEENS WEENY WEEPY WEEST WEFTS
-WELLY WELSH WELTS WENCH WENDS WETLY WHACK WHAMS WHARE WHARF WHATS WHEAL WHELK WHELM WHELP WHENS
+WARTY WASHY WATTS WAVER WAXED WAXEN WEALS WEANS WEDGE WEEDY WEENS WEENY WEEPY WEEST WEFTS
+WELLY WELTS WENDS WETLY WHACK WHAMS WHARE WHARF WHATS WHEAL WHELK WHELM WHELP WHENS
 WHETS WHIFF WHIMS WHINY WHIRL WHIRR WHIRS WHISK WHIST WHITS WHOOP WHOPS WHORL WHOSO WHUPS WIDEN
-WIDTH WIGHT WIKIS WILDS WILED WILES WILLS WILLY WIMPS WIMPY WINCE WINCH WINED WINOS WIPER WIRER
+WIDTH WIGHT WIKIS WILDS WILED WILES WILLS WIMPS WIMPY WINCE WINCH WINED WINOS WIPER WIRER
 WISED WISES WISHY WISPS WISPY WITHE WITTY WIVED WIZEN WODGE WOLDS WOLFS WOMBS WONKS WONKY WOODY
 WOOED WOOER WOOFS WOOSH WOOZY WORDY WORMY WOWED WRACK WRATH WREAK WREST WRING WRITS WROTH WRUNG
 WRYER WRYLY WURST WUSSY XENON XEROX XTERM XYLEM XYLOL YABBY YACKS YAHOO YAKKA YANKS YAWED YAWLS
@@ -354,14 +354,14 @@ AIRERS AIREST AIRGUN AIRIER AIRILY AIRMAN AIRMEN AIRWAY AISLED AKASHA AKIMBO ALA
 ALBINO ALCOVE ALDERS ALIBIS ALIBLE ALIGNS ALIYAH ALKALI ALKANE ALKENE ALKYDS ALLAYS ALLEGE ALLELE
 ALLIED ALLIER ALLIES ALLOTS ALLOYS ALLUDE ALLURE ALMOND ALNICO ALOHAS ALPACA ALPHAS ALPINE ALUMNA
 ALUMNI AMAZON AMBLER AMENED AMENER AMERCE AMIDES AMIDST AMIGOS AMINES AMNION AMOEBA AMORAL AMOURS
-AMPERE AMPING AMPLER AMPULE AMULET AMUSER ANALES ANALLY ANALOG ANCHOR ANDERS ANDING ANEMIA ANEMIC
+AMPERE AMPING AMPLER AMPULE AMULET AMUSER ANALOG ANCHOR ANDERS ANDING ANEMIA ANEMIC
 ANGERS ANGINA ANGLED ANGLER ANGORA ANGSTS ANIMUS ANIONS ANISES ANKLED ANKLET ANNALS ANNEAL ANNEXE
 ANNOCK ANNUAL ANNULI ANNULS ANODES ANODIC ANOINT ANOMIC ANOMIE ANONYM ANORAK ANOXIA ANOXIC ANTHER
-ANTRAL ANTRUM ANURAN ANUSES ANVILS AORIST AORTAS AORTIC APATHY APEMAN APEMEN APEXES APHIDS APIARY
+ANTRAL ANTRUM ANURAN ANVILS AORIST AORTAS AORTIC APATHY APEMAN APEMEN APEXES APHIDS APIARY
 APICAL APICES APIECE APLOMB APNOEA APOGEE APOLAR APOZEM APPALL APPALS APPEND APPLET APPOSE APPROX
-APTEST ARABLE ARBORS ARBOUR ARCANA ARCANE ARCHLY ARCING ARCTIC ARDENT ARDORS ARDOUR AREOLA AREOLE
+APTEST ARABLE ARBORS ARBOUR ARCANA ARCANE ARCHLY ARCING ARCTIC ARDENT ARDORS ARDOUR AREOLE
 ARGENT ARGONS ARGOSY ARGOTS ARGUER ARGYLE ARIDLY ARIGHT ARISEN ARISER ARISTO ARMADA ARMERS ARMFUL
-ARMLET ARMORS ARMORY AROUSE ARRACK ARRANT ARRAYS ARROYO ARSINE ARSING ARSONS ARTFUL ARTIER ASANAS
+ARMLET ARMORS ARMORY AROUSE ARRACK ARRANT ARRAYS ARROYO ARSINE ARSONS ARTFUL ARTIER ASANAS
 ASCOTS ASHCAN ASHIER ASHING ASHLAR ASHRAM ASIDES ASKERS ASLANT ASPENS ASPICS ASSAIL ASSAYS ASSENT
 ASSESS ASSIGN ASSIZE ASSORT ASSUME ASTERN ASTERS ASTHMA ASTRAL ASTUTE ASYLUM ATAXIA ATAXIC ATOLLS
 ATOMIC ATONAL ATONED ATONES ATONIC ATOPIC ATRIAL ATRIUM ATTARS ATTEST ATTICS ATTIRE ATTUNE AUBURN
@@ -370,12 +370,12 @@ AVATAR AVAUNT AVENGE AVERSE AVERTS AVIANS AVIARY AVIATE AVIDLY AVOUCH AVOWAL AVO
 AWEIGH AWHILE AWOKEN AWRIER AXEMAN AXEMEN AXILLA AXIOMS AXONAL AZALEA AZURES BAAING BABBLE BABELS
 BABIED BABIER BACKER BACKUP BACULA BADDER BADDIE BADGED BADMAN BADMEN BAFFLE BAGELS BAGFUL BAGGED
 BAGGER BAGGIE BAILED BAILEE BAILER BAILEY BAILOR BAIRNS BAITED BAITER BALBOA BALDED BALDER BALDLY
-BALEEN BALERS BALING BALKED BALLED BALLER BALLSY BALSAM BALSAS BAMBOO BANDED BANDER BANISH BANKED
+BALEEN BALERS BALING BALKED BALLED BALLER BALSAM BALSAS BAMBOO BANDED BANDER BANISH BANKED
 BANTAM BANTER BANYAN BANZAI BAOBAB BARBED BARBEL BARBET BARBIE BARDED BARDIC BAREST BARFED BARFLY
 BARGED BARHOP BARIUM BARKER BARLEY BARMAN BARMEN BARNED BARNEY BARONY BARQUE BARRES BARRIO BARTER
 BARYON BASALT BASELY BASEST BASHED BASHER BASHES BASICS BASIFY BASILS BASKED BASQUE BASSES BASSET
 BASSOS BASTED BASTER BASTES BATHER BATHOS BATIKS BATING BATMAN BATMEN BATTEN BATTER BAUBLE BAULKS
-BAULKY BAWLED BAWLER BAYING BAYOUS BAZAAR BEACHY BEADED BEADLE BEAGLE BEAKED BEAMER BEANED BEANER
+BAULKY BAWLED BAWLER BAYING BAYOUS BAZAAR BEACHY BEADED BEADLE BEAGLE BEAKED BEAMER BEANED
 BEANIE BEARER BEATER BEAUTS BEBOPS BECALM BECKED BECKON BEDAUB BEDBUG BEDDED BEDDER BEDECK BEDIMS
 BEDLAM BEDPAN BEDSIT BEEFED BEEPED BEEPER BEEVES BEFALL BEFELL BEFITS BEFOGS BEFOUL BEGETS BEGONE
 BEGUMS BEHALF BEHEAD BEHELD BEHEST BEHOLD BEHOVE BELATE BELAYS BELFRY BELIED BELIER BELIES BELLED
@@ -384,16 +384,16 @@ BERYLS BESEEM BESETS BESOMS BESOTS BESTED BESTER BESTIR BESTOW BETAKE BETCHA BET
 BETOOK BETTED BETTOR BEVELS BEVIES BEWAIL BEWARE BEZELS BEZOAR BIASES BIBBED BIBLES BICARB BICEPS
 BICKER BIDDEN BIDDER BIDETS BIDING BIFACE BIFFED BIFOLD BIGAMY BIGEYE BIGGED BIGGIE BIGHAS BIGHTS
 BIGOTS BIGRAM BIGWIG BIJOUX BIKERS BIKING BIKINI BILGED BILGES BILKED BILKER BILLED BILLER BILLET
-BILLOW BIMBOS BINARY BINATE BINDER BINDII BINDLE BINGED BINGEN BINGES BINMAN BINMEN BINNED BIOGAS
+BILLOW BINARY BINATE BINDER BINDII BINDLE BINGED BINGEN BINGES BINMAN BINMEN BINNED BIOGAS
 BIOMES BIONIC BIOPIC BIOPSY BIOTIC BIOTIN BIPEDS BIRDED BIRDER BIRDIE BISECT BISQUE BISTRO BITBLT
 BITERS BITMAP BITSER BIZZES BLACKS BLADED BLAHED BLAMER BLAMMO BLANCH BLANKS BLAZER BLAZON BLEACH
 BLEAKS BLEARS BLEARY BLEEPS BLENCH BLETCH BLIGHT BLIMEY BLIMPS BLINDS BLINGY BLINIS BLINTZ BLITHE
 BLIVET BLOATS BLOBBY BLOCKY BLOGGY BLOKES BLOKEY BLONDE BLONDS BLOODS BLOODY BLOOPS BLOTCH BLOTTO
 BLOUSY BLOWER BLOWSY BLOWUP BLOWZY BLUDGE BLUELY BLUEST BLUESY BLUETS BLUFFS BLUING BLUISH BLUNTS
 BLURBS BLURRY BLURTS BOATED BOATER BOBBIN BOBBLE BOBCAT BOCCIE BOCKED BODEGA BODGED BODGER BODGES
-BODICE BODIED BODILY BODING BODKIN BOFFIN BOGANS BOGEYS BOGGED BOGGLE BOGIES BOGONG BOINKS BOKKEN
-BOLDLY BOLERO BOLLIX BOLTER BOMBED BOMBER BONBON BONCES BONDED BONDER BONERS BONGED BONGOS BONIER
-BONING BONITO BONKED BONNET BONNIE BONOBO BONSAI BONZES BOOBED BOODLE BOOGER BOOGIE BOOHOO BOOING
+BODICE BODIED BODILY BODING BODKIN BOFFIN BOGANS BOGEYS BOGGED BOGGLE BOGIES BOGONG BOKKEN
+BOLDLY BOLERO BOLTER BOMBED BOMBER BONBON BONCES BONDED BONDER BONGED BONGOS BONIER
+BONING BONITO BONKED BONNET BONNIE BONOBO BONSAI BONZES BOODLE BOOGER BOOGIE BOOHOO BOOING
 BOOKED BOOKER BOOKIE BOOKSY BOOMED BOOMER BOOSTS BOOTEE BOOTHS BOOTIE BOOZED BOOZER BOOZES BOPPED
 BOPPER BORAGE BORANE BORATE BOREAL BORERS BORIDE BORZOI BOSHES BOSOMS BOSOMY BOSONS BOSSED BOSSER
 BOTANY BOTFLY BOTNET BOULES BOUNCY BOUNDS BOUNTY BOVINE BOVVER BOWELS BOWERS BOWFIN BOWIES BOWLED
@@ -403,7 +403,7 @@ BRAZED BRAZEN BRAZER BRAZES BREACH BREAMS BREAST BREECH BREEZY BREVES BREVET BRE
 BRIDAL BRIDLE BRIEFS BRIERS BRINED BRINER BRINES BRINKS BRISKS BROACH BROADS BROGAN BROGUE BROILS
 BROKER BROLGA BROLLY BRONCO BRONCS BRONZE BRONZY BROOCH BROODS BROODY BROOKS BROTHS BROWNS BRUINS
 BRUITS BRUNCH BRUNET BRUNTS BRUSHY BRUTAL BRUTED BRUTER BRYONY BUBBLY BUBOES BUCCAL BUCKED BUCKER
-BUCKLE BUDDED BUDGED BUDGES BUFFED BUFFER BUFFET BUFFOS BUGGER BUGLED BUGLER BUGLES BULBED BULBUL
+BUCKLE BUDDED BUDGED BUDGES BUFFED BUFFER BUFFET BUFFOS BUGLED BUGLER BUGLES BULBED BULBUL
 BULGED BULGES BULKED BULKER BULLAE BULLED BUMBAG BUMBLE BUMMED BUMMER BUMPER BUNCHY BUNCOS BUNGED
 BUNGEE BUNGLE BUNION BUNKED BUNKER BUNKUM BUNTED BUNTER BUOYED BURBLE BURBOT BUREAU BURGER BURGHS
 BURGLE BURIAL BURIER BURKAS BURKHA BURLAP BURLED BURLER BURLEY BURNER BURPED BURQAS BURRED BURROS
@@ -416,7 +416,7 @@ CAIRNS CAJOLE CAKING CALICO CALIPH CALKED CALLAS CALLEE CALLER CALLOP CALLOW CAL
 CALVES CAMBER CAMEOS CAMION CAMMED CAMPUS CANAPE CANARD CANCAN CANCER CANDID CANDOR CANERS CANINE
 CANING CANKER CANNED CANNER CANOED CANOLA CANONS CANOPY CANTED CANTER CANTON CANTOR CANTOS CAPERS
 CAPITA CAPLET CAPONS CAPSID CAPTOR CARAFE CARATS CARBON CARBOY CARDED CARDER CARDIE CARDIO CAREEN
-CARESS CARETS CARHOP CARIES CARKED CARNAL CARNET CARNIE CAROBS CAROMS CARPAL CARPED CARPEL CARPER
+CARESS CARETS CARHOP CARIES CARKED CARNET CARNIE CAROBS CAROMS CARPAL CARPED CARPEL CARPER
 CARPUS CARREL CARTEL CARTER CARVEN CARVER CASABA CASBAH CASEIN CASHED CASHES CASINO CASKED CASKET
 CASSIA CASTER CASTES CASTOR CATCHY CATGUT CATION CATKIN CATNAP CATNIP CATTED CAUCUS CAUDAL CAULKS
 CAUSAL CAUSER CAVEAT CAVERN CAVERS CAVIAR CAVILS CAVING CAVITY CAVORT CAWING CAYMAN CAYUSE CEDARY
@@ -435,9 +435,9 @@ CLONES CLONKS CLOTHE CLOUTS CLOVEN CLOVER CLOVES CLOYED CLUCKS CLUING CLUMPS CLU
 CLUNKY CLUTCH COALED COALER COATER COAXED COAXER COAXES COBALT COBBED COBBER COBBLE COBNUT COBWEB
 COCCIS COCCUS COCCYX COCHOA COCKED COCKER COCKLE COCOON CODDED CODDLE CODECS CODERS CODGER CODIFY
 CODING CODONS COERCE COEVAL COFFER COFFIN COGENT COGGED COGNAC COHEIR COHERE COHOES COHORT COHOSH
-COILED COINED COINER COITAL COITUS COKING COLDLY COLEUS COLEYS COLICS COLLET COLLIE COLLOQ COLONS
+COILED COINED COINER COKING COLDLY COLEUS COLEYS COLICS COLLET COLLIE COLLOQ COLONS
 COLONY COLORS COLTER COLUMN COMBER COMBOS COMELY COMERS COMETH COMFIT COMICS COMITY COMMAS COMMIE
-COMMIT COMMON COMPED COMPEL COMPLY COMPOS CONCHS CONCUR CONDOM CONDOR CONDOS CONEYS CONFAB CONFER
+COMMIT COMMON COMPED COMPEL COMPLY COMPOS CONCHS CONCUR CONDOR CONDOS CONEYS CONFAB CONFER
 CONGAS CONGER CONICS CONIES CONING CONKED CONKER CONMAN CONMEN CONNED CONNER CONSED CONSES CONSUL
 CONTRA CONVEX CONVEY CONVOY COOEED COOING COOKER COOKIE COOLLY COOLTH COOPED COOPER COOTIE COPAYS
 COPIER COPPED COPPER COPRAS COPSED COPSES COPTER COPULA CORBEL CORDED CORDER CORDON CORERS CORGIS
@@ -445,9 +445,9 @@ CORING CORKED CORKER CORNEA CORNED CORNEL CORNET CORONA CORPSE CORPUS CORRAL COR
 CORVES COSHED COSHES COSIER COSIGN COSILY COSINE COSMIC COSMOS COSSET COSTAR COSTED COTTAR COTTED
 COTTER COUGAR COUGHS COULEE COULIS COUPED COUPES COUPON COVARY COVENS COVERT COVETS COVEYS COVING
 COWBOY COWERS COWING COWLED COWMAN COWMEN COWPAT COWPOX COWRIE COXING COYEST COYING COYOTE COYPUS
-COZENS COZIER COZIES COZILY CRABBY CRAFTY CRAGGY CRAMPS CRANKS CRANKY CRANNY CRAPES CRAPPY CRATED
+COZENS COZIER COZIES COZILY CRABBY CRAFTY CRAGGY CRAMPS CRANKS CRANKY CRANNY CRAPES CRATED
 CRAVAT CRAVEN CRAVER CRAWLY CRAZED CRAZES CREAKY CRECHE CREDOS CREEDS CREEKS CREELS CREEPY CREMES
-CRENEL CREOLE CREPED CREPES CRETIN CREWED CREWEL CRICKS CRIERS CRIKEY CRIMED CRIMPS CRINGE CRIPES
+CRENEL CREOLE CREPED CREPES CREWED CREWEL CRICKS CRIERS CRIKEY CRIMED CRIMPS CRINGE CRIPES
 CRISES CRISIS CRISPY CRITIC CROAKS CROAKY CROCKS CROCUS CROFTS CRONES CROOKS CROONS CROTCH CROUCH
 CROUPS CROUPY CRUDDY CRUDER CRUDES CRUELS CRUETS CRUFTS CRUFTY CRUMBY CRUMMY CRUNCH CRUSES CRUSTY
 CRUTCH CRUXES CRYPTO CRYPTS CUBBED CUBERS CUBICS CUBING CUBISM CUBIST CUBITS CUBOID CUCKOO CUDDLY
@@ -456,8 +456,8 @@ CUPPED CUPRIC CUPULE CURACY CURARE CURATE CURBED CURDED CURDLE CURERS CURFEW CUR
 CURIOS CURIUM CURLER CURLEW CURSOR CURTER CURTLY CURTSY CURVED CUSPED CUSPID CUSSED CUSSER CUSSES
 CUSTOM CUTELY CUTEST CUTESY CUTEYS CUTIES CUTLER CUTLET CUTOFF CUTOUT CUTTER CUTTLE CUTUPS CYANIC
 CYBORG CYBRID CYCADS CYCLER CYCLIC CYDERS CYGNET CYMBAL CYNICS CYPHEL CYPHER CYSTIC DABBER DABBLE
-DACHAS DACTYL DADOES DAEMON DAFTER DAFTLY DAHLIA DAINTY DAISES DALETH DAMASK DAMMED DAMMIT DAMNED
-DAMNER DAMPED DAMPER DAMPLY DAMSON DANDER DANDLE DANGED DANISH DANKER DANKLY DAPPER DAPPLE DARERS
+DACHAS DACTYL DADOES DAEMON DAFTER DAFTLY DAHLIA DAINTY DAISES DALETH DAMASK DAMMED
+DAMPED DAMPER DAMPLY DAMSON DANDER DANDLE DANGED DANISH DANKER DANKLY DAPPER DAPPLE DARERS
 DARKED DARKLY DARNED DARNER DARTER DASHER DATERS DATIVE DATUMS DAUBED DAUBER DAUNTS DAVITS DAWDLE
 DAWNED DAYBED DAZING DAZZLE DEACON DEADEN DEADER DEAFEN DEAFER DEAFLY DEANED DEARTH DEAVES DEBARK
 DEBARS DEBASE DEBITS DEBRIS DEBTOR DEBUGS DEBUNK DEBUTS DECADE DECAFF DECAFS DECALS DECAMP DECANT
@@ -469,15 +469,15 @@ DEMOED DEMOTE DEMURE DEMURS DENARY DENGUE DENIER DENNED DENOTE DENSER DENTAL DEN
 DENUDE DEPICT DEPLOY DEPORT DEPOSE DEPOTS DEPUTE DEPUTY DERIDE DERMAL DERMIS DESALT DESCRY DESEED
 DESIST DESPOT DETACH DETERS DETOUR DETUNE DEUCED DEUCES DEVEIN DEVKIT DEVOID DEVOTE DEVOUR DEVOUT
 DEWARS DEWIER DEWING DEWLAP DEXTER DHARMA DHOTIS DIADEM DIALOG DIAPER DIATOM DIBBLE DICIER DICING
-DICKED DICKER DICKEY DICOTS DICTUM DIDDLE DIDDLY DIDOES DIETED DIETER DIFFED DIFFER DIGGER DIGRAM
+DICKER DICKEY DICOTS DICTUM DIDDLE DIDDLY DIDOES DIETED DIETER DIFFED DIFFER DIGGER DIGRAM
 DIKING DIKTAT DILUTE DIMERS DIMITY DIMMER DIMPLE DIMPLY DIMWIT DINARS DINGED DINGHY DINGLE DINGOS
-DINGUS DINKER DINKUM DINNED DINTED DIODES DIOXIN DIPOLE DIPPER DIPSOS DIRELY DIREST DIRGED DIRGES
+DINGUS DINKER DINKUM DINNED DINTED DIODES DIOXIN DIPOLE DIPPER DIRELY DIREST DIRGED DIRGES
 DIRNDL DISANT DISARM DISBAR DISBUD DISCUS DISMAY DISOWN DISPEL DISSED DISTAL DISTIL DISTRO DISUSE
 DITHER DITTOS DITZES DIVANS DIVEST DIVINE DIVOTS DOABLE DOBBED DOBBIN DOCENT DOCILE DOCKED DOCKER
 DOCKET DODDER DODDLE DODGED DODGEM DODGER DODGES DOFFED DOGDOM DOGGED DOGIES DOGLEG DOGMAS DOGNAP
 DOINGS DOLING DOLLED DOLLOP DOLMAN DOLMEN DOLOUR DOMAIN DOMING DONGED DONGLE DONNAS DONUTS DOODAD
 DOODAH DOODLE DOOMED DOOPER DOORED DOPANT DOPERS DOPIER DOPING DORIES DORMER DORSAL DORSUM DOSAGE
-DOSSED DOSSER DOSSES DOTAGE DOTARD DOTCOM DOTERS DOUBLY DOUBTS DOUCHE DOUGHS DOUGHY DOURER DOURLY
+DOSSED DOSSER DOSSES DOTAGE DOTARD DOTCOM DOTERS DOUBLY DOUBTS DOUGHS DOUGHY DOURER DOURLY
 DOUSED DOUSER DOUSES DOVISH DOWELS DOWERS DOWNED DOWNER DOWSED DOWSER DOWSES DOYENS DOZERS DOZIER
 DOZILY DRABLY DRAFTS DRAFTY DRAGGY DRAKES DRAPER DRAWEE DRAWLS DRAYED DRECKY DREDGE DREGGY DRENCH
 DRESSY DRIERS DRIEST DRIPPY DRIVEL DROGUE DROIDS DROLLS DROLLY DROMOI DROMOS DRONER DRONGO DROOLS
@@ -488,7 +488,7 @@ DUNCES DUNGED DUNKED DUNKER DUNNED DUNNER DUPERS DUPING DUPION DUPLET DUPLEX DUR
 DUSKED DUVETS DWARFS DWEEBS DWELLS DYADIC DYBBUK DYNAMO DYNODE EAGLED EAGLET EARBUD EARFUL EARNER
 EARTHY EARWAX EASIES EATERY EBBING ECHOED ECHOER ECHOES ECHOEY ECHOIC ECLAIR ECZEMA EDDIED EDDIES
 EDEMAS EDGERS EDGIER EDGILY EDGING EDIBLE EDICTS EDUCED EDUCES EERIER EERILY EFFACE EFFECT EFFETE
-EFFIGY EFFING EFFLUX EFFUSE EGGCUP EGGING EGGNOG EGOISM EGOIST EGRESS EGRETS EIDERS EIGHTH EIGHTS
+EFFIGY EFFLUX EFFUSE EGGCUP EGGING EGGNOG EGOISM EGOIST EGRESS EGRETS EIDERS EIGHTH EIGHTS
 EIGHTY EJECTA EJECTS ELANDS ELAPSE ELATED ELATER ELATES ELDERS ELFINS ELFISH ELICIT ELIDED ELIDES
 ELITES ELIXIR ELODEA ELOPED ELOPER ELOPES ELUATE ELUDED ELUDES ELUTED ELVERS ELVISH EMAILS EMBALM
 EMBANK EMBARK EMBEDS EMBERS EMBLEM EMBODY EMBOLI EMBOSS EMBRYO EMCEED EMCEES EMENDS EMERGE EMETIC
@@ -497,19 +497,19 @@ ENCASH ENCODE ENCORE ENCYST ENDEAR ENDERS ENDIAN ENDIVE ENDOWS ENDUED ENDUES END
 ENGAGE ENGRAM ENGULF ENIGMA ENJOIN ENLACE ENLIST ENMESH ENMITY ENNUIS ENRAGE ENRICH ENROLL ENROLS
 ENSIGN ENSUED ENSUES ENSURE ENTAIL ENTICE ENTITY ENTOMB ENTRAP ENTREE ENVIED ENVIER ENVIES ENVOYS
 ENZYME EOLIAN EOLITH EPOCHS EQUATE EQUINE EQUIPS EQUITY ERBIUM ERECTS ERGOTS ERMINE ERODED ERODES
-EROTIC ERRANT ERRATA ERRING ERSATZ ERUCTS ESCHEW ESCORT ESCROW ESCUDO ESPIAL ESPIED ESPIES ESPRIT
+ERRANT ERRATA ERRING ERSATZ ERUCTS ESCHEW ESCORT ESCROW ESCUDO ESPIAL ESPIED ESPIES ESPRIT
 ESTEEM ESTERS ESTRUS ETALON ETCHED ETCHER ETCHES ETHANE ETHERS ETHICS ETHNIC ETHYLS ETUDES EUCHRE
 EULOGY EUNUCH EUREKA EVADER EVENED EVENER EVENLY EVERTS EVICTS EVILER EVILLY EVINCE EVOKED EVOKES
 EVOLVE EXACTS EXALTS EXCEED EXCELS EXCESS EXCISE EXCITE EXEMPT EXERTS EXEUNT EXHALE EXHORT EXHUME
 EXILED EXILES EXITED EXODUS EXOTIC EXPATS EXPELS EXPEND EXPIRE EXPIRY EXPORT EXPOSE EXTANT EXTEND
 EXTENT EXTOLS EXTORT EXTRAS EXUDED EXUDES EXULTS EXURBS EYEFUL EYELET FABBED FABLED FABLER FACADE
 FACETS FACIAL FACIES FACILE FACTLY FADERS FAECAL FAECES FAERIE FAFFED FAILLE FAINER FAIRED FAJITA
-FAKERS FAKIES FAKIRS FALCON FALLER FALLOW FALSER FALSIE FALTER FAMISH FANBOY FANDOM FANGED FANOUT
-FARADS FARCES FARINA FARING FARROW FARTED FASCIA FASTED FATALE FATHOM FATING FATSOS FATTED FATTER
+FAKERS FAKIES FAKIRS FALCON FALLER FALLOW FALSER FALTER FAMISH FANBOY FANDOM FANGED FANOUT
+FARADS FARCES FARINA FARING FARROW FASCIA FASTED FATALE FATHOM FATING FATTED FATTER
 FATWAS FAUCET FAULTY FAUNAL FAUNAS FAVORS FAVOUR FAWNED FAWNER FAXING FAYEST FAZING FEALTY FECUND
 FEDORA FEEBLY FEEDER FEEING FEELER FEIGNS FEIJOA FEINTS FEISTY FELINE FELLAH FELLAS FELLED FELLER
 FELONS FELONY FELTED FEMMES FEMURS FENCER FENDED FENDER FENNEL FERRIC FERULE FERVID FERVOR FESCUE
-FESSED FESSES FESTAL FETING FETISH FETTER FETTLE FEUDAL FEUDED FEWEST FEYEST FEZZED FEZZES FIANCE
+FESSED FESSES FESTAL FETING FETTER FETTLE FEUDAL FEUDED FEWEST FEYEST FEZZED FEZZES FIANCE
 FIASCO FIBBER FIBERS FIBRED FIBRIL FIBRIN FIBULA FICHES FICHUS FICKLE FIDDLY FIDGET FIESTA FIFERS
 FIFING FIFTHS FIGGED FILERS FILIAL FILING FILLER FILLET FILLIP FILMED FILMIC FILTHS FINALE FINDER
 FINERY FINIAL FINITE FINKED FINNED FIORDS FIRERS FIRKIN FIRMED FIRMER FIRMLY FIRSTS FIRTHS FISCAL
@@ -517,10 +517,10 @@ FISHER FISTED FITFUL FITTER FIVERS FIXATE FIXERS FIXITY FIZZED FIZZER FIZZES FIZ
 FLACKS FLAGON FLAILS FLAKED FLAKER FLAKES FLAMBE FLAMED FLAMEN FLAMER FLANGE FLANKS FLAPPY FLASHY
 FLATLY FLATUS FLAUNT FLAVOR FLAWED FLAXEN FLAXES FLAYED FLAYER FLECKS FLEDGE FLEECE FLEECY FLESHY
 FLEXED FLEXES FLICKS FLIERS FLIEST FLIMSY FLINCH FLINGS FLINTS FLINTY FLIPPY FLIRTS FLIRTY FLOATY
-FLOOZY FLOPPY FLORAL FLORAS FLORET FLORID FLORIN FLOSSY FLOURY FLOUTS FLUENT FLUFFS FLUFFY FLUIDS
+FLOPPY FLORAL FLORAS FLORET FLORID FLORIN FLOSSY FLOURY FLOUTS FLUENT FLUFFS FLUFFY FLUIDS
 FLUKED FLUKES FLUMED FLUMES FLUNKS FLUNKY FLUORO FLURRY FLUTED FLUXED FLUXES FLYBYS FLYERS FLYEST
 FLYMAN FLYMEN FLYWAY FOALED FOAMED FOAMER FOBBED FODDER FOETAL FOETID FOETUS FOGDOG FOGEYS FOGGED
-FOGIES FOIBLE FOILED FOISTS FOLATE FOLIAR FOLIOS FOLKIE FOLKSY FOMENT FONDER FONDLE FONDLY FONDUE
+FOGIES FOIBLE FOILED FOISTS FOLATE FOLIAR FOLIOS FOLKIE FOLKSY FOMENT FONDER FONDUE
 FOOBAR FOODIE FOOTED FOOTER FOOTIE FOOTLE FOOZLE FOPPED FORAGE FORAYS FORCER FORDED FOREGO FORGER
 FORGOT FORKED FORKER FORMAE FORMAS FORMAT FORMIC FORTES FORUMS FOUGHT FOULED FOULER FOULLY FOUNTS
 FOURTH FOVEAE FOVEAL FOWLED FOWLER FOXIER FOXILY FOXING FOYERS FRACAS FRACKS FRAILS FRAMER FRANCS
@@ -538,18 +538,18 @@ GASMEN GASPER GASSED GASSER GASSES GATEAU GATING GATORS GAUCHE GAUCHO GAUGED GAU
 GAUZES GAVELS GAWKED GAWKER GAWPED GAYEST GAZEBO GAZERS GAZUMP GECKOS GEDDIT GEEING GEEKED GEEZER
 GEISHA GELCAP GELDED GELLED GEMMED GENERA GENETS GENIAL GENIUS GENNED GENOME GENRES GENTRY GEODES
 GEOTAG GERBIL GERUND GETTER GETUPS GEWGAW GEYSER GHETTO GHOULS GIBBER GIBBET GIBBON GIBING GIBLET
-GIFTED GIGGED GIGGLY GIGOLO GILDED GILDER GILETS GILLED GILLER GILLIE GIMLET GIMMES GIMPED GINKGO
+GIFTED GIGGED GIGGLY GILDED GILDER GILETS GILLED GILLER GILLIE GIMLET GIMMES GINKGO
 GINNED GIRDED GIRDER GIRDLE GIRLIE GIRTED GIRTHS GISMOS GIVENS GIVERS GIVETH GIZMOS GLACES GLACIS
 GLADDY GLADLY GLAIVE GLANDS GLASSY GLAZER GLEANS GLIBLY GLIDER GLINTS GLITCH GLITZY GLOBAL GLOBED
 GLOOMS GLOOPY GLOPPY GLOSSY GLOVED GLOVER GLOWER GLUERS GLUIER GLUMLY GLUONS GLUTEI GLUTEN GLYCOL
 GLYPHS GNARLS GNARLY GNAWED GNAWER GNEISS GNOMES GNOMIC GNOMON GOADED GOALED GOALIE GOATEE GOBBED
-GOBBET GOBBLE GOBLET GODSON GOFERS GOGGLE GOITER GOITRE GOLDER GOLFED GONADS GONERS GONGED GOOBER
+GOBBET GOBBLE GOBLET GODSON GOFERS GOGGLE GOITER GOITRE GOLDER GOLFED GONERS GONGED GOOBER
 GOODER GOODIE GOODLY GOOFED GOOGLE GOOGLY GOOIER GOOSED GOOSES GOPHER GORGED GORGER GORGES GORGON
 GORIER GORILY GORING GORSES GOSHES GOSPEL GOSSIP GOTCHA GOTTEN GOUGED GOUGER GOUGES GOURDE GOURDS
 GOVERN GOWNED GRABBY GRADER GRAFTS GRAHAM GRAILS GRAINY GRAMMA GRAMME GRANDS GRANGE GRANNY GRAPHS
 GRATER GRATIN GRATIS GRAVED GRAVEN GRAVER GRAVID GRAYED GRAYER GRAZER GREATS GREBES GREEDS GREYED
 GREYER GREYLY GRIDED GRIEFS GRIEVE GRILLE GRILSE GRIMED GRIMLY GRIOTS GRIPED GRIPER GRIPES
-GRIPPE GRISLY GRITTY GRIVET GROATS GROGGY GROINS GROOVE GROOVY GROPER GROTTO GROTTY GROUCH GROUSE
+GRIPPE GRISLY GRITTY GRIVET GROATS GROGGY GROINS GROOVE GROOVY GROTTO GROTTY GROUCH GROUSE
 GROUTS GROVEL GROVER GROVES GROWER GROWTH GROYNE GRUBBY GRUDGE GRUELS GRUFFS GRUMES GRUMPS GRUMPY
 GRUNGE GRUNGY GUANOS GUAVAS GUFFAW GUIDER GUILDS GUILTS GUILTY GUINEA GUISES GULAGS GULDEN GULLED
 GULLET GULLEY GULPED GULPER GUMBOS GUMMED GUNMAN GUNMEN GUNNED GUNNEL GUNNER GUNYAH GURGLE GURNEY
@@ -557,12 +557,12 @@ GUSHED GUSHER GUSHES GUSSET GUSTED GUTTED GUVNOR GUYERS GUYING GUZZLE GYBING GYP
 GYVING HABEAS HACKED HACKER HACKLE HADRON HAFNES HAFTED HAGGIS HAGGLE HAILER HAIRDO HAIRED HAJJES
 HAJJIS HALALS HALEST HALIDE HALING HALITE HALLOO HALLOS HALLOW HALOED HALOES HALTER HALVED HALVES
 HAMMED HANDER HANGAR HANGUP HANKER HANKIE HANSOM HARASS HARBOR HARDEN HAREMS HARING HARKED HARKEN
-HARLOT HARMER HARPED HARPER HARROW HASHED HASHER HASHES HASPED HASSLE HASTED HASTES HATBOX HATERS
+HARMER HARPED HARPER HARROW HASHED HASHER HASHES HASPED HASSLE HASTED HASTES HATBOX HATERS
 HATPIN HATTED HATTER HAULER HAUNCH HAVENS HAVERS HAVOCS HAWING HAWKED HAWKER HAWSER HAYING HAYMOW
 HAZARD HAZELS HAZERS HAZIER HAZILY HAZING HAZMAT HEALER HEARER HEARSE HEARTH HEAVER HECKLE HECTIC
 HECTOR HEDGED HEDGER HEEDED HEEHAW HEELED HEELER HEFTED HEGIRA HEIFER HEISTS HELIUM HELLOS HELMED
 HELOMA HELOTS HELTER HELVES HEMMED HEMMER HEMPEN HENNAS HEPPER HERALD HERBAL HERDED HERDER HEREAT
-HEREBY HEREIN HEREOF HEREON HERESY HERETO HERNIA HEROIC HEROIN HERPES HETERO HEWERS HEWING HEXANE
+HEREBY HEREIN HEREOF HEREON HERESY HERETO HERNIA HEROIC HEROIN HETERO HEWERS HEWING HEXANE
 HEXING HEYDAY HIATUS HICCUP HICKEY HIDERS HIEING HIGHLY HIJACK HILTED HINGED HINGER HINTER HIPPED
 HIPPER HIPPIE HIPPOS HIRERS HISSED HISSER HISSES HITHER HITTER HIVING HOAGIE HOARDS HOAXED HOAXER
 HOAXES HOBBED HOBBIT HOBBLE HOBNOB HOCKED HOCKEY HODGES HOEING HOGANS HOGGED HOGGER HOGNUT HOGTIE
@@ -574,11 +574,11 @@ HOSTLY HOTBED HOTBOX HOTKEY HOTPOT HOTROD HOTTED HOTTER HOTTIE HOURIS HOURLY HOU
 HOWDAH HOWLER HOYDEN HUBBUB HUBCAP HUBRIS HUDDLE HUFFED HUGELY HUGEST HUGGER HULAED HULKED HULLED
 HULLER HULLOS HUMBLY HUMBUG HUMERI HUMMER HUMMUS HUMORS HUMOUR HUMPED HUMPHS HUNKER HURLED HURLER
 HURRAH HURRAY HURTER HURTLE HUSHED HUSHES HUSKED HUSKER HUSSAR HUTTED HUZZAH HYAENA HYBRID HYDRAS
-HYDROS HYENAS HYMENS HYMNAL HYMNED HYMNIC HYPERS HYPHEN HYPING HYPNIC HYPOED HYSSOP IAMBIC IAMBUS
+HYDROS HYENAS HYMNAL HYMNED HYMNIC HYPERS HYPHEN HYPING HYPNIC HYPOED HYSSOP IAMBIC IAMBUS
 IBEXES IBIDEM IBISES ICEBOX ICECAP ICEMAN ICEMEN ICICLE ICIEST ICINGS ICKIER ICONIC IDEALS IDEATE
 IDIOCY IDIOMS IDIOTS IDLERS IDLEST IDLING IDYLLS IFFIER IGLOOS IGNITE IGUANA ILLUME IMAGED IMAGER
 IMAGOS IMBIBE IMBUED IMBUES IMMUNE IMMURE IMPAIR IMPALA IMPALE IMPART IMPEDE IMPELS IMPEND IMPERF
-IMPING IMPISH IMPOSE IMPOST IMPUGN IMPURE IMPUTE INANER INANES INBORN INBRED INCANT INCEPT INCEST
+IMPING IMPISH IMPOSE IMPOST IMPUGN IMPURE IMPUTE INANER INANES INBORN INBRED INCANT INCEPT
 INCHED INCING INCISE INCITE INCUBI INCURS INDENT INDICT INDIES INDIGO INDITE INDIUM INDUCE INDUCT
 INERTS INFAMY INFERS INFILL INFIRM INFLOW INFLUX INFUSE INGEST INHALE INHERE INHOLD INJECT INJURY
 INKERS INKIER INKING INKJET INLAID INLAYS INLIER INLINE INMOST INNATE INNERS INNING INROAD INRUSH
@@ -608,22 +608,22 @@ LANCES LANCET LANDAU LANDER LANKER LANKLY LAPDOG LAPINS LAPPET LAPSED LAPSER LAP
 LARGES LARGOS LARIAT LARKED LARKER LARVAE LARVAL LARYNX LASHER LASING LASSIE LASSOS LASTLY LATENT
 LATHED LATHER LATISH LATTES LAUDED LAUDER LAUDUM LAUREL LAVAGE LAVING LAVISH LAWFUL LAWMAN LAWMEN
 LAXEST LAXITY LAYMAN LAYMEN LAYOFF LAYUPS LAZIED LAZIER LAZIES LAZILY LAZING LAZULI LEADED LEADEN
-LEAFED LEAKER LEANER LEANLY LEAPER LEASER LEASTS LEAVED LEAVEN LEAVER LECHED LECHER LECHES LEDGER
+LEAFED LEAKER LEANER LEANLY LEAPER LEASER LEASTS LEAVED LEAVEN LEAVER LEDGER
 LEERED LEEWAY LEFTER LEGACY LEGALS LEGATE LEGATO LEGGED LEGION LEGMAN LEGMEN LEGUME LEMMAS LEMONY
 LEMURS LENDER LENSED LENSER LENTIL LENTOS LEPERS LEPTIN LEPTON LESION LESSEE LESSEN LESSOR LETHAL
-LETUPS LEVEES LEVIED LEVIER LEVIES LEVITY LEWDER LEWDLY LEXEME LEXERS LIABLE LIAISE LIANAS LIANES
-LIBBED LIBBER LIBELS LIBERA LIBERO LIBIDO LIBRAE LICHEE LICHEN LICKER LIDDED LIEDER LIEFER LIEGES
+LETUPS LEVEES LEVIED LEVIER LEVIES LEVITY LEXEME LEXERS LIABLE LIAISE LIANAS LIANES
+LIBBED LIBELS LIBERA LIBERO LIBRAE LICHEE LICHEN LICKER LIDDED LIEDER LIEFER LIEGES
 LIFERS LIFTER LIGAND LIGATE LIGNUM LIKENS LIKEST LILACS LILIED LILTED LIMBED LIMBER LIMBIC LIMBOS
 LIMEYS LIMIER LIMING LIMNED LIMPER LIMPET LIMPID LIMPLY LINAGE LINDEN LINEAL LINEUP LINGUA LINKER
 LINKUP LINNET LINTED LINTEL LIPASE LIPIDS LIPPED LIQUID LIQUOR LISLES LISPED LISPER LISSOM LITANY
 LITCHI LITERS LITHER LITMUS LIVENS LIVERY LIVEST LLAMAS LLANOS LOADER LOAFED LOAFER LOANER LOATHE
 LOBBED LOBBER LOBULE LOCALE LOCALS LOCKUP LOCOER LOCUMS LOCUST LOFTED LOFTER LOGGED LOGGER LOGGIA
-LOGICS LOGIER LOGINS LOGION LOGJAM LOGOFF LOGONS LOGOUT LOITER LOLCAT LOLITA LOLLED LOLLER LOLLOP
+LOGICS LOGIER LOGINS LOGION LOGJAM LOGOFF LOGONS LOGOUT LOITER LOLCAT LOLLED LOLLER LOLLOP
 LONERS LOOFAH LOOKER LOOKUP LOOMED LOONIE LOOPER LOOSED LOOSER LOOSES LOOTED LOOTER LOPING LOPPED
 LOPPER LORDED LORDLY LOTTOS LOUCHE LOUDEN LOUDLY LOUGHS LOUPES LOURED LOUSED LOUSES LOUVER LOUVRE
 LOVEYS LOWBOY LOWING LOWISH LUBBER LUBING LUCENT LUCKED LUCRES LUFFED LUGGED LUGGER LULLED LUMBAR
 LUMBER LUMENS LUMMOX LUMPED LUMPEN LUMPER LUNACY LUNARS LUNATE LUNGED LUNGER LUNGES LUPINE LUPINS
-LURKED LURKER LUSHER LUSHES LUSHLY LUSTED LUSTER LUSTRE LUTEIN LUTING LUXATE LUXURY LYCEUM LYCHEE
+LURKED LURKER LUSHER LUSHES LUSHLY LUSTER LUSTRE LUTEIN LUTING LUXATE LUXURY LYCEUM LYCHEE
 LYMPHS LYNXES LYRICS LYRIST LYSINE MACAWS MACHOS MACING MACRON MACROS MADAME MADAMS MADCAP MADDED
 MADDEN MADDER MADMAN MADMEN MADRAS MAFIAS MAGGOT MAGICS MAGMAS MAGNUM MAHOUT MAILER MAIMED MAIMER
 MAIZES MAJORS MAKEUP MALADY MALICE MALIGN MALLEE MALLOW MALOTI MALTED MAMBAS MAMBOS MAMMAL MAMMON
@@ -638,13 +638,13 @@ MEDIAS MEDICO MEDICS MEDLEY MEDUSA MEEKER MEEKLY MEETER MEETLY MEETUP MEGOHM MEL
 MELODY MELTER MEMOIR MENAGE MENDER MENIAL MENINX MENSCH MENSES MENTOR MEOWED MERCER MEREST MERGER
 MERINO MERLIN MERMAN MERMEN MESCAL MESHED MESHES MESIAL MESONS MESSED METHYL METIER METING METRIC
 METROS METTLE MEWING MEWLED MEWSES MEZZOS MIASMA MICKEY MICRON MICROS MIDAIR MIDDAY MIDDEN MIDGES
-MIDGET MIDRIB MIDSTS MIDWAY MIFFED MIGHTS MIKADO MIKING MILADY MILDEN MILDEW MILDLY MILERS MILIEU
+MIDRIB MIDSTS MIDWAY MIFFED MIGHTS MIKADO MIKING MILADY MILDEN MILDEW MILDLY MILERS MILIEU
 MILKED MILKER MILLED MILLER MILLET MILORD MILTED MILTER MIMICS MIMING MIMOSA MINCED MINCER MINCES
 MINDER MINIFY MINIMA MINIMS MINION MINNOW MINORS MINTED MINTER MINUET MINXES MIRAGE MIRIER MIRING
 MIRTHS MISCUE MISDID MISERS MISERY MISFIT MISHAP MISHIT MISLAY MISLED MISSAL MISSUS MISTED MISTER
 MISTLE MISUSE MITERS MITRED MITRES MIXERS MIZZEN MOANER MOATED MOBBED MOBBER MOBCAP MOBILE MOCHAS
 MOCKED MOCKER MODALS MODDED MODDER MODEMS MODIFY MODISH MODULE MODULI MODULO MOGGIE MOGULS MOHAIR
-MOIETY MOILED MOIRES MOLARS MOLDED MOLDER MOLEST MOLTED MOLTEN MOLTER MOMMAS MONADS MONEYS MONGER
+MOIETY MOILED MOIRES MOLARS MOLDED MOLDER MOLTED MOLTEN MOLTER MOMMAS MONADS MONEYS MONGER
 MONIES MONISM MONIST MONODY MOOING MOONED MOORED MOOTED MOOTER MOPEDS MOPERS MOPIER MOPILY
 MOPING MOPISH MOPOKE MOPPET MORALE MORALS MORASS MORAYS MORBID MORELS MORGUE MORONS MOROSE MORPHS
 MORRIS MORROW MORSEL MORTAR MORTEM MOSAIC MOSEYS MOSHED MOSHES MOSQUE MOSSED MOTETS MOTIFS MOTILE
@@ -659,18 +659,18 @@ NAUGHT NAUSEA NAVELS NAVIES NEATEN NEBULA NECKED NECKER NEEDER NEGATE NEIGHS NEL
 NESTER NETHER NETTED NETTER NEURAL NEURON NEUTER NEWBIE NEWELS NEWISH NEWTON NIACIN NIBBED NIBBLE
 NICELY NICETY NICHED NICHES NICKED NICKER NICKLE NIECES NIGGLE NIGHER NIMBLE NIMBLY NIMBUS NIMROD
 NINETY NINJAS NINTHS NIPPER NIPPLE NITRES NITRIC NITROX NITWIT NIXING NOBBLE NOBLER NOBLES NOCKED
-NODDLE NODULE NOGGIN NOIRES NOISED NOMADS NONAGE NONARY NONCES NONCOM NONFAT NOOKIE NOOSED NOOSES
+NODDLE NODULE NOGGIN NOIRES NOISED NOMADS NONAGE NONARY NONCOM NONFAT NOOSED NOOSES
 NORMED NORTHS NOSHED NOSHER NOSHES NOSIER NOSIES NOSILY NOSING NOTARY NOTATE NOTCHY NOTIFY NOTION
-NOUGAT NOUGHT NOUNAL NOVENA NOVENE NOWAYS NOWISE NOZZLE NUANCE NUBBIN NUBBLY NUBILE NUCHAL NUCLEI
+NOUGAT NOUGHT NOUNAL NOVENA NOVENE NOWAYS NOWISE NOZZLE NUANCE NUBBIN NUBBLY NUCHAL NUCLEI
 NUDELY NUDEST NUDGED NUDGER NUDGES NUDISM NUDIST NUDITY NUGGET NUKING NUMBAT NUMBED NUMBLY NUNCIO
-NURSED NURSER NUTATE NUTMEG NUTRIA NUTTED NUTTER NUZZLE NYBBLE NYLONS NYMPHO NYMPHS OAFISH OAKUMS
+NURSED NURSER NUTATE NUTMEG NUTRIA NUTTED NUTTER NUZZLE NYBBLE NYLONS NYMPHS OAFISH OAKUMS
 OARING OBEYER OBLATE OBLIGE OBLONG OBOIST OBSESS OBTUSE OCCULT OCCUPY OCCURS OCELOT OCHRES OCKERS
 OCTALS OCTANE OCTANT OCTAVE OCTAVO OCTETS OCTILE OCULAR ODDEST ODDITY ODIOUS ODIUMS ODORED ODOURS
 OEDEMA OEUVRE OFFALS OFFING OFFISH OFFSET OGLERS OGLING OGRESS OGRISH OILCAN OILERS OILIER OILMAN
 OILMEN OINKED OKAPIS OKAYED OLDIES OLDISH OLEATE OLEFIN OMEGAS OMELET OMENED ONESIE ONRUSH ONSETS
 ONSIDE ONUSES ONWARD ONYXES OODLES OOHING OOPSES OOZIER OOZING OPAQUE OPCODE OPENER OPENLY OPIATE
 OPINED OPINES OPIOID OPIUMS OPPOSE OPTICS OPTIMA OPTION OPUSES ORACLE ORALLY ORATED ORATES ORATOR
-ORBING ORCEIN ORCISH ORDAIN ORDURE ORGASM ORGIES ORIBIS ORIELS ORIENT ORIGIN ORIOLE ORISON ORMOLU
+ORBING ORCEIN ORCISH ORDAIN ORDURE ORIBIS ORIELS ORIENT ORIGIN ORIOLE ORISON ORMOLU
 ORNATE ORNERY OROGEN OSIERS OSMIUM OSPREY OSSIFY OSTLER OTHERS OTIOSE OTITIS OUCHES OUSTED OUSTER
 OUTAGE OUTANG OUTBID OUTBOX OUTCRY OUTDID OUTERS OUTFOX OUTGUN OUTHIT OUTING OUTLAY OUTPUT OUTRAN
 OUTRUN OUTSET OUTWIT OVALLY OVATES OVERDO OVERLY OVOIDS OVULAR OVULES OWLETS OWLISH OXALIC OXBOWS
@@ -682,15 +682,15 @@ PARERS PARIAH PARING PARISH PARITY PARKAS PARLAY PARLEY PARLOR PARODY PAROLE PAR
 PARSER PARSES PARSON PARTER PARTLY PASCAL PASHAS PASSEL PASSER PASSIM PASTED PASTER PASTIE PASTIS
 PATCHY PATENT PATHOS PATINA PATINE PATIOS PATOIS PATRON PATTEN PATTER PAUNCH PAUPER PAVERS PAWING
 PAWNED PAWNER PAWPAW PAYDAY PAYEES PAYERS PAYOFF PAYOLA PAYOUT PEACES PEACHY PEAHEN PEAKED PEALED
-PEARLY PEBBLY PECANS PECKED PECKER PECTIC PECTIN PEDALO PEDANT PEDDLE PEDLAR PEEING PEEKED PEELER
-PEENED PEEPBO PEEPER PEEVED PEEVES PEEWEE PEEWIT PEKOES PELMET PELTER PELVIC PELVIS PENDED PENILE
+PEARLY PEBBLY PECANS PECKED PECTIC PECTIN PEDALO PEDANT PEDDLE PEDLAR PEEING PEEKED PEELER
+PEENED PEEPBO PEEPER PEEVED PEEVES PEEWEE PEEWIT PEKOES PELMET PELTER PELVIC PELVIS PENDED
 PENMAN PENMEN PENNON PENULT PENURY PEPPED PEPSIN PEPTIC PERCHA PERISH PERKED PERMED PERTER PERTLY
 PERUKE PERUSE PESETA PESTLE PESTOS PETARD PETERS PETITE PETITS PETREL PETTER PEWEES PEWITS PEWTER
-PEYOTE PHAGES PHALLI PHARMA PHASER PHASIC PHASOR PHENOL PHENOM PHENYL PHIALS PHLEGM PHLOEM PHOBIA
+PEYOTE PHAGES PHARMA PHASER PHASIC PHASOR PHENOL PHENOM PHENYL PHIALS PHLEGM PHLOEM PHOBIA
 PHOBIC PHOEBE PHONEY PHONIC PHONON PHOOEY PHOTON PHYLUM PHYSIC PHYSIO PIAZZA PICARO PICKAX PICKER
 PICKET PICKUP PICOTS PIDDLE PIDDLY PIDGIN PIECED PIECER PIEING PIERCE PIFFLE PIGGED PIGMAN PIGMEN
-PIGNUT PIGPEN PIKERS PIKING PILAFS PILERS PILEUP PILFER PILLED PIMPED PIMPLE PIMPLY PINATA PINCER
-PINEAL PINGED PINGER PINIER PINION PINKED PINKER PINKIE PINKLY PINKOS PINNAE PINONS PINTOS PINUPS
+PIGNUT PIGPEN PIKERS PIKING PILAFS PILERS PILEUP PILFER PILLED PIMPLE PIMPLY PINATA PINCER
+PINEAL PINGED PINGER PINIER PINION PINKED PINKER PINKIE PINKLY PINNAE PINONS PINTOS PINUPS
 PINYIN PINYON PIPERS PIPING PIPITS PIPPED PIPPIN PIQUED PIQUES PIQUET PIRACY PIROGI PISTES PISTIL
 PITHED PITIED PITIER PITIES PITMAN PITONS PITPAN PITTAS PITTED PIVOTS PIXELS PIXIES PIXMAP PIZAZZ
 PIZZAS PLACER PLACID PLAGES PLAGUE PLAICE PLAIDS PLAINS PLAINT PLAITS PLANAR PLANED PLANER PLAQUE
@@ -698,9 +698,9 @@ PLASHY PLASMA PLATEN PLATER PLATYS PLAZAS PLEATS PLEBBY PLEBES PLENTY PLENUM PLE
 PLIANT PLIERS PLIGHT PLINTH PLONKS PLOUGH PLOVER PLOWED PLUCKS PLUCKY PLUGIN PLUMBS PLUMED PLUMES
 PLUMMY PLUMPS PLUMPY PLUNKS PLURAL PLUSES PLUSHY PLUTON PLYING POCKED PODDED PODIUM POETIC POGROM
 POINTE POINTY POKERS POKERY POKEYS POKIER POKIES POLARS POLERS POLICY POLING POLIOS POLITY POLKAS
-POLLED POLLEN POLLER POLYPS POMADE POMMEL POMMIE POMPOM POMPON PONCED PONCES PONCHO PONDED PONGED
-PONGEE PONIED POOHED POOING POOLED POONCE POOPED POORLY POOTLE POPERY POPGUN POPISH POPLAR POPLIN
-POPPAS POPPER POPPET PORKER PORNOS POROUS PORTED PORTLY POSERS POSEUR POSHER POSIER POSIES POSITS
+POLLED POLLEN POLLER POLYPS POMADE POMMEL POMPOM POMPON PONCHO PONDED PONGED
+PONGEE PONIED POOHED POOING POOLED POOPED POORLY POOTLE POPGUN POPISH POPLAR POPLIN
+POPPAS POPPER POPPET PORKER POROUS PORTED PORTLY POSERS POSEUR POSHER POSIER POSIES POSITS
 POSSES POSSUM POSTAL POSTIE POTAGE POTASH POTENT POTFUL POTHER POTION POTPIE POTTED POTTLE POUFFE
 POURRI POUTED POUTER POWWOW PRANGS PRANKS PRATED PRATER PRATES PRAXES PRAXIS PREAMP PRECIS PRECUT
 PREENS PREFAB PREFIX PRELIM PREMED PREMIX PRENUP PREPAY PREPPY PRESET PRESTO PRETAX PRETER PREWAR
@@ -721,10 +721,10 @@ RABIES RACEME RACIAL RACIER RACILY RACISM RACIST RACKED RADARS RADIAL RADIAN RAD
 RAFFIA RAFFLE RAFTED RAGBAG RAGGED RAGLAN RAGOUT RAGTAG RAILED RAILER RAISER RAISON RAJAHS RAKISH
 RAMBLY RAMIES RAMIFY RAMJET RAMPED RAMROD RANCID RANCOR RANDOM RANEES RANKER RANKLE RANKLY RANTER
 RAPIDS RAPIER RAPINE RAPPEL RAPPER RAPTLY RAPTOR RAREFY RARING RARITY RASHER RASHLY RASPED RASPER
-RASTER RATBAG RATERS RATIFY RATTAN RATTED RATTER RATTLY RAVAGE RAVELS RAVERS RAVISH RAWEST RAYING
+RASTER RATBAG RATERS RATIFY RATTAN RATTED RATTER RATTLY RAVAGE RAVELS RAVERS RAWEST RAYING
 RAZING RAZORS RAZZED RAZZES READDS README REALER REALTY REAMED REAMER REAPER REARER REARMS REBATE
 REBIDS REBIND REBOIL REBOOK REBOOT REBORN REBUFF REBUKE REBURY REBUTS RECANT RECAPS RECAST RECCES
-RECEDE RECESS RECITE RECKON RECODE RECOIL RECONS RECOOK RECOPY RECOUP RECTAL RECTOR RECTOS RECTUM
+RECEDE RECESS RECITE RECKON RECODE RECOIL RECONS RECOOK RECOPY RECOUP RECTOR RECTOS
 RECTUS RECURS REDACT REDBUD REDCAP REDDEN REDDER REDEEM REDIAL REDOES REDONE REDRAW REDREW REDYED
 REDYES REECHO REEDED REEDIT REEFED REEFER REEKED REELER REEVES REFACE REFERS REFFED REFILE REFILM
 REFIND REFIRE REFITS REFLEX REFLUX REFOLD REFUEL REFUGE REFUTE REGALE REGENT REGEXP REGGAE REGIME
@@ -753,17 +753,17 @@ SALVOS SAMBAS SAMOSA SAMPAN SANDED SANDER SANELY SANEST SANITY SAPPED SAPPER SAR
 SASHAY SASHED SASSED SASSES SATEEN SATING SATINY SATIRE SATORI SATRAP SATYRS SAUCED SAUNAS SAUTES
 SAVAGE SAVANT SAVERS SAVIOR SAVORS SAVORY SAVOUR SAVOYS SAWFLY SAWLOG SAWYER SAYERS SCABBY SCALAR
 SCALDS SCALER SCALPS SCAMPI SCAMPS SCANTS SCANTY SCAPES SCARAB SCARER SCARPS SCATHE SCATTY SCHEMA
-SCHISM SCHIST SCHIZO SCHLEP SCHNOZ SCHUSS SCHWAS SCIONS SCOFFS SCONCE SCOOTS SCOPED SCOPES SCORCH
+SCHISM SCHIST SCHLEP SCHNOZ SCHUSS SCHWAS SCIONS SCOFFS SCONCE SCOOTS SCOPED SCOPES SCORCH
 SCORER SCORNS SCOTCH SCRAGS SCRAMS SCRAWL SCREED SCREES SCREWS SCREWY SCRIBE SCRIMP SCRIMS SCRIPS
-SCROGS SCROLL SCROTA SCRUBS SCRUFF SCRUMP SCRUMS SCUBAS SCUFFS SCULLS SCULPT SCUMMY SCURFY SCURRY
+SCROGS SCROLL SCRUBS SCRUFF SCRUMP SCRUMS SCUBAS SCUFFS SCULLS SCULPT SCUMMY SCURFY SCURRY
 SCURVY SCUTES SCUZZY SCYTHE SEALER SEAMAN SEAMED SEAMEN SEAMER SEANCE SEARED SEATER SEAWAY SECANT
-SECEDE SECTOR SEDANS SEDATE SEDGES SEDUCE SEDUMS SEEDED SEEDER SEEKER SEEMLY SEEPED SEETHE SEGUED
+SECEDE SECTOR SEDANS SEDATE SEDGES SEDUMS SEEDED SEEDER SEEKER SEEMLY SEEPED SEETHE SEGUED
 SEGUES SEINED SEINER SEINES SEISIN SEIZED SEIZER SEIZES SELFED SELFIE SELVES SEMPRE SENARY SENATE
 SENDER SENILE SENORA SENORS SENSEI SENTRY SEPALS SEPIAS SEPOYS SEPSES SEPSIS SEPTAL SEPTET SEPTIC
 SEPTUM SEQUEL SEQUIN SERAPE SERAPH SEREST SERIFS SERINE SEROUS SERUMS SERVOS SESAME SETTED SETTEE
-SETUPS SEVENS SEVERS SEXERS SEXIER SEXILY SEXING SEXISM SEXIST SEXPOT SEXTER SEXTET SEXTON SEXUAL
+SETUPS SEVENS SEVERS SEXISM SEXIST SEXTET SEXTON
 SHABBY SHACKS SHAFTS SHAGGY SHAKEN SHAKER SHALEY SHALOM SHAMAN SHANDY SHANKS SHANTY SHAPER SHARDS
-SHARER SHARIA SHARPS SHAVEN SHAVER SHAWLS SHAWMS SHEATH SHEAVE SHEENS SHEENY SHEERS SHEIKH SHEIKS
+SHARER SHARIA SHARPS SHAVEN SHAVER SHAWLS SHAWMS SHEATH SHEAVE SHEENS SHEERS SHEIKH SHEIKS
 SHEILA SHEKEL SHELVE SHERDS SHERRY SHEWED SHIEST SHIFTY SHILLS SHIMMY SHINED SHINER SHINNY SHIRES
 SHIRKS SHIRRS SHIRTY SHOALS SHOATS SHODDY SHOGUN SHOPPE SHORED SHORTS SHORTY SHRANK SHREDS SHREWD
 SHREWS SHRIEK SHRIFT SHRIKE SHRILL SHRIMP SHRIVE SHROUD SHRUBS SHRUGS SHRUNK SHTICK SHUCKS SHUNTS
@@ -776,16 +776,16 @@ SKOALS SKULKS SKUNKS SKYCAP SKYING SKYWAY SLACKS SLAKED SLAKES SLALOM SLANGY SLA
 SLAVER SLAYED SLAYER SLEAZE SLEAZY SLEEKS SLEETS SLEETY SLEUTH SLEWED SLICER SLICKS SLIDER SLIEST
 SLIMES SLIMLY SLINGS SLINKS SLINKY SLIPPY SLIVER SLOOPS SLOPPY SLOSHY SLOTHS SLOUCH SLOUGH SLOVEN
 SLUDGE SLUDGY SLUICE SLUING SLUMMY SLUMPS SLURPS SLURRY SLUSHY SLYEST SMACKS SMALLS SMARMY SMARTS
-SMARTY SMEARY SMEGMA SMELLY SMELTS SMILAX SMILER SMILEY SMIRCH SMIRKS SMITER SMITES SMITHS SMITHY
-SMOCKS SMOGGY SMOKER SMOKEY SMOKOS SMOLTS SMOOCH SMUDGE SMUDGY SMUGLY SMURFS SMUTTY SNAFUS SNAKED
+SMARTY SMEARY SMELLY SMELTS SMILAX SMILER SMILEY SMIRCH SMIRKS SMITER SMITES SMITHS SMITHY
+SMOCKS SMOGGY SMOKER SMOKEY SMOKOS SMOLTS SMOOCH SMUDGE SMUDGY SMUGLY SMURFS SNAFUS SNAKED
 SNAPPY SNARER SNARFS SNARKS SNARKY SNARLY SNATCH SNAZZY SNICKS SNIDER SNIFFS SNIFFY SNIPED SNIPER
 SNIPES SNIPPY SNITCH SNIVEL SNOBBY SNOODS SNOOKS SNOOPS SNOOPY SNOOTS SNOOTY SNOOZE SNORER SNOTTY
-SNUFFS SNUGLY SOAKER SOAPED SOARER SOBERS SOCCER SOCKED SODDED SODDEN SODIUM SODOMY SOEVER SOFTIE
+SNUFFS SNUGLY SOAKER SOAPED SOARER SOBERS SOCCER SOCKED SODDED SODDEN SODIUM SOEVER SOFTIE
 SOFTLY SOIGNE SOIREE SOLACE SOLDER SOLELY SOLEMN SOLEUS SOLIDI SOLIDS SOLING SOLOED SOLUTE SOLVER
 SOMBER SOMBRE SOMITE SONARS SONATA SONICS SOOTHS SOPPED SORDID SORELY SOREST SORREL SORROW SORTER
 SORTIE SOUGHS SOUGHT SOUPED SOURCE SOURED SOURER SOURLY SOUSED SOUSES SOVIET SOWERS SPACER SPACEY
 SPADED SPADIX SPANKS SPARER SPARKY SPASMS SPATES SPATHE SPATIA SPATIO SPAVIN SPAWNS SPAYED SPECIE
-SPECIF SPECKS SPEECH SPEEDO SPEEDY SPERMS SPEWED SPEWER SPHINX SPICED SPIELS SPIFFS SPIFFY SPIGOT
+SPECIF SPECKS SPEECH SPEEDO SPEEDY SPEWED SPEWER SPHINX SPICED SPIELS SPIFFS SPIFFY SPIGOT
 SPINAL SPINET SPIREA SPIRED SPITED SPITES SPIVVY SPLAKE SPLATS SPLAYS SPLEEN SPLICE SPLIFF SPLINE
 SPLINT SPLOSH SPOILT SPOKED SPOKES SPONGY SPOOFS SPOOKS SPOOKY SPOOLS SPOORS SPORED SPORTY SPOTTY
 SPOUTS SPRAIN SPRATS SPRAWL SPREED SPREES SPRIER SPRIGS SPRITE SPRITS SPRITZ SPROGS SPRUCE SPRUNG
@@ -812,7 +812,7 @@ TATTED TATTER TATTIE TATTLE TATTOO TAUTEN TAUTER TAUTLY TAWDRY TAXERS TAXIED TAX
 TAXMEN TEARED TEASEL TEASER TEATED TEAZEL TEAZLE TECHIE TECHNO TEDIUM TEEING TEEMED TEENSY TEEPEE
 TEETER TEETHE TELCOS TELEGA TELLER TELNET TELSON TEMPED TEMPOS TEMPTS TENACE TENDON TENETS TENONS
 TENORS TENPIN TENSER TENSOR TENTED TENTER TENTHS TENURE TEPEES TERCEL TERMES TERMLY TERROR TERSER
-TESTEE TESTES TESTIS TETCHY TETHER TETRAS TEXTED TEXTER THALLI THANES THATCH THAWED THECAE THEIRS
+TESTEE TETCHY TETHER TETRAS TEXTED TEXTER THALLI THANES THATCH THAWED THECAE THEIRS
 THEISM THEIST THEMED THENCE THERMO THERMS THESES THESIS THETAS THICKO THIEVE THIGHS THINGY THINLY
 THIRDS THOLES THONGS THORAX THORNY THRALL THREES THRESH THRICE THRIFT THRILL THROBS THROES THRONG
 THRUMS THRUSH THUMPS THUNKS THUSLY THWACK THWART THYMES THYMOL THYMUS TIARAS TIBIAE TIBIAL TIBIAS
@@ -822,28 +822,28 @@ TIPTOP TIRADE TISANE TISSUE TITANS TITBIT TITCHY TITHED TITHER TITHES TITIAN TIT
 TITTLE TOASTY TOCKED TOCSIN TODDLE TOECAP TOEING TOERAG TOFFEE TOGAED TOGGED TOGGLE TOILER TOKING
 TOLLED TOMBED TOMBOY TOMCAT TOMTIT TONGED TONIER TONNER TONNES TONSIL TOOLED TOOTED TOOTER TOOTHY
 TOOTLE TOOTSY TOPEES TOPMAN TOPMEN TOPPED TOPPER TOPPLE TOQUES TOROID TORPID TORPOR TORQUE TORRID
-TORTES TOSSER TOSSUP TOTARA TOTEMS TOTING TOTTED TOTTER TOUCAN TOUCHE TOUCHY TOUGHS TOUPEE TOURER
-TOUSLE TOUTED TOUTER TOWBAR TOWHEE TOWNEE TOWNIE TOXICS TOXINS TOXOID TOYBOY TOYING TRACER TRACTS
+TORTES TOSSUP TOTARA TOTEMS TOTING TOTTED TOTTER TOUCAN TOUCHE TOUCHY TOUGHS TOUPEE TOURER
+TOUSLE TOUTED TOUTER TOWBAR TOWHEE TOWNEE TOWNIE TOXICS TOXINS TOXOID TOYING TRACER TRACTS
 TRAGUS TRANSL TRASHY TRAUMA TRAWLS TREBLE TREMOR TRENDY TRIADS TRIAGE TRIBAL TRICOT TRIERS TRIFID
 TRIKES TRILBY TRILLS TRIMLY TRINES TRIODE TRIPLE TRIPLY TRIPOS TRITER TRITON TRIUNE TRIVET TRIVIA
 TROIKA TROLLS TROMPE TROMPS TROOPS TROPES TROPHY TROPIC TROPPY TROTHS TROUGH TROUPE TROVES TROWED
 TROWEL TRUANT TRUCES TRUEST TRUING TRUISM TRUMPS TRUSTY TRYOUT TRYSTS TSETSE TUBERS TUBFUL TUBING
 TUBULE TUCKER TUFTED TUFTER TULLES TUMORS TUMOUR TUMULT TUNDRA TUNERS TUNEUP TUNICA TUNICS TUPELO
 TUPLES TUQUES TURBID TURBOS TURBOT TUREEN TURFED TURGID TURNER TURRET TUSHES TUSKED TUSKER TUSSLE
-TUTTED TUTTIS TUXEDO TWANGS TWANGY TWEAKS TWEEDY TWEEST TWEETS TWEEZE TWERKS TWERPS TWIGGY TWILIT
-TWILLS TWINED TWINER TWINES TWINGE TWINKS TWIRLS TWIRLY TWISTY TWITCH TWOFER TYCOON TYMPAN TYPHUS
+TUTTED TUTTIS TUXEDO TWANGS TWANGY TWEAKS TWEEDY TWEEST TWEETS TWEEZE TWERPS TWIGGY TWILIT
+TWILLS TWINED TWINER TWINES TWINGE TWIRLS TWIRLY TWISTY TWITCH TWOFER TYCOON TYMPAN TYPHUS
 TYPIFY TYPIST UBUNTU UDDERS UGLIER UGLIFY UGLILY UKASES ULCERS ULSTER ULTIMO ULTRAS UMBELS UMBERS
 UMBRAE UMBRAS UMIAKS UMLAUT UMPING UNBANS UNBARS UNBEND UNBENT UNBIND UNBOLT UNBORN UNCAPS UNCIAL
 UNCLAD UNCLOG UNCOIL UNCOOL UNCORK UNCURL UNDEAD UNDIES UNDINE UNDOES UNDONE UNDULY UNEASE UNEVEN
 UNFELT UNFITS UNFREE UNFURL UNHAND UNHANG UNHIDE UNHOLY UNHOOK UNHUNG UNHURT UNIQUE UNISEX UNISON
 UNJUST UNKINK UNLACE UNLAID UNLETS UNLINK UNMADE UNMAKE UNMANS UNMASK UNMESH UNNAIL UNPAIR UNPEGS
 UNPICK UNPINS UNPLUG UNREAD UNREEL UNREST UNROLL UNRULY UNSAID UNSAYS UNSEAL UNSEAT UNSENT UNSEWN
-UNSEXY UNSHIP UNSHOD UNSNAP UNSOLD UNSTOP UNSUNG UNTICK UNTOLD UNTROD UNTRUE UNTUCK UNVEIL UNWARY
+UNSHIP UNSHOD UNSNAP UNSOLD UNSTOP UNSUNG UNTICK UNTOLD UNTROD UNTRUE UNTUCK UNVEIL UNWARY
 UNWELL UNWEPT UNWIND UNWIRE UNWORN UNWRAP UNYOKE UNZIPS UPBEAT UPCASE UPCAST UPENDS UPHELD UPHILL
 UPHOLD UPKEEP UPLAND UPLIFT UPLINK UPPERS UPPING UPPISH UPPITY UPRATE UPREAR UPROOT UPROSE UPSHOT
 UPSIZE UPTAKE UPTICK UPTIME UPTOWN UPTURN UPVOTE UPWARD UPWIND URACIL URBANE URCHIN UREMIA UREMIC
 URETER URINAL URINES URSINE USABLE USABLY USAGES USURER USURPS UTERUS UTMOST UTOPIA UTTERS UVULAR
-UVULAS VACATE VACUUM VAGARY VAGINA VAGUER VAINER VAINLY VALETS VALISE VALOUR VALUER VALVED VALVES
+UVULAS VACATE VACUUM VAGARY VAGUER VAINER VAINLY VALETS VALISE VALOUR VALUER VALVED VALVES
 VAMPED VANDAL VANITY VANNED VAPING VAPORS VAPORY VAPOUR VARIED VARIES VARLET VASSAL VASTER VASTLY
 VATTED VAULTS VAUNTS VECTOR VEEJAY VEERED VEGANS VEGGED VEGGES VEGGIE VEILED VEINED VELARS VELDTS
 VELLUM VELOUR VENDED VENDOR VENEER VENIAL VENOMS VENOUS VENTED VENTER VENUES VENULE VERBAL VERGED
@@ -852,11 +852,11 @@ VESPER VESSEL VESTAL VESTED VESTRY VETOED VETOES VETTED VEXING VIABLE VIABLY VIA
 VICTIM VICTOR VICUNA VIEWER VIGILS VIGOUR VIKING VILELY VILEST VILIFY VILLUS VINOUS VINYLS VIRAGO
 VIREOS VIRGIN VIRILE VIRTUE VISAED VISAGE VISCID VISCUS VISING VISION VISORS VISTAS VISUAL VITALS
 VIVACE VIVIFY VIXENS VIZIER VOCALS VODKAS VOGUES VOICED VOIDED VOILES VOLLEY VOLUTE VOMITS VOODOO
-VORTEX VOTARY VOTERS VOTIVE VOYAGE VOYEUR VULGAR VULVAE WABBIT WACKER WACKOS WADDED WADDLE WADERS
+VORTEX VOTARY VOTERS VOTIVE VOYAGE VULGAR WABBIT WACKER WACKOS WADDED WADDLE WADERS
 WADGES WAFFLE WAFTED WAGGLE WAGING WAILER WAIVED WAIVER WAIVES WAKENS WAKEUP WALDOS WALING WALKIE
 WALLAH WALLED WALLOP WALLOW WALRUS WAMPUM WANGLE WANING WANNER WANTON WAPITI WARBLE WARDED WARDER
 WARIER WARILY WARMTH WARPED WARRED WARREN WASABI WASTER WATERY WATTLE WAVERS WAVIER WAXIER WAXING
-WAYLAY WAZOOS WEAKEN WEANED WEARER WEAVED WEBBED WEBCAM WEBLOG WEDDED WEDDER WEDGED WEDGES WEDGIE
+WAYLAY WEAKEN WEANED WEARER WEAVED WEBBED WEBCAM WEBLOG WEDDED WEDDER WEDGED WEDGES WEDGIE
 WEEDER WEEING WEEKLY WEENED WEENIE WEENSY WEEPER WEEPIE WEEVIL WEIRDO WELDER WELKIN WELLED WELLIE
 WELTED WELTER WENDED WESTER WETTER WHACKS WHALED WHAMMY WHANAU WHARFS WHEALS WHEEZE WHEEZY WHELKS
 WHELMS WHELPS WHENCE WHERES WHERRY WHIFFS WHILED WHILES WHILOM WHILST WHIMSY WHINER WHINGE WHINNY
@@ -911,7 +911,7 @@ APHELIA APHONIC APICALS APISHLY APLENTY APLOMBS APOGEES APOLOGY APOLUNE APOSTLE 
 APPALLS APPARAT APPAREL APPEASE APPENDS APPLAUD APPLETS APPLIER APPOINT APPOSED APPOSES APPRISE
 APPROVE APRICOT APRONED APROPOS APTNESS AQUARIA AQUATIC AQUAVIT AQUEOUS AQUIFER ARABLES ARANEID
 ARBITER ARBOURS ARBUTUS ARCADED ARCANUM ARCHAEA ARCHAIC ARCHERY ARCHEST ARCHIVE ARCHWAY ARCLIKE
-ARCSINE ARCTICS ARDENCY ARDOURS ARDUOUS AREOLAE AREOLAR AREOLES ARGENTS ARGUERS ARGUSES ARGYLES
+ARCSINE ARCTICS ARDENCY ARDOURS ARDUOUS AREOLES ARGENTS ARGUERS ARGUSES ARGYLES
 ARIDITY ARISTOS ARMADAS ARMFULS ARMHOLE ARMLESS ARMLETS ARMLOAD ARMLOCK ARMOIRE ARMORED ARMORER
 ARMOURY ARMREST AROUSAL AROUSED AROUSES ARRAIGN ARRASES ARRAYED ARRAYER ARREARS ARRIVAL ARRIVER
 ARROWED ARROYOS ARSENAL ARSENIC ARSINES ARTIEST ARTISAN ARTISTE ARTLESS ARTSIER ARTWORK ARUGULA
@@ -930,17 +930,17 @@ BACKLOG BACKLOT BACKUPS BACONER BACULUM BADDEST BADDIES BADDISH BADGING BADLAND 
 BAFFLED BAFFLER BAFFLES BAGFULS BAGGAGE BAGGERS BAGGIER BAGGIES BAGGILY BAGGING BAGPIPE BAGWASH
 BAGWORM BAILEES BAILEYS BAILIFF BAILING BAILOUT BAITING BAKINGS BAKLAVA BALBOAS BALCONY BALDEST
 BALDIES BALDING BALDRIC BALEENS BALEFUL BALKIER BALKING BALLADE BALLAST BALLBOY BALLERS BALLIER
-BALLING BALLSED BALLSES BALMIER BALONEY BALSAMS BAMBOOS BANALLY BANDANA BANDBOX BANDEAU BANDIED
+BALLING BALMIER BALONEY BALSAMS BAMBOOS BANALLY BANDANA BANDBOX BANDEAU BANDIED
 BANDIER BANDIES BANDING BANEFUL BANKING BANNOCK BANQUET BANSHEE BANTAMS BANTERS BANYANS BANZAIS
 BAOBABS BAPTISE BAPTISM BAPTIST BAPTIZE BARBELL BARBELS BARBETS BARBIES BARBING BARBULE BARCHAN
 BARCODE BARDING BARFING BARGEES BARGIED BARGIES BARGING BARHOPS BARISTA BARKEEP BARKERS BARLEYS
 BARMAID BARMIER BARMILY BARNEYS BARNFUL BARNING BARONET BAROQUE BARQUES BARRACK BARRAGE BARRENS
 BARRIER BARRIOS BARROOM BARTEND BARTERS BARYONS BASALLY BASALTS BASEMAN BASEMEN BASHFUL BASHING
-BASHISM BASILAR BASINED BASKING BASQUES BASSETS BASSIST BASSOON BASTARD BASTERS BASTING BASTION
+BASHISM BASILAR BASINED BASKING BASQUES BASSETS BASSIST BASSOON BASTERS BASTING BASTION
 BATCHED BATCHER BATCHES BATFISH BATHERS BATHMAT BATHTUB BATISTE BATSMAN BATSMEN BATTENS BATTERS
-BATTIER BATTLER BATWING BAUBLES BAULKED BAULKER BAUXITE BAWDIER BAWDIES BAWDILY BAWLING BAYONET
+BATTIER BATTLER BATWING BAUBLES BAULKED BAULKER BAUXITE BAWLING BAYONET
 BAYSIDE BAZAARS BAZOOKA BEACHED BEACHER BEADIER BEADING BEADLES BEAGLED BEAGLER BEAGLES BEAMERS
-BEANBAG BEANERS BEANERY BEANIES BEANING BEARERS BEARISH BEATBOX BEATERS BEATIFY BEATNIK BECALMS
+BEANBAG BEANERY BEANIES BEANING BEARERS BEARISH BEATBOX BEATERS BEATIFY BEATNIK BECALMS
 BECKING BECKONS BECLOUD BEDAUBS BEDBUGS BEDDERS BEDDING BEDECKS BEDEVIL BEDHEAD BEDIGHT BEDIZEN
 BEDLAMS BEDLOAD BEDMATE BEDPANS BEDPOST BEDROCK BEDROLL BEDSITS BEDSOCK BEDSORE BEECHEN BEECHER
 BEECHES BEEFIER BEEFING BEELINE BEEPERS BEEPING BEERIER BEERMAT BEESWAX BEETLED BEETLER BEFALLS
@@ -970,9 +970,9 @@ BLUFFED BLUFFER BLUFFLY BLUINGS BLUNDER BLUNTED BLUNTER BLUNTLY BLURBED BLURRED 
 BLUSHER BLUSHES BLUSTER BOARDER BOASTER BOATERS BOATING BOATMAN BOATMEN BOBBIES BOBBINS BOBBISH
 BOBBLED BOBBLES BOBCATS BOBSLED BOBTAIL BOCCIES BOCKING BODEGAS BODGERS BODGING BODICES BODKINS
 BODYING BOFFINS BOGBEAN BOGEYED BOGGIER BOGGING BOGGLED BOGGLES BOGLAND BOGYMAN BOGYMEN BOHRIUM
-BOINKED BOLEROS BOLIVAR BOLLARD BOLOGNA BOLSHIE BOLSTER BOLUSES BOMBARD BOMBAST BOMBERS BOMBING
+BOLEROS BOLIVAR BOLLARD BOLOGNA BOLSHIE BOLSTER BOLUSES BOMBARD BOMBAST BOMBERS BOMBING
 BONANZA BONBONS BONDAGE BONDERS BONDING BONDMAN BONDMEN BONESET BONFIRE BONGING BONIEST BONITOS
-BONKERS BONKING BONNETS BONNIER BONOBOS BONSAIS BOOBIES BOOBING BOOBOOK BOODLED BOODLES BOOGERS
+BONKERS BONKING BONNETS BONNIER BONOBOS BONSAIS BOOBIES BOOBOOK BOODLED BOODLES BOOGERS
 BOOGIED BOOGIES BOOHOOS BOOKEND BOOKERS BOOKIES BOOKING BOOKISH BOOKLET BOOKMAN BOOKMEN BOOLEAN
 BOOMBOX BOOMERS BOOMIER BOOMING BOONIES BOORISH BOOSTED BOOSTER BOOTBOY BOOTEES BOOTIES BOOTLEG
 BOOZERS BOOZIER BOOZING BOPPERS BOPPING BORANES BORATED BORATES BOREDOM BORIDES BORINGS BOROUGH
@@ -981,34 +981,34 @@ BOTCHER BOTCHES BOTNETS BOTTIES BOTTLED BOTTLER BOTULIN BOUDOIR BOULDER BOUNCER 
 BOUNDER BOUQUET BOURBON BOURREE BOURSES BOVINES BOWERED BOWFINS BOWLEGS BOWLERS BOWLFUL BOWLINE
 BOWLING BOWSERS BOWSHOT BOWWOWS BOWYERS BOXCARS BOXFISH BOXIEST BOXINGS BOXLIKE BOXROOM BOXTOPS
 BOXWOOD BOYCOTT BOYHOOD BRACERO BRACERS BRACHIA BRACKEN BRADAWL BRADDED BRADING BRAGGED BRAGGER
-BRAIDED BRAIDER BRAILLE BRAINED BRAISED BRAISES BRALESS BRAMBLY BRANDED BRANDER BRANNED BRASHER
+BRAIDED BRAIDER BRAILLE BRAINED BRAISED BRAISES BRAMBLY BRANDED BRANDER BRANNED BRASHER
 BRASHES BRASHLY BRASSED BRAVADO BRAVELY BRAVERY BRAVING BRAVOED BRAVURA BRAWLED BRAWLER BRAYING
 BRAZENS BRAZERS BRAZIER BRAZING BREADED BREAKER BREAKUP BREAMED BREASTS BREATHY BREEDER BREEZED
 BREVETS BREVITY BREWERS BREWERY BREWING BREWPUB BRIBERS BRIBERY BRICKED BRICKER BRICKIE BRIDALS
 BRIDGED BRIDLED BRIDLES BRIEFED BRIEFER BRIEFLY BRIGADE BRIGAND BRIGHTS BRIMFUL BRIMMED BRINDLE
 BRINGER BRINIER BRINIES BRINING BRIOCHE BRISKED BRISKER BRISKET BRISKLY BRISTLY BRITTLE BROADEN
 BROADLY BROCADE BROGANS BROGUES BROILED BROILER BROKERS BROKING BROMIDE BROMINE BRONCHI BRONCOS
-BRONZED BRONZER BRONZES BROODED BROODER BROOKED BROOMED BROTHEL BROWNED BROWNER BROWNIE BROWNLY
+BRONZED BRONZER BRONZES BROODED BROODER BROOKED BROOMED BROWNED BROWNER BROWNIE BROWNLY
 BROWSER BRUISER BRUITED BRUNETS BRUNTED BRUSHER BRUSQUE BRUTING BRUTISH BRUXISM BUBONIC BUCKEYE
 BUCKING BUCKLED BUCKLER BUCKLES BUCKRAM BUCKSAW BUCOLIC BUDDIED BUDDING BUDGING BUDWOOD BUDWORM
-BUFFALO BUFFERS BUFFETS BUFFING BUFFOON BUGABOO BUGBANE BUGBEAR BUGGERS BUGGERY BUGGIER BUGGIES
+BUFFALO BUFFERS BUFFETS BUFFING BUFFOON BUGABOO BUGBANE BUGBEAR BUGGIER BUGGIES
 BUGLERS BUGLESS BUGLING BUILDUP BUILTIN BULBING BULBLET BULBOUS BULBULS BULGIER BULGING BULIMIA
 BULIMIC BULKIER BULKING BULLDOG BULLIED BULLIER BULLIES BULLING BULLION BULLISH BULLOCK BULLPEN
-BULRUSH BULWARK BUMBAGS BUMBLED BUMBLER BUMBLES BUMBOAT BUMHOLE BUMMERS BUMMEST BUMMING BUMPERS
+BULRUSH BULWARK BUMBAGS BUMBLED BUMBLER BUMBLES BUMBOAT BUMMERS BUMMEST BUMMING BUMPERS
 BUMPIER BUMPKIN BUNCHED BUNCHES BUNCOED BUNDLER BUNGEES BUNGIES BUNGING BUNGLED BUNGLER BUNGLES
 BUNIONS BUNKERS BUNKING BUNNIES BUNTERS BUNTING BUOYANT BUOYING BURBLED BURBLER BURBLES BURBOTS
 BURDOCK BUREAUS BUREAUX BURGEON BURGERS BURGESS BURGHER BURGLAR BURGLED BURGLES BURIALS BURKHAS
 BURLAPS BURLIER BURNERS BURNISH BURNOUS BURNOUT BURNTLY BURPING BURRING BURRITO BURSARS BURSARY
 BURSTER BUSBARS BUSBIES BUSBOYS BUSGIRL BUSHELS BUSHIDO BUSHIER BUSHING BUSHMAN BUSHMEN BUSKERS
 BUSKING BUSKINS BUSLOAD BUSTARD BUSTERS BUSTIER BUSTING BUSTLED BUSTLES BUSWAYS BUSYING BUTANES
-BUTANOL BUTCHER BUTCHES BUTLERS BUTTERY BUTTIES BUTTING BUTTOCK BUTYRIC BUXOMLY BUYBACK BUYOUTS
+BUTANOL BUTCHER BUTCHES BUTLERS BUTTERY BUTTIES BUTTING BUTTOCK BUTYRIC BUYBACK BUYOUTS
 BUZZARD BUZZERS BUZZING BYGONES BYLINED BYLINER BYLINES BYNAMES BYPATHS BYPLAYS BYROADS BYWORDS
 CABALAS CABANAS CABARET CABBIES CABBING CABINED CABLING CABOOSE CACHACA CACHETS CACHING CACKLED
 CACKLER CACKLES CADAVER CADDIED CADDIES CADDISH CADENCE CADENZA CADGERS CADGING CADMIUM CADUCEI
 CAESIUM CAESURA CAFTANS CAGIEST CAGOULE CAHOOTS CAIMANS CAIRNED CAISSON CAITIFF CAJOLED CAJOLER
 CAJOLES CALCIFY CALCINE CALCITE CALCIUM CALCULI CALDERA CALIBER CALIBRE CALIPER CALIPHS CALKING
 CALLERS CALLOPS CALLOUS CALLOWS CALMEST CALORIC CALORIE CALUMET CALUMNY CALVARY CALVING CALYPSO
-CALYXES CAMBERS CAMBIAL CAMBIUM CAMBRIC CAMEOED CAMERAE CAMGIRL CAMPHOR CAMPIER CAMPILY CAMWOOD
+CALYXES CAMBERS CAMBIAL CAMBIUM CAMBRIC CAMEOED CAMERAE CAMPHOR CAMPIER CAMPILY CAMWOOD
 CANAPES CANARDS CANASTA CANCANS CANCERS CANDIDA CANDIED CANDLED CANDLER CANDOUR CANINES CANINGS
 CANKERS CANNERS CANNERY CANNIER CANNILY CANNING CANNULA CANONIC CANONRY CANTATA CANTERS CANTING
 CANTONS CANTORS CANVASS CAPABLY CAPERED CAPITOL CAPLETS CAPRICE CAPSIDS CAPSIZE CAPSTAN CAPSULE
@@ -1058,7 +1058,7 @@ COLONES COLONIC COLORED COLOSSI COLTISH COLUMNS COMAKER COMBERS COMBUST COMEDIC 
 COMFREY COMICAL COMINGS COMMEND COMMIES COMMITS COMMODE COMMONS COMMOVE COMMUNE COMMUTE COMPACT
 COMPAND COMPASS COMPEER COMPELS COMPERE COMPILE COMPING COMPLEX COMPORT COMPOSE COMPOST COMPOTE
 COMPUTE COMRADE CONCAVE CONCEDE CONCEIT CONCEPT CONCHED CONCHIE CONCISE CONCOCT CONCORD CONCURS
-CONCUSS CONDEMN CONDIGN CONDOLE CONDOMS CONDONE CONDORS CONDUCE CONDUCT CONDUIT CONDYLE CONFABS
+CONCUSS CONDEMN CONDIGN CONDOLE CONDONE CONDORS CONDUCE CONDUCT CONDUIT CONDYLE CONFABS
 CONFECT CONFERS CONFIDE CONFINE CONFIRM CONFORM CONFUTE CONGAED CONGEAL CONGERS CONGEST CONICAL
 CONIFER CONJOIN CONJURE CONKERS CONKING CONNATE CONNING CONNIVE CONNOTE CONQUER CONSIGN CONSING
 CONSOLE CONSORT CONSULS CONSULT CONSUME CONTACT CONTEMN CONTEND CONTENT CONTEXT CONTORT CONTOUR
@@ -1074,16 +1074,16 @@ COUPONS COURIER COURSED COURSER COURTED COURTER COURTLY COUTURE COVERER COVERTS 
 COWBANE COWBELL COWBIRD COWBOYS COWEDLY COWERED COWFISH COWGIRL COWHAND COWHERD COWHIDE COWLICK
 COWLING COWPATS COWPOKE COWRIES COWSHED COWSLIP COXCOMB COYNESS COYOTES COZENED COZIEST CRABBED
 CRABBER CRACKLE CRACKLY CRACKUP CRADLER CRAFTED CRAFTER CRAMMED CRAMMER CRAMPER CRAMPON CRANIAL
-CRANIUM CRANKED CRANKER CRAPPED CRAPPER CRAPPIE CRASHER CRASSER CRASSLY CRATING CRAVATS CRAVENS
+CRANIUM CRANKED CRANKER CRAPPIE CRASHER CRASSER CRASSLY CRATING CRAVATS CRAVENS
 CRAWDAD CRAWLER CRAYOLA CRAZIER CRAZIES CRAZILY CRAZING CREAMED CREAMER CREASER CREATOR CRECHES
-CREEDAL CREELED CREMATE CREOLES CREPING CRESSES CRESTED CRETINS CREVICE CREWELS CREWING CREWMAN
+CREEDAL CREELED CREMATE CREOLES CREPING CRESSES CRESTED CREVICE CREWELS CREWING CREWMAN
 CREWMEN CRIBBED CRIBBER CRICKED CRIMING CRIMPED CRIMPER CRIMSON CRINGED CRINGER CRINGES CRINKLE
 CRINKLY CRINOID CRIOLLO CRIPPLE CRISPED CRISPER CRISPLY CRITICS CRITTER CROAKER CROCHET CROCKED
 CROCKER CROFTER CRONIES CROOKED CROONED CROONER CROPPED CROPPER CROQUET CROSIER CROSSER CROSSLY
 CROUPED CROUTON CROWBAR CROWDED CROWING CROWNER CROZIER CRUCIAL CRUCIFY CRUDDED CRUDELY CRUDEST
 CRUDITY CRUELER CRUELLY CRUELTY CRUFTED CRUISER CRULLER CRUMBED CRUMBLE CRUMBLY CRUMPET CRUMPLE
 CRUNCHY CRUPPER CRUSADE CRUSHER CRUSTAL CRUSTED CRUZADO CRYBABY CRYINGS CRYONIC CRYPTIC CTENOID
-CUBBING CUBICAL CUBICLE CUBISMS CUBISTS CUBITAL CUBITUS CUBOIDS CUCKOLD CUCKOOS CUDGELS CUFFING
+CUBBING CUBICAL CUBICLE CUBISMS CUBISTS CUBITAL CUBITUS CUBOIDS CUCKOOS CUDGELS CUFFING
 CUIRASS CUISINE CULLING CULOTTE CULPRIT CULTISM CULTIST CULTURE CULVERT CUMBERS CUMULUS CUNNING
 CUPFULS CUPOLAS CUPPING CUPROUS CUPULAE CUPULES CURABLE CURABLY CURACAO CURARES CURATED CURATES
 CURATOR CURBING CURDING CURDLED CURDLES CURETTE CURFEWS CURLERS CURLEWS CURLIER CURRANT CURRENT
@@ -1092,13 +1092,13 @@ CUSPIDS CUSSING CUSTODY CUSTOMS CUTAWAY CUTBACK CUTICLE CUTLASS CUTLERS CUTLERY 
 CUTOUTS CUTTERS CUTWORM CUVETTE CYANATE CYANIDE CYBORGS CYCLIST CYCLOID CYCLONE CYCLOPS CYGNETS
 CYMBALS CYNICAL CYPHERS CYPRESS CZARINA CZARISM CZARIST DABBERS DABBEST DABBLED DABBLER DABBLES
 DACTYLS DADAISM DADAIST DADDIES DAEMONS DAFFIER DAFTEST DAGGIER DAHLIAS DAILIES DALLIED DALLIER
-DALLIES DAMAGER DAMASKS DAMMING DAMMITS DAMNING DAMPERS DAMPEST DAMPING DAMSONS DANDERS DANDIER
+DALLIES DAMAGER DAMASKS DAMMING DAMPERS DAMPEST DAMPING DAMSONS DANDERS DANDIER
 DANDIES DANDIFY DANDILY DANDLED DANDLES DANGERS DANGING DANGLER DANKEST DAPPLED DAPPLES DARESAY
 DARINGS DARKING DARKISH DARKLES DARKNET DARLING DARNERS DARNING DARTERS DASHERS DASHIKI DASTARD
 DATABLE DATABUS DATASET DATEDLY DATIVES DAUBERS DAUBING DAUNTED DAUPHIN DAWDLED DAWDLER DAWDLES
 DAWNING DAYANIM DAYBEDS DAYBOAT DAYBOOK DAYCARE DAYLONG DAYMARE DAYPACK DAYSACK DAYSIDE DAYWORK
 DAZEDLY DAZZLED DAZZLER DAZZLES DEACONS DEADENS DEADEST DEADEYE DEADPAN DEAFENS DEAFEST DEALIGN
-DEANERY DEANING DEARIES DEARTHS DEATHLY DEBACLE DEBARKS DEBASED DEBASER DEBASES DEBATER DEBAUCH
+DEANERY DEANING DEARIES DEARTHS DEATHLY DEBACLE DEBARKS DEBASED DEBASER DEBASES DEBATER
 DEBITED DEBOUCH DEBRIDE DEBRIEF DEBTORS DEBUNKS DEBUTED DECADES DECAFFS DECAGON DECAMPS DECANTS
 DECAPOD DECAYED DECAYER DECEASE DECEITS DECEIVE DECENCY DECIBEL DECIDER DECILES DECKERS DECKLES
 DECLAIM DECLASS DECLAWS DECLINE DECODED DECODER DECODES DECORUM DECOYED DECOYER DECREED DECREES
@@ -1112,12 +1112,12 @@ DEMEANS DEMERGE DEMERIT DEMESNE DEMIGOD DEMISED DEMISES DEMISTS DEMOING DEMONIC 
 DEMOTIC DEMOUNT DEMURER DENGUES DENIERS DENIZEN DENNING DENOTED DENOTER DENOTES DENSELY DENSITY
 DENTALS DENTARY DENTILS DENTINE DENTURE DENUDED DENUDER DENUDES DEPAINT DEPICTS DEPLANE DEPLETE
 DEPLORE DEPLOYS DEPORTS DEPOSED DEPOSER DEPOSES DEPRAVE DEPRESS DEPRIVE DEPUTED DEPUTES DEQUEUE
-DERANGE DERBIES DERIDED DERIDER DERIDES DERRICK DERVISH DESALTS DESCALE DESCANT DESEXED DESEXES
+DERANGE DERBIES DERIDED DERIDER DERIDES DERRICK DERVISH DESALTS DESCALE DESCANT
 DESIRER DESISTS DESKILL DESKTOP DESPOIL DESPOND DESPOTS DESTINE DESTINY DESTOCK DETENTE DETOURS
 DETOXED DETOXES DETRACT DETUNED DETUNES DEUCING DEVALUE DEVIANT DEVIATE DEVILED DEVILRY DEVIOUS
 DEVISER DEVKITS DEVOICE DEVOLVE DEVOTED DEVOTEE DEVOTES DEVOURS DEWCLAW DEWDROP DEWIEST DEWLAPS
 DEXTRAL DHURRIE DIABASE DIADEMS DIAGRAM DIALLED DIALLER DIALYSE DIAMINE DIAPERS DIARIST DIATOMS
-DIBASIC DIBBLED DIBBLER DIBBLES DICIEST DICKENS DICKERS DICKEYS DICKIER DICKING DICTATE DICTION
+DIBASIC DIBBLED DIBBLER DIBBLES DICIEST DICKENS DICKERS DICKEYS DICKIER DICTATE DICTION
 DIDDLED DIDDLER DIDDLES DIDDUMS DIEHARD DIETARY DIETERS DIETHYL DIETING DIFFERS DIFFING DIFFUSE
 DIGGERS DIGICAM DIGIPAK DIGITAL DIGNIFY DIGNITY DIGOXIN DIGRAPH DIGRESS DIKTATS DILATOR DILEMMA
 DILLIES DILUENT DILUTED DILUTER DILUTES DIMMERS DIMMEST DIMMISH DIMNESS DIMPLED DIMPLES DIMWITS
@@ -1135,7 +1135,7 @@ DOGSHIP DOGSKIN DOGSLED DOGTROT DOGWOOD DOILIES DOLEFUL DOLLIED DOLLIES DOLLING 
 DOLMENS DOLOURS DOLTISH DOMAINS DONGING DONGLES DONNISH DOODADS DOODAHS DOODLED DOODLER DOODLES
 DOOMIER DOOMILY DOOMING DOORING DOORMAN DOORMAT DOORMEN DOORWAY DOPIEST DORKIER DORMANT DORMERS
 DORMICE DORSALS DOSAGES DOSSERS DOSSIER DOSSING DOTAGES DOTARDS DOTCOMS DOTTIER DOTTILY DOUBLER
-DOUBLET DOUBTED DOUBTER DOUCHED DOUCHES DOUGHTY DOUREST DOUSING DOVECOT DOVEISH DOWAGER DOWDIER
+DOUBLET DOUBTED DOUBTER DOUGHTY DOUREST DOUSING DOVECOT DOVEISH DOWAGER DOWDIER
 DOWDIES DOWDILY DOWELED DOWERED DOWNCUT DOWNERS DOWNIER DOWNING DOWRIES DOWSERS DOWSING DOYENNE
 DOZENTH DOZIEST DRABBER DRACHMA DRAFTED DRAFTEE DRAFTER DRAGGER DRAGNET DRAGOON DRAINER DRAPERS
 DRAPERY DRASTIC DRATTED DRAUGHT DRAWBAR DRAWEES DRAWLED DRAWLER DRAYING DREADER DREDGED DREDGER
@@ -1172,7 +1172,7 @@ ENTRUST ENTWINE ENVELOP ENVENOM ENVIERS ENVIOUS ENVIRON ENVYING ENZYMES EPAULET 
 EPICURE EPIDOTE EPIGRAM EPILATE EPISODE EPISTLE EPITAPH EPITAXY EPITHET EPITOME EPITOPE EPIZOIC
 EPOCHAL EPOXIDE EPOXIED EPOXIES EPSILON EPYLLIA EQUABLE EQUABLY EQUALLY EQUATED EQUATES EQUATOR
 EQUERRY EQUINES EQUINOX ERASURE ERECTED ERECTER ERECTLY ERECTOR ERELONG EREMITE ERGODIC ERMINED
-ERMINES ERODING EROSION EROSIVE EROTICA EROTICS ERRANCY ERRANTS ERRATAS ERRATIC ERRATUM ERUCTED
+ERMINES ERODING EROSION EROSIVE ERRANCY ERRANTS ERRATAS ERRATIC ERRATUM ERUCTED
 ERUDITE ESCAPEE ESCAPER ESCHEWS ESCORTS ESCROWS ESCUDOS ESPARTO ESPOUSE ESPRITS ESPYING ESQUIRE
 ESSAYED ESSAYER ESSENCE ESTEEMS ESTROUS ESTUARY ETCHANT ETCHERS ETCHING ETHANOL ETHERIC ETHICAL
 ETHNICS ETHOSES EUCHRED EUCHRES EUGENIC EUNUCHS EUPHONY EUREKAS EUSTACY EVACUEE EVADERS EVASION
@@ -1186,13 +1186,13 @@ EXTRACT EXTREMA EXTREME EXTROPY EXTRUDE EXUDATE EXUDING EXULTED EXURBAN EXURBIA 
 EYEHOLE EYELASH EYELESS EYELETS EYELINE EYESHOT EYESORE EYEWASH FABBING FABLING FACADES FACETED
 FACIALS FACINGS FACTION FACTOID FACTUAL FACULTY FADDISH FADDIST FADEDLY FADEOUT FAERIES FAFFING
 FAIENCE FAINEST FAINTER FAINTLY FAIRING FAIRISH FAIRWAY FAITHED FAJITAS FALAFEL FALCATE FALCONS
-FALLACY FALLERS FALLOFF FALLOUT FALLOWS FALSELY FALSEST FALSIES FALSIFY FALSITY FALTERS FALUTIN
-FAMILIA FANATIC FANBOYS FANCIED FANCIER FANCIES FANCILY FANFARE FANFOLD FANGIRL FANNIES FANTAIL
-FANTASY FANZINE FARAWAY FARINAS FARRAGO FARRIER FARROWS FARTHER FARTING FASCIAS FASCISM FASCIST
+FALLACY FALLERS FALLOFF FALLOUT FALLOWS FALSELY FALSEST FALSIFY FALSITY FALTERS FALUTIN
+FAMILIA FANATIC FANBOYS FANCIED FANCIER FANCIES FANCILY FANFARE FANFOLD FANGIRL FANTAIL
+FANTASY FANZINE FARAWAY FARINAS FARRAGO FARRIER FARROWS FARTHER FASCIAS FASCISM FASCIST
 FASTING FATALES FATALLY FATBACK FATEDLY FATEFUL FATHEAD FATHOMS FATIDIC FATIGUE FATLING FATNESS
 FATTEST FATTIER FATTIES FATTING FATUITY FATUOUS FAUCETS FAULTED FAUVISM FAUVIST FAVICON FAVORED
 FAVOURS FAWNERS FAWNING FEARFUL FEASTER FEBRILE FEDERAL FEDORAS FEEBLER FEEDBAG FEEDERS FEEDLOT
-FEELERS FEIGNED FEIGNER FEIJOAS FEINTED FELINES FELLATE FELLERS FELLEST FELLING FELTING FEMORAL
+FEELERS FEIGNED FEIGNER FEIJOAS FEINTED FELINES FELLERS FELLEST FELLING FELTING FEMORAL
 FENCERS FENDERS FENDING FENLAND FENNELS FERMENT FERMION FERMIUM FERNERY FERNIER FERRIED FERRITE
 FERROUS FERRULE FERULED FERULES FERVENT FERVOUR FESCUES FESSING FESTIVE FESTOON FETCHER FETLOCK
 FETTERS FETTLED FETTLES FETUSES FEUDING FEVERED FEWNESS FIANCEE FIANCES FIASCOS FIBBERS FIBRILS
@@ -1216,7 +1216,7 @@ FLUSTER FLUTING FLUTIST FLUTTER FLUVIAL FLUXING FLUXION FLYABLE FLYAWAY FLYBACK 
 FLYINGS FLYLEAF FLYNESS FLYOVER FLYPAST FLYTRAP FLYWAYS FOALING FOAMIER FOAMING FOBBING FOCALLY
 FOCUSED FOCUSER FOCUSES FODDERS FOGGIER FOGGILY FOGGING FOGHORN FOGYDOM FOGYISH FOIBLES FOILING
 FOISTED FOLDOUT FOLIAGE FOLIATE FOLIOED FOLKIES FOLKISH FOLKWAY FOLLIES FOMENTS FONDANT FONDEST
-FONDLED FONDLER FONDLES FONDUES FOODIES FOOLERY FOOTAGE FOOTERS FOOTING FOOTMEN FOOTPAD FOOTSIE
+FONDUES FOODIES FOOLERY FOOTAGE FOOTERS FOOTING FOOTMEN FOOTPAD FOOTSIE
 FOOZLED FOOZLES FOPPERY FOPPING FOPPISH FORAGED FORAGER FORAGES FORAMEN FORAYED FORAYER FORBADE
 FORBEAR FORBIDS FORBORE FORCEPS FORDING FOREARM FOREGUT FORELEG FOREMAN FOREMEN FORESAW FORESEE
 FORETOP FOREVER FORFEIT FORFEND FORGERS FORGERY FORGIVE FORGOER FORGOES FORGONE FORKFUL FORKING
@@ -1225,7 +1225,7 @@ FORWENT FOULARD FOULEST FOULING FOUNDER FOUNDRY FOURTHS FOVEATE FOWLING FOXFIRE 
 FOXIEST FOXTAIL FOXTROT FRACKED FRACKER FRACTAL FRAILER FRAILLY FRAILTY FRAMERS FRANKED FRANKER
 FRANKLY FRANTIC FRAPPED FRAPPES FRAUGHT FRAYING FRAZZLE FREAKED FRECKLE FRECKLY FREEBIE FREEMAN
 FREEMEN FREESIA FREEWAY FREEZER FREIGHT FRESCOS FRESHEN FRESHER FRESHET FRESHLY FRETFUL FRETSAW
-FRETTED FRIABLE FRIARLY FRIEZED FRIEZES FRIGATE FRIGGED FRIGHTS FRILLED FRINGED FRISKED FRISKER
+FRETTED FRIABLE FRIARLY FRIEZED FRIEZES FRIGATE FRIGHTS FRILLED FRINGED FRISKED FRISKER
 FRISSON FRITTER FRIZZED FRIZZES FRIZZLE FRIZZLY FROCKED FROGGED FROGMAN FROGMEN FROLICS FRONDED
 FRONTAL FRONTED FRONTER FROSTED FROTHED FROWARD FROWNER FRUITED FRUSTUM FUCHSIA FUDDLED FUDDLES
 FUDGING FUEHRER FUELING FUELLED FUELLER FUGUING FUHRERS FULCRUM FULFILL FULFILS FULLERS FULLEST
@@ -1243,21 +1243,21 @@ GASHING GASOHOL GASPERS GASSERS GASSIER GASSING GASTRIC GATEAUS GATEAUX GATEWAY 
 GAUDIER GAUDIES GAUDILY GAUGING GAUNTER GAUNTLY GAUSSES GAUZIER GAUZING GAVOTTE GAWKIER GAWKIES
 GAWKILY GAWKING GAWPING GAYNESS GAZANIA GAZEBOS GAZELLE GAZETTE GAZUMPS GEARBOX GECKOES GEEKDOM
 GEEKERY GEEKIER GEEKING GEEKISH GEEZERS GELABLE GELATIN GELDING GELLING GEMLIKE GEMMING GENERIC
-GENESES GENESIS GENETIC GENITAL GENLOCK GENNING GENOMES GENOMIC GENTEEL GENTIAN GENTILE GENTLED
+GENESES GENESIS GENETIC GENLOCK GENNING GENOMES GENOMIC GENTEEL GENTIAN GENTILE GENTLED
 GENTLES GEODATA GEODESY GEODUCK GEOLOGY GEOPARK GEOTAGS GERBILS GERMANE GERUNDS GESSOES GESTALT
 GESTAPO GESTATE GETAWAY GETTERS GEWGAWS GEYSERS GHASTLY GHERKIN GHETTOS GHILLIE GHOSTED GHOSTLY
 GIBBERS GIBBETS GIBBONS GIBBOUS GIBIBIT GIBLETS GIDDIED GIDDIER GIDDIES GIDDILY GIFTING GIGABIT
-GIGATON GIGGING GIGGLER GIGOLOS GILDERS GILDING GILLIED GILLIES GILLING GILLION GIMBALS GIMLETS
-GIMMICK GIMPIER GIMPING GINGERY GINGHAM GINGIVA GINKGOS GINMILL GINNING GINSENG GIPSIES GIRAFFE
+GIGATON GIGGING GIGGLER GILDERS GILDING GILLIED GILLIES GILLING GILLION GIMBALS GIMLETS
+GIMMICK GINGERY GINGHAM GINGIVA GINKGOS GINMILL GINNING GINSENG GIRAFFE
 GIRDERS GIRDING GIRDLED GIRDLER GIRDLES GIRLIES GIRLISH GIRTHED GIRTING GIVINGS GIZZARD GLACEED
-GLACIAL GLADDED GLADDEN GLADDER GLADDIE GLAIVES GLAMMED GLAMOUR GLANDES GLASSED GLAZERS GLAZIER
+GLACIAL GLADDED GLADDEN GLADDER GLADDIE GLAIVES GLAMMED GLAMOUR GLASSED GLAZERS GLAZIER
 GLEANED GLEANER GLEEFUL GLENOID GLIBBER GLIDERS GLIMMER GLIMPSE GLINTED GLIOSIS GLISTER GLITCHY
 GLITZED GLITZES GLOATER GLOBALS GLOBING GLOBOID GLOBOSE GLOBULE GLOCHID GLOOMED GLORIED GLORIES
 GLORIFY GLOSSED GLOSSES GLOTTAL GLOTTIS GLOVERS GLOVING GLOWERS GLOWIER GLUCOSE GLUEING GLUIEST
 GLUMMER GLUTEAL GLUTENS GLUTEUS GLUTTED GLUTTON GLYCINE GLYCOLS GNARLED GNASHED GNASHES GNAWING
 GNOCCHI GNOMISH GNOMONS GNOSTIC GOADING GOALIES GOATEED GOATEES GOATISH GOBBETS GOBBING GOBBLED
-GOBBLER GOBBLES GOBLETS GODDAMN GODDESS GODHEAD GODHOOD GODLESS GODLIER GODLIKE GODSEND GODSONS
-GOGGLED GOGGLER GOGGLES GOITERS GOITRED GOITRES GOLDEST GOLFING GOLLIES GONADAL GONDOLA GONGING
+GOBBLER GOBBLES GOBLETS GODDESS GODHEAD GODHOOD GODLESS GODLIER GODLIKE GODSEND GODSONS
+GOGGLED GOGGLER GOGGLES GOITERS GOITRED GOITRES GOLDEST GOLFING GOLLIES GONDOLA GONGING
 GONOLEK GOOBERS GOODBYE GOODERS GOODIES GOODISH GOOFIER GOOFING GOOGLED GOOGLES GOOIEST GOOPIER
 GOOSING GOPHERS GORGING GORGONS GORIEST GORILLA GOSHAWK GOSLING GOSPELS GOSSIPS GOSSIPY GOTCHAS
 GOTCHER GOUACHE GOUGERS GOUGING GOULASH GOURDES GOURMET GOUTIER GOVERNS GOWNING GRABBER GRACKLE
@@ -1268,7 +1268,7 @@ GRAYEST GRAYING GRAYISH GRAZERS GREASER GREATLY GREENED GREENIE GREENLY GREETER 
 GREPPED GREYEST GREYING GREYISH GREYLAG GRIBBLE GRIDDED GRIDDLE GRIEFED GRIEFER GRIEVED GRIEVER
 GRIEVES GRIFFIN GRIFFON GRILLER GRILLES GRIMIER GRIMING GRIMMER GRINDER GRINNER GRIPERS
 GRIPING GRIPPER GRISTLE GRISTLY GRITTED GRITTER GRIZZLE GRIZZLY GROANER GROCERY GROINED GROKKED
-GROMMET GROOMED GROOMER GROOVED GROOVES GROPERS GROSSED GROSSER GROSSES GROSSLY GROTTOS GROUCHY
+GROMMET GROOMED GROOMER GROOVED GROOVES GROSSED GROSSER GROSSES GROSSLY GROTTOS GROUCHY
 GROUPED GROUPER GROUPIE GROUSED GROUSER GROUSES GROUTED GROUTER GROVELS GROVERS GROWERS GROWLER
 GROWNUP GROWTHS GROYNES GRUBBED GRUBBER GRUDGED GRUDGER GRUDGES GRUFFED GRUFFER GRUFFLY GRUMBLE
 GRUNGES GRUNION GRUNTER GUANINE GUARANI GUARDEE GUARDER GUDGEON GUESSER GUESTED GUFFAWS GUIDERS
@@ -1276,7 +1276,7 @@ GUILDER GUINEAS GULCHES GULDENS GULLETS GULLEYS GULLIED GULLIES GULLING GULPERS 
 GUMBOIL GUMBOOT GUMDROP GUMMIER GUMMING GUMSHOE GUMTREE GUNBOAT GUNFIRE GUNKIER GUNNELS GUNNERS
 GUNNERY GUNNIES GUNNING GUNSHIP GUNSHOT GUNWALE GUPPIES GURGLED GURGLES GURNARD GURNEYS GUSHERS
 GUSHIER GUSHING GUSSETS GUSSIED GUSSIES GUSTIER GUSTILY GUSTING GUTLESS GUTSIER GUTTIER GUTTING
-GUVNORS GUYVERS GUZZLED GUZZLER GUZZLES GYMNAST GYMSLIP GYPSIES GYPSITE
+GUVNORS GUYVERS GUZZLED GUZZLER GUZZLES GYMNAST GYMSLIP GYPSITE
 GYPSUMS GYRATED GYRATES GYRATOR GZIPPED HABITAT HABITED HABITUE HACKERS HACKING HACKISH HACKLED
 HACKLER HACKLES HACKNEY HACKSAW HADDOCK HADRONS HAFNIUM HAFTING HAGFISH HAGGARD HAGGISH HAGGLED
 HAGGLER HAGGLES HAHNIUM HAILERS HAIRDOS HAIRIER HAIRNET HALBERD HALCYON HALFWAY HALFWIT HALIBUT
@@ -1284,7 +1284,7 @@ HALIDES HALITES HALLOED HALLOOS HALLOWS HALLWAY HALOGEN HALOING HALTERE HALTERS 
 HALYARD HAMBURG HAMMIER HAMMING HAMMOCK HANDCAR HANDERS HANDFUL HANDGUN HANDIER HANDILY HANDLER
 HANDOUT HANDSAW HANDSET HANGARS HANGDOG HANGMAN HANGMEN HANGOUT HANGUPS HANKERS HANKIES HANSOMS
 HAPLESS HAPLOID HAPPIER HAPPILY HAPPING HARBORS HARDENS HARDHAT HARDIER HARDIES HARDILY HARDISH
-HARDPAN HARDTOP HARELIP HARICOT HARKENS HARKING HARLOTS HARMFUL HARMONY HARNESS HARPERS HARPIES
+HARDPAN HARDTOP HARICOT HARKENS HARKING HARMFUL HARMONY HARNESS HARPERS HARPIES
 HARPING HARPIST HARPOON HARRIED HARRIER HARRIES HARROWS HARSHEN HARSHER HARSHLY HASHING HASHISH
 HASHTAG HASPING HASSLED HASSLER HASSLES HASSOCK HASTIER HASTILY HASTING HATBAND HATCHER HATEFUL
 HATLESS HATPINS HATTERS HATTING HAUBERK HAUGHTY HAULAGE HAULERS HAULIER HAUNTER HAUTEUR HAWKERS
@@ -1293,7 +1293,7 @@ HAZIEST HAZINGS HAZMATS HEADAGE HEADBAY HEADCAM HEADIER HEADILY HEADMAN HEADMEN 
 HEALERS HEARERS HEARKEN HEARSAY HEARSES HEARTED HEARTEN HEARTHS HEATHEN HEAVERS HEAVIES HEAVILY
 HECKLED HECKLER HECKLES HECTARE HECTICS HECTORS HEDGERS HEDGING HEEDFUL HEEDING HEEHAWS HEELERS
 HEELING HEFTIER HEFTILY HEFTING HEGIRAS HEIFERS HEINOUS HEIRESS HEISTED HELICAL HELICES HELICON
-HELIPAD HELLCAT HELLION HELLISH HELLOED HELLUVA HELMING HELOTRY HEMLINE HEMLOCK HEMMERS HEMMING
+HELIPAD HELLCAT HELLION HELLISH HELLOED HELMING HELOTRY HEMLINE HEMLOCK HEMMERS HEMMING
 HENNAED HENPECK HEPARIN HEPATIC HEPPEST HEPTANE HERALDS HERBAGE HERBALS HERBIER HERDERS HERDING
 HERETIC HERITOR HERNIAL HERNIAS HEROICS HEROINE HEROINS HEROISM HERRING HESSIAN HETEROS HEXAGON
 HEYDAYS HIBACHI HICCUPS HICKEYS HICKORY HIDEOUS HIDEOUT HIDINGS HIGHBOY HIGHERS HIGHEST HIGHISH
@@ -1303,17 +1303,17 @@ HITLESS HITTERS HOAGIES HOARDED HOARDER HOARIER HOARSER HOATZIN HOAXERS HOAXING 
 HOBBITS HOBBLED HOBBLER HOBBLES HOBNAIL HOBNOBS HOCKEYS HOCKING HOECAKE HOEDOWN HOGBACK HOGGING
 HOGGISH HOGTIED HOGTIES HOGWASH HOGWEED HOICKED HOISTED HOISTER HOKIEST HOLDALL HOLDOUT HOLDUPS
 HOLIEST HOLISTS HOLLERS HOLLIES HOLLOWS HOLMIUM HOLSTER HOMAGER HOMAGES HOMBRES HOMBURG HOMEBOY
-HOMERED HOMIEST HOMINID HOMONYM HOMOSEX HONCHOS HONESTE HONESTY HONEYED HONKERS HONKING HONORED
+HOMERED HOMIEST HOMINID HOMONYM HONCHOS HONESTE HONESTY HONEYED HONKERS HONKING HONORED
 HONOREE HONORER HOODIES HOODING HOODLUM HOODOOS HOOFERS HOOFING HOOKAHS HOOKERS HOOKUPS HOOPING
 HOOPLAS HOORAYS HOOTERS HOOTING HOOVERS HOPEFUL HOPPERS HOPPLED HOPPLES HORDING HORIZON HORMONE
-HORNETS HORNIER HORRIFY HORRORS HORSELY HORSIER HORSING HOSANNA HOSIERS HOSIERY HOSPICE HOSTESS
+HORNETS HORRIFY HORRORS HORSELY HORSIER HORSING HOSANNA HOSIERS HOSIERY HOSPICE HOSTESS
 HOSTING HOSTLER HOTBEDS HOTCAKE HOTFOOT HOTHEAD HOTKEYS HOTLINE HOTLINK HOTLIST HOTNESS HOTPOTS
 HOTSHOT HOTSPOT HOTTERS HOTTIES HOTTING HOUNDED HOUNDER HOUSING HOVERER HOWBEIT HOWDAHS HOWLERS
 HOYDENS HUBBIES HUBBUBS HUBCAPS HUDDLED HUDDLER HUDDLES HUELESS HUFFIER HUFFILY HUFFING HULAING
 HULKING HULLERS HULLING HULLOED HUMANER HUMANLY HUMBLED HUMBLER HUMBLES HUMBUGS HUMDRUM HUMERAL
 HUMERUS HUMIDLY HUMIDOR HUMMERS HUMMOCK HUMORAL HUMORED HUMOURS HUMPHED HUMPING HUMUSES HUNCHED
 HUNCHES HUNKERS HUNKIER HURDLED HURDLER HURLERS HURLING HURRAHS HURRAYS HURRIER HURTFUL
-HURTLED HURTLES HUSHING HUSKERS HUSKIER HUSKIES HUSKILY HUSKING HUSSARS HUSSIES HUSTLER HUTCHED
+HURTLED HURTLES HUSHING HUSKERS HUSKIER HUSKIES HUSKILY HUSKING HUSSARS HUSTLER HUTCHED
 HUTCHES HUTTING HUZZAHS HYAENAS HYALINE HYBRIDS HYDRANT HYDRATE HYDRIDE HYDROID HYDROUS HYGIENE
 HYMNALS HYMNARY HYMNING HYMNODY HYPERON HYPHENS HYPOING HYPOXIA HYPOXIC HYSSOPS IAMBICS ICEBERG
 ICEBOAT ICECAPS ICEFALL ICEPACK ICEPICK ICICLES ICINESS ICKIEST ICTUSES IDEALLY IDEATED IDEATES
@@ -1323,7 +1323,7 @@ IMBIBES IMBUING IMITATE IMMENSE IMMERSE IMMORAL IMMUNES IMMURED IMMURES IMPAIRS 
 IMPALER IMPALES IMPANEL IMPARTS IMPASSE IMPASTO IMPEACH IMPEDED IMPEDER IMPEDES IMPENDS IMPERIL
 IMPETUS IMPIETY IMPINGE IMPIOUS IMPLANT IMPLIED IMPLIES IMPLODE IMPLORE IMPOSED IMPOSER IMPOSES
 IMPOSTS IMPOUND IMPREST IMPRINT IMPUGNS IMPULSE IMPURER IMPUTED IMPUTES INANELY INANEST INANITY
-INAPTLY INBOARD INBOUND INBOXES INBREED INBUILT INCENSE INCEPTS INCESTS INCHING INCIPIT INCISED
+INAPTLY INBOARD INBOUND INBOXES INBREED INBUILT INCENSE INCEPTS INCHING INCIPIT INCISED
 INCISES INCISOR INCITED INCITER INCITES INCLINE INCOMER INCUBUS INDENTS INDEXED INDEXER INDEXES
 INDICAN INDICES INDICTS INDIGOS INDITED INDITES INDRAWN INDUCED INDUCER INDUCES INDUCTS INDULGE
 INDWELL INDWELT INEPTLY INERTIA INERTLY INEXACT INFANCY INFARCT INFERNO INFIDEL INFIELD INFILLS
@@ -1356,7 +1356,7 @@ KEGGING KELPERS KELPING KELVINS KENNING KERATIN KERNING KETCHES KETCHUP KETONES 
 KEYHOLE KEYLESS KEYNOTE KEYPADS KEYPALS KEYRING KEYWORD KIBBLED KIBBLES KIBBUTZ KIBIBIT KICKERS
 KICKIER KICKOFF KIDDERS KIDDIES KIDDING KIDDISH KIDLESS KIDNEYS KIDSKIN KILLERS KILLJOY KILNING
 KILOBIT KILOTON KIMONOS KINDLED KINDLER KINDLES KINDRED KINESES KINESIS KINETIC KINFOLK KINGDOM
-KINGING KINGLET KINGPIN KINKIER KINKILY KINKING KINSHIP KINSMAN KINSMEN KIPPERS KIPPING KISMETS
+KINGING KINGLET KINGPIN KINKING KINSHIP KINSMAN KINSMEN KIPPERS KIPPING KISMETS
 KISSERS KISSOFF KITSCHY KITTIES KITTING KIWIANA KLAXONS KLUDGED KLUDGER KLUDGES KLUDGEY KLUTZES
 KNACKER KNAVERY KNAVISH KNEADED KNEADER KNEECAP KNEEING KNEELER KNELLED KNICKER KNIFING KNISHES
 KNITTER KNOBBLY KNOCKER KNOLLED KNOTTED KNUCKLE KNURLED KOOKIER KOOKILY KOPECKS KOSHERS KOWTOWS
@@ -1370,13 +1370,13 @@ LASSOED LASSOER LASTAGE LATCHED LATCHES LATENCY LATENTS LATERAL LATESTS LATEXES 
 LATHING LATICES LATRINE LATTICE LAUDING LAUGHER LAUNDER LAURELS LAVAGES LAWLESS LAWSUIT LAXNESS
 LAYAWAY LAYERED LAYETTE LAYOFFS LAYOVER LAZIEST LAZYING LEACHED LEACHES LEADENS LEAFAGE LEAFIER
 LEAFING LEAGUED LEAGUER LEAKAGE LEAKERS LEAKIER LEANEST LEAPERS LEASERS LEASHED LEASHES LEAVENS
-LEAVERS LECHERS LECHERY LECHING LECTERN LEDGERS LEECHED LEECHES LEERIER LEERING LEEWARD LEEWAYS
+LEAVERS LECTERN LEDGERS LEECHED LEECHES LEERIER LEERING LEEWARD LEEWAYS
 LEFTEST LEFTIES LEFTISH LEFTISM LEFTIST LEGALES LEGALLY LEGATED LEGATEE LEGATES LEGATOS LEGGIER
 LEGGIES LEGGING LEGHORN LEGIBLE LEGIBLY LEGIONS LEGLESS LEGROOM LEGUMES LEGWORK LEMMING LENDERS
 LENGTHY LENIENT LENSERS LENSING LENTILS LEONINE LEOPARD LEOTARD LEPROSY LEPROUS LEPTONS LESBIAN
 LESIONS LESSEES LESSENS LESSORS LETDOWN LETHALS LEUCOMA LEVELER LEVELLY LEVERED LEVIERS LEVYING
-LEWDEST LEXEMES LEXICAL LEXICON LIAISED LIAISES LIAISON LIBBERS LIBBING LIBELED LIBELER LIBERAL
-LIBERTY LIBIDOS LIBITUM LICENCE LICENSE LICHENS LICITLY LIDDING LIDLESS LIEFEST LIFTERS LIFTOFF
+LEXEMES LEXICAL LEXICON LIAISED LIAISES LIAISON LIBBING LIBELED LIBELER LIBERAL
+LIBERTY LIBITUM LICENCE LICENSE LICHENS LICITLY LIDDING LIDLESS LIEFEST LIFTERS LIFTOFF
 LIGANDS LIGATED LIGATES LIGHTED LIGHTEN LIGHTLY LIGNITE LIKABLE LIKENED LIKINGS LILTING LIMBERS
 LIMBOED LIMEADE LIMEPIT LIMIEST LIMITER LIMNING LIMPEST LIMPETS LINAGES LINDENS LINEAGE LINEMAN
 LINEMEN LINEUPS LINGOES LINGUAL LININGS LINKAGE LINKERS LINKMAN LINKMEN LINKUPS LINNETS LINSEED
@@ -1385,7 +1385,7 @@ LIQUEFY LIQUEUR LIQUIDS LIQUORS LISPERS LISPING LISSOME LITCHIS LITHELY LITHEST 
 LITTLER LITTLES LITURGY LIVABLE LIVENED LIVERED LIVIDLY LIVINGS LOADERS LOAFERS LOAFING LOAMIER
 LOANERS LOATHED LOATHER LOATHES LOBBERS LOBBIED LOBBING LOBULAR LOBULES LOCALES LOCALLY LOCATER
 LOCATOR LOCKJAW LOCKNUT LOCKOUT LOCKUPS LOCOING LOCUSTS LOFTIER LOFTILY LOFTING LOGBOOK LOGFILE
-LOGGERS LOGGIAS LOGGING LOGICAL LOGIEST LOGJAMS LOGOFFS LOGOUTS LOITERS LOLCATS LOLITAS LOLLIES
+LOGGERS LOGGIAS LOGGING LOGICAL LOGIEST LOGJAMS LOGOFFS LOGOUTS LOITERS LOLCATS LOLLIES
 LOLLING LOLLOPS LONGBOW LONGDOG LONGISH LOOFAHS LOOKERS LOOKISM LOOKIST LOOKOUT LOOKUPS LOOMING
 LOONIER LOONIES LOOPIER LOOSELY LOOSEST LOOSING LOOTERS LOOTING LOPPERS LOPPIER LOPPING LORDING
 LORISES LOSABLE LOSINGS LOSSIER LOTTERY LOTUSES LOUNGED LOUNGER LOURING LOUSIER LOUSILY LOUSING
@@ -1393,7 +1393,7 @@ LOUTISH LOUVERS LOUVRED LOUVRES LOVABLE LOVABLY LOVINGS LOWBORN LOWBOYS LOWBROW 
 LOWLIER LOWLIFE LOWNESS LOYALER LOYALLY LOYALTY LOZENGE LUBBERS LUCIDLY LUCKIER LUCKIES LUCKILY
 LUCKING LUFFING LUGGERS LUGGING LUGHOLE LUGSAIL LUGWORM LULLABY LULLING LUMBAGO LUMBARS LUMBERS
 LUMPIER LUMPING LUMPISH LUNATIC LUNCHED LUNCHER LUNETTE LUNGFUL LUNGING LUPINES LUPUSES LURCHED
-LURCHER LURCHES LURGIES LURIDLY LURKERS LURKING LUSHEST LUSTFUL LUSTIER LUSTILY LUSTING LUSTRAL
+LURCHER LURCHES LURGIES LURIDLY LURKERS LURKING LUSHEST LUSTIER LUSTILY LUSTRAL
 LUSTRED LUSTRES LUXATED LYCEUMS LYCHEES LYINGLY LYNCHED LYNCHER LYNCHES LYRICAL MACABRE MACADAM
 MACAQUE MACHETE MACRAME MACRONS MACUMBA MADCAPS MADDENS MADDERS MADDEST MADDING MADNESS MADRASA
 MAESTRI MAESTRO MAFIOSI MAFIOSO MAGENTA MAGGOTS MAGGOTY MAGNATE MAGNETO MAGNIFY MAGNUMS MAHATMA
@@ -1417,7 +1417,7 @@ MELDING MELLOWS MELODIC MEMENTO MEMETIC MEMOIRS MENACED MENAGES MENDERS MENFOLK 
 MENORAH MENTHOL MENTORS MEOWING MERCERS MERCIES MERCURY MERGERS MERINOS MERITED MERMAID MERRIER
 MERRILY MESCALS MESHING MESSIAH MESSIER MESSILY MESSING MESTIZO METALED METERED METHANE METHYLS
 METIERS METISES METRICS METTLED METTLES MEWLING MIASMAL MIASMAS MICKEYS MICROBE MICRONS MIDDAYS
-MIDDENS MIDDIES MIDDLED MIDDLER MIDDLES MIDGETS MIDLAND MIDLIFE MIDLINE MIDMOST MIDPAIN MIDRIBS
+MIDDENS MIDDIES MIDDLED MIDDLER MIDDLES MIDLAND MIDLIFE MIDLINE MIDMOST MIDPAIN MIDRIBS
 MIDRIFF MIDSHIP MIDSIZE MIDSPAN MIDTERM MIDTOWN MIDWAYS MIDWEEK MIDWIFE MIDYEAR MIFFING MIGRANT
 MIGRATE MIKADOS MILDEWS MILDEWY MILFOIL MILIEUS MILIEUX MILITIA MILKERS MILKIER MILKING MILKMAN
 MILKMEN MILKSOP MILLAGE MILLERS MILLETS MILLING MILREIS MILTERS MILTING MIMESIS MIMETIC MIMICRY
@@ -1430,7 +1430,7 @@ MISSILE MISSION MISSIVE MISSTEP MISTERS MISTIER MISTILY MISTIME MISTING MISTOOK 
 MISUSED MISUSER MISUSES MITERED MITOGEN MITOSES MITOSIS MITOTIC MITRING MIXABLE MIZZENS MOANERS
 MOATING MOBBING MOBCAPS MOBILES MOBILIS MOBSTER MOCKERS MOCKERY MOCKING MODALLY MODDERS MODDING
 MODELED MODELER MODERNS MODESTY MODICUM MODULAR MODULES MODULUS MOGGIES MOHAIRS MOILING MOISTEN
-MOISTER MOISTLY MOLDERS MOLDIER MOLDING MOLESTS MOLLIES MOLLIFY MOLLUSC MOLLUSK MOLTERS MOLTING
+MOISTER MOISTLY MOLDERS MOLDIER MOLDING MOLLIES MOLLIFY MOLLUSC MOLLUSK MOLTERS MOLTING
 MOMENTA MOMMIES MONADIC MONARCH MONEYED MONGERS MONGREL MONIKER MONISMS MONISTS MONITOR
 MONKERY MONKISH MONOCLE MONOCOT MONODIC MONOECY MONOMER MONSOON MONTAGE MONTHLY MOOCHED MOOCHER
 MOOCHES MOODIER MOODILY MOONING MOONLIT MOONSET MOORHEN MOORING MOOTING MOPIEST MOPPETS MORAINE
@@ -1467,18 +1467,18 @@ NOVELLY NOVELTY NOVENAE NOVENAS NOWHERE NOXIOUS NOZZLES NUANCED NUANCES NUBBIER 
 NUCLEIC NUCLEON NUCLEUS NUCLIDE NUDGING NUDISMS NUDISTS NUGGETS NULLIFY NULLITY NUMBATS NUMBEST
 NUMBING NUMERAL NUMERIC NUNCIOS NUNNERY NUPTIAL NURSERS NURSERY NURSING NURTURE NUTATED NUTATES
 NUTCASE NUTMEAT NUTMEGS NUTPICK NUTRIAS NUTTERS NUTTIER NUTTING NUZZLED NUZZLER NUZZLES NYBBLES
-NYMPHAL NYMPHET NYMPHOS OAKWOOD OARLOCK OARSMAN OARSMEN OATCAKE OBELISK OBESITY OBLATES OBLIGED
+NYMPHAL OAKWOOD OARLOCK OARSMAN OARSMEN OATCAKE OBELISK OBESITY OBLATES OBLIGED
 OBLIGER OBLIGES OBLIQUE OBLONGS OBLOQUY OBOISTS OBSCENE OBSCURE OBSEQUY OBTRUDE OBTUSER OBTUSUS
 OBVERSE OBVIATE OCARINA OCCLUDE OCCULTS OCEANIC OCELOTS OCTAGON OCTANES OCTAVES OCTAVOS OCTOPOD
 OCTOPUS OCULARS OCULIST ODDBALL ODDMENT ODDNESS ODOROUS ODOURED ODYSSEY OEDEMAS OEDIPAL OESTRUS
 OEUVRES OFFBEAT OFFCUTS OFFENCE OFFENSE OFFERER OFFHAND OFFICER OFFICIO OFFINGS OFFLINE OFFLOAD
 OFFSETS OFFSIDE OFTENER OGREISH OILBIRD OILCANS OILIEST OILSEED OILSKIN OINKING OKAYING OLDNESS
-OLDSTER OLIVINE OMELETS OMENING OMICRON OMINOUS OMITTED OMNIBUS ONANISM ONBOARD ONEFOLD ONENESS
+OLDSTER OLIVINE OMELETS OMENING OMICRON OMINOUS OMITTED OMNIBUS ONBOARD ONEFOLD ONENESS
 ONEROUS ONESELF ONESIES ONETIME ONGOING ONSHORE ONSTAGE ONWARDS OOLITIC OOZIEST OPACIFY OPACITY
 OPAQUED OPAQUER OPAQUES OPCODES OPENERS OPENEST OPERADI OPERAND OPERANT OPIATED OPIATES OPINING
 OPIOIDS OPOSSUM OPPOSED OPPOSER OPPOSES OPPRESS OPTICAL OPTIMAL OPTIMUM OPTIONS OPULENT ORACLES
 ORANGEY ORATING ORATION ORATORS ORATORY ORBITAL ORBITED ORBITER ORDAINS ORDERER ORDERLY ORDINAL
-ORDURES OREBODY OREGANO ORGANDY ORGANIC ORGANZA ORGASMS ORIENTS ORIFICE ORIGAMI ORIGINS ORIOLES
+ORDURES OREBODY OREGANO ORGANDY ORGANIC ORGANZA ORIENTS ORIFICE ORIGAMI ORIGINS ORIOLES
 ORISONS ORMOLUS OROGENS OROGENY OROTUND ORPHISM ORRISES OSMOSES OSMOSIS OSMOTIC OSPREYS OSSEOUS
 OSTLERS OTTOMAN OURSELF OUSTERS OUSTING OUTAGES OUTANGS OUTBACK OUTBIDS OUTBRED OUTCAST OUTCOME
 OUTCROP OUTDOES OUTDONE OUTDRAW OUTDREW OUTFACE OUTFALL OUTFLOW OUTGOES OUTGREW OUTGRIP OUTGROW
@@ -1502,27 +1502,27 @@ PARTOOK PARTWAY PARVENU PASCALS PASCHAL PASSELS PASSERS PASSION PASSKEY PASTERN 
 PATBALL PATCHED PATCHER PATCHES PATELLA PATENCY PATENTS PATHWAY PATINAE PATINAS PATRIOT PATRONS
 PATROON PATSIES PATTENS PATTERS PATTIES PAUCITY PAUNCHY PAUPERS PAVINGS PAVLOVA PAWNING PAWPAWS
 PAYABLE PAYBACK PAYDAYS PAYLOAD PAYOFFS PAYOUTS PAYROLL PAYSLIP PAYWALL PAYWARE PEACHED PEACOCK
-PEAFOWL PEAHENS PEAKING PEALING PEARLED PEARLER PEATIER PEBBLED PEBIBIT PECCARY PECKERS PECKING
+PEAFOWL PEAHENS PEAKING PEALING PEARLED PEARLER PEATIER PEBBLED PEBIBIT PECCARY PECKING
 PECKISH PECTINS PEDALED PEDALOS PEDANTS PEDDLED PEDDLER PEDDLES PEDICAB PEDICEL PEDICLE PEDLARS
 PEEKING PEELERS PEENING PEEPERS PEERAGE PEERESS PEEVERS PEEVING PEEVISH PEEWEES PEEWITS PEGGIES
-PELAGIC PELICAN PELMETS PELOTON PELVICS PENALLY PENANCE PENATES PENDANT PENDENT PENDING PENISES
+PELAGIC PELICAN PELMETS PELOTON PELVICS PENALLY PENANCE PENATES PENDANT PENDENT PENDING
 PENNANT PENNONS PENTIUM PENUCHE PEONAGE PEONIES PEOPLED PEPPERY PEPPIER PEPPING PEPSINS PEPTICS
 PEPTIDE PERCALE PERCENT PERCEPT PERCHED PERCHES PERCUSS PERFIDY PERFUME PERGOLA PERIDIA PERIDOT
 PERIGEE PERILED PERINEA PERIWIG PERJURE PERJURY PERKIER PERKILY PERKING PERLITE PERMING PERMUTE
 PERPLEX PERSIST PERSONA PERSPEX PERTAIN PERTEST PERTURB PERUKES PERUSAL PERUSED PERUSER PERUSES
-PERVADE PERVERT PESETAS PESKIER PESKILY PESSARY PESTLED PESTLES PETALED PETARDS PETASUS PETCOCK
+PERVADE PESETAS PESKIER PESKILY PESSARY PESTLED PESTLES PETALED PETARDS PETASUS PETCOCK
 PETERED PETIOLE PETITES PETRELS PETRIFY PETTERS PETTIER PETTIES PETTILY PETTISH PETUNIA PEWTERS
-PEYOTES PFENNIG PHAETON PHALANX PHALLIC PHALLUS PHANTOM PHARAOH PHARMAS PHARYNX PHASERS PHASORS
+PEYOTES PFENNIG PHAETON PHALANX PHANTOM PHARAOH PHARMAS PHARYNX PHASERS PHASORS
 PHENOLS PHENOMS PHILTER PHILTRE PHISHED PHISHER PHLEGMS PHLOEMS PHOBIAS PHOBICS PHOEBES PHOENIX
 PHONEME PHONICS PHONIED PHONIER PHONIES PHOOEYS PHOTOED PHOTONS PHRASAL PHRASED PHRENIC PHYSICS
 PHYSIOS PIANISM PIANIST PIANOLA PIASTER PIASTRE PIAZZAS PIBROCH PICADOR PICANTE PICAROS PICCOLO
 PICKAXE PICKERS PICKETS PICKIER PICKLED PICKOFF PICKUPS PIDDLED PIDDLES PIDGINS PIEBALD PIECING
 PIERCED PIERCER PIERCES PIETIES PIFFLED PIFFLES PIGGERY PIGGIER PIGGIES PIGGING PIGGISH PIGMENT
 PIGNUTS PIGPENS PIGSKIN PIKELET PIKEMAN PIKEMEN PILAFFS PILEUPS PILFERS PILGRIM PILINGS PILLAGE
-PILLBOX PILLING PILLION PILLOCK PILLORY PILOTED PIMENTO PIMPING PIMPLED PIMPLES PINATAS PINBALL
+PILLBOX PILLING PILLION PILLOCK PILLORY PILOTED PIMENTO PIMPLED PIMPLES PINATAS PINBALL
 PINCERS PINCHER PINGING PINHEAD PINHOLE PINIEST PINIONS PINKEST PINKEYE PINKIES PINKING PINKISH
 PINNACE PINNATE PINNIES PINTAIL PINTUCK PINYONS PIOUSLY PIPETTE PIPPING PIPPINS PIQUANT PIQUING
-PIRAGUA PIRANHA PIRATED PIROGUE PISMIRE PISSOIR PISTILS PISTOLE PITAPAT PITCHED PITEOUS PITFALL
+PIRAGUA PIRANHA PIRATED PIROGUE PISMIRE PISTILS PISTOLE PITAPAT PITCHED PITEOUS PITFALL
 PITHEAD PITHIER PITHILY PITHING PITIERS PITIFUL PITPANS PITTING PITYING PIVOTAL PIVOTED PIXMAPS
 PIZZAZZ PLACARD PLACATE PLACEBO PLACERS PLACKET PLAGUED PLAGUER PLAGUES PLAIDED PLAINED PLAINLY
 PLAINTS PLAITED PLAITER PLANERS PLANING PLANKED PLANTAR PLANULA PLAQUES PLASHED PLASHES PLASMAS
@@ -1534,10 +1534,10 @@ PLUMIER PLUMING PLUMMER PLUMMET PLUMOSE PLUMPED PLUMPER PLUMPLY PLUNDER PLUNGER 
 PLURALS PLUSHER PLUSHES PLUSHLY PLUTONS PLUVIAL PLYWOOD POACHER POCHARD POCKING PODCAST PODDING
 PODGIER PODIUMS POESIES POETESS POETICS POGROMS POKIEST POLEAXE POLECAT POLEMIC POLENTA POLICED
 POLITER POLITIC POLKAED POLLACK POLLARD POLLENS POLLING POLLUTE POLYGON POLYMER POMADED POMADES
-POMMELS POMMIES POMPANO POMPOMS POMPOUS PONCHOS PONCING PONDING PONGEES PONGING PONIARD PONTAGE
+POMMELS POMPANO POMPOMS POMPOUS PONCHOS PONDING PONGEES PONGING PONIARD PONTAGE
 PONTIFF PONTOON PONYING POOCHED POOCHES POOHING POOLING POOPING POORBOY POPCORN POPGUNS POPLARS
 POPLINS POPOVER POPPERS POPPETS POPPIES POPSOCK POPSTER PORCINE PORGIES PORKERS PORKIER PORKIES
-PORNIFY PORTAGE PORTEND PORTENT PORTICO PORTING PORTION PORTRAY POSEURS POSHEST POSIEST POSITED
+PORTAGE PORTEND PORTENT PORTICO PORTING PORTION PORTRAY POSEURS POSHEST POSIEST POSITED
 POSSESS POSSUMS POSTALS POSTBAG POSTBOX POSTDOC POSTFIX POSTIES POSTURE POSTWAR POTABLE POTENCY
 POTENTS POTFULS POTHEAD POTHERB POTHERS POTHOLE POTHOOK POTIONS POTLUCK POTOROO POTPIES POTSHOT
 POTTAGE POTTERY POTTIER POTTIES POTTING POTTLES POUCHED POUCHES POUFFES POULTRY POUNAMU POUNDER
@@ -1545,9 +1545,9 @@ POURRIS POUTERS POUTING POWDERY POWWOWS PRAETOR PRAIRIE PRAISER PRALINE PRANCER 
 PRATING PRATTLE PRAWNED PRAWNER PREACHY PRECAST PRECEDE PRECEPT PRECESS PRECISE PRECODE PRECOOK
 PREDATE PREDAWN PREEMIE PREEMPT PREENED PREENER PREFABS PREFACE PREFECT PREFORM PREGAME PREHEAT
 PRELACY PRELATE PRELIMS PRELOAD PRELUDE PREMEDS PREMIER PREMISE PREMISS PREMIUM PRENUPS PREPACK
-PREPAID PREPAYS PREPEND PREPLAN PREPOSE PREPPED PREPUCE PREQUEL PRESAGE PRESETS PRESIDE PRESORT
+PREPAID PREPAYS PREPEND PREPLAN PREPOSE PREPPED PREQUEL PRESAGE PRESETS PRESIDE PRESORT
 PRESSER PRESSIE PRESTOS PRESUME PRETEEN PRETERM PRETEST PRETEXT PRETZEL PREVAIL PREYING PREZZIE
-PRIAPIC PRICERS PRICIER PRICKED PRICKER PRICKLE PRICKLY PRIDING PRIMACY PRIMARY PRIMATE PRIMERS
+PRICERS PRICIER PRICKED PRICKER PRICKLE PRICKLY PRIDING PRIMACY PRIMARY PRIMATE PRIMERS
 PRIMING PRIMMER PRIMPED PRIMULA PRIORLY PRISERS PRISING PRITHEE PRIVACY PRIVETS PRIVIER PRIVIES
 PRIVILY PRIZING PROBATE PROBITY PROCEED PROCESS PROCTOR PROCURE PRODDED PRODIGY PROFANE PROFESS
 PROFFER PROFILE PROFITS PROFUSE PROGENY PROGRAM PROJECT PROLATE PROLINE PROLONG PROMOTE PROMPTS
@@ -1555,7 +1555,7 @@ PRONATE PRONELY PRONGED PRONOUN PROOFED PROOFER PROPANE PROPELS PROPHET PROPOSE 
 PROSAIC PROSIER PROSODY PROSOMA PROSOME PROSPER PROTEAN PROTEAS PROTEGE PROTIST PROTONS PROUDER
 PROUDLY PROVENE PROVERB PROVISO PROVOKE PROVOST PROWESS PROWLED PROWLER PROXIED PROXIES PRUDENT
 PRUDERY PRUDISH PRUNERS PRUSSIC PSALTER PSEUDOS PSIONIC PSYCHED PSYCHES PSYCHIC PSYCHOS PTYALIN
-PUBBING PUBERTY PUBLICS PUBLISH PUCKERS PUCKERY PUCKISH PUDDLED PUDDLER PUDENDA PUDGIER PUEBLOS
+PUBBING PUBERTY PUBLICS PUBLISH PUCKERS PUCKERY PUCKISH PUDDLED PUDDLER PUDGIER PUEBLOS
 PUERILE PUFFERS PUFFERY PUFFIER PUFFING PUFFINS PUGGIER PUGGING PULLERS PULLETS PULLEYS PULLOUT
 PULPIER PULPING PULPITS PULSARS PULSATE PULSING PUMICED PUMICES PUMMELS PUMPERS PUMPKIN PUNCHED
 PUNCHER PUNCHES PUNCTUM PUNDITS PUNGENT PUNIEST PUNKEST PUNKIER PUNKIES PUNNETS PUNNING PUNSTER
@@ -1567,7 +1567,7 @@ PYAEMIC PYGMIES PYJAMAS PYLORIC PYLORUS PYRAMID PYREXIA PYRITES PYROSIS PYRRHIC 
 PYXIDES PYXIDIA QUACKED QUADRAT QUADRIC QUAFFED QUAFFER QUAHOGS QUAILED QUAKIER QUAKING QUALIFY
 QUALITY QUANGOS QUANTUM QUARREL QUARTET QUARTIC QUARTOS QUASARS QUASHED QUASHES QUAVERS QUAVERY
 QUEENED QUEENLY QUEERED QUEERER QUEERLY QUELLED QUELLER QUERIED QUERIER QUERIES QUESTED QUESTER
-QUEUERS QUEUING QUIBBLE QUICHES QUICKEN QUICKER QUICKIE QUIESCE QUIETED QUIETEN QUIETLY QUIETUS
+QUEUERS QUEUING QUIBBLE QUICHES QUICKEN QUICKER QUIESCE QUIETED QUIETEN QUIETLY QUIETUS
 QUILLED QUILTED QUILTER QUINARY QUINCES QUININE QUINTET QUINTIC QUIPPED QUIPPER QUIRKED QUIRTED
 QUITTED QUITTER QUIVERS QUIVERY QUIZZED QUIZZER QUIZZES QUOINED QUOITED QUONDAM QUORATE QUORUMS
 QWERTYS RABBETS RABBLES RABIDLY RACCOON RACEMES RACEWAY RACIEST RACINGS RACISMS RACISTS RACKETY
@@ -1575,17 +1575,17 @@ RACKING RACQUET RADDLED RADIALS RADIANS RADIANT RADIATE RADICAL RADICES RADIOED 
 RAFFISH RAFFLED RAFFLES RAFTING RAGBAGS RAGGEDY RAGGING RAGLANS RAGOUTS RAGTAGS RAGTIME RAGWEED
 RAGWORM RAGWORT RAILAGE RAILBED RAILBUS RAILCAR RAILING RAILMAN RAILMEN RAIMENT RAINIER RAISERS
 RALLIED RALLIES RAMBLER RAMEKIN RAMJETS RAMPAGE RAMPANT RAMPART RAMPING RAMRODS RANCHED RANCHER
-RANCHES RANCOUR RANDIER RANDOMS RANGIER RANKERS RANKEST RANKISH RANKISM RANKLED RANKLES RANSACK
+RANCHES RANCOUR RANDOMS RANGIER RANKERS RANKEST RANKISH RANKISM RANKLED RANKLES RANSACK
 RANTERS RAPIDER RAPIDLY RAPIERS RAPINES RAPPELS RAPPERS RAPPORT RAPTORS RAPTURE RAREBIT RASHERS
 RASHEST RASPIER RASPING RASTERS RATBAGS RATCHET RATLIKE RATLINE RATTAIL RATTANS RATTERS RATTIER
-RATTING RATTLER RATTRAP RAUCOUS RAUNCHY RAVAGED RAVAGER RAVAGES RAVELED RAVENED RAVINED RAVINGS
+RATTING RATTLER RATTRAP RAUCOUS RAVAGED RAVAGER RAVAGES RAVELED RAVENED RAVINED RAVINGS
 RAVIOLI RAWHIDE RAWNESS RAZZING REACTOR READAPT READDED READIED READIER READIES READMIT READOPT
 READOUT REAGENT REALEST REALIGN REALISM REALIST REALIZE REAMERS REAMING REAPERS REAPPLY REARERS
 REARMED REBATED REBATES REBINDS REBIRTH REBOILS REBOOKS REBOOTS REBOUND REBRAND REBUFFS REBUILD
 REBUILT REBUKED REBUKER REBUKES REBUSES RECANTS RECASTS RECEDED RECEDES RECENCY RECHECK RECITAL
 RECITED RECITER RECITES RECKONS RECLAIM RECLINE RECLUSE RECODED RECODES RECOILS RECOLOR RECOOKS
-RECOUNT RECOUPS RECROSS RECRUIT RECTIFY RECTORS RECTORY RECTUMS RECYCLE REDACTS REDBACK REDBIRD
-REDCAPS REDCOAT REDDENS REDDEST REDDISH REDEEMS REDFISH REDHEAD REDIALS REDNECK REDNESS REDOING
+RECOUNT RECOUPS RECROSS RECRUIT RECTIFY RECTORS RECTORY RECYCLE REDACTS REDBACK REDBIRD
+REDCAPS REDCOAT REDDENS REDDEST REDDISH REDEEMS REDFISH REDHEAD REDIALS REDNESS REDOING
 REDOUBT REDOUND REDRAFT REDRAWN REDRAWS REDRESS REDRILL REDUCER REDWING REDWOOD REEDIER REEDING
 REEDITS REEFERS REEFING REEKING REELECT REELERS REENACT REENTER REENTRY REEQUIP REEVING REFACED
 REFACES REFEREE REFFING REFILED REFILES REFILMS REFINER REFIRED REFIRES REFLATE REFLOAT REFOCUS
@@ -1616,8 +1616,8 @@ RIFTING RIGGERS RIGHTED RIGHTEN RIGHTER RIGHTLY RIGIDLY RIGOURS RIMLESS RIMMING 
 RINGLET RIOTERS RIOTING RIOTOUS RIPCORD RIPOFFS RIPOSTE RIPPERS RIPPLET RIPSAWS RIPSTOP RIPTIDE
 RISIBLE RISINGS RISKIER RISKILY RISOTTO RISSOLE RITUALS RITZIER RIVALED RIVALRY RIVETED RIVETER
 RIVIERA RIVULET ROACHED ROACHES ROADBED ROADIES ROADMAP ROADWAY ROAMERS ROARERS ROASTER ROBBERS
-ROBBERY ROBOTIC ROCKERY ROCKIER ROEBUCK ROGERED ROGUERY ROGUISH ROILING ROISTER ROLLICK ROLLMOP
-ROMAINE ROMANCE ROMPERS ROMPING RONDELS ROOFERS ROOFING ROOIBOS ROOINEK ROOKERY ROOKIES ROOKING
+ROBBERY ROBOTIC ROCKERY ROCKIER ROEBUCK ROGUERY ROGUISH ROILING ROISTER ROLLICK ROLLMOP
+ROMAINE ROMANCE ROMPERS ROMPING RONDELS ROOFERS ROOFING ROOIBOS ROOKERY ROOKIES ROOKING
 ROOMERS ROOMFUL ROOMIER ROOMING ROOSTED ROOTERS ROOTKIT ROOTLET ROPIEST RORQUAL ROSACEA ROSEATE
 ROSEBAY ROSEBUD ROSETTE ROSIEST ROSINED ROSTERS ROSTRUM ROTATOR ROTIFER ROTTERS ROTUNDA ROUBLES
 ROUGHED ROUGHEN ROUGHER ROUGING ROUNDED ROUNDEL ROUNDER ROUNDLY ROUNDUP ROUSERS ROUSING ROUSTED
@@ -1639,22 +1639,22 @@ SAVVIER SAVVIES SAWBUCK SAWDUST SAWFISH SAWLIKE SAWLOGS SAWMILL SAWYERS SAXHORN 
 SCABIES SCAGGED SCALARS SCALDED SCALDER SCALENE SCALERS SCALIER SCALLOP SCALPED SCALPEL SCALPER
 SCAMMED SCAMMER SCAMPER SCANDAL SCANNER SCANTED SCANTER SCANTLY SCAPULA SCARABS SCARCER SCARFED
 SCARIER SCARIFY SCARILY SCARPED SCARPER SCARRED SCARVES SCATHED SCATTED SCENERY SCENTED SCEPTER
-SCEPTIC SCEPTRE SCHEMAS SCHEMED SCHEMER SCHERZI SCHERZO SCHISMS SCHIZOS SCHLEPS SCHLOCK SCHMOES
+SCEPTIC SCEPTRE SCHEMAS SCHEMED SCHEMER SCHERZI SCHERZO SCHISMS SCHLEPS SCHLOCK SCHMOES
 SCHMUCK SCHNOOK SCIATIC SCISSOR SCOFFED SCOFFER SCOLDER SCONCES SCOOPED SCOOPER SCOOTED SCOPING
 SCORERS SCORNED SCORNER SCOTCHS SCOURER SCOURGE SCOUTER SCOWLER SCRAGGY SCRAPIE SCRAPPY SCRAWLS
 SCRAWLY SCRAWNY SCREECH SCREEDS SCREWED SCREWER SCRIBAL SCRIBED SCRIBER SCRIBES SCRIMPS SCROLLS
-SCROOGE SCROTAL SCROTUM SCRUBBY SCRUFFS SCRUFFY SCRUMPS SCRUMPY SCRUNCH SCRUPLE SCUBAED SCUDDED
-SCUFFED SCUFFLE SCULLED SCULLER SCULPTS SCUMBAG SCUMMED SCUPPER SCUTTLE SCYTHED SCYTHES SEABIRD
+SCROOGE SCRUBBY SCRUFFS SCRUFFY SCRUMPS SCRUMPY SCRUNCH SCRUPLE SCUBAED SCUDDED
+SCUFFED SCUFFLE SCULLED SCULLER SCULPTS SCUMMED SCUPPER SCUTTLE SCYTHED SCYTHES SEABIRD
 SEAFOOD SEALANT SEALERS SEAMERS SEAMIER SEAMING SEANCES SEAPORT SEARING SEAWALL SEAWARD SEAWAYS
 SECANTS SECEDED SECEDER SECEDES SECLUDE SECRECY SECRETE SECTARY SECTORS SECULAR SECURED SECURER
-SECURES SEDATED SEDATER SEDATES SEDGIER SEDUCED SEDUCER SEDUCES SEEDBED SEEDERS SEEDIER SEEDING
+SECURES SEDATED SEDATER SEDATES SEDGIER SEEDBED SEEDERS SEEDIER SEEDING
 SEEDPOD SEEINGS SEEKERS SEEPAGE SEEPING SEETHED SEETHES SEGMENT SEGUING SEINERS SEINING SEISMAL
 SEISMIC SEIZERS SEIZING SEIZURE SELFIES SELFING SELFISH SELLOFF SELLOUT SELTZER SELVAGE SEMINAL
 SEMINAR SEMIPRO SEMIRAW SENATES SENATOR SENDERS SENDOFF SENIORS SENORAS SENSATE SENSORY SENSUAL
 SEPTATE SEPTETS SEPTICS SEQUELA SEQUELS SEQUENT SEQUINS SEQUOIA SERAPES SERAPHS SERENER SERFDOM
 SERRATE SERRIED SERRIES SERVERY SERVILE SESAMES SESSILE SESSION SESTINA SETBACK SETTEES SETTLER
-SEVERED SEVERER SEXFOIL SEXIEST SEXISMS SEXISTS SEXLESS SEXPOTS SEXTANT SEXTERS SEXTETS SEXTING
-SEXTONS SEXUATE SHACKED SHACKLE SHADIER SHADILY SHADOWY SHAFTED SHAGGED SHAKERS SHAKEUP SHAKIER
+SEVERED SEVERER SEXFOIL SEXISMS SEXISTS SEXTANT SEXTETS
+SEXTONS SHACKED SHACKLE SHADIER SHADILY SHADOWY SHAFTED SHAKERS SHAKEUP SHAKIER
 SHAKILY SHALIER SHALLOT SHAMANS SHAMBLE SHAMMED SHAMMER SHAMPOO SHANKED SHAPELY SHAPERS SHARERS
 SHARIAH SHARKED SHARPED SHARPEN SHARPIE SHARPLY SHAVERS SHAWLED SHEARER SHEATHE SHEATHS SHEAVED
 SHEAVES SHEBANG SHEBEEN SHEERED SHEERER SHEERLY SHEETED SHEIKHS SHEILAS SHEKELS SHELLAC SHELLED
@@ -1669,12 +1669,12 @@ SICKISH SICKLES SICKOUT SIDEARM SIDEBAR SIDECAR SIDEDLY SIDEMAN SIDEMEN SIDINGS 
 SIESTAS SIEVING SIFTERS SIGHTED SIGHTER SIGHTLY SIGMOID SIGNAGE SIGNERS SIGNETS SIGNIFY SIGNORA
 SIGNORE SIGNORI SIGNORS SILAGES SILANES SILENTS SILICON SILKIER SILKILY SILLIER SILLIES SILTIER
 SILTING SILVERY SIMIANS SIMILES SIMMERS SIMPERS SIMPLES SIMPLEX SINGLED SINGLES SINGLET SINKERS
-SINLESS SINUOUS SINUSES SIPHONS SIPPERS SIRLOIN SIROCCO SISSIER SISSIES SITCOMS SITTERS SITUATE
+SINLESS SINUOUS SINUSES SIPHONS SIPPERS SIRLOIN SIROCCO SITCOMS SITTERS SITUATE
 SIXFOLD SIXTHLY SIXTIES SIZABLE SIZZLED SIZZLER SIZZLES SKEETER SKELTER SKEPTIC SKETCHY SKEWING
 SKIABLE SKIBOBS SKIDPAN SKIFFLE SKILFUL SKILLED SKILLET SKIMMED SKIMMER SKIMPED SKINFUL SKINNED
 SKIPPER SKIRTED SKITING SKITTER SKITTLE SKIVERS SKIVING SKIWEAR SKULKED SKULKER SKUNKED SKYCAPS
 SKYDIVE SKYHOOK SKYJACK SKYLARK SKYLESS SKYLINE SKYSAIL SKYWARD SLABBED SLACKED SLACKEN SLACKER
-SLACKLY SLAGGED SLAKING SLALOMS SLAMMER SLANDER SLAPPER SLASHER SLATHER SLATING SLATTED SLAVERS
+SLACKLY SLAGGED SLAKING SLALOMS SLAMMER SLANDER SLASHER SLATHER SLATING SLATTED SLAVERS
 SLAVERY SLAVING SLAVISH SLAYERS SLAYING SLEAZES SLEDDED SLEDDER SLEDGED SLEEKED SLEEKER SLEEKLY
 SLEEPER SLEETED SLEEVED SLEIGHT SLEUTHS SLEWING SLICERS SLICKED SLICKER SLICKLY SLIDERS SLIGHTS
 SLIMIER SLIMMED SLIMMER SLINGER SLIPWAY SLITTER SLIVERS SLOBBED SLOBBER SLOGGED SLOGGER SLOPPED
@@ -1687,7 +1687,7 @@ SNARLER SNEERER SNEEZER SNICKED SNICKER SNIDELY SNIDEST SNIFFED SNIFFER SNIFFLE 
 SNIPERS SNIPING SNIPPET SNIVELS SNOGGED SNOGGER SNOOKER SNOOPED SNOOPER SNOOZED SNOOZES SNORERS
 SNORKEL SNORTER SNOUTED SNOWCAT SNOWIER SNOWMAN SNUBBED SNUBBER SNUFFED SNUFFER SNUFFLE SNUFFLY
 SNUGGED SNUGGER SNUGGLE SOAPBOX SOAPIER SOAPILY SOAPING SOBERED SOBERER SOBERLY SOCIALS SOCIETY
-SOCKEYE SOCKING SODDING SOFTEST SOFTIES SOGGIER SOGGILY SOIGNEE SOIREES SOJOURN SOLACED SOLACES
+SOCKEYE SOCKING SOFTEST SOFTIES SOGGIER SOGGILY SOIGNEE SOIREES SOJOURN SOLACED SOLACES
 SOLARIA SOLDERS SOLICIT SOLIDER SOLIDLY SOLIDUS SOLOING SOLOIST SOLUBLE SOLUTES SOLVENT SOLVERS
 SOMALIA SOMATIC SOMEDAY SOMEWAY SOMITES SONATAS SONNIES SOONEST SOONISH SOOTHER SOOTIER SOPHISM
 SOPHIST SOPPIER SOPPING SOPRANO SORCERY SORGHUM SORRELS SORRIER SORRILY SORROWS SORTERS SORTIED
@@ -1723,7 +1723,7 @@ STYLISE STYLISH STYLIST STYLIZE STYMIED STYMIES STYPTIC STYRENE SUASION SUAVELY 
 SUBACID SUBAQUA SUBAREA SUBBING SUBCELL SUBDUCT SUBDUED SUBDUER SUBDUES SUBEDIT SUBERYL SUBFACE
 SUBFUSC SUBHEAD SUBJOIN SUBLATE SUBLETS SUBLIME SUBMITS SUBNETS SUBORNS SUBOVAL SUBPART SUBPLOT
 SUBSALE SUBSETS SUBSIDE SUBSIDY SUBSIST SUBSOIL SUBSUME SUBTASK SUBTEEN SUBTEND SUBTEST SUBTEXT
-SUBTLER SUBTYPE SUBUNIT SUBURBS SUBVERT SUBWAYS SUBZERO SUCCESS SUCCORS SUCCOUR SUCCUBI SUCCUMB
+SUBTLER SUBTYPE SUBUNIT SUBURBS SUBVERT SUBWAYS SUBZERO SUCCESS SUCCORS SUCCOUR SUCCUMB
 SUCKERS SUCKING SUCKLED SUCKLER SUCKLES SUCROSE SUCTION SUDSIER SUFFICE SUFFUSE SUGARED SUICIDE
 SUITING SUITORS SULFATE SULFIDE SULFURS SULKIER SULKIES SULKILY SULKING SULLIED SULLIES SULPHUR
 SULTANA SULTANS SUMMAND SUMMARY SUMMERY SUMMING SUMMITS SUMMONS SUNBATH SUNBEDS SUNBELT SUNBIRD
@@ -1743,7 +1743,7 @@ TAMABLE TAMALES TAMARIN TAMPERS TAMPING TAMPONS TANAGER TANBARK TANDEMS TANGELO 
 TANGOED TANKAGE TANKARD TANKERS TANKFUL TANKING TANKINI TANNERS TANNERY TANNEST TANNINS TANSIES
 TANTRAS TANTRUM TAPERER TAPIOCA TAPLESS TAPPERS TAPPETS TAPROOM TAPROOT TAPSTER TARBALL TARDIER
 TARDILY TARIFFS TARMACS TARNISH TARPONS TARRIED TARRIER TARRIES TARSALS TARTARE TARTARS TARTEST
-TARTIER TARTILY TARTING TARWEED TASERED TASKBAR TASKING TASTERS TASTIER TASTILY TATAMIS TATTERS
+TARTING TARWEED TASERED TASKBAR TASKING TASTERS TASTIER TASTILY TATAMIS TATTERS
 TATTIER TATTIES TATTING TATTLED TATTLER TATTLES TATTOOS TAUNTER TAUTENS TAUTEST TAVERNA TAWNIER
 TAXABLE TAXABLY TAXICAB TAXIING TAXINGS TAXIWAY TEACAKE TEARFUL TEARGAS TEARIER TEAROOM TEASELS
 TEASERS TEASHOP TEBIBIT TECHIES TEDDIES TEDIOUS TEEMING TEENIER TEEPEES TEETERS TEETHED TEETHES
@@ -1762,31 +1762,31 @@ TIDBITS TIDDLER TIDEWAY TIDIEST TIDINGS TIDYING TIEBACK TIEPINS TIFFING TIGHTEN 
 TILLAGE TILLERS TILLING TILTERS TIMBREL TIMBRES TIMEOUT TIMIDER TIMIDLY TIMINGS TIMOTHY TIMPANI
 TINFOIL TINGING TINNIER TINNILY TINNING TINTYPE TINWARE TIPPERS TIPPETS TIPPLED TIPPLER TIPPLES
 TIPSIER TIPSILY TIPSTER TIPTOED TIPTOPS TIRADES TIREDER TIREDLY TISSUES TITANIC TITBITS TITCHES
-TITHERS TITHING TITLING TITLIST TITMICE TITRATE TITTERS TITTIES TITTLED TITTLES TITULAR TIZZIES
+TITHERS TITHING TITLING TITLIST TITMICE TITRATE TITTERS TITTLED TITTLES TITULAR TIZZIES
 TOADIED TOADIES TOBACCO TOBYMAN TOBYMEN TOCCATA TOCKING TOCSINS TODDIES TODDLED TODDLES TOECAPS
 TOEHOLD TOENAIL TOERAGS TOFFEES TOGGING TOGGLED TOGGLES TOHEROA TOILERS TOLLING TOLLWAY TOLUENE
 TOMBING TOMBOLA TOMBOYS TOMCATS TOMFOOL TOMTITS TONALLY TONEARM TONGING TONGUED TONIEST TONNAGE
 TONSILS TONSURE TOOLBAR TOOLBOX TOOLING TOOLKIT TOOLTIP TOOTERS TOOTHED TOOTING TOOTLED TOOTLES
-TOOTSIE TOPAZES TOPCOAT TOPIARY TOPICAL TOPKNOT TOPLESS TOPMAST TOPMOST TOPPERS TOPPING TOPPLED
+TOOTSIE TOPAZES TOPCOAT TOPIARY TOPICAL TOPKNOT TOPMAST TOPMOST TOPPERS TOPPING TOPPLED
 TOPPLES TOPSAIL TOPSIDE TOPSOIL TOPSPIN TORCHED TORMENT TOROIDS TORPEDO TORPORS TORQUED TORQUES
-TORRENT TORSION TORTONI TORTURE TORUSES TOSSERS TOSSUPS TOSTADA TOSTADO TOTALED TOTALLY TOTEMIC
+TORRENT TORSION TORTONI TORTURE TORUSES TOSSUPS TOSTADA TOSTADO TOTALED TOTALLY TOTEMIC
 TOTTERS TOTTING TOUCANS TOUCHER TOUGHED TOUGHEN TOUGHER TOUGHIE TOUGHLY TOUPEES TOURERS TOURISM
 TOURNEY TOUSLED TOUSLES TOUTING TOWBARS TOWBOAT TOWELED TOWHEAD TOWHEES TOWLINE TOWNEES TOWNIES
-TOWPATH TOWROPE TOXEMIA TOXOIDS TOYBOYS TOYSHOP TRACERS TRACERY TRACHEA TRACKER TRADUCE TRAINEE
+TOWPATH TOWROPE TOXEMIA TOXOIDS TOYSHOP TRACERS TRACERY TRACHEA TRACKER TRADUCE TRAINEE
 TRAIPSE TRAMCAR TRAMMED TRAMMEL TRAMPER TRAMWAY TRANCHE TRANSIT TRANSOM TRAPEZE TRAPPER
 TRASHED TRAUMAS TRAVAIL TRAWLED TRAWLER TREACLE TREACLY TREADLE TREASON TREBLED TREBLES TREEING
 TREFOIL TREKKED TREKKER TRELLIS TREMBLY TREMOLO TREMORS TRENDED TRESSES TRESTLE TRIABLE TRIADIC
 TRIAGED TRIAGES TRIALED TRIBUNE TRICEPS TRICKER TRIDENT TRIFFID TRIFLED TRIFLER TRIGGED TRIGGER
 TRIGRAM TRILLED TRILOGY TRIMMER TRINARY TRINITY TRINKET TRIODES TRIOLET TRIPLED TRIPLES TRIPLEX
 TRIPPER TRIREME TRISECT TRISHAW TRISOMY TRITELY TRITEST TRITIUM TRITONS TRIUMPH TRIVETS TRIVIAL
-TRIVIUM TROCHEE TRODDEN TROIKAS TROLLED TROLLEY TROLLOP TROMPED TROOPED TROPICS TROPISM TROTTER
+TRIVIUM TROCHEE TRODDEN TROIKAS TROLLED TROLLEY TROMPED TROOPED TROPICS TROPISM TROTTER
 TROUGHS TROUNCE TROUPED TROUPER TROUPES TROWELS TROWING TRUANCY TRUANTS TRUCKED TRUCKER TRUCKLE
 TRUFFLE TRUISMS TRUMPED TRUNDLE TRUNKED TRUSSED TRUSSES TRUSTEE TRYINGS TRYOUTS TRYPSIN TRYSTED
 TSARINA TSARIST TSETSES TSUNAMI TUATARA TUBBIER TUBFULS TUBULAR TUBULES TUCKERS TUFTERS TUFTING
 TUGBOAT TUITION TUMBLER TUMBREL TUMIDLY TUMOURS TUMULTS TUMULUS TUNABLE TUNDISH TUNDRAS TUNEAGE
 TUNEFUL TUNEUPS TUNICAE TUNINGS TUNNIES TURBINE TURBOTS TUREENS TURFIER TURFING TURMOIL TURNERS
 TURNKEY TURNOFF TURNOUT TURRETS TUSKERS TUSKING TUSSLED TUSSLES TUSSOCK TUTORED TUTTING TUXEDOS
-TWADDLE TWANGED TWEAKED TWEAKER TWEETED TWEETER TWEEZED TWEEZER TWEEZES TWELFTH TWELVES TWERKED
+TWADDLE TWANGED TWEAKED TWEAKER TWEETED TWEETER TWEEZED TWEEZER TWEEZES TWELFTH TWELVES
 TWIDDLE TWIDDLY TWIGGED TWILLED TWINERS TWINGED TWINGES TWINING TWINKLE TWINKLY TWINNED TWINSET
 TWIRLED TWIRLER TWISTOR TWITCHY TWITTED TWITTER TWOFERS TWOFOLD TWOSOME TYCOONS TYMPANI TYPESET
 TYPHOID TYPHOON TYPISTS TYRANNY TZARINA TZIGANE UFOLOGY UGLIEST UKULELE ULSTERS ULTISOL ULULATE
@@ -1801,7 +1801,7 @@ UNJADED UNKEMPT UNLACED UNLACES UNLADEN UNLATCH UNLEARN UNLEASH UNLINED UNLINKS 
 UNLOVED UNLUCKY UNMAKES UNMANLY UNMASKS UNMATCH UNMEANT UNMIXED UNMORAL UNMOUNT UNMOVED UNMUNCH
 UNNAMED UNNERVE UNOAKED UNOILED UNOWNED UNPAGED UNPAIRS UNPAVED UNPICKS UNPLUGS UNPOSED UNPROUD
 UNQUIET UNQUOTE UNRATED UNRAVEL UNREADY UNREELS UNRIPER UNROLLS UNRULED UNSAFER UNSAVED UNSCREW
-UNSEALS UNSEATS UNSEXED UNSEXES UNSHARP UNSHIPS UNSHORN UNSIZED UNSLUNG UNSMART UNSNAPS UNSNARL
+UNSEALS UNSEATS UNSHARP UNSHIPS UNSHORN UNSIZED UNSLUNG UNSMART UNSNAPS UNSNARL
 UNSOUND UNSPENT UNSTICK UNSTOPS UNSTRAP UNSTUCK UNTAKEN UNTAMED UNTAXED UNTICKS UNTILED UNTRIED
 UNTRUER UNTRULY UNTRUTH UNTWIST UNTYING UNTYPED UNTYRED UNVEILS UNWAGED UNWEARY UNWINDS UNWIRED
 UNWISER UNWOUND UNWOVEN UNWRAPS UNYOKED UNYOKES UPBEATS UPBRAID UPCASED UPCASES UPCASTS UPCHUCK
@@ -1811,7 +1811,7 @@ UPSTART UPSTATE UPSURGE UPSWEPT UPSWING UPTAKES UPTEMPO UPTICKS UPTIGHT UPTREND 
 UPVOTES UPWARDS URACILS URAEMIA URAEMIC URANIUM URBANER URCHINS URETERS URETHRA URGENCY URGINGS
 URINALS URINARY URINATE UROGRAM UROLOGY USEABLE USEABLY USHERED USUALLY USURERS USURIES USURPED
 USURPER UTENSIL UTERINE UTILISE UTILITY UTILIZE UTOPIAN UTOPIAS UTTERED UTTERLY UVEITIS UVULARS
-VACANCY VACATED VACATES VACCINE VACUITY VACUOLE VACUOUS VACUUMS VAGINAE VAGINAL VAGINAS VAGRANT
+VACANCY VACATED VACATES VACCINE VACUITY VACUOLE VACUOUS VACUUMS VAGRANT
 VAGUELY VAGUEST VAINEST VALANCE VALENCE VALENCY VALETED VALIANT VALIDLY VALISES VALLATE VALUATE
 VALUERS VALVING VAMOOSE VAMPING VANDALS VANILLA VANNING VANTAGE VAPIDLY VAPOURS VAPOURY VAQUERO
 VARIANT VARIATE VARICES VARIOLA VARLETS VARMINT VARNISH VARSITY VARYING VASSALS VASTEST VATTING
@@ -1825,7 +1825,7 @@ VIOLATE VIOLIST VIRAGOS VIRALLY VIRGINS VIRGULE VIRTUAL VIRTUES VIRUSES VISAGES 
 VISCOSE VISCOUS VISIBLY VISIONS VISORED VISUALS VITALLY VITAMIN VITIATE VITRIFY VITRINE VITRIOL
 VITTLES VIVARIA VIVENDI VIVIDER VIVIDLY VIZIERS VOCABLE VOCALIC VOCALLY VOCODED VOCODER VOGUISH
 VOICING VOIDING VOLLEYS VOLTAIC VOLUBLE VOLUBLY VOLUTED VOLUTES VOMITED VOODOOS VOUCHED VOUCHER
-VOUCHES VOYAGED VOYAGER VOYAGES VOYEURS VROOMED VULPINE VULTURE WABBITS WACKEST WACKIER WADDING
+VOUCHES VOYAGED VOYAGER VOYAGES VROOMED VULPINE VULTURE WABBITS WACKEST WACKIER WADDING
 WADDLED WADDLES WAFFLED WAFFLER WAFFLES WAFTERS WAFTING WAGERED WAGERER WAGGERY WAGGISH WAGGLED
 WAGGLES WAGONER WAGTAIL WAIFISH WAILERS WAISTED WAIVERS WAIVING WAKEFUL WAKENED WAKINGS WALDOES
 WALKIES WALKOUT WALKWAY WALLABY WALLAHS WALLEYE WALLIES WALLING WALLOPS WALLOWS WALTZED WALTZER
@@ -1837,7 +1837,7 @@ WAVERER WAVIEST WAXBILL WAXIEST WAXWING WAXWORK WAYBILL WAYLAID WAYLAYS WAYMARK 
 WEAKENS WEAKISH WEANERS WEANING WEARERS WEARIED WEARIER WEARIES WEARILY WEBBING WEBCAMS WEBCAST
 WEBFEET WEBFOOT WEBINAR WEBLOGS WEBMAIL WEBPAGE WEDGIES WEDGING WEDLOCK WEEBILL WEEDERS WEEDIER
 WEENIER WEENIES WEENING WEEPERS WEEPIER WEEPIES WEEPILY WEEVILS WEIGHTY WEIRDER WEIRDIE WEIRDLY
-WEIRDOS WELDERS WELFARE WELLIES WELLING WELSHED WELSHER WELSHES WELTERS WELTING WENCHES WENDING
+WEIRDOS WELDERS WELFARE WELLIES WELLING WELTERS WELTING WENDING
 WETLAND WETNESS WETTERS WETTEST WETWARE WHACKED WHACKER WHALING WHAMMED WHARFIE WHARVES WHATNOT
 WHATSIT WHEATEN WHEEDLE WHEELED WHEELER WHEELIE WHEEZED WHEEZES WHELKED WHELMED WHELPED WHEREAS
 WHEREAT WHEREBY WHEREIN WHEREOF WHEREON WHERETO WHETTED WHIFFED WHILING WHIMPER WHINERS WHINGED
@@ -1845,7 +1845,7 @@ WHINGER WHINGES WHINIER WHIPPER WHIPPET WHIPSAW WHIRLED WHIRRED WHISKED WHISKER 
 WHITELY WHITENS WHITEST WHITHER WHITING WHITISH WHITTLE WHIZKID WHIZZED WHIZZES WHOOPED WHOOPEE
 WHOOPER WHOPPED WHOPPER WHORLED WHUPPED WICKERS WICKETS WICKING WICKIUP WIDENED WIDENER WIDGEON
 WIDGETS WIDOWED WIDOWER WIELDER WIENERS WIENIES WIGGING WIGGLED WIGGLER WIGGLES WIGLETS WIGWAGS
-WIGWAMS WILDCAT WILDING WILIEST WILLFUL WILLIES WILLING WILLOWS WILLOWY WIMPIER WIMPING WIMPISH
+WIGWAMS WILDCAT WILDING WILIEST WILLFUL WILLING WILLOWS WILLOWY WIMPIER WIMPING WIMPISH
 WIMPLED WIMPLES WINCHED WINCHER WINCHES WINCING WINDBAG WINDERS WINDIER WINDILY WINDROW WINDUPS
 WINGERS WINGING WINGMAN WINGMEN WINGNUT WINGTIP WINIEST WINKERS WINKLED WINKLER WINKLES WINNOWS
 WINSOME WIREMAN WIREMEN WIRETAP WIRIEST WIRINGS WISEGUY WISHERS WISHFUL WISPIER WISTFUL WITCHED
