@@ -103,3 +103,19 @@ test "the last win lifts its cup, and all three" {
   tab.click("Matches")
   expect tab.count(css(".lifted")) == 3
 }
+
+test "NEAREST is won on par by SENATOR, PARENTS and EASTERN" {
+  tab = open_after("")
+  choose(tab, "NEAREST")
+  expect tab.texts(css(".venue")) == ["Victoria Parade · par 3"]
+  play_moves(tab, "^vvv^v^ SENATOR ^^v^^vv PARENTS ^^vvvvv EASTERN")
+  expect tab.texts(css(".gold")) == ["NET & EARS", "SEAT & NOR", "PA & RENTS", "THE EASTERN"]
+  expect heading(tab) == "Goal! You won in 3 cars, on par"
+}
+
+test "a best result keeps its cars when the par falls" {
+  tab = open_after("")
+  tab.store(:local, "season", `{"latest":"heart","records":{"nearest":{"moves":[],"best":4}}}`)
+  tab.click("Matches")
+  expect tab.texts(css(".won .result")) == ["Won in 4, 1 over par"]
+}
