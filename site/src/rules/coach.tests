@@ -9,8 +9,8 @@ fn words_to_win(script: Str, vocabulary: Vocabulary) -> Text? {
   won.teams.map(team => team.word()).join(" ")
 }
 
-expect words_to_win("HEART", :everyday) == "HEART OTHER NORTH"
-expect words_to_win("HEART HE+ART", :everyday) == "HEART OTHER NORTH"
+expect words_to_win("HEART", :everyday) == "HEART OTHER BROTH"
+expect words_to_win("HEART HE+ART", :everyday) == "HEART OTHER BROTH"
 expect words_to_win("JUMPY", :generous) is none
 
 test "some wins need a rare word" {

@@ -23,9 +23,9 @@ pub table Fixture | cup: Cup | street: Str       | par: Int {
   learned         | :sevens  | "School Lane"     | 3
   reached         | :sevens  | "Prospect Road"   | 4
   tearing         | :sevens  | "Paper Mill Way"  | 4
-  nearest         | :sevens  | "Victoria Parade" | 4
+  nearest         | :sevens  | "Victoria Parade" | 3
   parting         | :sevens  | "Barber's Walk"   | 4
-  eardrum         | :sevens  | "Wembley Terrace" | 5
+  eardrum         | :sevens  | "Wembley Terrace" | 4
 }
 
 pub fn Fixture.kick_off(self) -> Text { @name.upper_ascii() }

@@ -21,9 +21,9 @@ pub table solution(fixture: Fixture) -> Str {
   :learned => "LEAN+RED RELATED RED+LATE TRAILED TAIL+RED LITERAL"
   :reached => "RED+ACHE CREATED CAT+REED CHARTED CHAT+RED CHAIRED CARE+HID CASHIER"
   :tearing => "TEA+RING STARING SING+TAR SEATING SING+EAT MAGNETS MAN+GETS GARMENT"
-  :nearest => "NEST+ARE NEATEST NEST+ATE TENANTS TEN+ANTS TALENTS TAN+LETS FLATTEN"
+  :nearest => "NET+EARS SENATOR SEAT+NOR PARENTS PA+RENTS EASTERN"
   :parting => "PAT+RING SPARING SPA+RING ASPIRIN AIR+SPIN HAIRPIN HAIR+PIN AIRSHIP"
-  :eardrum => "EAR+DRUM DREAMER DEER+RAM SMEARED SAD+MERE SHEARED SAD+HERE HEATERS HER+EATS THEATRE"
+  :eardrum => "EAR+DRUM DREAMER DEER+RAM REREADS RED+ERAS SMEARED SAD+MERE MEASURE"
 }
 
 test "every match can be won with everyday words before the last car" {
