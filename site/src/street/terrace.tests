@@ -22,8 +22,11 @@ test "all six partings get their own shops, which stay painted when the match en
   expect tab.texts(css(".gold")) == signs
 }
 
-test "a goal after the last car doesn't paint the inn over a parting" {
+test "a goal after the last car gets its inn after all six shops, until it's taken back" {
+  shops: List<Text> = ["HE & ART", "OR & THE", "THE & RE", "OR & THE", "THE & RE", "OR & THE"]
   tab = open_after("{six_partings} EARTH")
-  expect tab.texts(css(".gold"))
-    == ["HE & ART", "OR & THE", "THE & RE", "OR & THE", "THE & RE", "OR & THE"]
+  expect tab.texts(css(".gold")) == shops + ["THE EARTH"]
+  expect tab.texts(css(".trade"))[6] == "FREE HOUSE"
+  tab.click("Take back")
+  expect tab.texts(css(".gold")) == shops and tab.count(css(".shop")) == 6
 }
