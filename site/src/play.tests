@@ -15,7 +15,7 @@ fn expect_shown(tab: BrowserTab, stage: Stage, words: Set<Text>) {
   Position { word, ball } = stage.position
   (cars, is_goal) = (stage.pavements.size, stage.position.is_goal())
   var signs = stage.pavements.map(((far, near)) => "{far} & {near}")
-  if is_goal and cars < 6 { signs.push("THE {word}") }
+  if is_goal { signs.push("THE {word}") }
   expect tab.texts(css(".gold")) == signs and tab.count(css(".passed")) == cars
   if stage.is_parted {
     expect (shirts(tab, "far"), shirts(tab, "near")) == stage.pavements[cars - 1]

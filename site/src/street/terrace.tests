@@ -1,4 +1,4 @@
-import test_tabs { css }
+import test_tabs { css, wait }
 import ../steps { open_after, play_moves, six_partings }
 
 with test_tabs
@@ -29,4 +29,28 @@ test "a goal after the last car gets its inn after all six shops, until it's tak
   expect tab.texts(css(".trade"))[6] == "FREE HOUSE"
   tab.click("Take back")
   expect tab.texts(css(".gold")) == shops and tab.count(css(".shop")) == 6
+}
+
+test "every goal's inn is on the screen, however many cars it took and however wide the screen" {
+  set_time_limit(120s)
+  (cars, detour) = each(
+    (2, ""),
+    (3, "THERE ^^^vv"),
+    (4, "OTHER ^vvv^ THERE ^^^vv"),
+    (5, "THERE ^^^vv OTHER ^vvv^ THERE ^^^vv"),
+    (6, "OTHER ^vvv^ THERE ^^^vv OTHER ^vvv^ THERE ^^^vv"),
+  )
+
+  tab = open_after("^^vvv {detour} OTHER ^vvv^ EARTH")
+  expect tab.texts(css(".gold"))[cars..] == ["THE EARTH"]
+  tab.set_reduced_motion(true)
+  for width in [360, 800, 320, 916, 1100, 1366] {
+    tab.resize(width, 768)
+    wait(100ms)
+    shops = tab.bounding_boxes(css(".shop"))
+    expect shops[cars].x >= 0.0 and shops[cars].x + shops[cars].width <= F64(width)
+
+    // A wide street doesn't scroll, so the inn mustn't push the first shop off it.
+    if width > 915 { expect shops[0].x >= 0.0 }
+  }
 }
