@@ -1,5 +1,10 @@
 .terrace { position: relative; display: flex; justify-content: center; overflow-x: clip; }
-.shop, .house { flex: none; width: var(--shop); overflow: visible; }
+
+.shop, .house {
+  flex: none;
+  width: min(var(--shop), 100vw / (var(--shops) + .1));
+  overflow: visible;
+}
 
 /* One very wide dashed line makes all the courses of bricks. */
 .mortar { stroke: #3a1d1420; stroke-width: 200; stroke-dasharray: 1 6; }

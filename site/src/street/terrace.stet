@@ -1,4 +1,5 @@
-// The row of shops, which has one for each car.
+// The row of shops, which has one for each car, and one more if the inn needs it.
+import viewport
 import ../play
 import ../rules/game { cars_before_dusk }
 import ../story/signs { Sign, signs_of }
@@ -15,19 +16,25 @@ const narrow_shop_width = 160
 
 pub view Terrace() {
   live signs = signs_of(play.game)
+  live shops = max(cars_before_dusk, @signs.size)
 
   // On a narrow screen, this keeps the newest sign in view.
   task follow_the_signwriter {
-    restart on @signs.size
+    restart on @signs, viewport.width
 
     await next_draw()
     Window.scroll("terrace", max(0, @signs.size - 2) * narrow_shop_width, 0)
   }
 
-  <div class="terrace" id="terrace" style.--narrow-shop="{narrow_shop_width}px">
+  <div
+    class="terrace"
+    id="terrace"
+    style.--shops={@shops}
+    style.--narrow-shop="{narrow_shop_width}px"
+  >
     <GoldLeaf/>
     for i in 0..houses_each_side { <House position={i + 1}/> }
-    for car in 0..cars_before_dusk { <Shop car={car} sign={@signs.get(car)}/> }
+    for car in 0..@shops { <Shop car={car} sign={@signs.get(car)}/> }
     for i in 0..houses_each_side { <House position={i + 1}/> }
   </div>
 }
