@@ -1,10 +1,11 @@
 // Saves that can't be opened just as they were left.
 import json
 import test_tabs { BrowserTab, css, open_blank_tab }
+import ./rules/fixtures { Fixture, solution }
 import ./rules/game { Game }
-import ./rules/helpers { run_on_as, sides_of }
+import ./rules/helpers { played, run_on_as, sides_of }
 import ./rules/season { Record, Season }
-import ./steps { play_moves, shirts }
+import ./steps { choose, play_moves, shirts }
 
 with test_tabs
 
@@ -50,3 +51,55 @@ test "a save that can't be read gives a new season, and says so" {
 }
 
 test "a first visit gets no message" { expect messages(open_save(none)) == [] }
+
+test "wherever a won match stops replaying, and however it's opened, it says so once and stays won" {
+  set_time_limit(120s)
+  var moves = played("GROAN {solution(Fixture.groan)}").moves()
+  kept = each(0..=moves.size)
+  told: List<Text> = if kept < moves.size { [dropped_from("GROAN")] } else { [] }
+
+  // Backwards, none of these moves spells a word.
+  if edit moves.get(kept) is some(move) {
+    match edit move {
+      :part(sides) => sides.reverse()
+      :run_on(row) => row.reverse()
+    }
+  }
+
+  way = each("on a visit", "from the list", "by another tab")
+  var season = Season { latest: if way == "from the list" { "heart" } else { "groan" } }
+  unplayed = json.encode(season)
+  season.records["groan"] = Record { moves, best: 2 }
+  tab = open_save(if way == "by another tab" { unplayed } else { json.encode(season) })
+  if way != "on a visit" { expect messages(tab) == [] }
+  if way == "from the list" { choose(tab, "GROAN") }
+  if way == "by another tab" { tab.store(:local, "season", json.encode(season)) }
+  expect messages(tab) == told
+
+  tab.reload()
+  expect messages(tab) == [] and tab.count(css(".passed")) == (kept + 1) / 2
+  tab.click("Matches")
+  expect tab.texts(css(".won strong, .won .result")) == ["GROAN", "Won in 2, on par"]
+}
+
+test "whatever is wrong with an unreadable save, it says so once and keeps a copy" {
+  text = each("[oops", "7", `{"latest":"heart","records":{"heart":{"mo`, `{"records":[]}`)
+  tab = open_save(text)
+  choose(tab, "GROAN")
+  expect messages(tab) == [unreadable] and tab.stored(:local, "season.unread") == text
+}
+
+test "a message isn't repeated, even if nothing is played before the next visit" {
+  tab = open_save("[oops")
+  tab.reload()
+  expect messages(tab) == []
+}
+
+test "a save that's spoiled while the page is open is reported once, even with no room to mend it" {
+  tab = open_save(none)
+  tab.store(:local, "season", "[oops", is_heard: each(true, false))
+  tab.set_storage_full(each(false, true))
+  if each(false, true) { choose(tab, "HEART") }
+  play_moves(tab, "^^vvv OTHER")
+  expect messages(tab) == [unreadable] and shirts(tab, "road") == "OTHER"
+}
