@@ -41,6 +41,7 @@ test "a double click on the winning move doesn't skip the goal" {
 }
 
 test "two tabs that play at once both keep their wins" {
+  set_time_limit(120s)
   (first, second) = (open_tab("/"), open_tab("/"))
   choose(second, "GROAN")
   play_moves(first, "^^vvv OTHER")

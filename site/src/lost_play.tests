@@ -23,7 +23,9 @@ fn open_save(text: Str?) -> BrowserTab {
   tab
 }
 
-fn messages(tab: BrowserTab) -> List<Text> { tab.texts(css(".toasts [data-kind]")) }
+fn messages(tab: BrowserTab) -> List<Text> {
+  tab.texts(css(".toasts [data-kind]")).map(toast => toast.replace(" ×", ""))
+}
 
 test "a match that used a word that has gone says that its later moves were dropped" {
   (eat_and_her, he_and_arse) = (sides_of(0b110001, 6), sides_of(0b111100, 6))

@@ -1,5 +1,6 @@
 // The match that's being played, and everything that a player can do to it.
 import storage
+import widgets/toasts
 import ./drafts/huddle { Huddle }
 import ./drafts/jumps { Jumps }
 import ./rules/fixtures { Fixture }
@@ -39,6 +40,12 @@ tested claim @game == @season.game(@fixture)
 // Only the draft for the current phase ever has anything in it.
 tested claim if @jumps.is_started() { @phase == :parting }
 tested claim if @huddle.is_started() { @phase == :running_on }
+
+task check_the_save {
+  restart on @saved.is_unreadable
+
+  report_lost_play()
+}
 
 // A car takes its time, unless the player is ready to get on.
 task see_the_car_off {
@@ -103,13 +110,36 @@ fn show_saved_match() {
   @offered_hint = none
 }
 
+// Each loss is saved as it's reported, so that it isn't reported again.
+fn report_lost_play() {
+  opened = @fixture
+  @saved.read_again()  // A tab that slept mustn't save over a loss that it hasn't seen.
+
+  // With no room to save, the text stays unreadable after the new season has begun.
+  if @saved.is_unreadable and @saved.found is none {
+    @saved.set(Season { latest: opened.name })
+    tell("Your saved season couldn't be read, so a new one has begun.")
+  } else if @season.has_refused_move(opened) {
+    @saved.change(it => it.drop_refused_moves(opened))
+    tell(
+      "Your {opened.kick_off()} match used a word that's no longer in the list, "
+        + "so its later moves were dropped."
+    )
+  }
+}
+
+// The news only comes once, so it stays until it's dismissed.
+fn tell(news: Str) { toasts.show(news, duration: 0s) }
+
 fn follow_other_tabs() {
+  report_lost_play()
   if @season.game(@fixture) != @game { show_saved_match() }
 }
 
 // Every change to the match is made here. Returns false if another tab got there first.
 fn change_match(changed: Game) -> Bool {
   (played_fixture, seen) = (@fixture, @game)
+  report_lost_play()
   is_changed = @saved.change(it => it.update(played_fixture, seen, changed))
   show_saved_match()
   is_changed
@@ -137,6 +167,7 @@ pub fn start_again() { _ = change_match(Game(@fixture.kick_off())) }
 // Picks a match up where it was left.
 pub fn open(chosen: Fixture) {
   @fixture = chosen
+  report_lost_play()
   @saved.change(it => it.latest = chosen.name)
   show_saved_match()
 }

@@ -19,6 +19,30 @@ pub fn Season.game(self, fixture: Fixture) -> Game {
   replay(fixture.kick_off(), @records.get(fixture.name)?.moves else [])
 }
 
+// A saved move stops counting if its word leaves the list.
+pub fn Season.has_refused_move(self, fixture: Fixture) -> Bool {
+  claim result == (@records.get(fixture.name) is some(it) and it.moves != @game(fixture).moves())
+
+  record = @records.get(fixture.name) else return false
+  @game(fixture).moves().size < record.moves.size
+}
+
+// Keeps just the moves that can still be replayed.
+pub fn Season.drop_refused_moves(edit self, fixture: Fixture) {
+  claim if (old @records).has(fixture.name) {
+    @records.get(fixture.name)?.moves == (old self).game(fixture).moves()
+  }
+
+  // It never costs a win, or touches another match.
+  claim every other: Fixture { @best(other) == (old self).best(other) }
+  claim every name: Text {
+    name == fixture.name or @records.get(name) == (old @records).get(name)
+  }
+
+  kept = @game(fixture).moves()
+  if edit @records.get(fixture.name) is some(record) { record.moves = kept }
+}
+
 // A save can be edited by hand, so it may have any number here.
 pub fn Season.best(self, fixture: Fixture) -> Int? {
   claim if result is some(cars) { 0 <= cars <= cars_before_dusk }
