@@ -97,11 +97,21 @@ test "a message isn't repeated, even if nothing is played before the next visit"
   expect messages(tab) == []
 }
 
-test "a save that's spoiled while the page is open is reported once, even with no room to mend it" {
+test "a save that's spoiled before the first move is reported once, even with no room to mend it" {
   tab = open_save(none)
   tab.store(:local, "season", "[oops", is_heard: each(true, false))
   tab.set_storage_full(each(false, true))
   if each(false, true) { choose(tab, "HEART") }
   play_moves(tab, "^^vvv OTHER")
   expect messages(tab) == [unreadable] and shirts(tab, "road") == "OTHER"
+}
+
+test "a page that still has the season when its save is spoiled loses nothing, and says nothing" {
+  tab = open_save(none)
+  play_moves(tab, "^^vvv")
+  tab.store(:local, "season", "[oops")
+  play_moves(tab, "OTHER")
+  expect messages(tab) == []
+  tab.reload()
+  expect messages(tab) == [] and shirts(tab, "road") == "OTHER"
 }
