@@ -1,14 +1,15 @@
 // What a small phone shows without scrolling, whichever way up it's held.
 import test_tabs { BrowserTab, css }
-import ./steps { choose, open_after, play_moves }
+import ./steps { choose, heading, open_after, play_moves }
 
 with test_tabs
 
 type Phone { tab: BrowserTab, width: Int, height: Int }
 
 // Animations are off, so that everything is measured where it comes to rest.
-fn open_eardrum(width: Int, height: Int) -> Phone {
+fn open_eardrum(width: Int, height: Int, save: Str? = none) -> Phone {
   tab = open_after("")
+  tab.store(:local, "season", save)
   tab.set_reduced_motion(true)
   choose(tab, "EARDRUM")
   tab.resize(width, height)
@@ -38,4 +39,60 @@ test "EAR & DRUM can run back on without scrolling" {
   expect phone.count_in_view(css(".gold", text: "EAR & DRUM")) == 1
   expect phone.count_in_view(css(".goal text", text: "GOAL")) == 1
   expect not phone.covers(".player", ".goal text")
+}
+
+fn Phone.expect_playable(self) {
+  // A page that had scrolled, or a street that ran under the panel, would pass the counts.
+  expect @tab.bounding_box(css("main")).y == 0.0
+  expect not @covers(".panel, aside", ".terrace, .road, .crowd")
+
+  expect @count_in_view(css(".player, .spot")) == 14 and @count_in_view(css(".crowd button")) == 26
+  expect @count_in_view(css(".task, .buttons > *")) == 4 and @count_in_view(css("nav button")) == 4
+  expect @count_in_view(css(".goal-line, .goal text")) == 2
+  expect not @covers(".player, .ball, .arrow svg, .panel", ".goal text")
+
+  signs = @tab.count(css(".gold"))
+  if signs == 0 { return }
+  newest = @tab.bounding_boxes(css(".gold"))[signs - 1]
+  terrace = @tab.bounding_box(css(".terrace"))
+  expect newest.x >= terrace.x and newest.x + newest.width <= terrace.x + terrace.width
+  expect newest.y >= terrace.y and newest.height >= 20.0
+  in_front = @tab.bounding_boxes(css(".player, .shout, .nan, .toasts [data-kind]"))
+  expect not in_front.any(box => box.overlaps(newest))
+}
+
+test "every phase of a seven-a-side match fits a small phone" {
+  set_time_limit(240s)
+  (width, height) = each((360, 640), (800, 360))
+  phone = open_eardrum(width, height)
+  tab = phone.tab
+  phone.expect_playable()
+  there_and_back = "DREAMER ^v^vv^^ REREADS ^vv^v^v"
+  for move in "^^^vvvv {there_and_back} {there_and_back} SMEARED ^vv^vv^ SHEARED".words() {
+    play_moves(tab, move)
+    phone.expect_playable()
+  }
+
+  expect heading(tab).starts_with("Dusk")
+  tab.click("Take back")
+  play_moves(tab, "MEASURE")
+  expect heading(tab) == "Goal! You won in 6 cars, 2 over par"
+  phone.expect_playable()
+}
+
+test "a foul, a word that won't split, Nan and a message all fit a small phone" {
+  set_time_limit(120s)
+  (width, height) = each((360, 640), (800, 360))
+  phone = open_eardrum(width, height, save: "[oops")
+  tab = phone.tab
+  play_moves(tab, "^^^vvvv MEASURE")
+  expect phone.count_in_view(css(".toasts [data-kind]")) == 1 and tab.is_disabled("Play on")
+  phone.expect_playable()
+
+  tab.press("escape")
+  play_moves(tab, "ERRATUM")
+  expect heading(tab) == "ERRATUM won't split"
+  for button in ["Dismiss", "Ask Nan"] { tab.click(button) }
+  expect phone.count_in_view(css(".nan")) == 1
+  phone.expect_playable()
 }
