@@ -19,6 +19,23 @@
 /* In their usual corner, toasts would cover the buttons. */
 .toasts { --toasts-inset: 4rem 1rem auto auto; }
 
+/* A small phone, upright or on its side. A toast goes over the menu, to stay clear of the signs. */
+@media (max-width: 640px) and (max-height: 700px),
+  (560px <= width <= 1000px) and (max-height: 500px) {
+  :root { --child: 64px; }
+  .toasts { --toasts-inset: 4px 4px auto auto; font-size: .8rem; }
+}
+
+/* On its side, the street shares the width with the panel. */
+@media (560px <= width <= 1000px) and (max-height: 500px) {
+  :root {
+    --child: min(17vh, 9vw);
+    --touchline: 34vw;
+  }
+
+  .toasts { max-width: var(--touchline); }
+}
+
 @media (prefers-reduced-motion: reduce) {
   *, ::before, ::after { animation: none !important; transition: none !important; }
 }

@@ -58,6 +58,6 @@ view Page() {
       <Crowd/>
       if play.phase == :won { <Confetti/> }
     </div>
-    <Panel/>
+    <div class="touchline"><Panel/></div>
   </main>
 }

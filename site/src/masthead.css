@@ -1,5 +1,6 @@
 header {
   position: relative;
+  z-index: 1;
   display: grid;
   grid-template-columns: 1fr auto 1fr;
   align-items: start;
@@ -71,4 +72,15 @@ button:hover { background: #fff; }
   .clock span { margin-right: 1px; }
   nav { gap: 4px; }
   button { padding-inline: 8px; }
+}
+
+@media (max-width: 640px) and (max-height: 700px),
+  (560px <= width <= 1000px) and (max-height: 500px) {
+  header { row-gap: 4px; padding-block: 4px 2px; }
+}
+
+@media (560px <= width <= 1000px) and (max-height: 500px) {
+  header { grid-template-columns: auto 1fr auto; align-items: center; gap: 6px; padding: 2px 6px; }
+  h1 { padding-inline: 1em; font-size: .6rem; text-align: center; white-space: normal; }
+  .scoreboard { grid-area: auto; display: grid; justify-content: center; padding-block: 0; font-size: .74rem; }
 }

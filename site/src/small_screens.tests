@@ -1,6 +1,6 @@
 // What a small phone shows without scrolling, whichever way up it's held.
 import test_tabs { BrowserTab, css }
-import ./steps { choose, heading, open_after, play_moves }
+import ./steps { choose, heading, open_after, play_moves, type_word }
 
 with test_tabs
 
@@ -46,7 +46,8 @@ fn Phone.expect_playable(self) {
   expect @tab.bounding_box(css("main")).y == 0.0
   expect not @covers(".panel, aside", ".terrace, .road, .crowd")
 
-  expect @count_in_view(css(".player, .spot")) == 14 and @count_in_view(css(".crowd button")) == 26
+  expect @count_in_view(css(".player")) == 7 + @tab.count(css(".newcomer"))
+  expect @count_in_view(css(".spot")) == 7 and @count_in_view(css(".crowd button")) == 26
   expect @count_in_view(css(".task, .buttons > *")) == 4 and @count_in_view(css("nav button")) == 4
   expect @count_in_view(css(".goal-line, .goal text")) == 2
   expect not @covers(".player, .ball, .arrow svg, .panel", ".goal text")
@@ -75,7 +76,9 @@ test "every phase of a seven-a-side match fits a small phone" {
 
   expect heading(tab).starts_with("Dusk")
   tab.click("Take back")
-  play_moves(tab, "MEASURE")
+  type_word(tab, "MEASURE")
+  phone.expect_playable()
+  tab.press("enter")
   expect heading(tab) == "Goal! You won in 6 cars, 2 over par"
   phone.expect_playable()
 }

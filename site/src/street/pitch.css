@@ -139,6 +139,22 @@ button:focus-visible { outline: 3px solid var(--chalk); border-radius: 12px; }
   .goal text { translate: 100px -6px; }
 }
 
+/* The word is chalked down the far side of the line, where no child stands. */
+@media (max-width: 1000px) {
+  .goal text {
+    font-size: 21px;
+    writing-mode: vertical-rl;
+    text-orientation: upright;
+    translate: 77px -73px;
+  }
+}
+
+/* There's no room to shoot past the word, so the ball stops on the line. */
+@media (max-width: 700px) {
+  .ball { right: -10%; }
+  .cheering .ball { animation: none; }
+}
+
 @media (hover: hover) {
   .player:enabled:hover { --arms: 35deg; }
   .arrow:hover svg { scale: 1.25; }

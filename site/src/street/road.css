@@ -77,6 +77,9 @@
 }
 
 @media (max-width: 1000px) {
+  /* This leaves room beyond the goal line for the word GOAL. */
+  .road { --pitch: min(100% - 44px, var(--child) * .92 * var(--columns)); }
+
   .aim {
     top: auto;
     bottom: 25.5%;
@@ -89,6 +92,10 @@
 
   .road:has(:global(.player[data-lane=near])) .aim { opacity: 0; }
   .shout { top: calc(var(--child) * -.66); right: auto; left: 6px; }
+}
+
+@media (560px <= width <= 1000px) and (max-height: 500px) {
+  .road { grid-area: 2 / 1; }
 }
 
 /* If this animated `left`, a car that was waved through as it arrived would skip its drive. */
