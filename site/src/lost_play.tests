@@ -1,6 +1,6 @@
 // Saves that can't be opened just as they were left.
 import json
-import test_tabs { BrowserTab, css, open_blank_tab }
+import test_tabs { BrowserTab, css, open_blank_tab, wait }
 import ./rules/fixtures { Fixture, solution }
 import ./rules/game { Game }
 import ./rules/helpers { played, run_on_as, sides_of }
@@ -114,4 +114,12 @@ test "a page that still has the season when its save is spoiled loses nothing, a
   expect messages(tab) == []
   tab.reload()
   expect messages(tab) == [] and shirts(tab, "road") == "OTHER"
+}
+
+test "a message stays until it's dismissed, and the keys still play afterwards" {
+  tab = open_save("[oops")
+  wait(1m)
+  tab.click("Dismiss")
+  play_moves(tab, "^^vvv")
+  expect messages(tab) == [] and tab.texts(css(".gold")) == ["HE & ART"]
 }
