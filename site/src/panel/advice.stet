@@ -2,7 +2,7 @@
 import ../drafts/huddle { Huddle }
 import ../drafts/jumps { Jumps }
 import ../rules/game { Game, cars_before_dusk }
-import ../rules/lineup { Foul, line_up }
+import ../rules/lineup { Foul, is_in_reach, line_up }
 import ../rules/parting { can_part }
 import ../rules/team { Team }
 import ../rules/words { is_word }
@@ -28,7 +28,7 @@ pub fn for_parting(jumps: Jumps) -> Text {
 
 pub fn for_running_on(game: Game, huddle: Huddle) -> Text {
   before = game.team()
-  row = huddle.finished() else return instructions(before)
+  row = huddle.finished() else return "Tap or type a new word, with one bystander if you like."
   after = line_up(before, row) catch foul { return explain(foul, huddle.pattern(), before) }
   if after.has_scored() { return "That puts the ball at the end of the word. Shoot!" }
   progress = describe_gain(after.ball - before.ball)
@@ -41,11 +41,21 @@ pub fn for_running_on(game: Game, huddle: Huddle) -> Text {
   }
 }
 
-fn instructions(team: Team) -> Text {
-  next = team.ball + 2
-  places = if next == team.row.size { "{next}" } else { "{next} or {next + 1}" }
-  "Tap or type a new word, with one bystander if you like. "
-    + "Try to get {team.carrier().shirt()} and the ball to place {places}."
+// The places that the ball may reach without gaining ground, and then the forward ones.
+pub fn places_in_reach(team: Team) -> (Text, Text) {
+  places = List.filled_by(team.row.size, place => place).filter(place => is_in_reach(team, place))
+  (any_of(places.filter(it => it <= team.ball)), any_of(places.filter(it => it > team.ball)))
+}
+
+// As in "1, 2 or 3".
+fn any_of(places: [Int]) -> Text {
+  var text = ""
+  for i, place in places {
+    if i > 0 { text.add(if i == places.size - 1 { " or " } else { ", " }) }
+    text.add("{place + 1}")
+  }
+
+  text
 }
 
 fn describe_gain(places: Int) -> Text {

@@ -75,7 +75,15 @@ view Dusk() {
 
 view RunningOnTask() {
   <h2>"Run back on as " <Letters letters={play.huddle.pattern()} is_good={play.is_ready}/></h2>
-  <p>{advice.for_running_on(play.game, play.huddle)}</p>
+  <p>
+    {advice.for_running_on(play.game, play.huddle)}
+    if play.huddle.finished() is none {
+      (others, forward) = advice.places_in_reach(play.team)
+      " {play.team.carrier().shirt()} and the ball can take place {others}, or go "
+      <strong>"forward to {forward}"</strong>
+      "."
+    }
+  </p>
 }
 
 view PartingTask() {

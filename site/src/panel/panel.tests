@@ -8,7 +8,7 @@ with test_tabs
 test "a word is built by clicking children, spots and a bystander" {
   tab = open_after("^^vvv")
   expect tab.texts(css(".spot.ahead")) == ["2", "3"]
-  expect advice(tab).ends_with("Try to get H and the ball to place 2 or 3.")
+  expect advice(tab).ends_with("H and the ball can take place 1, or go forward to 2 or 3.")
   tab.click("Fill place 3 next")
   tab.click("H with the ball, on the far pavement")
   tab.click("A, on the near pavement")
@@ -19,6 +19,24 @@ test "a word is built by clicking children, spots and a bystander" {
   expect shirts(tab, "near") == "A"
   tab.click("Play on")
   expect shirts(tab, "road") == "OTHER" and tab.is_visible("H with the ball, in place 3")
+}
+
+test "the rings and the advice give every place in reach, and the forward ones stand out" {
+  (word, moves, rings, ahead, others, forward) = each(
+    ("TODAY", "^^vvv", "123", "23", "1", "2 or 3"),
+    ("TODAY", "^^vvv TOADS ^^vvv STOAT ^vv^^", "1234", "34", "1 or 2", "3 or 4"),
+    ("HEART", "^^vvv OTHER ^vvv^", "12345", "45", "1, 2 or 3", "4 or 5"),
+    ("TODAY", "^^vvv TOADS ^^vvv STOAT ^vv^^ GOATS ^^v^v", "2345", "5", "2, 3 or 4", "5"),
+  )
+
+  tab = open_after("")
+  choose(tab, word)
+  expect tab.count(css(".spot.in-reach")) == 0
+  play_moves(tab, moves)
+  expect tab.texts(css(".spot.in-reach")).join("") == rings
+  expect tab.texts(css(".spot.ahead")).join("") == ahead
+  expect advice(tab).ends_with("can take place {others}, or go forward to {forward}.")
+  expect tab.texts(css(".task strong")) == ["forward to {forward}"]
 }
 
 test "a foul is explained, and can't be played" {

@@ -87,8 +87,9 @@ button:focus-visible { outline: 3px solid var(--chalk); border-radius: 12px; }
   border-radius: 50%;
 }
 
-.spot.ahead { color: var(--gold); }
-.spot.ahead::before { border: 3px solid; background: #f7c94530; }
+.spot.in-reach { color: var(--gold); }
+.spot.in-reach::before { border-style: solid; }
+.spot.ahead::before { border-width: 4px; background: #f7c94570; box-shadow: 0 0 8px; }
 
 .spot.next::after {
   content: "";

@@ -73,10 +73,12 @@ view Player(child: Child, stand: Stand) {
 
 view Spot(place: Int) {
   live is_running_on = play.phase == :running_on
+  live is_ringed = @is_running_on and is_in_reach(play.team, place)
 
   <button
     class="plain spot"
-    class.ahead={@is_running_on and place > play.team.ball and is_in_reach(play.team, place)}
+    class.in-reach={@is_ringed}
+    class.ahead={@is_ringed and place > play.team.ball}
     class.next={@is_running_on and play.huddle.cursor() == place}
     aria-label="Fill place {place + 1} next"
     style.--column={place}
