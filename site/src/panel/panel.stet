@@ -79,7 +79,7 @@ view RunningOnTask() {
     {advice.for_running_on(play.game, play.huddle)}
     if play.huddle.finished() is none {
       (others, forward) = advice.places_in_reach(play.team)
-      " {play.team.carrier().shirt()} and the ball can take place {others}, or go "
+      " The ball can go to place {others}, or "
       <strong>"forward to {forward}"</strong>
       "."
     }

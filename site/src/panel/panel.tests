@@ -8,7 +8,7 @@ with test_tabs
 test "a word is built by clicking children, spots and a bystander" {
   tab = open_after("^^vvv")
   expect tab.texts(css(".spot.ahead")) == ["2", "3"]
-  expect advice(tab).ends_with("H and the ball can take place 1, or go forward to 2 or 3.")
+  expect advice(tab).ends_with("The ball can go to place 1, or forward to 2 or 3.")
   tab.click("Fill place 3 next")
   tab.click("H with the ball, on the far pavement")
   tab.click("A, on the near pavement")
@@ -35,7 +35,7 @@ test "the rings and the advice give every place in reach, and the forward ones s
   play_moves(tab, moves)
   expect tab.texts(css(".spot.in-reach")).join("") == rings
   expect tab.texts(css(".spot.ahead")).join("") == ahead
-  expect advice(tab).ends_with("can take place {others}, or go forward to {forward}.")
+  expect advice(tab).ends_with("can go to place {others}, or forward to {forward}.")
   expect tab.texts(css(".task strong")) == ["forward to {forward}"]
 }
 
