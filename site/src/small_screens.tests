@@ -41,6 +41,25 @@ test "EAR & DRUM can run back on without scrolling" {
   expect not phone.covers(".player", ".goal text")
 }
 
+// Every vehicle has its cab, and its name or its load, in the front three quarters of its drawing.
+fn Phone.expect_vehicle_in_view(self) {
+  car = @tab.bounding_box(css(".car"))
+  expect car.width >= 80.0 and car.x >= -car.width / 4.0
+  expect not @covers(".car", ".player")
+}
+
+test "enough of the waiting vehicle shows to recognise it, and it hides no child" {
+  set_time_limit(120s)
+  (width, height) = each((360, 640), (800, 360))
+  phone = open_eardrum(width, height)
+  for word in ["EARDRUM", "PIRATE", "TODAY"] {
+    choose(phone.tab, word)
+    phone.expect_vehicle_in_view()
+    for key in ["up", "down"] { phone.tab.press(key) }
+    phone.expect_vehicle_in_view()
+  }
+}
+
 fn Phone.expect_playable(self) {
   // A page that had scrolled, or a street that ran under the panel, would pass the counts.
   expect @tab.bounding_box(css("main")).y == 0.0
@@ -51,6 +70,8 @@ fn Phone.expect_playable(self) {
   expect @count_in_view(css(".task, .buttons > *")) == 4 and @count_in_view(css("nav button")) == 4
   expect @count_in_view(css(".goal-line, .goal text")) == 2
   expect not @covers(".player, .ball, .arrow svg, .panel", ".goal text")
+
+  if @tab.count(css(".shout")) == 1 { @expect_vehicle_in_view() }
 
   signs = @tab.count(css(".gold"))
   if signs == 0 { return }

@@ -103,7 +103,7 @@ button:focus-visible { outline: 3px solid var(--chalk); border-radius: 12px; }
 .goal {
   top: calc(var(--child) * .46);
   width: calc(var(--child) * .9);
-  max-width: calc(110% / var(--columns));
+  max-width: max(110% / var(--columns), 50px);
   height: calc(var(--child) * 1.6);
   pointer-events: none;
   overflow: visible;

@@ -29,7 +29,7 @@
 
 .car[data-progress=passing] {
   left: calc(100% + var(--child) * 3);
-  transition: left 3.4s cubic-bezier(.35, .1, .8, .8);
+  transition: left 3.4s cubic-bezier(.35, .1, .8, .8), width 1s ease-in-out;
   --wheels: running;
 }
 
@@ -77,8 +77,20 @@
 }
 
 @media (max-width: 1000px) {
-  /* This leaves room beyond the goal line for the word GOAL. */
-  .road { --pitch: min(100% - 44px, var(--child) * .92 * var(--columns)); }
+  /* The team closes up, as far as shoulder to shoulder, to leave a bay for the waiting car. There's
+     always 22px beyond the goal line, for the word GOAL. */
+  .road {
+    --bay: calc(var(--child) * 1.6);
+    --closed-up: max(var(--child) * .6 * var(--columns), 100% - 22px - var(--bay));
+    --pitch: min(100% - 44px, var(--child) * .92 * var(--columns), var(--closed-up));
+    --run-up: clamp((100% - var(--pitch)) / 2, var(--bay), 100% - var(--pitch) - 22px);
+  }
+
+  /* It's drawn small enough for most of it to fit the bay, and grows as it comes through. */
+  .car[data-progress=waiting] {
+    left: calc(var(--run-up) * .96);
+    width: min(var(--child) * 2.9, var(--run-up) * 1.25);
+  }
 
   .aim {
     top: auto;
