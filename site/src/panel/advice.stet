@@ -51,7 +51,10 @@ pub fn places_in_reach(team: Team) -> (Text, Text) {
 fn any_of(places: [Int]) -> Text {
   var text = ""
   for i, place in places {
-    if i > 0 { text.add(if i == places.size - 1 { " or " } else { ", " }) }
+    if i > 0 {
+      text.add(if i == places.size - 1 { " or " } else { ", " })
+    }
+
     text.add("{place + 1}")
   }
 

@@ -77,3 +77,50 @@ pub fn fewest_cars(starts: [Position], cars_passed: Int, words: Set<Text>) -> In
 
   none
 }
+
+// The par of every listed word of this length that everyday words can win in five cars. It works
+// back from the goals, since a search from each word would take too long.
+pub fn pars_of_length(length: Int) -> Map<Text, Int> {
+  everyday = listed(:everyday)
+  var splitting = Set<Text>(), positions = List<Position>(), pars = Map<Text, Int>()
+  for word in listed(:generous) {
+    if word.size != length { continue }
+    if not splits(word, everyday).is_empty() { splitting.add(word) }
+    positions.push(Position { word, ball: length - 1 })
+  }
+
+  var seen = Set.of(positions)
+  for cars in 1..=5 {
+    var found = List<Position>()
+    for position in positions.filter(it => everyday.has(it.word)) {
+      // One team can follow another just when the other could follow it.
+      for earlier in position.next(splitting) {
+        if seen.has(earlier) { continue }
+        seen.add(earlier)
+        found.push(earlier)
+        if earlier.ball == 0 { pars[earlier.word] = cars }
+      }
+    }
+
+    positions = found
+  }
+
+  pars
+}
+
+fn letters_in_common(word: Str, other: Str) -> Int {
+  "ABCDEFGHIJKLMNOPQRSTUVWXYZ".bytes.sum(letter => {
+    min(word.bytes.count(it => it == letter), other.bytes.count(it => it == letter))
+  })
+}
+
+// The three choices of the word's length that share most letters with it.
+pub fn nearest_words(word: Str, choices: [Text]) -> List<Text> {
+  alphabetical = choices.filter(it => it.size == word.size).sorted()
+  var found = List<Text>()
+  for shared in reverse 0..=word.size {
+    found += alphabetical.filter(it => letters_in_common(word, it) == shared)
+  }
+
+  found[..3]
+}
