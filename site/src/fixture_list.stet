@@ -3,6 +3,7 @@ import icons { Icon }
 import widgets/dialog { Dialog }
 import ./play
 import ./rules/fixtures { Cup, Fixture }
+import ./rules/occasion { against_par }
 
 pub view FixtureList(on.close) {
   <Dialog class="fixtures" aria-label="Matches" on.close={on.close()}>
@@ -26,7 +27,7 @@ pub view FixtureList(on.close) {
           <Tie
             fixture={fixture}
             on.choose={
-              play.open(fixture)
+              play.open(:cup(fixture))
               on.close()
             }
           />
@@ -37,19 +38,19 @@ pub view FixtureList(on.close) {
 }
 
 view Tie(fixture: Fixture, on.choose) {
-  live best = play.season.best(fixture)
+  live best = play.season.best(:cup(fixture))
 
   <button
     class="plain tie"
     class.won={@best is not none}
-    aria-current={fixture == play.fixture}
+    aria-current={play.occasion == :cup(fixture)}
     on.click={on.choose()}
   >
     <strong>{fixture.kick_off()}</strong>
     <span>{fixture.street}</span>
     <span class="result">
       if @best is some(cars) {
-        "Won in {cars}, {fixture.against_par(cars)}"
+        "Won in {cars}, {against_par(cars, fixture.par)}"
       } else {
         "Par {fixture.par}"
       }

@@ -6,6 +6,7 @@ import ./help { Help }
 import ./play
 import ./rules/game { cars_before_dusk }
 import ./sound
+import ./story/streets { street_of }
 
 // At the kick-off there are no moves to lose, so it needn't ask.
 action start_again() {
@@ -56,7 +57,7 @@ view Scoreboard() {
   live to_come = cars_before_dusk - play.game.cars_passed()
 
   <div class="scoreboard">
-    <p class="venue"><strong>{play.fixture.street}</strong>" · par {play.fixture.par}"</p>
+    <p class="venue"><strong>{street_of(play.billing)}</strong>" · par {play.billing.par}"</p>
     <p class="clock">
       for car in 0..cars_before_dusk {
         <span class.passed={car < play.game.cars_passed()}><Icon name={icons.car}/></span>

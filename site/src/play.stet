@@ -3,10 +3,11 @@ import storage
 import widgets/toasts
 import ./drafts/huddle { Huddle }
 import ./drafts/jumps { Jumps }
-import ./rules/fixtures { Fixture }
 import ./rules/game { Game, Move }
+import ./rules/kick_off { Refusal }
+import ./rules/occasion { Billing, Occasion }
 import ./rules/parting { Side, can_part }
-import ./rules/season { Season }
+import ./rules/season { Season, first_match }
 import ./rules/team { Child, Letter, Team }
 import ./sound
 import ./story/hint { Hint, hint_for }
@@ -14,8 +15,9 @@ import ./story/hint { Hint, hint_for }
 live saved = storage.slot("season", Season {}, on.outside_change: follow_other_tabs())
 pub live season = @saved.value
 
-pub var fixture = @season.latest_fixture()
-pub var game = @season.game(@fixture)
+pub var billing = @season.bill(@season.latest_occasion()) catch _ { first_match }
+pub live occasion = @billing.occasion
+pub var game = @season.game(@occasion)
 
 pub var jumps = Jumps(@game.team().row)
 pub var huddle = Huddle(@game.team())
@@ -30,12 +32,13 @@ pub live is_ready = drafted_move() is some(move) and @game.allows(move)
 pub live has_draft = @jumps.is_started() or @huddle.is_started()
 pub live can_take_back = @has_draft or @game.cars_passed() > 0
 
-// The match is this fixture's, which a save relies on, and the drafts are for its latest team.
-tested claim @game.teams[0] == Team(@fixture.kick_off())
+// The match is the one that's billed, which a save relies on, and the drafts are for its latest
+// team.
+tested claim @game.teams[0] == Team(@billing.word)
 tested claim @jumps.row == @team.row and @huddle.team == @team
 
 // The match on the screen is the one that's saved, whichever tab saved it.
-tested claim @game == @season.game(@fixture)
+tested claim @game == @season.game(@occasion)
 
 // Only the draft for the current phase ever has anything in it.
 tested claim if @jumps.is_started() { @phase == :parting }
@@ -104,7 +107,7 @@ pub fn recall_last() {
 }
 
 fn show_saved_match() {
-  @game = @season.game(@fixture)
+  @game = @season.game(@occasion)
   clear_draft()
   @is_car_passing = false
   @offered_hint = none
@@ -112,17 +115,17 @@ fn show_saved_match() {
 
 // Each loss is saved as it's reported, so that it isn't reported again.
 fn report_lost_play() {
-  opened = @fixture
+  opened = @occasion
   @saved.read_again()  // A tab that slept mustn't save over a loss that it hasn't seen.
 
   // With no room to save, the text stays unreadable after the new season has begun.
   if @saved.is_unreadable and @saved.found is none {
-    @saved.set(Season { latest: opened.name })
+    @saved.set(Season { latest: opened.key() })
     tell("Your saved season couldn't be read, so a new one has begun.")
   } else if @season.has_refused_move(opened) {
     @saved.change(it => it.drop_refused_moves(opened))
     tell(
-      "Your {opened.kick_off()} match used a word that's no longer in the list, "
+      "Your {@billing.word} match used a word that's no longer in the list, "
         + "so its later moves were dropped."
     )
   }
@@ -133,14 +136,14 @@ fn tell(news: Str) { toasts.show(news, duration: 0s) }
 
 fn follow_other_tabs() {
   report_lost_play()
-  if @season.game(@fixture) != @game { show_saved_match() }
+  if @season.game(@occasion) != @game { show_saved_match() }
 }
 
 // Every change to the match is made here. Returns false if another tab got there first.
 fn change_match(changed: Game) -> Bool {
-  (played_fixture, seen) = (@fixture, @game)
+  (played, seen) = (@occasion, @game)
   report_lost_play()
-  is_changed = @saved.change(it => it.update(played_fixture, seen, changed))
+  is_changed = @saved.change(it => it.update(played, seen, changed))
   show_saved_match()
   is_changed
 }
@@ -162,14 +165,22 @@ pub fn take_back() {
   _ = change_match(earlier)
 }
 
-pub fn start_again() { _ = change_match(Game(@fixture.kick_off())) }
+pub fn start_again() { _ = change_match(Game(@billing.word)) }
 
-// Picks a match up where it was left.
-pub fn open(chosen: Fixture) {
-  @fixture = chosen
+// Picks a match up where it was left. One that can't kick off leaves the open match alone.
+pub fn kick_off(chosen: Occasion) fails Refusal {
+  @billing = @season.bill(chosen)
   report_lost_play()
-  @saved.change(it => it.latest = chosen.name)
+  @saved.change(it => it.latest = chosen.key())
   show_saved_match()
+}
+
+pub fn open(chosen: Occasion) {
+  kick_off(chosen) catch refusal { tell_refusal(chosen, refusal) }
+}
+
+fn tell_refusal(refused: Occasion, refusal: Refusal) {
+  tell("That match won't open. {refusal.explain(@season.word(refused))}")
 }
 
 pub fn toggle_hint() {

@@ -1,7 +1,7 @@
 // Plays whole matches on the page, in all three cups.
 import random
 import test_tabs { BrowserTab, css }
-import ./rules/fixtures { solution }
+import ./rules/fixtures { Fixture, solution }
 import ./rules/helpers { played }
 import ./rules/model { Position, listed, splits }
 import ./steps { advice, choose, heading, open_after, part, shirts, type_word }

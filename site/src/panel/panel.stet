@@ -2,6 +2,7 @@
 import icons { Icon }
 import widgets/toasts
 import ../play
+import ../rules/occasion { against_par }
 import ../rules/words { is_word }
 import ../story/commentary { remark }
 import ../story/report { match_report, words_played }
@@ -10,7 +11,7 @@ import ./advice
 action copy_report() {
   skip if running
 
-  is_copied = await Clipboard.write(match_report(play.fixture, play.game))
+  is_copied = await Clipboard.write(match_report(play.billing, play.game))
   toasts.show(
     if is_copied { "The match report is copied." } else { "This browser wouldn't copy it." }
   )
@@ -48,7 +49,7 @@ pub view Panel() {
     </div>
   </section>
   <aside aria-label="Commentary">
-    <Icon name={icons.mic_vocal}/><q>{remark(play.fixture, play.game)}</q>
+    <Icon name={icons.mic_vocal}/><q>{remark(play.billing, play.game)}</q>
   </aside>
 }
 
@@ -59,7 +60,7 @@ view Stuck() {
 
 view Won() {
   <h2>
-    "Goal! You won in {play.game.cars_passed()} cars, {play.fixture.against_par(play.game.cars_passed())}"
+    "Goal! You won in {play.game.cars_passed()} cars, {against_par(play.game.cars_passed(), play.billing.par)}"
   </h2>
   <p>{words_played(play.game)}</p>
 }
@@ -129,12 +130,12 @@ view NextMatch() {
     @is_offered = true
   }
 
-  if play.season.next_to_win(play.fixture) is some(next) {
+  if play.occasion is :cup(fixture) and play.season.next_to_win(fixture) is some(next) {
     <button
       class="primary"
       disabled={not @is_offered}
       autofocus={@is_offered}
-      on.click={play.open(next)}
+      on.click={play.open(:cup(next))}
     >
       "Next match"
     </button>

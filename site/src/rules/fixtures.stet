@@ -29,13 +29,3 @@ pub table Fixture | cup: Cup | street: Str       | par: Int {
 }
 
 pub fn Fixture.kick_off(self) -> Text { @name.upper_ascii() }
-
-pub fn Fixture.against_par(self, cars: Int) -> Text {
-  if cars == @par {
-    "on par"
-  } else if cars < @par {
-    "{@par - cars} under par"
-  } else {
-    "{cars - @par} over par"
-  }
-}

@@ -44,6 +44,3 @@ test "everyday words can't beat par" {
 
 expect Fixture.all.all(fixture => Vocabulary.everyday.has(fixture.kick_off()))
 expect Fixture.all.all(fixture => fixture.kick_off().size == 5 + Int(fixture.cup))
-
-expect [2, 3, 5].map(cars => Fixture.roast.against_par(cars))
-  == ["1 under par", "on par", "2 over par"]

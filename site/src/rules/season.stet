@@ -3,120 +3,144 @@
 import json { Json }
 import ./fixtures { Cup, Fixture }
 import ./game { Game, Move, a_match_is_rebuilt_from_its_moves, cars_before_dusk, replay }
+import ./kick_off { Refusal, par_of }
+import ./occasion { Billing, Occasion }
 import ./team { Team }
+
+pub const first_match = Season {}.bill(:cup(Fixture.all[0]))
 
 // `best` is the fewest cars that the match has ever been won in.
 pub data Record { moves: List<Move> = [], best: Int? = none }
 Record is Json
 
-// Fixtures are saved by name, so that dropping one doesn't make a season unreadable.
+// Matches are saved by their keys, so that dropping one doesn't make a season unreadable.
 pub data Season { latest: Text = "", records: Map<Text, Record> = Map() }
 Season is Json
 
-pub fn Season.latest_fixture(self) -> Fixture { Fixture.from_name(@latest) else Fixture.all[0] }
+pub fn Season.latest_occasion(self) -> Occasion {
+  Occasion.from_key(@latest) else first_match.occasion
+}
 
-pub fn Season.game(self, fixture: Fixture) -> Game {
-  replay(fixture.kick_off(), @records.get(fixture.name)?.moves else [])
+// The word that the match kicks off with.
+pub fn Season.word(self, occasion: Occasion) -> Text {
+  match occasion {
+    :cup(fixture) => fixture.kick_off()
+    :friendly(word) => word
+  }
+}
+
+// Every match is opened through this, so none that can't be won in time is ever played.
+pub fn Season.bill(self, occasion: Occasion) -> Billing fails Refusal {
+  word = @word(occasion)
+  Billing {
+    occasion,
+    word,
+    par: if occasion is :cup(fixture) { fixture.par } else { par_of(word) },
+  }
+}
+
+pub fn Season.game(self, occasion: Occasion) -> Game {
+  replay(@word(occasion), @records.get(occasion.key())?.moves else [])
 }
 
 // A saved move stops counting if its word leaves the list.
-pub fn Season.has_refused_move(self, fixture: Fixture) -> Bool {
-  claim result == (@records.get(fixture.name) is some(it) and it.moves != @game(fixture).moves())
+pub fn Season.has_refused_move(self, occasion: Occasion) -> Bool {
+  claim result == (@records.get(occasion.key()) is some(it) and it.moves != @game(occasion).moves())
 
-  record = @records.get(fixture.name) else return false
-  @game(fixture).moves().size < record.moves.size
+  record = @records.get(occasion.key()) else return false
+  @game(occasion).moves().size < record.moves.size
 }
 
 // Keeps just the moves that can still be replayed.
-pub fn Season.drop_refused_moves(edit self, fixture: Fixture) {
-  claim if (old @records).has(fixture.name) {
-    @records.get(fixture.name)?.moves == (old self).game(fixture).moves()
+pub fn Season.drop_refused_moves(edit self, occasion: Occasion) {
+  claim if (old @records).has(occasion.key()) {
+    @records.get(occasion.key())?.moves == (old self).game(occasion).moves()
   }
 
   // It never costs a win, or touches another match.
-  claim every other: Fixture { @best(other) == (old self).best(other) }
+  claim every other: Occasion { @best(other) == (old self).best(other) }
   claim every name: Text {
-    name == fixture.name or @records.get(name) == (old @records).get(name)
+    name == occasion.key() or @records.get(name) == (old @records).get(name)
   }
 
-  kept = @game(fixture).moves()
-  if edit @records.get(fixture.name) is some(record) { record.moves = kept }
+  kept = @game(occasion).moves()
+  if edit @records.get(occasion.key()) is some(record) { record.moves = kept }
 }
 
 // A save can be edited by hand, so it may have any number here.
-pub fn Season.best(self, fixture: Fixture) -> Int? {
+pub fn Season.best(self, occasion: Occasion) -> Int? {
   claim if result is some(cars) { 0 <= cars <= cars_before_dusk }
 
-  cars = try @records.get(fixture.name)?.best
+  cars = try @records.get(occasion.key())?.best
   if 0 <= cars <= cars_before_dusk { cars } else { none }
 }
 
 pub fn Season.has_won(self, cup: Cup) -> Bool {
-  Fixture.all.all(fixture => fixture.cup != cup or @best(fixture) is not none)
+  Fixture.all.all(fixture => fixture.cup != cup or @best(:cup(fixture)) is not none)
 }
 
 // The next match that hasn't been won, going round to the start of the list if need be.
 pub fn Season.next_to_win(self, after: Fixture) -> Fixture? {
-  unwon = Fixture.all.filter(fixture => @best(fixture) is none)
+  unwon = Fixture.all.filter(fixture => @best(:cup(fixture)) is none)
   unwon.min_by(fixture => (Int(fixture) - Int(after) - 1).floor_mod(Fixture.all.size))
 }
 
 // Records a match that has changed from `seen`. Returns false if the season has some other match
 // by now, so that nobody's moves are replaced by a tab that hasn't seen them.
-pub fn Season.update(edit self, fixture: Fixture, seen: Game, game: Game) -> Bool {
-  claim result == ((old self).game(fixture) == seen)
-  claim identical(self, if result { recorded(old self, fixture, game) } else { old self })
+pub fn Season.update(edit self, occasion: Occasion, seen: Game, game: Game) -> Bool {
+  claim result == ((old self).game(occasion) == seen)
+  claim identical(self, if result { recorded(old self, occasion, game) } else { old self })
 
-  if @game(fixture) != seen { return false }
-  @record(fixture, game)
+  if @game(occasion) != seen { return false }
+  @record(occasion, game)
   true
 }
 
-fn Season.record(edit self, fixture: Fixture, game: Game) {
+fn Season.record(edit self, occasion: Occasion, game: Game) {
   spec is_goal = game.team().ball == game.team().row.size - 1
   spec cars = game.partings.size
-  claim @latest_fixture() == fixture
-  claim @records.get(fixture.name)?.moves == game.moves()
+  claim @latest_occasion() == occasion
+  claim @records.get(occasion.key())?.moves == game.moves()
 
   // A goal always makes a win, and nothing else does.
   claim if is_goal {
-    @best(fixture) == min(cars, (old self).best(fixture) else cars)
+    @best(occasion) == min(cars, (old self).best(occasion) else cars)
   }
 
-  claim if not is_goal { @best(fixture) == (old self).best(fixture) }
+  claim if not is_goal { @best(occasion) == (old self).best(occasion) }
 
   // Every other match keeps its moves and its result.
   claim every name: Text {
-    name == fixture.name or @records.get(name) == (old @records).get(name)
+    name == occasion.key() or @records.get(name) == (old @records).get(name)
   }
 
   // A win is never forgotten, or replaced by a slower one.
-  claim every other: Fixture {
+  claim every other: Occasion {
     if (old self).best(other) is some(before) { @best(other) is some(after) and after <= before }
   }
 
-  best = @best(fixture)
-  @latest = fixture.name
-  edit record = @records.get_or_insert(fixture.name, Record {})
+  best = @best(occasion)
+  @latest = occasion.key()
+  edit record = @records.get_or_insert(occasion.key(), Record {})
   record.moves = game.moves()
   if game.phase() == :won {
     record.best = min(game.cars_passed(), best else game.cars_passed())
   }
 }
 
-pub proof fn a_match_comes_back_as_it_was_left(season: Season, fixture: Fixture, game: Game) {
-  require game.teams[0] == Team(fixture.kick_off())
-  claim if recorded_and_reopened(season, fixture, game) returns again { again == game }
+pub proof fn a_match_comes_back_as_it_was_left(season: Season, occasion: Occasion, game: Game) {
+  require game.teams[0] == Team(season.word(occasion))
+  claim if recorded_and_reopened(season, occasion, game) returns again { again == game }
 
-  a_match_is_rebuilt_from_its_moves(game, fixture.kick_off())
+  a_match_is_rebuilt_from_its_moves(game, season.word(occasion))
 }
 
-fn recorded(take season: Season, fixture: Fixture, game: Game) -> Season {
-  season.record(fixture, game)
+fn recorded(take season: Season, occasion: Occasion, game: Game) -> Season {
+  season.record(occasion, game)
   season
 }
 
-fn recorded_and_reopened(season: Season, fixture: Fixture, game: Game) -> Game {
-  saved = recorded(season, fixture, game)
-  saved.game(saved.latest_fixture())
+fn recorded_and_reopened(season: Season, occasion: Occasion, game: Game) -> Game {
+  saved = recorded(season, occasion, game)
+  saved.game(saved.latest_occasion())
 }

@@ -13,10 +13,10 @@ expect Cup.all.map(cup => having_won(Fixture.all[..11]).has_won(cup)) == [true, 
 test "a match that ends at dusk isn't a win, and a goal after the last car is" {
   six_cars = "HEART HE+ART OTHER OR+THE THERE THE+RE OTHER OR+THE THERE THE+RE OTHER OR+THE"
   var season = Season {}
-  season.record(:heart, played("{six_cars} HEART"))
-  expect season.game(:heart).phase() == :dusk and season.best(:heart) is none
-  season.record(:heart, played("{six_cars} EARTH"))
-  expect season.best(:heart) == 6
+  season.record(:cup(:heart), played("{six_cars} HEART"))
+  expect season.game(:cup(:heart)).phase() == :dusk and season.best(:cup(:heart)) is none
+  season.record(:cup(:heart), played("{six_cars} EARTH"))
+  expect season.best(:cup(:heart)) == 6
 }
 
 test "a season's matches come back from its saved text" (seed: u64) {
@@ -27,8 +27,8 @@ test "a season's matches come back from its saved text" (seed: u64) {
   })
 
   var season = Season {}
-  for (fixture, game) in left { season.record(fixture, game) }
+  for (fixture, game) in left { season.record(:cup(fixture), game) }
   loaded = json.decode<Season>(json.encode(season))
   expect loaded == season
-  for (fixture, game) in left { expect loaded.game(fixture) == game }
+  for (fixture, game) in left { expect loaded.game(:cup(fixture)) == game }
 }

@@ -1,8 +1,9 @@
 // The voice on the wireless, for whom this is the greatest match ever played.
-import ../rules/fixtures { Fixture }
 import ../rules/game { Game, cars_before_dusk }
+import ../rules/occasion { Billing }
 import ../rules/parting { can_part }
 import ../rules/team { Team }
+import ./streets { street_of }
 import ./traffic { vehicle }
 
 // The choice goes by a word, so a move that's played again gets the same line. Each turn
@@ -11,15 +12,15 @@ fn one_of(lines: [Text], word: Str, turn: Int = 0) -> Text {
   lines[(word.bytes.sum(byte => Int(byte)) + turn) % lines.size]
 }
 
-pub fn remark(fixture: Fixture, game: Game) -> Text {
+pub fn remark(billing: Billing, game: Game) -> Text {
   team = game.team()
   match game.phase() {
-    :parting if game.cars_passed() == 0 => on_kick_off(fixture.street, team)
+    :parting if game.cars_passed() == 0 => on_kick_off(street_of(billing), team)
     :parting if not can_part(team.row) =>
       "{team.word()}! Magnificent, indivisible, and blocking the road."
     :parting => on_new_word(game)
-    :running_on => on_parting(fixture, game)
-    :won => on_goal(fixture.street, team)
+    :running_on => on_parting(billing, game)
+    :won => on_goal(billing, team)
     :dusk => "And from every doorstep, the final whistle. History will be kind to {team.word()}."
   }
 }
@@ -36,10 +37,10 @@ fn on_kick_off(street: Str, team: Team) -> Text {
   )
 }
 
-fn on_parting(fixture: Fixture, game: Game) -> Text {
+fn on_parting(billing: Billing, game: Game) -> Text {
   car = game.cars_passed() - 1
   (far, near) = (game.word_on(car, :far), game.word_on(car, :near))
-  passer = vehicle(fixture, car)
+  passer = vehicle(billing, car)
   opening = one_of(
     [
       "{far} one way, {near} the other! Moses himself never did it neater,",
@@ -49,7 +50,7 @@ fn on_parting(fixture: Fixture, game: Game) -> Text {
       "It's {far}, it's {near}, it's poetry on a kerbstone,",
       "{far} to the shops, {near} to the wall, a guard of honour,",
     ],
-    fixture.name,
+    billing.occasion.key(),
     turn: car,
   )
 
@@ -99,13 +100,14 @@ fn on_run(team: Team, gain: Int) -> Text {
   )
 }
 
-fn on_goal(street: Str, team: Team) -> Text {
-  (word, star) = (team.word(), team.carrier().shirt())
+fn on_goal(billing: Billing, team: Team) -> Text {
+  (street, word, star) = (street_of(billing), team.word(), team.carrier().shirt())
+  prize = if billing.occasion is :cup(_) { "the cup" } else { "the glory" }
   one_of(
     [
       "{word}! {star} has done it! They will speak of this in {street} until at least Thursday!",
       "{word}! Between the jumpers and into legend! Somebody give {star} a knighthood, or a biscuit!",
-      "{word}! Ring the bells! Wake the baby! {star} has brought the cup home to {street}!",
+      "{word}! Ring the bells! Wake the baby! {star} has brought {prize} home to {street}!",
     ],
     word,
   )

@@ -1,6 +1,7 @@
 import ../rules/helpers { played }
+import ../rules/season { first_match }
 
-fn said_after(script: Str) -> Text { remark(:heart, played(script)) }
+fn said_after(script: Str) -> Text { remark(first_match, played(script)) }
 
 expect said_after("HEART").starts_with("Welcome to Jubilee Street, where HEART line up and young H")
 expect said_after("HEART HE+ART").ends_with("and the baker's van passes like royalty.")

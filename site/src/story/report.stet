@@ -1,16 +1,17 @@
 // A won match as plain text, to send to a friend.
-import ../rules/fixtures { Fixture }
 import ../rules/game { Game }
+import ../rules/occasion { Billing, against_par }
 import ./signs { signs_of }
+import ./streets { street_of }
 
 pub fn words_played(game: Game) -> Text { game.teams.map(team => team.word()).join(" → ") }
 
-pub fn match_report(fixture: Fixture, game: Game) -> Text {
+pub fn match_report(billing: Billing, game: Game) -> Text {
   cars = game.cars_passed()
   """
-    Car Coming Through: {fixture.street}
+    Car Coming Through: {street_of(billing)}
     {words_played(game)}
-    Won in {cars} cars, {fixture.against_par(cars)}. Now open:
+    Won in {cars} cars, {against_par(cars, billing.par)}. Now open:
     {signs_of(game).map(sign => sign.wording()).join("\n")}
     """
 }

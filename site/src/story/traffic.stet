@@ -1,6 +1,6 @@
 // What comes down the road, and in what order.
-import ../rules/fixtures { Fixture }
 import ../rules/game { cars_before_dusk }
+import ../rules/occasion { Billing }
 
 pub table Vehicle | title: Str          | manner: Str {
   van             | "the baker's van"   | "passes like royalty"
@@ -14,8 +14,13 @@ pub table Vehicle | title: Str          | manner: Str {
 }
 
 // The bus always comes last.
-pub fn vehicle(fixture: Fixture, car: Int) -> Vehicle {
+pub fn vehicle(billing: Billing, car: Int) -> Vehicle {
   if car == cars_before_dusk - 1 { return :bus }
   others = Vehicle.all.filter(it => it != :bus)
-  others[(2 * Int(fixture) + car) % others.size]
+  first = match billing.occasion {
+    :cup(fixture) => 2 * Int(fixture)
+    else => billing.word.bytes.sum(byte => Int(byte))
+  }
+
+  others[(first + car) % others.size]
 }

@@ -11,8 +11,8 @@ pub view Road() {
   live car = play.game.teams.size - 1
 
   <div class="road" style.--columns={play.team.row.size}>
-    if play.phase is :parting | :running_on { <Car key={(play.fixture, @car)} car={@car}/> }
-    <Pitch key={play.fixture}/>
+    if play.phase is :parting | :running_on { <Car key={(play.billing, @car)} car={@car}/> }
+    <Pitch key={play.billing}/>
     if play.phase is :parting | :running_on {
       <p class="aim">
         "Get {play.team.carrier().shirt()} and the ball to place {play.team.row.size} before dusk"
@@ -33,7 +33,7 @@ view Car(car: Int) {
   }
 
   <div class="car" data-progress={@progress}>
-    <vehicles.Drawing vehicle={vehicle(play.fixture, car)}/>
+    <vehicles.Drawing vehicle={vehicle(play.billing, car)}/>
   </div>
   if play.phase == :parting {
     <p class="shout">

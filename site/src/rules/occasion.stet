@@ -1,0 +1,35 @@
+// Which match is meant, and how it's billed once it may kick off.
+import ./fixtures { Fixture }
+
+// Each of these has its own moves and result.
+pub type Occasion = cup(Fixture) | friendly(Text)
+
+pub data Billing { occasion: Occasion, word: Text, par: Int }
+
+// A cup's word stands for its cup match, and any other for a friendly.
+pub fn Occasion.for_word(word: Str) -> Occasion {
+  :cup(Fixture.all.first_where(it => it.kick_off() == word) else return :friendly(word))
+}
+
+// What the match is saved under.
+pub fn Occasion.key(self) -> Text {
+  match self {
+    :cup(fixture) => fixture.name
+    :friendly(word) => "friendly {word}"
+  }
+}
+
+pub fn Occasion.from_key(key: Str) -> Occasion? {
+  if key.strip_prefix("friendly ") is some(word) { return :friendly(word) }
+  :cup(try Fixture.from_name(key))
+}
+
+pub fn against_par(cars: Int, par: Int) -> Text {
+  if cars == par {
+    "on par"
+  } else if cars < par {
+    "{par - cars} under par"
+  } else {
+    "{cars - par} over par"
+  }
+}
