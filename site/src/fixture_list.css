@@ -13,6 +13,8 @@ small { font: .85rem var(--font-sans); color: #574c47; }
   margin-top: 8px;
 }
 
+.friendlies { grid-template-columns: repeat(auto-fill, minmax(8rem, 1fr)); }
+
 .tie {
   display: grid;
   justify-content: center;
@@ -31,3 +33,10 @@ strong { font-size: 1.15rem; letter-spacing: .05em; }
 
 .won { background: #1f4d3a; color: var(--paper); }
 .won strong { color: var(--gold); text-shadow: -1px 1px #8a2c14, -2px 2px #0c0810; }
+
+form { display: grid; gap: 8px; max-width: 28rem; margin-top: 8px; scroll-margin: 12px; }
+.entry, .offers { display: flex; align-items: center; gap: 6px; }
+.entry input { flex: 1; width: 0; }
+.offers { flex-wrap: wrap; }
+.offers button { padding-inline: 8px; background: #eadfc2; font-weight: 600; }
+[role=alert] { align-self: center; color: #8f2727; font-size: .9rem; overflow-wrap: anywhere; }

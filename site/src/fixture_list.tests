@@ -9,7 +9,7 @@ with test_tabs
 
 fn first_results(tab: BrowserTab) -> List<Text> {
   tab.click("Matches")
-  tab.texts(css(".result"))[..3]
+  tab.texts(css(".cup .result"))[..3]
 }
 
 test "a match is kept through a reload, and while another is played" {

@@ -20,7 +20,6 @@ action start_again() {
 }
 
 pub view Masthead() {
-  var is_choosing = false
   var is_reading_help = false
 
   <header>
@@ -33,7 +32,7 @@ pub view Masthead() {
         on.press={@is_reading_help = true}
       />
       <MenuButton label="Start again" icon={icons.rotate_ccw} on.press={start_again()}/>
-      <MenuButton label="Matches" icon={icons.trophy} on.press={@is_choosing = true}/>
+      <MenuButton label="Matches" icon={icons.trophy} on.press={fixture_list.open()}/>
       <button
         aria-label={if sound.is_muted { "Turn sound on" } else { "Turn sound off" }}
         on.click={sound.toggle()}
@@ -44,7 +43,7 @@ pub view Masthead() {
   </header>
   <dialog.ConfirmDialog/>
   if @is_reading_help { <Help on.close={@is_reading_help = false}/> }
-  if @is_choosing { <FixtureList on.close={@is_choosing = false}/> }
+  if fixture_list.is_open { <FixtureList/> }
 }
 
 view MenuButton(label: Str, icon: icons.Drawing, on.press) {
@@ -57,7 +56,7 @@ view Scoreboard() {
   live to_come = cars_before_dusk - play.game.cars_passed()
 
   <div class="scoreboard">
-    <p class="venue"><strong>{street_of(play.billing)}</strong>" · par {play.billing.par}"</p>
+    <p class="venue"><strong>{street_of(play.occasion, play.billing.word)}</strong>" · par {play.billing.par}"</p>
     <p class="clock">
       for car in 0..cars_before_dusk {
         <span class.passed={car < play.game.cars_passed()}><Icon name={icons.car}/></span>

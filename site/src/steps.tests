@@ -50,5 +50,20 @@ pub fn choose(tab: BrowserTab, word: Str) {
   tab.click(css(".tie strong", text: word))
 }
 
+pub fn start_friendly(tab: BrowserTab, typed: Str) {
+  tab.click("Matches")
+  tab.type("A word for a friendly", typed)
+  tab.press("enter")
+}
+
+// Each word and result in one part of Matches, which is "cup" or "friendlies".
+pub fn results(tab: BrowserTab, section: Str) -> List<Text> {
+  tab.click("Matches")
+  texts = tab.texts(css(".{section} strong, .{section} .result"))
+  tab.click("Close")
+  List.filled_by(texts.size / 2, i => "{texts[2 * i]}: {texts[2 * i + 1]}")
+}
+
+pub const player_win = "^vvv^^ REPEAL ^^v^v^ LEAPED ^^vvv^ ASLEEP"
 pub const quick_win = "^^vvv OTHER ^vvv^ EARTH"
 pub const six_partings = "^^vvv OTHER ^vvv^ THERE ^^^vv OTHER ^vvv^ THERE ^^^vv OTHER ^vvv^"

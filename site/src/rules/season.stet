@@ -14,7 +14,12 @@ pub data Record { moves: List<Move> = [], best: Int? = none }
 Record is Json
 
 // Matches are saved by their keys, so that dropping one doesn't make a season unreadable.
-pub data Season { latest: Text = "", records: Map<Text, Record> = Map() }
+pub data Season {
+  latest: Text = "",
+  records: Map<Text, Record> = Map(),
+  // Each friendly that has ever had a move played, most recently played first.
+  friendlies: List<Text> = [],
+}
 Season is Json
 
 pub fn Season.latest_occasion(self) -> Occasion {
@@ -117,6 +122,11 @@ fn Season.record(edit self, occasion: Occasion, game: Game) {
   // A win is never forgotten, or replaced by a slower one.
   claim every other: Occasion {
     if (old self).best(other) is some(before) { @best(other) is some(after) and after <= before }
+  }
+
+  if occasion is :friendly(word) and game.moves().size > @game(occasion).moves().size {
+    @friendlies.retain(other => other != word)
+    @friendlies.insert(0, word)
   }
 
   best = @best(occasion)
