@@ -1,11 +1,15 @@
 // Plays matches that are written out as words, as in "HEART HE+ART OTHER OR+THE EARTH", and
 // matches that wander wherever the model allows.
 import random
+import time { Date }
 import ./fixtures { Fixture }
 import ./game { Game }
 import ./lineup { cast }
 import ./model { Position, fewest_cars, splits }
 import ./parting { Side, partings, word_on }
+
+// In 2027, when the 11th is a Monday.
+pub fn january(day: Int) -> Date { Date { year: 2027, month: 1, day } }
 
 pub fn sides_for(game: Game, sign: Str) -> List<Side> {
   row = game.team().row

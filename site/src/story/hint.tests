@@ -1,5 +1,8 @@
+import time { Date }
+import ../rules/days { word_of_the_day }
 import ../rules/fixtures { Fixture }
-import ../rules/helpers { fewest_cars_for, played, wander }
+import ../rules/helpers { fewest_cars_for, january, played, wander }
+import ../rules/kick_off { listed_par }
 import ../rules/model { listed }
 import ../rules/words { Vocabulary }
 
@@ -17,18 +20,29 @@ expect clue_after("SHAME SHE+AM SHADE SAD+HE BASED BED+AS")
 expect clue_after("FRIEND FIN+RED").starts_with("You'll need a rare word")
 expect clue_after("HEART HE+ART CHART").ends_with("Go back to car 1, when they were HEART.")
 
-test "doing as Nan says wins every match on par" {
-  for fixture in Fixture.all {
-    var game = Game(fixture.kick_off())
-    for _ in 0..2 * fixture.par {
-      expect match hint_for(game) {
-        :part(sides) => game.part(sides)
-        :run_on(team, is_everyday) => is_everyday and game.run_on(team.row)
-        :go_back(_) => false
-      }
+fn expect_nan_to_win(word: Str, par: Int) {
+  var game = Game(word)
+  for _ in 0..2 * par {
+    expect match hint_for(game) {
+      :part(sides) => game.part(sides)
+      :run_on(team, is_everyday) => is_everyday and game.run_on(team.row)
+      :go_back(_) => false
     }
+  }
 
-    expect game.phase() == :won
+  expect game.phase() == :won
+}
+
+test "doing as Nan says wins every match on par" {
+  for fixture in Fixture.all { expect_nan_to_win(fixture.kick_off(), fixture.par) }
+}
+
+test "doing as Nan says wins every day's match for three years on par" {
+  set_time_limit(240s)
+  length = each(5, 6, 7)
+  days = january(11).through(Date { year: 2030, month: 1, day: 11 })
+  for word in Set.of(days.map(word_of_the_day).filter(it => it.size == length)) {
+    expect_nan_to_win(word, listed_par(word) else panic("{word} can't kick off"))
   }
 }
 
