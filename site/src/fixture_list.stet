@@ -2,14 +2,19 @@
 import icons { Icon }
 import widgets/dialog { Dialog }
 import ./play
+import ./rules/days { day_name, recent_days }
 import ./rules/fixtures { Cup, Fixture }
 import ./rules/kick_off { Refusal, listed_par, offers_for, tidy }
 import ./rules/occasion { Occasion, against_par }
 import ./story/streets { street_of }
+import ./today
 
 pub var is_open = false
 
-pub fn open() { @is_open = true }
+pub fn open() {
+  today.catch_up()
+  @is_open = true
+}
 
 fn close() { @is_open = false }
 
@@ -22,6 +27,10 @@ pub view FixtureList() {
       </button>
     </header>
     <p>"Play them in any order. Par is the fewest cars that everyday words need."</p>
+    <h3>"Match of the day"</h3>
+    <div class="ties days">
+      for day in recent_days(today.date) key day { <Tie occasion={:day(day)}/> }
+    </div>
     <h3>"Play a friendly"</h3>
     <FriendlyForm/>
     for cup in Cup.all {
@@ -106,6 +115,11 @@ view Tie(occasion: Occasion) {
     aria-current={occasion == play.occasion}
     on.click={choose()}
   >
+    if occasion is :day(day) {
+      <span class="date">
+        if day == today.date { "Today, " } {day_name(day)}
+      </span>
+    }
     <strong>{@word}</strong>
     <span>{street_of(occasion, @word)}</span>
     <span class="result">

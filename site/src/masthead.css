@@ -52,6 +52,18 @@ button {
 }
 
 button:hover { background: #fff; }
+.marked { position: relative; }
+
+.marked::after {
+  content: "";
+  position: absolute;
+  inset: -2px -2px auto auto;
+  width: 13px;
+  height: 13px;
+  border: 2px solid var(--chalk);
+  border-radius: 50%;
+  background: var(--kit);
+}
 
 @media (max-width: 1270px) {
   .caption { display: none; }

@@ -7,6 +7,7 @@ import ./play
 import ./rules/game { cars_before_dusk }
 import ./sound
 import ./story/streets { street_of }
+import ./today
 
 // At the kick-off there are no moves to lose, so it needn't ask.
 action start_again() {
@@ -21,6 +22,7 @@ action start_again() {
 
 pub view Masthead() {
   var is_reading_help = false
+  live is_today_to_win = play.season.best(:day(today.date)) is none
 
   <header>
     <h1>"Car Coming Through"</h1>
@@ -32,7 +34,12 @@ pub view Masthead() {
         on.press={@is_reading_help = true}
       />
       <MenuButton label="Start again" icon={icons.rotate_ccw} on.press={start_again()}/>
-      <MenuButton label="Matches" icon={icons.trophy} on.press={fixture_list.open()}/>
+      <MenuButton
+        label="Matches"
+        icon={icons.trophy}
+        mark={if @is_today_to_win { "Today's match is still to be won" } else { none }}
+        on.press={fixture_list.open()}
+      />
       <button
         aria-label={if sound.is_muted { "Turn sound on" } else { "Turn sound off" }}
         on.click={sound.toggle()}
@@ -46,8 +53,14 @@ pub view Masthead() {
   if fixture_list.is_open { <FixtureList/> }
 }
 
-view MenuButton(label: Str, icon: icons.Drawing, on.press) {
-  <button aria-label={label} title={label} on.click={on.press()}>
+view MenuButton(label: Str, icon: icons.Drawing, mark: Str? = none, on.press) {
+  <button
+    class.marked={mark is not none}
+    aria-label={label}
+    aria-description={mark}
+    title={label}
+    on.click={on.press()}
+  >
     <Icon name={icon}/><span class="caption">{label}</span>
   </button>
 }
@@ -56,7 +69,9 @@ view Scoreboard() {
   live to_come = cars_before_dusk - play.game.cars_passed()
 
   <div class="scoreboard">
-    <p class="venue"><strong>{street_of(play.occasion, play.billing.word)}</strong>" · par {play.billing.par}"</p>
+    <p class="venue">
+      <strong>{street_of(play.occasion, play.billing.word)}</strong>" · par {play.billing.par}"
+    </p>
     <p class="clock">
       for car in 0..cars_before_dusk {
         <span class.passed={car < play.game.cars_passed()}><Icon name={icons.car}/></span>

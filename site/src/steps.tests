@@ -1,4 +1,6 @@
 // What the page tests do, and what they read back.
+import clock { FakeClock }
+import time
 import test_tabs { BrowserTab, css, open_tab, wait }
 
 // "^" sends the next child to the far pavement, and "v" to the near one.
@@ -56,12 +58,31 @@ pub fn start_friendly(tab: BrowserTab, typed: Str) {
   tab.press("enter")
 }
 
-// Each word and result in one part of Matches, which is "cup" or "friendlies".
+// Each word and result in one part of Matches, which is "days", "cup" or "friendlies".
 pub fn results(tab: BrowserTab, section: Str) -> List<Text> {
   tab.click("Matches")
   texts = tab.texts(css(".{section} strong, .{section} .result"))
   tab.click("Close")
   List.filled_by(texts.size / 2, i => "{texts[2 * i]}: {texts[2 * i + 1]}")
+}
+
+// A clock that starts in January 2027, at a time in UTC such as "11T08:00".
+pub fn january_clock(start: Str) -> FakeClock {
+  FakeClock { ms: (time.parse("2027-01-{start}:00Z") else panic("{start} isn't a time")).ms() }
+}
+
+// Today is 0 days ago.
+pub fn choose_day(tab: BrowserTab, days_ago: Int) {
+  tab.click("Matches")
+  tab.click(css(".days .tie:nth-of-type({days_ago + 1})"))
+}
+
+pub fn follow_nan(tab: BrowserTab, moves: Int = 12) {
+  for _ in 0..moves {
+    if heading(tab).starts_with("Goal!") { return }
+    for button in ["Ask Nan", "Show me"] { tab.click(button) }
+    tab.press("enter")
+  }
 }
 
 pub const player_win = "^vvv^^ REPEAL ^^v^v^ LEAPED ^^vvv^ ASLEEP"

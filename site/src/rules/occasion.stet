@@ -1,8 +1,9 @@
 // Which match is meant, and how it's billed once it may kick off.
+import time { Date }
 import ./fixtures { Fixture }
 
 // Each of these has its own moves and result.
-pub type Occasion = cup(Fixture) | friendly(Text)
+pub type Occasion = cup(Fixture) | day(Date) | friendly(Text)
 
 pub data Billing { occasion: Occasion, word: Text, par: Int }
 
@@ -15,11 +16,13 @@ pub fn Occasion.for_word(word: Str) -> Occasion {
 pub fn Occasion.key(self) -> Text {
   match self {
     :cup(fixture) => fixture.name
+    :day(date) => "day {date}"
     :friendly(word) => "friendly {word}"
   }
 }
 
 pub fn Occasion.from_key(key: Str) -> Occasion? {
+  if key.strip_prefix("day ") is some(date) { return :day(try Date.parse(date)) }
   if key.strip_prefix("friendly ") is some(word) { return :friendly(word) }
   :cup(try Fixture.from_name(key))
 }

@@ -1,6 +1,7 @@
 // All that's kept between visits. A match is saved as its moves, and the rules judge them again
 // when it's opened.
 import json { Json }
+import ./days { word_of_the_day }
 import ./fixtures { Cup, Fixture }
 import ./game { Game, Move, a_match_is_rebuilt_from_its_moves, cars_before_dusk, replay }
 import ./kick_off { Refusal, par_of }
@@ -9,8 +10,9 @@ import ./team { Team }
 
 pub const first_match = Season {}.bill(:cup(Fixture.all[0]))
 
-// `best` is the fewest cars that the match has ever been won in.
-pub data Record { moves: List<Move> = [], best: Int? = none }
+// `best` is the fewest cars that the match has ever been won in. A day has the `word` that it was
+// played with, so that it keeps it if the list changes.
+pub data Record { moves: List<Move> = [], best: Int? = none, word: Text? = none }
 Record is Json
 
 // Matches are saved by their keys, so that dropping one doesn't make a season unreadable.
@@ -30,6 +32,7 @@ pub fn Season.latest_occasion(self) -> Occasion {
 pub fn Season.word(self, occasion: Occasion) -> Text {
   match occasion {
     :cup(fixture) => fixture.kick_off()
+    :day(date) => @records.get(occasion.key())?.word else word_of_the_day(date)
     :friendly(word) => word
   }
 }
@@ -129,10 +132,11 @@ fn Season.record(edit self, occasion: Occasion, game: Game) {
     @friendlies.insert(0, word)
   }
 
-  best = @best(occasion)
+  (best, kick_off) = (@best(occasion), @word(occasion))
   @latest = occasion.key()
   edit record = @records.get_or_insert(occasion.key(), Record {})
   record.moves = game.moves()
+  if occasion is :day(_) { record.word = kick_off }
   if game.phase() == :won {
     record.best = min(game.cars_passed(), best else game.cars_passed())
   }

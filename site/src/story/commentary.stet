@@ -1,6 +1,7 @@
 // The voice on the wireless, for whom this is the greatest match ever played.
+import ../rules/days { day_name }
 import ../rules/game { Game, cars_before_dusk }
-import ../rules/occasion { Billing }
+import ../rules/occasion { Billing, Occasion }
 import ../rules/parting { can_part }
 import ../rules/team { Team }
 import ./streets { street_of }
@@ -15,13 +16,21 @@ fn one_of(lines: [Text], word: Str, turn: Int = 0) -> Text {
 pub fn remark(billing: Billing, game: Game) -> Text {
   team = game.team()
   match game.phase() {
-    :parting if game.cars_passed() == 0 => on_kick_off(street_of(billing.occasion, billing.word), team)
+    :parting if game.cars_passed() == 0 => announce(billing.occasion) + on_kick_off(street_of(billing.occasion, billing.word), team)
     :parting if not can_part(team.row) =>
       "{team.word()}! Magnificent, indivisible, and blocking the road."
     :parting => on_new_word(game)
     :running_on => on_parting(billing, game)
     :won => on_goal(billing, team)
     :dusk => "And from every doorstep, the final whistle. History will be kind to {team.word()}."
+  }
+}
+
+fn announce(occasion: Occasion) -> Text {
+  match occasion {
+    :cup(_) => ""
+    :day(date) => "{day_name(date)}! "
+    :friendly(_) => "A friendly, in name only. "
   }
 }
 
