@@ -27,7 +27,11 @@ pub view FixtureList() {
       </button>
     </header>
     <p>"Play them in any order. Par is the fewest cars that everyday words need."</p>
-    <h3>"Match of the day"</h3>
+    <h3>
+      "Match of the day"
+      (streak, longest) = play.season.streaks(today.date)
+      <small class="streak">"Streak {streak}, longest {longest}"</small>
+    </h3>
     <div class="ties days">
       for day in recent_days(today.date) key day { <Tie occasion={:day(day)}/> }
     </div>

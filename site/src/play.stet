@@ -11,6 +11,7 @@ import ./rules/season { Season, first_match }
 import ./rules/team { Child, Letter, Team }
 import ./sound
 import ./story/hint { Hint, hint_for }
+import ./today
 
 live saved = storage.slot("season", Season {}, on.outside_change: follow_other_tabs())
 pub live season = @saved.value
@@ -141,9 +142,10 @@ fn follow_other_tabs() {
 
 // Every change to the match is made here. Returns false if another tab got there first.
 fn change_match(changed: Game) -> Bool {
-  (played, seen) = (@occasion, @game)
+  today.catch_up()
+  (played, seen, date) = (@occasion, @game, today.date)
   report_lost_play()
-  is_changed = @saved.change(it => it.update(played, seen, changed))
+  is_changed = @saved.change(it => it.update(played, seen, changed, date))
   show_saved_match()
   is_changed
 }

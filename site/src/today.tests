@@ -1,10 +1,22 @@
 // The match of the day, on the page.
-import test_tabs { BrowserTab, css, open_blank_tab, wait }
+import test_tabs { BrowserTab, css, open_blank_tab, open_tab, wait }
 import ./steps {
   choose_day, follow_nan, heading, january_clock, open_after, results, shirts, start_friendly,
 }
 
 with test_tabs
+
+fn streaks(tab: BrowserTab) -> Text {
+  tab.click("Matches")
+  text = tab.texts(css(".streak")).join("")
+  tab.click("Close")
+  text
+}
+
+fn win_day(tab: BrowserTab, days_ago: Int) {
+  choose_day(tab, days_ago)
+  follow_nan(tab)
+}
 
 fn is_marked(tab: BrowserTab) -> Bool { tab.count(css(".marked[aria-label=Matches]")) == 1 }
 
@@ -54,4 +66,53 @@ test "the open match stays when its day leaves the list, even through a reload"
   wait(2h)
   tab.reload()
   expect shirts(tab, "road") == "SWINE" and results(tab, "days")[6].starts_with("SWEETS")
+}
+
+test "a streak counts the days won on their own dates, and nothing undoes one"
+    with Clock = january_clock("11T08:00") {
+  tab = open_after("")
+  for _ in [11, 12] {
+    win_day(tab, 0)
+    wait(24h)
+  }
+
+  expect streaks(tab) == "Streak 2, longest 2" and is_marked(tab)
+  wait(24h)
+  expect streaks(tab) == "Streak 0, longest 2"
+  win_day(tab, 1)
+  expect results(tab, "days")[1] == "HAIRED: Won in 3, on par"
+    and streaks(tab) == "Streak 0, longest 2"
+  win_day(tab, 0)
+  for button in ["Take back", "Start again", "Back to kick-off"] { tab.click(button) }
+  tab.reload()
+  expect shirts(tab, "road") == "HEARSE"
+  expect streaks(tab) == "Streak 1, longest 2" and not is_marked(tab)
+}
+
+test "a goal just after midnight is a win, but doesn't start a streak"
+    with Clock = january_clock("11T23:59") {
+  tab = open_after("")
+  choose_day(tab, 0)
+  follow_nan(tab, moves: 3)
+  position = tab.screen()
+  wait(2m)
+  expect tab.screen() == position and results(tab, "days")[0] == "SHOUT: Par 3"
+  follow_nan(tab, moves: 1)
+  expect results(tab, "days")[1] == "ORBIT: Won in 2, on par"
+  expect streaks(tab) == "Streak 0, longest 0" and is_marked(tab)
+}
+
+test "another tab doesn't undo a day that counts, even one that slept through the goal"
+    with Clock = january_clock("11T08:00") {
+  (tab, elsewhere) = (open_after(""), open_tab("/", browser: "another"))
+  elsewhere.click("Turn sound off")
+  win_day(elsewhere, 0)
+  choose_day(tab, each(0, 1))
+  follow_nan(tab, moves: 1)
+  tab.store(:local, "season", elsewhere.stored(:local, "season"), is_heard: each(true, false))
+  if tab.is_enabled("Take back") { tab.click("Take back") }
+  follow_nan(tab, moves: 1)
+  for button in ["Start again", "Back to kick-off"] { tab.click(button) }
+  tab.reload()
+  expect streaks(tab) == "Streak 1, longest 1"
 }

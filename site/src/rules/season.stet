@@ -1,11 +1,13 @@
 // All that's kept between visits. A match is saved as its moves, and the rules judge them again
 // when it's opened.
 import json { Json }
+import time { Date }
 import ./days { word_of_the_day }
 import ./fixtures { Cup, Fixture }
 import ./game { Game, Move, a_match_is_rebuilt_from_its_moves, cars_before_dusk, replay }
 import ./kick_off { Refusal, par_of }
 import ./occasion { Billing, Occasion }
+import ./streak
 import ./team { Team }
 
 pub const first_match = Season {}.bill(:cup(Fixture.all[0]))
@@ -21,7 +23,10 @@ pub data Season {
   records: Map<Text, Record> = Map(),
   // Each friendly that has ever had a move played, most recently played first.
   friendlies: List<Text> = [],
+  // The days that count towards a streak.
+  won_on_the_day: List<Date> = [],
 }
+
 Season is Json
 
 pub fn Season.latest_occasion(self) -> Occasion {
@@ -83,6 +88,12 @@ pub fn Season.best(self, occasion: Occasion) -> Int? {
   if 0 <= cars <= cars_before_dusk { cars } else { none }
 }
 
+// The streak today, and the longest so far.
+pub fn Season.streaks(self, today: Date) -> (Int, Int) {
+  won = Set.of(@won_on_the_day.map(day => Int(day.day_number())))
+  (streak.current(won, today.day_number()), streak.longest(won))
+}
+
 pub fn Season.has_won(self, cup: Cup) -> Bool {
   Fixture.all.all(fixture => fixture.cup != cup or @best(:cup(fixture)) is not none)
 }
@@ -95,16 +106,16 @@ pub fn Season.next_to_win(self, after: Fixture) -> Fixture? {
 
 // Records a match that has changed from `seen`. Returns false if the season has some other match
 // by now, so that nobody's moves are replaced by a tab that hasn't seen them.
-pub fn Season.update(edit self, occasion: Occasion, seen: Game, game: Game) -> Bool {
+pub fn Season.update(edit self, occasion: Occasion, seen: Game, game: Game, today: Date) -> Bool {
   claim result == ((old self).game(occasion) == seen)
-  claim identical(self, if result { recorded(old self, occasion, game) } else { old self })
+  claim identical(self, if result { recorded(old self, occasion, game, today) } else { old self })
 
   if @game(occasion) != seen { return false }
-  @record(occasion, game)
+  @record(occasion, game, today)
   true
 }
 
-fn Season.record(edit self, occasion: Occasion, game: Game) {
+fn Season.record(edit self, occasion: Occasion, game: Game, today: Date) {
   spec is_goal = game.team().ball == game.team().row.size - 1
   spec cars = game.partings.size
   claim @latest_occasion() == occasion
@@ -132,6 +143,10 @@ fn Season.record(edit self, occasion: Occasion, game: Game) {
     @friendlies.insert(0, word)
   }
 
+  if game.phase() == :won and occasion == :day(today) and not @won_on_the_day.has(today) {
+    @won_on_the_day.push(today)
+  }
+
   (best, kick_off) = (@best(occasion), @word(occasion))
   @latest = occasion.key()
   edit record = @records.get_or_insert(occasion.key(), Record {})
@@ -142,19 +157,24 @@ fn Season.record(edit self, occasion: Occasion, game: Game) {
   }
 }
 
-pub proof fn a_match_comes_back_as_it_was_left(season: Season, occasion: Occasion, game: Game) {
+pub proof fn a_match_comes_back_as_it_was_left(
+  season: Season,
+  occasion: Occasion,
+  game: Game,
+  today: Date,
+) {
   require game.teams[0] == Team(season.word(occasion))
-  claim if recorded_and_reopened(season, occasion, game) returns again { again == game }
+  claim if recorded_and_reopened(season, occasion, game, today) returns again { again == game }
 
   a_match_is_rebuilt_from_its_moves(game, season.word(occasion))
 }
 
-fn recorded(take season: Season, occasion: Occasion, game: Game) -> Season {
-  season.record(occasion, game)
+fn recorded(take season: Season, occasion: Occasion, game: Game, today: Date) -> Season {
+  season.record(occasion, game, today)
   season
 }
 
-fn recorded_and_reopened(season: Season, occasion: Occasion, game: Game) -> Game {
-  saved = recorded(season, occasion, game)
+fn recorded_and_reopened(season: Season, occasion: Occasion, game: Game, today: Date) -> Game {
+  saved = recorded(season, occasion, game, today)
   saved.game(saved.latest_occasion())
 }

@@ -1,4 +1,4 @@
-import ./helpers { played, wander }
+import ./helpers { january, played, wander }
 import ./model { listed }
 
 fn having_won(fixtures: [Fixture]) -> Season {
@@ -13,9 +13,9 @@ expect Cup.all.map(cup => having_won(Fixture.all[..11]).has_won(cup)) == [true, 
 test "a match that ends at dusk isn't a win, and a goal after the last car is" {
   six_cars = "HEART HE+ART OTHER OR+THE THERE THE+RE OTHER OR+THE THERE THE+RE OTHER OR+THE"
   var season = Season {}
-  season.record(:cup(:heart), played("{six_cars} HEART"))
+  season.record(:cup(:heart), played("{six_cars} HEART"), january(11))
   expect season.game(:cup(:heart)).phase() == :dusk and season.best(:cup(:heart)) is none
-  season.record(:cup(:heart), played("{six_cars} EARTH"))
+  season.record(:cup(:heart), played("{six_cars} EARTH"), january(11))
   expect season.best(:cup(:heart)) == 6
 }
 
@@ -27,7 +27,7 @@ test "a season's matches come back from its saved text" (seed: u64) {
   })
 
   var season = Season {}
-  for (fixture, game) in left { season.record(:cup(fixture), game) }
+  for (fixture, game) in left { season.record(:cup(fixture), game, january(11)) }
   loaded = json.decode<Season>(json.encode(season))
   expect loaded == season
   for (fixture, game) in left { expect loaded.game(:cup(fixture)) == game }
