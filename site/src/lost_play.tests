@@ -5,7 +5,7 @@ import ./rules/fixtures { Fixture, solution }
 import ./rules/game { Game }
 import ./rules/helpers { played, run_on_as, sides_of }
 import ./rules/season { Record, Season }
-import ./steps { choose, play_moves, shirts }
+import ./steps { choose, messages, play_moves, shirts }
 
 with test_tabs
 
@@ -21,10 +21,6 @@ fn open_save(text: Str?) -> BrowserTab {
   tab.store(:local, "season", text)
   tab.visit("/")
   tab
-}
-
-fn messages(tab: BrowserTab) -> List<Text> {
-  tab.texts(css(".toasts [data-kind]")).map(toast => toast.replace(" ×", ""))
 }
 
 test "a match that used a word that has gone says that its later moves were dropped" {

@@ -1,10 +1,12 @@
 // The match that's being played, and everything that a player can do to it.
+import router
 import storage
 import widgets/toasts
 import ./drafts/huddle { Huddle }
 import ./drafts/jumps { Jumps }
 import ./rules/game { Game, Move }
 import ./rules/kick_off { Refusal }
+import ./rules/links { read_link }
 import ./rules/occasion { Billing, Occasion }
 import ./rules/parting { Side, can_part }
 import ./rules/season { Season, first_match }
@@ -44,6 +46,17 @@ tested claim @game == @season.game(@occasion)
 // Only the draft for the current phase ever has anything in it.
 tested claim if @jumps.is_started() { @phase == :parting }
 tested claim if @huddle.is_started() { @phase == :running_on }
+
+// The link is taken out of the address, or a reload would follow it again.
+task follow_a_link {
+  restart on router.fragment()
+
+  link = router.fragment()
+  if link.is_empty() { return }
+  router.replace("/")
+  today.catch_up()
+  open(read_link(link, @season, today.date) else return tell("That link is damaged."))
+}
 
 task check_the_save {
   restart on @saved.is_unreadable

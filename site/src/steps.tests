@@ -85,6 +85,27 @@ pub fn follow_nan(tab: BrowserTab, moves: Int = 12) {
   }
 }
 
+pub fn messages(tab: BrowserTab) -> List<Text> {
+  tab.texts(css(".toasts [data-kind]")).map(toast => toast.replace(" ×", ""))
+}
+
+pub fn streaks(tab: BrowserTab) -> Text {
+  tab.click("Matches")
+  text = tab.texts(css(".streak")).join("")
+  tab.click("Close")
+  text
+}
+
+// The link has to have an origin, but that's left out, since each browser has its own.
+pub fn copied_report(tab: BrowserTab) -> Text {
+  tab.click("Copy report")
+  copied = tab.copied() else panic("nothing was copied")
+  (report, some(link)) = copied.cut_last('\n') else panic("{copied} has no link")
+  parts = link.split('/').list()
+  expect parts is ["http:" | "https:", "", _, _, ..]
+  "{report}\n/{parts[3..].join("/")}"
+}
+
 pub const player_win = "^vvv^^ REPEAL ^^v^v^ LEAPED ^^vvv^ ASLEEP"
 pub const quick_win = "^^vvv OTHER ^vvv^ EARTH"
 pub const six_partings = "^^vvv OTHER ^vvv^ THERE ^^^vv OTHER ^vvv^ THERE ^^^vv OTHER ^vvv^"

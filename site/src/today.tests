@@ -2,16 +2,10 @@
 import test_tabs { BrowserTab, css, open_blank_tab, open_tab, wait }
 import ./steps {
   choose_day, follow_nan, heading, january_clock, open_after, results, shirts, start_friendly,
+  streaks,
 }
 
 with test_tabs
-
-fn streaks(tab: BrowserTab) -> Text {
-  tab.click("Matches")
-  text = tab.texts(css(".streak")).join("")
-  tab.click("Close")
-  text
-}
 
 fn win_day(tab: BrowserTab, days_ago: Int) {
   choose_day(tab, days_ago)

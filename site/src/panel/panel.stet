@@ -1,4 +1,5 @@
 // What to do next, and the buttons that do it.
+import browser
 import icons { Icon }
 import widgets/toasts
 import ../play
@@ -6,12 +7,16 @@ import ../rules/occasion { against_par }
 import ../rules/words { is_word }
 import ../story/commentary { remark }
 import ../story/report { match_report, words_played }
+import ../today
 import ./advice
 
 action copy_report() {
   skip if running
 
-  is_copied = await Clipboard.write(match_report(play.billing, play.game))
+  today.catch_up()
+  (streak, _) = play.season.streaks(today.date)
+  report = match_report(play.billing, play.game, streak, "{window.origin}/")
+  is_copied = await Clipboard.write(report)
   toasts.show(
     if is_copied { "The match report is copied." } else { "This browser wouldn't copy it." }
   )

@@ -1,6 +1,7 @@
 import test_tabs { BrowserTab, css, wait }
 import ../steps {
-  advice, choose, heading, jump, open_after, play_moves, quick_win, shirts, six_partings, type_word,
+  advice, choose, copied_report, heading, jump, open_after, play_moves, quick_win, shirts,
+  six_partings, type_word,
 }
 
 with test_tabs
@@ -112,14 +113,14 @@ test "dusk falls after the sixth car, and a take-back can still save the day" {
 test "a goal gets an inn named after it, and a report to copy" {
   tab = open_after("^^vvv OTHER v^^^v EARTH")
   expect tab.texts(css(".gold")) == ["HE & ART", "THE & OR", "THE EARTH"]
-  tab.click("Copy report")
-  expect tab.copied() == """
+  expect copied_report(tab) == """
     Car Coming Through: Jubilee Street
     HEART → OTHER → EARTH
     Won in 2 cars, on par. Now open:
     HE & ART, PICTURE FRAMERS
     THE & OR, SOLICITORS
     THE EARTH, FREE HOUSE
+    /#HEART
     """
 }
 

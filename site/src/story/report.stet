@@ -1,17 +1,34 @@
 // A won match as plain text, to send to a friend.
+import ../rules/days { day_name }
 import ../rules/game { Game }
+import ../rules/links { link_to }
 import ../rules/occasion { Billing, against_par }
 import ./signs { signs_of }
 import ./streets { street_of }
 
 pub fn words_played(game: Game) -> Text { game.teams.map(team => team.word()).join(" → ") }
 
-pub fn match_report(billing: Billing, game: Game) -> Text {
+// `address` is the page's own.
+pub fn match_report(billing: Billing, game: Game, streak: Int, address: Str) -> Text {
   cars = game.cars_passed()
+  outcome = "Won in {cars} cars, {against_par(cars, billing.par)}."
+  link = "{address}#{link_to(billing)}"
+
+  // The friend has the same match to play, so this gives none of its moves away.
+  if billing.occasion is :day(date) {
+    return """
+      Car Coming Through: {day_name(date)} {date.year}
+      {billing.word}
+      {outcome} Streak: {streak}.
+      {link}
+      """
+  }
+
   """
     Car Coming Through: {street_of(billing.occasion, billing.word)}
     {words_played(game)}
-    Won in {cars} cars, {against_par(cars, billing.par)}. Now open:
+    {outcome} Now open:
     {signs_of(game).map(sign => sign.wording()).join("\n")}
+    {link}
     """
 }
