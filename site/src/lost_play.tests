@@ -3,9 +3,11 @@ import json
 import test_tabs { BrowserTab, css, open_blank_tab, wait }
 import ./rules/fixtures { Fixture, solution }
 import ./rules/game { Game }
-import ./rules/helpers { played, run_on_as, sides_of }
+import ./rules/helpers { january, played, run_on_as, sides_of }
 import ./rules/season { Record, Season }
-import ./steps { choose, messages, play_moves, shirts }
+import ./steps {
+  choose, choose_day, follow_nan, january_clock, messages, play_moves, results, shirts, streaks,
+}
 
 with test_tabs
 
@@ -118,4 +120,77 @@ test "a message stays until it's dismissed, and the keys still play afterwards" 
   tab.click("Dismiss")
   play_moves(tab, "^^vvv")
   expect messages(tab) == [] and tab.texts(css(".gold")) == ["HE & ART"]
+}
+
+test "a save from before there were days and friendlies keeps everything" {
+  moves = json.encode(played("GROAN GO+RAN WAGON").moves())
+  tab = open_save(`{"latest":"groan","records":{"groan":{"best":3,"moves":` + moves + "}}}")
+  expect shirts(tab, "road") == "WAGON" and messages(tab) == []
+  expect results(tab, "cup")[1] == "GROAN: Won in 3, 1 over par"
+}
+
+// A save from a list that gave 11 January another word than ORBIT.
+fn with_the_day_as(script: Str) -> Season {
+  game = played(script)
+  var season = Season { latest: "day 2027-01-11", won_on_the_day: [january(11)] }
+  season.records["day 2027-01-11"] = Record {
+    moves: game.moves(),
+    best: 4,
+    word: game.teams[0].word(),
+  }
+
+  season
+}
+
+test "a day's word is saved with its first move" with Clock = january_clock("11T08:00") {
+  tab = open_save(none)
+  choose_day(tab, 0)
+  follow_nan(tab, moves: 1)
+  tab.click("Take back")
+  season = json.decode<Season>(tab.stored(:local, "season") else "")
+  expect season.records.get("day 2027-01-11") == Record { word: "ORBIT" }
+}
+
+test "a day that has been played keeps its word, even in a tab that had another for it"
+    with Clock = january_clock("11T08:00") {
+  tab = open_save(none)
+  choose_day(tab, 0)
+  way = each("heard", "reloaded", "played", "chosen")
+  tab.store(
+    :local,
+    "season",
+    json.encode(with_the_day_as("TENOR TEN+OR")),
+    is_heard: way == "heard",
+  )
+  if way == "reloaded" { tab.reload() }
+  if way == "played" { follow_nan(tab, moves: 1) }
+  if way == "chosen" { choose_day(tab, 0) }
+  expect tab.texts(css(".gold")) == ["TEN & OR"] and messages(tab) == []
+  expect results(tab, "days")[0] == "TENOR: Won in 4, 2 over par"
+}
+
+test "a saved match that can no longer kick off keeps its result, and says why it won't open"
+    with Clock = january_clock("11T08:00") {
+  (word, reason) = each(
+    ("WHITE", "Everyday words can't win WHITE before the last car."),
+    ("THARE", "THARE isn't in the word list."),
+  )
+
+  var season = with_the_day_as(word)
+  season.friendlies.push(word)
+  season.records["friendly {word}"] = Record { moves: played("HEART HE+ART").moves(), best: 4 }
+  section = each("days", "friendlies")
+  if section == "friendlies" { season.latest = "friendly {word}" }
+  tab = open_save(json.encode(season))
+  expect shirts(tab, "road") == "HEART" and messages(tab) == ["That match won't open. {reason}"]
+  tab.reload()
+  expect messages(tab) == []
+    and results(tab, section)[0] == "{word}: Won in 4, but can't kick off now"
+
+  tab.click("Matches")
+  tab.click(css(".{section} strong", text: word))
+  expect tab.texts(css(".{section} [role=alert]")) == [reason]
+  tab.click("Close")
+  expect shirts(tab, "road") == "HEART" and streaks(tab) == "Streak 1, longest 1"
+  expect json.decode<Season>(tab.stored(:local, "season") else "").records == season.records
 }

@@ -58,6 +58,12 @@ task follow_a_link {
   open(read_link(link, @season, today.date) else return tell("That link is damaged."))
 }
 
+// The page began with the first match if the last one that was open can no longer kick off.
+task explain_the_first_match {
+  latest = @season.latest_occasion()
+  if latest != @occasion { resume(latest) }
+}
+
 task check_the_save {
   restart on @saved.is_unreadable
 
@@ -129,8 +135,11 @@ fn show_saved_match() {
 
 // Each loss is saved as it's reported, so that it isn't reported again.
 fn report_lost_play() {
-  opened = @occasion
   @saved.read_again()  // A tab that slept mustn't save over a loss that it hasn't seen.
+
+  // A tab with another word list may have played this day first, and those moves aren't lost.
+  if @season.word(@occasion) != @billing.word { resume(@occasion) }
+  opened = @occasion
 
   // With no room to save, the text stays unreadable after the new season has begun.
   if @saved.is_unreadable and @saved.found is none {
@@ -158,7 +167,7 @@ fn change_match(changed: Game) -> Bool {
   today.catch_up()
   (played, seen, date) = (@occasion, @game, today.date)
   report_lost_play()
-  is_changed = @saved.change(it => it.update(played, seen, changed, date))
+  is_changed = played == @occasion and @saved.change(it => it.update(played, seen, changed, date))
   show_saved_match()
   is_changed
 }
@@ -184,6 +193,7 @@ pub fn start_again() { _ = change_match(Game(@billing.word)) }
 
 // Picks a match up where it was left. One that can't kick off leaves the open match alone.
 pub fn kick_off(chosen: Occasion) fails Refusal {
+  @saved.read_again()
   @billing = @season.bill(chosen)
   report_lost_play()
   @saved.change(it => it.latest = chosen.key())
@@ -192,6 +202,17 @@ pub fn kick_off(chosen: Occasion) fails Refusal {
 
 pub fn open(chosen: Occasion) {
   kick_off(chosen) catch refusal { tell_refusal(chosen, refusal) }
+}
+
+// Here there's no open match to leave alone, so one that can't kick off gives way to the first.
+fn resume(left: Occasion) {
+  @billing = @season.bill(left) catch refusal {
+    tell_refusal(left, refusal)
+    @saved.change(it => it.latest = first_match.occasion.key())
+    first_match
+  }
+
+  show_saved_match()
 }
 
 fn tell_refusal(refused: Occasion, refusal: Refusal) {
