@@ -101,7 +101,7 @@ test "the last win lifts its cup, and all three" {
   tab.click("Close")
   play_moves(tab, quick_win)
   expect tab.is_visible("All three cups are yours!")
-  tab.click("Matches")
+  tab.click("Next match")
   expect tab.count(css(".lifted")) == 3
 }
 

@@ -1,7 +1,8 @@
 // Matches from a word that the player types.
 import test_tabs { css }
 import ./steps {
-  choose, heading, open_after, play_moves, player_win, results, shirts, start_friendly,
+  choose, choose_day, follow_nan, heading, open_after, play_moves, player_win, results, shirts,
+  start_friendly,
 }
 
 with test_tabs
@@ -69,4 +70,14 @@ test "friendlies are listed by their latest move, and resume where they were lef
   for word in ["TENOR", "PLAYER"] { choose(tab, word) }
   expect shirts(tab, "road") == "REPEAL"
   expect results(tab, "friendlies") == ["PLAYER: Par 3", "TENOR: Par 2"]
+}
+
+test "after a goal outside the cups, Next match opens Matches, and the keys play what's chosen" {
+  tab = open_after("")
+  if each(true, false) { start_friendly(tab, "TENOR") } else { choose_day(tab, 0) }
+  follow_nan(tab)
+  tab.click("Next match")
+  tab.click(css(".tie strong", text: "HEART"))
+  play_moves(tab, "^^vvv")
+  expect tab.texts(css(".gold")) == ["HE & ART"]
 }

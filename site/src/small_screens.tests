@@ -1,6 +1,9 @@
 // What a small phone shows without scrolling, whichever way up it's held.
+import json
 import test_tabs { BrowserTab, css }
-import ./steps { choose, heading, open_after, play_moves, type_word }
+import ./rules/fixtures { Fixture }
+import ./rules/season { Record, Season }
+import ./steps { choose, heading, open_after, play_moves, shirts, type_word }
 
 with test_tabs
 
@@ -119,4 +122,35 @@ test "a foul, a word that won't split, Nan and a message all fit a small phone" 
   for button in ["Dismiss", "Ask Nan"] { tab.click(button) }
   expect phone.count_in_view(css(".nan")) == 1
   phone.expect_playable()
+}
+
+test "the goal that lifts all three cups fits a small phone" {
+  set_time_limit(120s)
+  (width, height) = each((360, 640), (800, 360))
+  records = Map.of(Fixture.all, fixture => (Text(fixture.name), Record { best: 5 }))
+  phone = open_eardrum(width, height, save: json.encode(Season { records }))
+  play_moves(phone.tab, "^^^vvvv DREAMER ^v^vv^^ REREADS ^vv^v^v SMEARED ^vv^vv^ MEASURE")
+  expect phone.count_in_view(css(".treble")) == 1
+  phone.expect_playable()
+}
+
+test "Matches opens on today's match and the streak, and a friendly is typed in it alone" {
+  set_time_limit(120s)
+  phone = open_eardrum(360, 640)
+  tab = phone.tab
+  play_moves(tab, "^^^vvvv")
+  tab.click("Matches")
+  expect phone.count_in_view(css(".days .tie:first-child, .streak")) == 2
+  tab.click("A word for a friendly")
+  type_word(tab, "DREAMERR")
+  tab.press("backspace")
+  expect tab.value("A word for a friendly") == "dreamer" and shirts(tab, "road") == ""
+
+  tab.type("A word for a friendly", "MAMMOTH")
+  tab.click("Kick off")
+  expect phone.count_in_view(css(".entry > *, form [role=alert], .offers button")) == 6
+  expect not tab.overflows_horizontally(css("html, dialog"))
+  tab.type("A word for a friendly", "player")
+  tab.click("Kick off")
+  expect shirts(tab, "road") == "PLAYER"
 }

@@ -2,7 +2,9 @@
 import browser
 import icons { Icon }
 import widgets/toasts
+import ../fixture_list
 import ../play
+import ../rules/fixtures { Cup }
 import ../rules/occasion { against_par }
 import ../rules/words { is_word }
 import ../story/commentary { remark }
@@ -68,6 +70,9 @@ view Won() {
     "Goal! You won in {play.game.cars_passed()} cars, {against_par(play.game.cars_passed(), play.billing.par)}"
   </h2>
   <p>{words_played(play.game)}</p>
+  if play.occasion is :cup(_) and Cup.all.all(cup => play.season.has_won(cup)) {
+    <strong class="treble"><Icon name={icons.trophy}/>"All three cups are yours!"</strong>
+  }
 }
 
 view Dusk() {
@@ -135,16 +140,15 @@ view NextMatch() {
     @is_offered = true
   }
 
+  <button class="primary" disabled={not @is_offered} autofocus={@is_offered} on.click={move_on()}>
+    "Next match"
+  </button>
+}
+
+fn move_on() {
   if play.occasion is :cup(fixture) and play.season.next_to_win(fixture) is some(next) {
-    <button
-      class="primary"
-      disabled={not @is_offered}
-      autofocus={@is_offered}
-      on.click={play.open(:cup(next))}
-    >
-      "Next match"
-    </button>
+    play.open(:cup(next))
   } else {
-    <strong class="treble"><Icon name={icons.trophy}/>"All three cups are yours!"</strong>
+    fixture_list.open()
   }
 }
