@@ -14,7 +14,7 @@ small { font: .85rem var(--font-sans); color: #574c47; }
 }
 
 .days .tie:first-child { grid-column: 1 / -1; }
-.date { font-size: .72rem; font-weight: 600; }
+.date { font-size: .72rem; }
 .friendlies { grid-template-columns: repeat(auto-fill, minmax(8rem, 1fr)); }
 
 .tie {

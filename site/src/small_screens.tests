@@ -63,6 +63,16 @@ test "enough of the waiting vehicle shows to recognise it, and it hides no child
   }
 }
 
+test "the vehicle's bay doesn't push the goal off a screen of any width" {
+  set_time_limit(120s)
+  tab = open_eardrum(360, 640).tab
+  for width in 320..=1000 by 40 {
+    tab.resize(width, 900)
+    phone = Phone { tab, width, height: 900 }
+    expect phone.count_in_view(css(".goal text")) == 1 and not phone.covers(".car", ".player")
+  }
+}
+
 fn Phone.expect_playable(self) {
   // A page that had scrolled, or a street that ran under the panel, would pass the counts.
   expect @tab.bounding_box(css("main")).y == 0.0

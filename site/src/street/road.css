@@ -78,12 +78,13 @@
 
 @media (max-width: 1000px) {
   /* The team closes up, as far as shoulder to shoulder, to leave a bay for the waiting car. There's
-     always 22px beyond the goal line, for the word GOAL. */
+     always room beyond the goal line, for the word GOAL. */
   .road {
     --bay: calc(var(--child) * 1.6);
-    --closed-up: max(var(--child) * .6 * var(--columns), 100% - 22px - var(--bay));
+    --beyond: max(22px, var(--child) * .31);
+    --closed-up: max(var(--child) * .6 * var(--columns), 100% - var(--beyond) - var(--bay));
     --pitch: min(100% - 44px, var(--child) * .92 * var(--columns), var(--closed-up));
-    --run-up: clamp((100% - var(--pitch)) / 2, var(--bay), 100% - var(--pitch) - 22px);
+    --run-up: clamp((100% - var(--pitch)) / 2, var(--bay), 100% - var(--pitch) - var(--beyond));
   }
 
   /* It's drawn small enough for most of it to fit the bay, and grows as it comes through. */
