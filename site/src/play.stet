@@ -54,8 +54,7 @@ task follow_a_link {
   link = router.fragment()
   if link.is_empty() { return }
   router.replace("/")
-  today.catch_up()
-  open(read_link(link, @season, today.date) else return tell("That link is damaged."))
+  open(read_link(link, @season, today.catch_up()) else return tell("That link is damaged."))
 }
 
 // The page began with the first match if the last one that was open can no longer kick off.
@@ -164,8 +163,7 @@ fn follow_other_tabs() {
 
 // Every change to the match is made here. Returns false if another tab got there first.
 fn change_match(changed: Game) -> Bool {
-  today.catch_up()
-  (played, seen, date) = (@occasion, @game, today.date)
+  (played, seen, date) = (@occasion, @game, today.catch_up())
   report_lost_play()
   is_changed = played == @occasion and @saved.change(it => it.update(played, seen, changed, date))
   show_saved_match()

@@ -1,7 +1,7 @@
 // What the page tests do, and what they read back.
 import clock { FakeClock }
-import time
 import test_tabs { BrowserTab, css, open_tab, wait }
+import time
 
 // "^" sends the next child to the far pavement, and "v" to the near one.
 pub fn jump(tab: BrowserTab, arrows: Str) {

@@ -13,5 +13,8 @@ task follow_the_clock {
 
 fn read_clock() -> Date { time.date(Clock.now() + 1m * Window.utc_offset_minutes()) }
 
-// Call this before anything is decided by the date.
-pub fn catch_up() { @date = read_clock() }
+// Whatever is decided by the date asks here, in case the device has only just woken.
+pub fn catch_up() -> ignorable Date {
+  @date = read_clock()
+  @date
+}

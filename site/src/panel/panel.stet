@@ -15,8 +15,7 @@ import ./advice
 action copy_report() {
   skip if running
 
-  today.catch_up()
-  (streak, _) = play.season.streaks(today.date)
+  (streak, _) = play.season.streaks(today.catch_up())
   report = match_report(play.billing, play.game, streak, "{window.origin}/")
   is_copied = await Clipboard.write(report)
   toasts.show(

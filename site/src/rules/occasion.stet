@@ -27,6 +27,11 @@ pub fn Occasion.from_key(key: Str) -> Occasion? {
   :cup(try Fixture.from_name(key))
 }
 
+// So no two matches are saved under one key.
+pub proof fn a_key_reads_back(occasion: Occasion) {
+  claim Occasion.from_key(occasion.key()) == occasion
+}
+
 pub fn against_par(cars: Int, par: Int) -> Text {
   if cars == par {
     "on par"

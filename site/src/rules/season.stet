@@ -44,6 +44,14 @@ pub fn Season.word(self, occasion: Occasion) -> Text {
 
 // Every match is opened through this, so none that can't be won in time is ever played.
 pub fn Season.bill(self, occasion: Occasion) -> Billing fails Refusal {
+  claim if succeeds {
+    result.occasion == occasion and result.word == @word(occasion)
+  }
+
+  claim if occasion is not :cup(_) {
+    if par_of(@word(occasion)) returns par { succeeds and result.par == par } else { fails }
+  }
+
   word = @word(occasion)
   Billing {
     occasion,
@@ -70,7 +78,8 @@ pub fn Season.drop_refused_moves(edit self, occasion: Occasion) {
     @records.get(occasion.key())?.moves == (old self).game(occasion).moves()
   }
 
-  // It never costs a win, or touches another match.
+  // It never costs a win or a streak, or touches another match.
+  claim @won_on_the_day == old @won_on_the_day
   claim every other: Occasion { @best(other) == (old self).best(other) }
   claim every name: Text {
     name == occasion.key() or @records.get(name) == (old @records).get(name)
@@ -131,6 +140,21 @@ fn Season.record(edit self, occasion: Occasion, game: Game, today: Date) {
   // Every other match keeps its moves and its result.
   claim every name: Text {
     name == occasion.key() or @records.get(name) == (old @records).get(name)
+  }
+
+  claim every other: Occasion {
+    other == occasion or @records.get(other.key()) == (old @records).get(other.key())
+  }
+
+  // A day counts once it's won on its own date, and nothing else makes it count or stop counting.
+  claim every day: Date {
+    @won_on_the_day.has(day)
+      == ((old @won_on_the_day).has(day) or (is_goal and occasion == :day(day) and day == today))
+  }
+
+  // A day's word is saved with its moves.
+  claim if occasion is :day(_) {
+    @records.get(occasion.key())?.word == (old self).word(occasion)
   }
 
   // A win is never forgotten, or replaced by a slower one.

@@ -16,7 +16,8 @@ fn one_of(lines: [Text], word: Str, turn: Int = 0) -> Text {
 pub fn remark(billing: Billing, game: Game) -> Text {
   team = game.team()
   match game.phase() {
-    :parting if game.cars_passed() == 0 => announce(billing.occasion) + on_kick_off(street_of(billing.occasion, billing.word), team)
+    :parting if game.cars_passed() == 0 =>
+      announce(billing.occasion) + on_kick_off(street_of(billing.occasion, billing.word), team)
     :parting if not can_part(team.row) =>
       "{team.word()}! Magnificent, indivisible, and blocking the road."
     :parting => on_new_word(game)
@@ -110,7 +111,8 @@ fn on_run(team: Team, gain: Int) -> Text {
 }
 
 fn on_goal(billing: Billing, team: Team) -> Text {
-  (street, word, star) = (street_of(billing.occasion, billing.word), team.word(), team.carrier().shirt())
+  (street, word, star) =
+    (street_of(billing.occasion, billing.word), team.word(), team.carrier().shirt())
   prize = if billing.occasion is :cup(_) { "the cup" } else { "the glory" }
   one_of(
     [
