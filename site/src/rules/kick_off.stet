@@ -5,7 +5,7 @@ import ./game { Game, cars_before_dusk }
 import ./words { Vocabulary, is_word }
 
 // What `par_of` says of every word that it accepts, a word and its par to a line. A search for each
-// row of a list would be too slow. kick_off.tests checks the file, and says how to write it again.
+// row of a list would be too slow. kick_off.tests checks the file.
 const pars_text: Str = embed "pars.txt"
 const pars = Map.of(pars_text.lines(), read_par)
 
