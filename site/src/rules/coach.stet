@@ -1,6 +1,6 @@
 // Looks for the quickest way to a goal. It plays real moves on copies of the match, so whatever it
 // finds is within the rules. proofs/coach.stet shows that it never misses one.
-import ./game { Game, cars_before_dusk }
+import ./game { Game }
 import ./lineup { a_cast_is_fair_if_any_row_is, can_follow, cast, is_in_reach, reach }
 import ./parting { Side, is_parting_in, partings, shirts_alone_decide_a_parting }
 import ./team { Child, Letter, Team, a_word_has_its_rows_letters, letters_of, spell }
@@ -95,7 +95,7 @@ fn Search.try_word(edit self, game: Game, word: Text, edit games: List<Game>) {
   claim @has_tried(game, word, word.size)
 
   team = game.team()
-  hindmost = team.row.size - 1 - reach * (cars_before_dusk - game.cars_passed())
+  hindmost = team.row.size - 1 - reach * game.cars_to_come()
   for ball, letter in word.bytes {
     invariant @has_added(games, old self, old games) and are_next(game, games, old games)
     invariant @has_tried(game, word, ball)

@@ -1,4 +1,5 @@
 import ./fixtures { Fixture }
+import ./game { Evening }
 import ./helpers { fewest_cars_for, played, wander }
 import ./model { listed }
 
@@ -29,7 +30,7 @@ test "the search is as quick as the model, and keeps to its vocabulary" (
   stage: u8,
   vocabulary: Vocabulary,
 ) {
-  stages = wander(fixture, seed, listed(:generous))
+  stages = wander(fixture, seed, listed(:generous), evening: each(Evening.usual, Evening.winter))
   game = stages[Int(stage) % stages.size]
   words = listed(vocabulary)
   found = quickest_win(game, vocabulary)

@@ -3,9 +3,9 @@
 import random
 import time { Date }
 import ./fixtures { Fixture }
-import ./game { Game }
+import ./game { Evening, Game }
 import ./lineup { cast }
-import ./model { Position, fewest_cars, splits }
+import ./model { Position, dusk_after, fewest_cars, splits }
 import ./parting { Side, partings, word_on }
 
 // In 2027, when the 11th is a Monday.
@@ -29,9 +29,9 @@ pub fn run_on_as(edit game: Game, word: Str) -> Bool {
   false
 }
 
-pub fn played(script: Str) -> Game {
+pub fn played(script: Str, evening: Evening = :usual) -> Game {
   steps = script.words().list()
-  var game = Game(steps[0])
+  var game = Game(steps[0], evening: evening)
   for step in steps[1..] {
     if step.has('+') {
       expect game.part(sides_for(game, step))
@@ -51,7 +51,7 @@ pub fn position_of(game: Game) -> Position {
 pub fn fewest_cars_for(game: Game, words: Set<Text>) -> Int? {
   here = position_of(game)
   starts: List<Position> = if game.phase() == :running_on { here.next(words) } else { [here] }
-  fewest_cars(starts, game.cars_passed(), words)
+  fewest_cars(starts, game.cars_passed(), dusk_after(game.evening == :winter), words)
 }
 
 pub fn sides_of(split: Int, children: Int) -> List<Side> {
@@ -60,8 +60,13 @@ pub fn sides_of(split: Int, children: Int) -> List<Side> {
 
 // A match after each of its moves, which are drawn from the model's and have to be accepted. Most
 // words don't split, so it prefers those that do, or few matches would get as far as dusk.
-pub fn wander(fixture: Fixture, seed: u64, words: Set<Text>) -> List<Game> {
-  var dice = random.new(seed), game = Game(fixture.kick_off())
+pub fn wander(
+  fixture: Fixture,
+  seed: u64,
+  words: Set<Text>,
+  evening: Evening = :usual,
+) -> List<Game> {
+  var dice = random.new(seed), game = Game(fixture.kick_off(), evening: evening)
   var stages: List<Game> = [game]
   while game.phase() == :parting {
     here = position_of(game)

@@ -57,14 +57,18 @@ pub fn Position.next(self, words: Set<Text>) -> List<Position> {
   found
 }
 
+pub fn dusk_after(is_winter: Bool) -> Int {
+  if is_winter { 4 } else { 6 }
+}
+
 // The fewest cars in which a goal can be scored, from any of these teams that have just run on.
-pub fn fewest_cars(starts: [Position], cars_passed: Int, words: Set<Text>) -> Int? {
+pub fn fewest_cars(starts: [Position], cars_passed: Int, dusk: Int, words: Set<Text>) -> Int? {
   var seen = Set.of(starts), positions: List<Position> = starts
-  for cars in cars_passed..=6 {
+  for cars in cars_passed..=dusk {
     if positions.any(position => position.is_goal()) { return cars }
     var later = List<Position>()
     for position in positions {
-      if cars == 6 or splits(position.word, words).is_empty() { continue }
+      if cars == dusk or splits(position.word, words).is_empty() { continue }
       for next in position.next(words) {
         if seen.has(next) { continue }
         seen.add(next)

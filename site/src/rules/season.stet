@@ -61,7 +61,7 @@ pub fn Season.bill(self, occasion: Occasion) -> Billing fails Refusal {
 }
 
 pub fn Season.game(self, occasion: Occasion) -> Game {
-  replay(@word(occasion), @records.get(occasion.key())?.moves else [])
+  replay(@word(occasion), :usual, @records.get(occasion.key())?.moves else [])
 }
 
 // A saved move stops counting if its word leaves the list.

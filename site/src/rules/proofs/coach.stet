@@ -34,7 +34,7 @@ spec fn could_follow(team: Team, next: Team, vocabulary: Vocabulary) -> Bool {
 // It could run on next, with the ball near enough to the goal for the cars that are left.
 spec fn is_worth_trying(game: Game, next: Team, vocabulary: Vocabulary) -> Bool {
   could_follow(game.team(), next, vocabulary)
-    and next.row.size - 1 - next.ball <= 2 * (6 - game.teams.size)
+    and next.row.size - 1 - next.ball <= 2 * (game.evening.cars - game.teams.size)
 }
 
 spec fn is_next(game: Game, later: Game) -> Bool {

@@ -12,6 +12,7 @@ proof fn the_same_moves_make_the_same_teams(game: Game, again: Game) {
 
 // The match's next move was legal when it was played, so a replay can't stop at it.
 proof fn a_replay_goes_all_the_way(game: Game, again: Game) {
+  require again.evening == game.evening
   require again.teams[0] == game.teams[0] and again.moves().is_prefix_of(game.moves())
   require if game.moves().get(again.moves().size) is some(next) { not again.is_legal(next) }
   claim again == game
