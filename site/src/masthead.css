@@ -39,6 +39,24 @@ p { margin: 0; line-height: 1.45; white-space: nowrap; }
 .clock span { display: flex; margin-right: 3px; color: var(--gold); transition: opacity 1s; }
 .clock span:last-of-type { margin-right: 8px; }
 .passed { opacity: .25; }
+.winter { color: #bfe6ff; font-weight: 700; }
+
+.winter-switch {
+  position: absolute;
+  top: calc(100% + 4px);
+  left: 50%;
+  display: flex;
+  align-items: center;
+  gap: 6px;
+  min-height: 36px;
+  padding-inline: 10px;
+  border-radius: 8px;
+  background: var(--chalk);
+  box-shadow: 0 2px 0 #0002;
+  font-size: .88rem;
+  white-space: nowrap;
+  translate: -50%;
+}
 
 nav { display: flex; justify-self: end; gap: 6px; }
 

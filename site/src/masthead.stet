@@ -4,7 +4,7 @@ import widgets/dialog
 import ./fixture_list { FixtureList }
 import ./help { Help }
 import ./play
-import ./rules/game { cars_before_dusk }
+import ./rules/game { Evening }
 import ./sound
 import ./story/streets { street_of }
 import ./today
@@ -27,6 +27,7 @@ pub view Masthead() {
   <header>
     <h1>"Car Coming Through"</h1>
     <Scoreboard/>
+    if play.game.cars_passed() == 0 { <WinterSwitch/> }
     <nav>
       <MenuButton
         label="How to play"
@@ -66,17 +67,40 @@ view MenuButton(label: Str, icon: icons.Drawing, mark: Str? = none, on.press) {
 }
 
 view Scoreboard() {
-  live to_come = cars_before_dusk - play.game.cars_passed()
-
   <div class="scoreboard">
     <p class="venue">
       <strong>{street_of(play.occasion, play.billing.word)}</strong>" · par {play.billing.par}"
+      if play.is_winter { <span class="winter">" · winter"</span> }
     </p>
     <p class="clock">
-      for car in 0..cars_before_dusk {
+      for car in 0..play.game.evening.cars {
         <span class.passed={car < play.game.cars_passed()}><Icon name={icons.car}/></span>
       }
-      "{@to_come.with_noun("car", "cars")} till dusk"
+      "{play.game.cars_to_come().with_noun("car", "cars")} till dusk"
     </p>
   </div>
+}
+
+// It hangs in front of the shops, which have no signs to hide until a car has passed.
+view WinterSwitch() {
+  live is_offered = Evening.winter.has_time_for(play.billing.par)
+
+  fn flip() {
+    play.choose_evening(if play.is_winter { :usual } else { :winter })
+  }
+
+  <label class="winter-switch">
+    <input
+      type="checkbox"
+      role="switch"
+      checked={play.is_winter}
+      disabled={not @is_offered}
+      on.change={flip()}
+      on.keydown.enter={if play.has_draft { play.confirm() } else { flip() }}
+    />
+    "Winter evening"
+    if not @is_offered {
+      <small>" needs par {Evening.winter.cars - 1} or less"</small>
+    }
+  </label>
 }

@@ -4,7 +4,7 @@ import storage
 import widgets/toasts
 import ./drafts/huddle { Huddle }
 import ./drafts/jumps { Jumps }
-import ./rules/game { Game, Move }
+import ./rules/game { Evening, Game, Move }
 import ./rules/kick_off { Refusal }
 import ./rules/links { read_link }
 import ./rules/occasion { Billing, Occasion }
@@ -30,6 +30,7 @@ pub var offered_hint: Hint? = none
 
 pub live phase = @game.phase()
 pub live team = @game.team()
+pub live is_winter = @game.evening == :winter
 pub live is_stuck = @phase == :parting and not can_part(@team.row)
 pub live is_ready = drafted_move() is some(move) and @game.allows(move)
 pub live has_draft = @jumps.is_started() or @huddle.is_started()
@@ -187,7 +188,16 @@ pub fn take_back() {
   _ = change_match(earlier)
 }
 
-pub fn start_again() { _ = change_match(Game(@billing.word)) }
+pub fn start_again() {
+  _ = change_match(Game(@billing.word, evening: @game.evening))
+}
+
+// This isn't a move, so a parting that's half made stays as it is.
+pub fn choose_evening(evening: Evening) {
+  var changed = copy @game
+  drafted = @jumps
+  if changed.choose_evening(evening, @billing.par) and change_match(changed) { @jumps = drafted }
+}
 
 // Picks a match up where it was left. One that can't kick off leaves the open match alone.
 pub fn kick_off(chosen: Occasion) fails Refusal {

@@ -12,6 +12,8 @@ pub table Evening | cars: Int {
   winter          | 4
 }
 
+Evening is Json
+
 pub const cars_before_dusk = Evening.usual.cars
 
 // Every match can be won with everyday words before its last car, however short the evening is.

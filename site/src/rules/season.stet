@@ -4,7 +4,7 @@ import json { Json }
 import time { Date }
 import ./days { word_of_the_day }
 import ./fixtures { Cup, Fixture }
-import ./game { Game, Move, a_match_is_rebuilt_from_its_moves, cars_before_dusk, replay }
+import ./game { Evening, Game, Move, a_match_is_rebuilt_from_its_moves, cars_before_dusk, replay }
 import ./kick_off { Refusal, par_of }
 import ./occasion { Billing, Occasion }
 import ./streak
@@ -14,7 +14,13 @@ pub const first_match = Season {}.bill(:cup(Fixture.all[0]))
 
 // `best` is the fewest cars that the match has ever been won in. A day has the `word` that it was
 // played with, so that it keeps it if the list changes.
-pub data Record { moves: List<Move> = [], best: Int? = none, word: Text? = none }
+pub data Record {
+  moves: List<Move> = [],
+  best: Int? = none,
+  word: Text? = none,
+  evening: Evening = :usual,
+}
+
 Record is Json
 
 // Matches are saved by their keys, so that dropping one doesn't make a season unreadable.
@@ -61,7 +67,8 @@ pub fn Season.bill(self, occasion: Occasion) -> Billing fails Refusal {
 }
 
 pub fn Season.game(self, occasion: Occasion) -> Game {
-  replay(@word(occasion), :usual, @records.get(occasion.key())?.moves else [])
+  record = @records.get(occasion.key()) else return Game(@word(occasion))
+  replay(@word(occasion), record.evening, record.moves)
 }
 
 // A saved move stops counting if its word leaves the list.
@@ -129,6 +136,7 @@ fn Season.record(edit self, occasion: Occasion, game: Game, today: Date) {
   spec cars = game.partings.size
   claim @latest_occasion() == occasion
   claim @records.get(occasion.key())?.moves == game.moves()
+  claim @records.get(occasion.key())?.evening == game.evening
 
   // A goal always makes a win, and nothing else does.
   claim if is_goal {
@@ -137,7 +145,7 @@ fn Season.record(edit self, occasion: Occasion, game: Game, today: Date) {
 
   claim if not is_goal { @best(occasion) == (old self).best(occasion) }
 
-  // Every other match keeps its moves and its result.
+  // Every other match keeps its moves, its evening and its result.
   claim every name: Text {
     name == occasion.key() or @records.get(name) == (old @records).get(name)
   }
@@ -175,6 +183,7 @@ fn Season.record(edit self, occasion: Occasion, game: Game, today: Date) {
   @latest = occasion.key()
   edit record = @records.get_or_insert(occasion.key(), Record {})
   record.moves = game.moves()
+  record.evening = game.evening
   if occasion is :day(_) { record.word = kick_off }
   if game.phase() == :won {
     record.best = min(game.cars_passed(), best else game.cars_passed())

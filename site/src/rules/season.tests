@@ -19,10 +19,10 @@ test "a match that ends at dusk isn't a win, and a goal after the last car is" {
   expect season.best(:cup(:heart)) == 6
 }
 
-test "a season's matches come back from its saved text" (seed: u64) {
+test "a season's matches come back from its saved text" (seed: u64, evenings: [Evening; 3]) {
   words = listed(:everyday)
   left = [Fixture.shame, :heater, :nearest].map(fixture => {
-    stages = wander(fixture, seed, words)
+    stages = wander(fixture, seed, words, evening: evenings[Int(fixture.cup)])
     (fixture, copy stages[Int(seed % 13) % stages.size])
   })
 

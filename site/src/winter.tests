@@ -1,0 +1,137 @@
+// Matches on a winter evening, on the page.
+import json
+import test_tabs { BrowserTab, css, open_tab, role }
+import ./rules/helpers { played }
+import ./steps {
+  choose, choose_day, follow_nan, heading, january_clock, jump, messages, open_after, play_moves,
+  results, shirts, start_friendly,
+}
+
+with test_tabs
+
+const switch = "Winter evening"
+
+fn open_in_winter(moves: Str) -> BrowserTab {
+  tab = open_after("")
+  tab.click(switch)
+  play_moves(tab, moves)
+  tab
+}
+
+fn clock(tab: BrowserTab) -> Text { tab.texts(css(".clock")).join("") }
+
+fn is_winter(tab: BrowserTab) -> Bool { tab.has_text(css(".venue"), "winter") }
+
+test "winter starts off, and turning it on gives that match four cars and the same par" {
+  tab = open_after("")
+  expect not tab.is_checked(switch) and not is_winter(tab)
+  tab.click(switch)
+  expect tab.texts(css(".scoreboard p")) == ["Jubilee Street · par 2 · winter", "4 cars till dusk"]
+  expect tab.is_checked(switch) and tab.count(css(".clock span")) == 4
+  expect tab.is_disabled("Take back")
+  choose(tab, "GROAN")
+  expect not tab.is_checked(switch) and clock(tab) == "6 cars till dusk"
+}
+
+test "winter is fixed while a move stands, outlasts a reload and Start again, and tabs follow it" {
+  (tab, second) = (open_in_winter("^^vvv"), open_tab("/"))
+  expect tab.count(role(:switch)) == 0 and is_winter(tab)
+  tab.reload()
+  expect tab.count(role(:switch)) == 0 and clock(tab) == "3 cars till dusk"
+  buttons: List<Text> = each(["Take back"], ["Start again", "Back to kick-off"])
+  for button in buttons { tab.click(button) }
+  tab.click("Start again")
+  for it in [tab, second] {
+    expect it.is_checked(switch) and clock(it) == "4 cars till dusk"
+  }
+
+  tab.click(switch)
+  for it in [tab, second] {
+    expect not it.is_checked(switch) and clock(it) == "6 cars till dusk"
+  }
+}
+
+test "a tab that slept can't change the evening under another's move, or play in the wrong one" {
+  (asleep, elsewhere) = (open_after(""), open_tab("/", browser: "another"))
+  elsewhere.click("Turn sound off")
+  is_moved_elsewhere = each(true, false)
+  if is_moved_elsewhere { play_moves(elsewhere, "^^vvv") } else { elsewhere.click(switch) }
+  asleep.store(:local, "season", elsewhere.stored(:local, "season"), is_heard: false)
+  if is_moved_elsewhere { asleep.click(switch) } else { play_moves(asleep, "^^vvv") }
+  expect clock(asleep) == if is_moved_elsewhere { "5 cars till dusk" } else { "4 cars till dusk" }
+  expect asleep.stored(:local, "season") == elsewhere.stored(:local, "season")
+}
+
+test "a save from before there was winter opens where it was, with six cars" {
+  game = played("HEART HE+ART OTHER OR+THE THERE THE+RE OTHER OR+THE THERE THE+RE OTHER")
+  moves = json.encode(game.moves())
+  tab = open_after("")
+  tab.store(:local, "season", `{"latest":"heart","records":{"heart":{"moves":` + moves + "}}}")
+  tab.reload()
+  expect shirts(tab, "road") == "OTHER" and clock(tab) == "1 car till dusk"
+  expect not is_winter(tab) and messages(tab) == []
+}
+
+test "turning winter on doesn't list a friendly, and it's still on when that's opened again" {
+  tab = open_after("")
+  start_friendly(tab, "PLAYER")
+  tab.click(switch)
+  expect results(tab, "friendlies") == []
+  choose(tab, "HEART")
+  expect not tab.is_checked(switch)
+  start_friendly(tab, "PLAYER")
+  expect tab.is_checked(switch) and clock(tab) == "4 cars till dusk"
+}
+
+test "a day's winter isn't another day's, or a friendly's with its word"
+    with Clock = january_clock("11T08:00") {
+  tab = open_after("")
+  choose_day(tab, 0)
+  tab.click(switch)
+  start_friendly(tab, "ORBIT")
+  expect not is_winter(tab)
+  choose_day(tab, 1)
+  expect not is_winter(tab)
+  choose_day(tab, 0)
+  expect is_winter(tab)
+}
+
+test "a match that everyday words can't win before a fourth car says why it has no winter" {
+  tab = open_after("")
+  choose(tab, each("TODAY", "PIRATE"))
+  expect tab.is_disabled(role(:switch)) and clock(tab) == "6 cars till dusk"
+  expect tab.texts(css(".winter-switch")) == ["Winter evening needs par 3 or less"]
+}
+
+test "the keys alone turn winter on, and then play as usual" {
+  tab = open_after("")
+  tab.press("tab")
+  expect tab.is_focused(switch)
+  tab.press(each("space", "enter"))
+  tab.press("up")
+  expect is_winter(tab) and shirts(tab, "far") == "H"
+  tab.press("enter")
+  play_moves(tab, "^vvv")
+  expect is_winter(tab) and tab.texts(css(".gold")) == ["HE & ART"]
+}
+
+test "the switch leaves a drafted parting for Enter to play" {
+  tab = open_after("")
+  jump(tab, "^^vvv")
+  tab.press_in(switch, "space")
+  tab.press("enter")
+  expect tab.texts(css(".gold")) == ["HE & ART"] and clock(tab) == "3 cars till dusk"
+}
+
+test "Nan goes back from a goal that would come after a winter's dusk, and otherwise carries on" {
+  (is_in_winter, cars) = each((true, 4), (false, 5))
+  moves = "^^vvv HEARD ^^v^v HIRED"
+  tab = if is_in_winter { open_in_winter(moves) } else { open_after(moves) }
+  if is_in_winter {
+    for button in ["Ask Nan", "Take me back"] { tab.click(button) }
+    expect (shirts(tab, "far"), shirts(tab, "near")) == ("HER", "AD")
+  }
+
+  follow_nan(tab)
+  expect heading(tab).starts_with("Goal! You won in {cars} cars")
+}
