@@ -8,6 +8,8 @@ main {
   touch-action: manipulation;
 }
 
+.winter { --snow: #f4f8fc; --trodden-snow: #d3dfea; }
+
 .scene, .skyline {
   position: relative;
   display: flex;

@@ -2,7 +2,7 @@ import widgets/dialog
 import ./masthead { Masthead }
 import ./panel/panel { Panel }
 import ./play
-import ./rules/game { cars_before_dusk }
+import ./rules/game { Evening }
 import ./rules/team { Letter }
 import ./street/celebration { Bunting, Confetti }
 import ./street/crowd { Crowd }
@@ -37,18 +37,20 @@ fn press_key(event: KeyEvent) {
 }
 
 view Page() {
-  live evening = F64(play.game.cars_passed()) / F64(cars_before_dusk)
+  // A winter's match kicks off with the sun already low.
+  live evening = F64(Evening.usual.cars - play.game.cars_to_come()) / F64(Evening.usual.cars)
 
   <main
     id="match"
     tabindex="-1"
     class="light"
+    class.winter={play.is_winter}
     style.--evening={@evening}
     on.keydown={press_key(event)}
   >
     <div class="scene">
       <div class="skyline">
-        <Sky cars_passed={play.game.cars_passed()}/>
+        <Sky cars_to_come={play.game.cars_to_come()}/>
         <Masthead/>
         <Terrace/>
         if play.phase == :won { <Bunting/> }

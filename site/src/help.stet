@@ -1,6 +1,6 @@
 // The rules, with a worked example.
 import widgets/dialog { Dialog }
-import ./rules/game { cars_before_dusk }
+import ./rules/game { Evening }
 import ./rules/team { Child, Letter }
 import ./street/child { Figure }
 
@@ -33,7 +33,8 @@ pub view Help(on.close) {
       </li>
     </ol>
     <p>
-      "You have {cars_before_dusk} cars before dusk. Every word but your last will have to split, so choose with care. "
+      "You have {Evening.usual.cars} cars before dusk. Every word but your last will have to split, so choose with care. "
+      "In a match of par {Evening.winter.cars - 1} or less, turn on “Winter evening” at the kick-off, and dusk comes after {Evening.winter.cars} cars. "
       "Any move can be taken back, and Nan is always good for a hint."
     </p>
     <p class="muted">

@@ -3,8 +3,8 @@ import json
 import test_tabs { BrowserTab, css, open_tab, role }
 import ./rules/helpers { played }
 import ./steps {
-  choose, choose_day, follow_nan, heading, january_clock, jump, messages, open_after, play_moves,
-  results, shirts, start_friendly,
+  advice, choose, choose_day, follow_nan, heading, january_clock, jump, messages, open_after,
+  play_moves, results, shirts, start_friendly, type_word,
 }
 
 with test_tabs
@@ -134,4 +134,44 @@ test "Nan goes back from a goal that would come after a winter's dusk, and other
 
   follow_nan(tab)
   expect heading(tab).starts_with("Goal! You won in {cars} cars")
+}
+
+const three_cars = "^^vvv OTHER ^vvv^ THERE ^^^vv OTHER"
+
+// Its colours, and how far the sun has dropped.
+fn sky(tab: BrowserTab) -> List<Text?> {
+  [tab.attribute(css(".sky"), "style"), tab.attribute(css("main"), "style")]
+}
+
+test "the fourth car is a winter evening's last, and the street, the advice and the wireless know" {
+  set_time_limit(120s)
+  tab = open_in_winter(three_cars)
+  expect tab.is_visible("Last car!") and tab.name_of(css(".car svg")) == "the last bus"
+  expect tab.has_text(css("q"), "It is now or it is bath time.")
+  play_moves(tab, "^vvv^")
+  expect tab.has_text(css("q"), "the last bus glides home")
+  type_word(tab, "THERE")
+  expect advice(tab).ends_with("that was the last car, so only a goal will do.")
+  tab.press("enter")
+  play_moves(tab, "^^^vv")
+  expect heading(tab).starts_with("Dusk") and shirts(tab, "road") == "THERE"
+  expect clock(tab) == "0 cars till dusk" and is_winter(tab) and tab.count(css(".car")) == 0
+
+  usual = open_tab("/", browser: "usual")
+  usual.click("Turn sound off")
+  play_moves(usual, three_cars)
+  expect usual.is_visible("Car!") and not usual.has_text(css("q"), "bath time")
+  play_moves(usual, "^vvv^ THERE")
+  expect clock(usual) == "2 cars till dusk" and sky(usual) != sky(tab)
+  play_moves(usual, "^^^vv OTHER ^vvv^ THERE")
+  expect heading(usual).starts_with("Dusk") and sky(usual) == sky(tab)
+}
+
+test "How to play explains a winter evening" {
+  tab = open_after("")
+  tab.click("How to play")
+  expect tab.has_text(
+    css("dialog"),
+    "“Winter evening” at the kick-off, and dusk comes after 4 cars.",
+  )
 }

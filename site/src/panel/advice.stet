@@ -1,7 +1,7 @@
 // The sentence that says how a move is coming along.
 import ../drafts/huddle { Huddle }
 import ../drafts/jumps { Jumps }
-import ../rules/game { Game, cars_before_dusk }
+import ../rules/game { Game }
 import ../rules/lineup { Foul, is_in_reach, line_up }
 import ../rules/parting { can_part }
 import ../rules/team { Team }
@@ -32,7 +32,7 @@ pub fn for_running_on(game: Game, huddle: Huddle) -> Text {
   after = line_up(before, row) catch foul { return explain(foul, huddle.pattern(), before) }
   if after.has_scored() { return "That puts the ball at the end of the word. Shoot!" }
   progress = describe_gain(after.ball - before.ball)
-  if game.cars_passed() == cars_before_dusk {
+  if game.cars_to_come() == 0 {
     "{progress}, but that was the last car, so only a goal will do."
   } else if not can_part(row) {
     "{progress}, but {after.word()} won't split for the next car."

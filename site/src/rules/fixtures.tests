@@ -1,5 +1,5 @@
 import ./coach { quickest_win }
-import ./game { Game, cars_before_dusk }
+import ./game { Evening, Game }
 import ./helpers { fewest_cars_for, played }
 import ./model { listed }
 import ./words { Vocabulary }
@@ -30,7 +30,7 @@ test "every match can be won with everyday words before the last car" {
   for fixture in Fixture.all {
     game = played("{fixture.kick_off()} {solution(fixture)}")
     expect game.phase() == :won
-    expect game.cars_passed() == fixture.par and fixture.par < cars_before_dusk
+    expect game.cars_passed() == fixture.par and fixture.par < Evening.usual.cars
     for word in solution(fixture).replace("+", " ").words() { expect Vocabulary.everyday.has(word) }
   }
 }

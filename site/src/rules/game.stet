@@ -14,8 +14,6 @@ pub table Evening | cars: Int {
 
 Evening is Json
 
-pub const cars_before_dusk = Evening.usual.cars
-
 // Every match can be won with everyday words before its last car, however short the evening is.
 pub fn Evening.has_time_for(self, par: Int) -> Bool { par < @cars }
 

@@ -1,7 +1,7 @@
 // Which words can start a match, and what to offer in place of one that can't.
 import unicode
 import ./coach { is_a_win, quickest_win }
-import ./game { Game, cars_before_dusk }
+import ./game { Evening, Game }
 import ./words { Vocabulary, is_word }
 
 // What `par_of` says of every word that it accepts, a word and its par to a line. A search for each
@@ -54,7 +54,7 @@ pub fn par_of(word: Str) -> Int fails Refusal {
   if letter_count(word) is not 5..=7 { fail Refusal.wrong_length }
   if not is_word(word) { fail Refusal.not_listed }
   won = quickest_win(Game(word), :everyday) else fail Refusal.no_win_in_time
-  if won.cars_passed() == cars_before_dusk { fail Refusal.no_win_in_time }
+  if not Evening.usual.has_time_for(won.cars_passed()) { fail Refusal.no_win_in_time }
   won.cars_passed()
 }
 

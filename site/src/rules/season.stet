@@ -4,7 +4,7 @@ import json { Json }
 import time { Date }
 import ./days { word_of_the_day }
 import ./fixtures { Cup, Fixture }
-import ./game { Evening, Game, Move, a_match_is_rebuilt_from_its_moves, cars_before_dusk, replay }
+import ./game { Evening, Game, Move, a_match_is_rebuilt_from_its_moves, replay }
 import ./kick_off { Refusal, par_of }
 import ./occasion { Billing, Occasion }
 import ./streak
@@ -98,10 +98,10 @@ pub fn Season.drop_refused_moves(edit self, occasion: Occasion) {
 
 // A save can be edited by hand, so it may have any number here.
 pub fn Season.best(self, occasion: Occasion) -> Int? {
-  claim if result is some(cars) { 0 <= cars <= cars_before_dusk }
+  claim if result is some(cars) { 0 <= cars <= Evening.usual.cars }
 
   cars = try @records.get(occasion.key())?.best
-  if 0 <= cars <= cars_before_dusk { cars } else { none }
+  if 0 <= cars <= Evening.usual.cars { cars } else { none }
 }
 
 // The streak today, and the longest so far.

@@ -1,6 +1,6 @@
 // The voice on the wireless, for whom this is the greatest match ever played.
 import ../rules/days { day_name }
-import ../rules/game { Game, cars_before_dusk }
+import ../rules/game { Game }
 import ../rules/occasion { Billing, Occasion }
 import ../rules/parting { can_part }
 import ../rules/team { Team }
@@ -50,7 +50,7 @@ fn on_kick_off(street: Str, team: Team) -> Text {
 fn on_parting(billing: Billing, game: Game) -> Text {
   car = game.cars_passed() - 1
   (far, near) = (game.word_on(car, :far), game.word_on(car, :near))
-  passer = vehicle(billing, car)
+  passer = vehicle(billing, game.evening, car)
   opening = one_of(
     [
       "{far} one way, {near} the other! Moses himself never did it neater,",
@@ -70,7 +70,7 @@ fn on_parting(billing: Billing, game: Game) -> Text {
 fn on_new_word(game: Game) -> Text {
   (before, after) = (game.teams[game.teams.size - 2], game.team())
   run = on_run(after, after.ball - before.ball)
-  if game.cars_passed() == cars_before_dusk - 1 { return "{run} It is now or it is bath time." }
+  if game.cars_to_come() == 1 { return "{run} It is now or it is bath time." }
   (off, on) = before.substitution(after) else return run
   farewell = one_of(
     [

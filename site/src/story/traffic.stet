@@ -1,5 +1,5 @@
 // What comes down the road, and in what order.
-import ../rules/game { cars_before_dusk }
+import ../rules/game { Evening }
 import ../rules/occasion { Billing }
 
 pub table Vehicle | title: Str          | manner: Str {
@@ -14,8 +14,8 @@ pub table Vehicle | title: Str          | manner: Str {
 }
 
 // The bus always comes last.
-pub fn vehicle(billing: Billing, car: Int) -> Vehicle {
-  if car == cars_before_dusk - 1 { return :bus }
+pub fn vehicle(billing: Billing, evening: Evening, car: Int) -> Vehicle {
+  if car == evening.cars - 1 { return :bus }
   others = Vehicle.all.filter(it => it != :bus)
   first = match billing.occasion {
     :cup(fixture) => 2 * Int(fixture)

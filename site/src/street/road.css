@@ -1,6 +1,7 @@
 .road {
   --pitch: min(100% - 28px, var(--child) * .92 * var(--columns));
   --run-up: max(22px, (100% - var(--pitch)) / 2);
+  --flags: var(--trodden-snow, #c4b9a3);
   position: relative;
   overflow-x: clip;
   height: calc(var(--child) * 2.8);
@@ -13,7 +14,7 @@
       #e2d9c6 13% 14.5%, #8d8579 14.5% 16.5%, #44444f 16.5%, #5b5b67 20%, #666570 75%,
       #e2d9c6 75% 78%, transparent 78%
     ),
-    repeating-linear-gradient(100deg, #c4b9a3 0 68px, #a99e8a 69px 70px, #c4b9a3 71px);
+    repeating-linear-gradient(100deg, var(--flags) 0 68px, #a99e8a 69px 70px, var(--flags) 71px);
 }
 
 .car {

@@ -1,6 +1,5 @@
 // The road and its two pavements, with whatever is coming through.
 import ../play
-import ../rules/game { cars_before_dusk }
 import ../story/traffic { vehicle }
 import ./pitch { Pitch }
 import ./sky { Lamp }
@@ -33,11 +32,11 @@ view Car(car: Int) {
   }
 
   <div class="car" data-progress={@progress}>
-    <vehicles.Drawing vehicle={vehicle(play.billing, car)}/>
+    <vehicles.Drawing vehicle={vehicle(play.billing, play.game.evening, car)}/>
   </div>
   if play.phase == :parting {
     <p class="shout">
-      if car == cars_before_dusk - 1 { "Last car!" } else { "Car!" }
+      if play.game.cars_to_come() == 1 { "Last car!" } else { "Car!" }
     </p>
   }
 }

@@ -1,4 +1,4 @@
-/* --evening runs from 0 at kick-off to 1 at dusk. */
+/* --evening runs from 0 with six cars to come, to 1 at dusk. */
 .sky, .stars, .sky::before { position: absolute; inset: 0; }
 .sky { overflow: hidden; transition: background-color 3s, color 3s; }
 

@@ -10,8 +10,8 @@ table Hour  | high: Literal | low: Literal {
   dusk      | "#272a5c"     | "#a85578"
 }
 
-pub view Sky(cars_passed: Int) {
-  live hour = Hour.all[cars_passed]
+pub view Sky(cars_to_come: Int) {
+  live hour = Hour.all[Int(Hour.dusk) - cars_to_come]
 
   <div class="sky" style.background-color={@hour.high} style.color={@hour.low} aria-hidden="true">
     <div class="stars"></div>

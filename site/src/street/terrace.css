@@ -6,11 +6,14 @@
   overflow: visible;
 }
 
+.roof { fill: var(--snow, #4d5366); }
+.slates { stroke: var(--trodden-snow, #3d4254); }
+
 /* One very wide dashed line makes all the courses of bricks. */
 .mortar { stroke: #3a1d1420; stroke-width: 200; stroke-dasharray: 1 6; }
 .gloom { fill: #241850; opacity: var(--gloom); transition: opacity 3s; }
 
-/* The lights come on upstairs after the fourth car. */
+/* The lights come on upstairs with two cars to come. */
 .glass {
   fill: color-mix(in srgb, #ffd873 clamp(0%, var(--evening) * 600% - 300%, 100%), #46607a);
   transition: fill 3s;

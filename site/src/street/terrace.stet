@@ -1,7 +1,8 @@
-// The row of shops, which has one for each car, and one more if the inn needs it.
+// The row of shops, which has one for each car of a usual evening, and one more if the inn needs
+// it.
 import viewport
 import ../play
-import ../rules/game { cars_before_dusk }
+import ../rules/game { Evening }
 import ../story/signs { Sign, signs_of }
 import ./shopfront { GoldLeaf, Shopfront }
 
@@ -16,7 +17,7 @@ const narrow_shop_width = 160
 
 pub view Terrace() {
   live signs = signs_of(play.game)
-  live shops = max(cars_before_dusk, @signs.size)
+  live shops = max(Evening.usual.cars, @signs.size)
 
   // On a narrow screen, this keeps the newest sign in view.
   task follow_the_signwriter {
@@ -41,8 +42,8 @@ pub view Terrace() {
 
 view Building(position: Int) {
   <path d="M152 8V0h7V8ZM165 8V1h7V8Z" fill="#c9764d"/>
-  <rect y="20" width="201" height="23" fill="#4d5366"/>
-  <path d="M0 27.5H201M0 35H201" stroke="#3d4254" stroke-dasharray="15 2"/>
+  <rect class="roof" y="20" width="201" height="23"/>
+  <path class="slates" d="M0 27.5H201M0 35H201" stroke-dasharray="15 2"/>
   <path d="M147 30V12h-2V7h34v5h-2V30Z" fill="#86432f"/>
   <rect y="42" width="201" height="188" fill={bricks[position % bricks.size]}/>
   <path class="mortar" d="M100 48V230"/>
