@@ -1,10 +1,10 @@
 // Matches on a winter evening, on the page.
 import json
-import test_tabs { BrowserTab, css, open_tab, role }
+import test_tabs { BrowserTab, css, open_tab, role, wait }
 import ./rules/helpers { played }
 import ./steps {
-  advice, choose, choose_day, follow_nan, heading, january_clock, jump, messages, open_after,
-  play_moves, results, shirts, start_friendly, type_word,
+  advice, choose, choose_day, copied_report, follow_nan, heading, january_clock, jump, messages,
+  open_after, play_moves, player_win, quick_win, results, shirts, start_friendly, type_word,
 }
 
 with test_tabs
@@ -81,6 +81,8 @@ test "turning winter on doesn't list a friendly, and it's still on when that's o
   expect not tab.is_checked(switch)
   start_friendly(tab, "PLAYER")
   expect tab.is_checked(switch) and clock(tab) == "4 cars till dusk"
+  play_moves(tab, player_win)
+  expect heading(tab) == "Goal! You won in 3 cars, on par, on a winter evening"
 }
 
 test "a day's winter isn't another day's, or a friendly's with its word"
@@ -124,7 +126,8 @@ test "the switch leaves a drafted parting for Enter to play" {
 }
 
 test "Nan goes back from a goal that would come after a winter's dusk, and otherwise carries on" {
-  (is_in_winter, cars) = each((true, 4), (false, 5))
+  (is_in_winter, score) =
+    each((true, "4 cars, 2 over par, on a winter evening"), (false, "5 cars, 3 over par"))
   moves = "^^vvv HEARD ^^v^v HIRED"
   tab = if is_in_winter { open_in_winter(moves) } else { open_after(moves) }
   if is_in_winter {
@@ -133,7 +136,7 @@ test "Nan goes back from a goal that would come after a winter's dusk, and other
   }
 
   follow_nan(tab)
-  expect heading(tab).starts_with("Goal! You won in {cars} cars")
+  expect heading(tab) == "Goal! You won in {score}"
 }
 
 const three_cars = "^^vvv OTHER ^vvv^ THERE ^^^vv OTHER"
@@ -174,4 +177,40 @@ test "How to play explains a winter evening" {
     css("dialog"),
     "“Winter evening” at the kick-off, and dusk comes after 4 cars.",
   )
+}
+
+test "a winter goal is a win like any other, and its result and its report say that it was winter" {
+  tab = open_in_winter(quick_win)
+  expect heading(tab) == "Goal! You won in 2 cars, on par, on a winter evening"
+  expect copied_report(tab).lines()[2] == "Won in 2 cars, on par, on a winter evening. Now open:"
+  expect results(tab, "cup")[0] == "HEART: Won in 2, on par"
+  wait(1s)
+  tab.click("Next match")
+  expect shirts(tab, "road") == "GROAN" and clock(tab) == "6 cars till dusk" and not is_winter(tab)
+}
+
+test "a take-back at a winter's dusk can still score, and the inn comes after four shops" {
+  tab = open_in_winter("{three_cars} ^vvv^ THERE")
+  tab.click("Take back")
+  play_moves(tab, "EARTH")
+  expect heading(tab) == "Goal! You won in 4 cars, 2 over par, on a winter evening"
+  expect tab.texts(css(".gold")) == ["HE & ART", "OR & THE", "THE & RE", "OR & THE", "THE EARTH"]
+}
+
+test "a winter's day counts towards the streak, and its link doesn't carry the choice"
+    with Clock = january_clock("11T08:00") {
+  tab = open_after("")
+  choose_day(tab, 0)
+  tab.click(switch)
+  play_moves(tab, "^^vvv RIOTS ^v^^v RATIO")
+  expect tab.count(css(".marked")) == 0
+  expect copied_report(tab) == """
+    Car Coming Through: Monday 11 January 2027
+    ORBIT
+    Won in 2 cars, on par, on a winter evening. Streak: 1.
+    /#2027-01-11/ORBIT
+    """
+
+  reader = open_tab("/#2027-01-11/ORBIT", browser: "reader")
+  expect shirts(reader, "road") == "ORBIT" and not reader.is_checked(switch)
 }

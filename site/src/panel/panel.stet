@@ -5,10 +5,9 @@ import widgets/toasts
 import ../fixture_list
 import ../play
 import ../rules/fixtures { Cup }
-import ../rules/occasion { against_par }
 import ../rules/words { is_word }
 import ../story/commentary { remark }
-import ../story/report { match_report, words_played }
+import ../story/report { match_report, score, words_played }
 import ../today
 import ./advice
 
@@ -66,7 +65,7 @@ view Stuck() {
 
 view Won() {
   <h2>
-    "Goal! You won in {play.game.cars_passed()} cars, {against_par(play.game.cars_passed(), play.billing.par)}"
+    "Goal! You won in {score(play.billing, play.game)}"
   </h2>
   <p>{words_played(play.game)}</p>
   if play.occasion is :cup(_) and Cup.all.all(cup => play.season.has_won(cup)) {

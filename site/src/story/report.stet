@@ -8,10 +8,16 @@ import ./streets { street_of }
 
 pub fn words_played(game: Game) -> Text { game.teams.map(team => team.word()).join(" → ") }
 
+// As in "2 cars, on par, on a winter evening".
+pub fn score(billing: Billing, won: Game) -> Text {
+  cars = won.cars_passed()
+  winter = if won.evening == :winter { ", on a winter evening" } else { "" }
+  "{cars} cars, {against_par(cars, billing.par)}{winter}"
+}
+
 // `address` is the page's own.
 pub fn match_report(billing: Billing, game: Game, streak: Int, address: Str) -> Text {
-  cars = game.cars_passed()
-  outcome = "Won in {cars} cars, {against_par(cars, billing.par)}."
+  outcome = "Won in {score(billing, game)}."
   link = "{address}#{link_to(billing)}"
 
   // The friend has the same match to play, so this gives none of its moves away.
