@@ -64,6 +64,7 @@ test "the open match stays when its day leaves the list, even through a reload"
 
 test "a streak counts the days won on their own dates, and nothing undoes one"
     with Clock = january_clock("11T08:00") {
+  set_time_limit(120s)
   tab = open_after("")
   for _ in [11, 12] {
     win_day(tab, 0)
@@ -109,4 +110,22 @@ test "another tab doesn't undo a day that counts, even one that slept through th
   for button in ["Start again", "Back to kick-off"] { tab.click(button) }
   tab.reload()
   expect streaks(tab) == "Streak 1, longest 1"
+}
+
+test "a day's result names the day and the streak as it is now, and a friendly's names neither"
+    with Clock = january_clock("11T08:00") {
+  set_time_limit(120s)
+  tab = open_after("")
+  win_day(tab, 0)
+  expect tab.texts(css(".task .day")) == ["Monday 11 January · streak 1"]
+  wait(24h)
+  win_day(tab, 0)
+  expect tab.texts(css(".task .day")) == ["Tuesday 12 January · streak 2"]
+  wait(48h)
+  expect tab.texts(css(".task .day")) == ["Tuesday 12 January · streak 0"]
+  win_day(tab, 1)
+  expect tab.texts(css(".task .day")) == ["Wednesday 13 January · streak 0"]
+  start_friendly(tab, "ORBIT")
+  follow_nan(tab)
+  expect heading(tab).starts_with("Goal!") and tab.count(css(".task .day")) == 0
 }

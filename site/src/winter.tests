@@ -83,6 +83,7 @@ test "turning winter on doesn't list a friendly, and it's still on when that's o
   expect tab.is_checked(switch) and clock(tab) == "4 cars till dusk"
   play_moves(tab, player_win)
   expect heading(tab) == "Goal! You won in 3 cars, on par, on a winter evening"
+  expect tab.count(css(".task .day")) == 0
 }
 
 test "a day's winter isn't another day's, or a friendly's with its word"
@@ -203,6 +204,7 @@ test "a winter's day counts towards the streak, and its link doesn't carry the c
   choose_day(tab, 0)
   tab.click(switch)
   play_moves(tab, "^^vvv RIOTS ^v^^v RATIO")
+  expect tab.texts(css(".task .day")) == ["Monday 11 January · streak 1"]
   expect tab.count(css(".marked")) == 0
   expect copied_report(tab) == """
     Car Coming Through: Monday 11 January 2027

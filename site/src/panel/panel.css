@@ -32,7 +32,7 @@ button { min-height: 44px; font-weight: 600; }
 button:not(.primary) { background: #e9dcbc; }
 button:not(.primary):enabled:hover { background: #dfcfa6; }
 .primary { min-width: 9.5rem; }
-.treble { display: flex; align-items: center; gap: 6px; color: #8a5a00; }
+.treble, .day { display: flex; align-items: center; gap: 6px; color: #8a5a00; }
 
 aside {
   display: flex;
@@ -66,7 +66,7 @@ q { color: var(--paper); font: italic .98rem / 1.3 var(--font-heading); }
   h2 { font-size: .95rem; line-height: 1.6rem; }
   p { font-size: .8rem; }
   .buttons { flex-wrap: nowrap; }
-  .treble { font-size: .8rem; }
+  .treble, .day { font-size: .8rem; }
   aside { min-height: 52px; padding: 2px 12px; }
   q { font-size: .75rem; }
 }

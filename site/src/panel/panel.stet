@@ -4,6 +4,7 @@ import icons { Icon }
 import widgets/toasts
 import ../fixture_list
 import ../play
+import ../rules/days { day_name }
 import ../rules/fixtures { Cup }
 import ../rules/words { is_word }
 import ../story/commentary { remark }
@@ -68,6 +69,10 @@ view Won() {
     "Goal! You won in {score(play.billing, play.game)}"
   </h2>
   <p>{words_played(play.game)}</p>
+  if play.occasion is :day(date) {
+    (streak, _) = play.season.streaks(today.date)
+    <strong class="day"><Icon name={icons.calendar_check}/>"{day_name(date)} · streak {streak}"</strong>
+  }
   if play.occasion is :cup(_) and Cup.all.all(cup => play.season.has_won(cup)) {
     <strong class="treble"><Icon name={icons.trophy}/>"All three cups are yours!"</strong>
   }
