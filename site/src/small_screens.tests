@@ -3,20 +3,24 @@ import json
 import test_tabs { BrowserTab, css }
 import ./rules/fixtures { Fixture }
 import ./rules/season { Record, Season }
-import ./steps { choose, heading, open_after, play_moves, shirts, type_word }
+import ./steps { choose, follow_nan, heading, open_after, play_moves, shirts, type_word }
 
 with test_tabs
 
 type Phone { tab: BrowserTab, width: Int, height: Int }
 
 // Animations are off, so that everything is measured where it comes to rest.
-fn open_eardrum(width: Int, height: Int, save: Str? = none) -> Phone {
+fn open_match(word: Str, width: Int, height: Int, save: Str? = none) -> Phone {
   tab = open_after("")
   tab.store(:local, "season", save)
   tab.set_reduced_motion(true)
-  choose(tab, "EARDRUM")
+  choose(tab, word)
   tab.resize(width, height)
   Phone { tab, width, height }
+}
+
+fn open_eardrum(width: Int, height: Int, save: Str? = none) -> Phone {
+  open_match("EARDRUM", width, height, save: save)
 }
 
 fn Phone.count_in_view(self, target: Str) -> Int {
@@ -142,6 +146,52 @@ test "the goal that lifts all three cups fits a small phone" {
   play_moves(phone.tab, "^^^vvvv DREAMER ^v^vv^^ REREADS ^vv^v^v SMEARED ^vv^vv^ MEASURE")
   expect phone.count_in_view(css(".treble")) == 1
   phone.expect_playable()
+}
+
+test "a tap turns winter on with no scrolling, and Nan then wins LEARNED and the third cup" {
+  set_time_limit(120s)
+  (width, height) = each((360, 640), (800, 360))
+  records = Map.of(Fixture.all, fixture => (Text(fixture.name), Record { best: 5 }))
+  phone = open_match("LEARNED", width, height, save: json.encode(Season { records }))
+  tab = phone.tab
+  expect phone.count_in_view(css(".winter-switch")) == 1
+  expect not phone.covers(".winter-switch", ".scoreboard, nav, .shout, .arrow")
+  tab.tap("Winter evening")
+  phone.expect_playable()
+  follow_nan(tab)
+  expect heading(tab) == "Goal! You won in 3 cars, on par, on a winter evening"
+  expect phone.count_in_view(css(".treble")) == 1
+  phone.expect_playable()
+}
+
+// This has the longest date, and GREASED is played in the street with the longest name.
+test "a day's longest results fit a small phone, in winter or not" {
+  set_time_limit(240s)
+  (width, height) = each((360, 640), (800, 360))
+  (word, moves) = each(
+    ("GREASED", "^^^vv^^ AGENDER ^vvvvvv ANGERED ^v^vv^v AVENGED ^vvv^^v EVADING"),
+    (
+      "EARDRUM",
+      "^^^vvvv DREAMER ^v^vv^^ REREADS ^vv^v^v DREAMER ^v^vv^^ REREADS ^vv^v^v SMEARED ^vv^vv^ MEASURE",
+    ),
+  )
+
+  var season = Season { latest: "day 2027-09-29" }
+  season.records["day 2027-09-29"] = Record { word }
+  phone = open_eardrum(width, height)
+  tab = phone.tab
+  tab.store(:local, "season", json.encode(season))
+  tab.reload()
+  if word == "GREASED" { tab.tap("Winter evening") }
+  for move in moves.words() {
+    if word == "GREASED" { phone.expect_playable() }
+    play_moves(tab, move)
+  }
+
+  phone.expect_playable()
+  expect phone.count_in_view(css(".day", text: "Wednesday 29 September · streak 0")) == 1
+  expect phone.count_in_view(css(".scoreboard p")) == 2
+  expect not phone.covers(".scoreboard p", "h1, nav")
 }
 
 test "Matches opens on today's match and the streak, and a friendly is typed in it alone" {

@@ -10,6 +10,10 @@
 
 .task { flex: 1 1 20rem; }
 h2 { margin: 0; font-size: 1.25rem; line-height: 2rem; }
+
+/* Balanced lines would break "1 over par" after its number. */
+.score { text-wrap: wrap; }
+
 p { margin: 2px 0 0; color: #574c47; line-height: 1.35; }
 
 .letters {

@@ -65,8 +65,7 @@ view Stuck() {
 }
 
 view Won() {
-  <h2>
-    "Goal! You won in {score(play.billing, play.game)}"
+  <h2 class="score">"Goal! You won in {score(play.billing, play.game)}"
   </h2>
   <p>{words_played(play.game)}</p>
   if play.occasion is :day(date) {
