@@ -194,3 +194,24 @@ test "a saved match that can no longer kick off keeps its result, and says why i
   expect shirts(tab, "road") == "HEART" and streaks(tab) == "Streak 1, longest 1"
   expect json.decode<Season>(tab.stored(:local, "season") else "").records == season.records
 }
+
+test "a winter match whose par has risen above 3 goes back to six cars, and says so once" {
+  set_time_limit(120s)
+  way = each("on a visit", "from the list", "by another tab", "while asleep")
+  var season = Season { latest: if way == "from the list" { "heart" } else { "today" } }
+  unplayed = json.encode(season)
+  moves = played("TODAY TO+DAY TOADS").moves()
+  season.records["today"] = Record { moves, best: 3, evening: :winter }
+  is_saved_later = way is "by another tab" | "while asleep"
+  tab = open_save(if is_saved_later { unplayed } else { json.encode(season) })
+  if way == "from the list" { choose(tab, "TODAY") }
+  if is_saved_later {
+    tab.store(:local, "season", json.encode(season), is_heard: way == "by another tab")
+  }
+
+  if way == "while asleep" { play_moves(tab, "^^vvv") }
+  expect messages(tab) == ["Winter is off in your TODAY match, since its par is now 4."]
+  expect shirts(tab, "road") == "TOADS" and tab.texts(css(".clock")) == ["5 cars till dusk"]
+  tab.reload()
+  expect messages(tab) == [] and results(tab, "cup")[5] == "TODAY: Won in 3, 1 under par"
+}

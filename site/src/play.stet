@@ -44,6 +44,9 @@ tested claim @jumps.row == @team.row and @huddle.team == @team
 // The match on the screen is the one that's saved, whichever tab saved it.
 tested claim @game == @season.game(@occasion)
 
+// Everyday words can win it from the kick-off before its last car.
+tested claim @billing.par < @game.evening.cars
+
 // Only the draft for the current phase ever has anything in it.
 tested claim if @jumps.is_started() { @phase == :parting }
 tested claim if @huddle.is_started() { @phase == :running_on }
@@ -140,6 +143,12 @@ fn report_lost_play() {
   // A tab with another word list may have played this day first, and those moves aren't lost.
   if @season.word(@occasion) != @billing.word { resume(@occasion) }
   opened = @occasion
+
+  if @season.is_evening_too_short(@billing) {
+    @saved.change(it => it.call_off_winter(opened))
+    show_saved_match()
+    tell("Winter is off in your {@billing.word} match, since its par is now {@billing.par}.")
+  }
 
   // With no room to save, the text stays unreadable after the new season has begun.
   if @saved.is_unreadable and @saved.found is none {

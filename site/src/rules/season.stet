@@ -96,6 +96,25 @@ pub fn Season.drop_refused_moves(edit self, occasion: Occasion) {
   if edit @records.get(occasion.key()) is some(record) { record.moves = kept }
 }
 
+// A change to the word list can raise a par, until the saved evening has no time for it.
+pub fn Season.is_evening_too_short(self, billing: Billing) -> Bool {
+  @records.get(billing.occasion.key()) is some(record) and not record.evening.has_time_for(billing.par)
+}
+
+pub fn Season.call_off_winter(edit self, occasion: Occasion) {
+  claim @game(occasion).evening == :usual
+
+  // It never costs a move, a win or a streak, or touches another match.
+  claim @records.get(occasion.key())?.moves == (old @records).get(occasion.key())?.moves
+  claim @won_on_the_day == old @won_on_the_day
+  claim every other: Occasion { @best(other) == (old self).best(other) }
+  claim every name: Text {
+    name == occasion.key() or @records.get(name) == (old @records).get(name)
+  }
+
+  if edit @records.get(occasion.key()) is some(record) { record.evening = :usual }
+}
+
 // A save can be edited by hand, so it may have any number here.
 pub fn Season.best(self, occasion: Occasion) -> Int? {
   claim if result is some(cars) { 0 <= cars <= Evening.usual.cars }
