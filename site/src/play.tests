@@ -3,13 +3,18 @@ import random
 import test_tabs { BrowserTab, css }
 import ./rules/fixtures { Fixture, solution }
 import ./rules/helpers { played }
-import ./rules/model { Position, listed, splits }
+import ./rules/model { Position, dusk_after, listed, splits }
 import ./steps { advice, choose, heading, open_after, part, shirts, type_word }
 
 with test_tabs
 
 // `pavements` has the far and near words for each car so far.
-type Stage { position: Position, pavements: List<(Text, Text)> = [], is_parted: Bool = false }
+type Stage {
+  dusk: Int,
+  position: Position,
+  pavements: List<(Text, Text)> = [],
+  is_parted: Bool = false,
+}
 
 fn expect_shown(tab: BrowserTab, stage: Stage, words: Set<Text>) {
   Position { word, ball } = stage.position
@@ -17,6 +22,9 @@ fn expect_shown(tab: BrowserTab, stage: Stage, words: Set<Text>) {
   var signs = stage.pavements.map(((far, near)) => "{far} & {near}")
   if is_goal { signs.push("THE {word}") }
   expect tab.texts(css(".gold")) == signs and tab.count(css(".passed")) == cars
+  expect tab.count(css(".clock span")) == stage.dusk
+  expect tab.is_visible(css(".shout", text: "Last car!"))
+    == (cars == stage.dusk - 1 and not stage.is_parted and not is_goal)
   if stage.is_parted {
     expect (shirts(tab, "far"), shirts(tab, "near")) == stage.pavements[cars - 1]
     return
@@ -27,7 +35,7 @@ fn expect_shown(tab: BrowserTab, stage: Stage, words: Set<Text>) {
   expect heading(tab).starts_with(
     if is_goal {
       "Goal! You won in {cars} cars"
-    } else if cars == 6 {
+    } else if cars == stage.dusk {
       "Dusk"
     } else if splits(word, words).is_empty() {
       "{word} won't split"
@@ -56,7 +64,7 @@ fn run_back_on(tab: BrowserTab, stage: Stage, choices: [Position], words: Set<Te
   word = (splitting else choices[0]).word
   position = choices.filter(it => it.word == word).max_by(it => it.ball) else panic("it's a choice")
   type_word(tab, word)
-  has_car_to_come = not position.is_goal() and stage.pavements.size < 6
+  has_car_to_come = not position.is_goal() and stage.pavements.size < stage.dusk
   expect advice(tab).contains("won't split") == (has_car_to_come and splitting is none)
   tab.press("enter")
   Stage { ..stage, position, is_parted: false }
@@ -65,17 +73,20 @@ fn run_back_on(tab: BrowserTab, stage: Stage, choices: [Position], words: Set<Te
 test "the page follows the model through moves, take-backs and reloads" {
   set_time_limit(120s)
   tie = Fixture.all[each(0..Fixture.all.size)]
+  is_in_winter = tie.par <= 3 and each(false, true)
   words = listed(:generous)
   var dice = random.new(u64(Int(tie)))
-  var stages: List<Stage> = [Stage { position: Position { word: tie.kick_off(), ball: 0 } }]
+  kick_off = Position { word: tie.kick_off(), ball: 0 }
+  var stages: List<Stage> = [Stage { dusk: dusk_after(is_in_winter), position: kick_off }]
   tab = open_after("")
   choose(tab, tie.kick_off())
+  if is_in_winter { tab.click("Winter evening") }
   for _ in 0..20 {
     stage = copy stages[stages.size - 1]
     ways = splits(stage.position.word, words)
     var choices = stage.position.next(words)
     dice.shuffle(edit choices)
-    is_over = stage.position.is_goal() or stage.pavements.size == 6
+    is_over = stage.position.is_goal() or stage.pavements.size == stage.dusk
     roll = dice.below(12)
     if roll == 0 {
       tab.reload()
