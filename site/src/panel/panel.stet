@@ -65,12 +65,13 @@ view Stuck() {
 }
 
 view Won() {
-  <h2 class="score">"Goal! You won in {score(play.billing, play.game)}"
-  </h2>
+  <h2 class="score">"Goal! You won in {score(play.billing, play.game)}"</h2>
   <p>{words_played(play.game)}</p>
   if play.occasion is :day(date) {
     (streak, _) = play.season.streaks(today.date)
-    <strong class="day"><Icon name={icons.calendar_check}/>"{day_name(date)} · streak {streak}"</strong>
+    <strong class="day">
+      <Icon name={icons.calendar_check}/>"{day_name(date)} · streak {streak}"
+    </strong>
   }
   if play.occasion is :cup(_) and Cup.all.all(cup => play.season.has_won(cup)) {
     <strong class="treble"><Icon name={icons.trophy}/>"All three cups are yours!"</strong>

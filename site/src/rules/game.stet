@@ -154,6 +154,18 @@ pub spec fn Game.leads_to(self, later: Game) -> Bool {
     and @partings.is_prefix_of(later.partings)
 }
 
+// The same moves score on any evening that has enough cars for them.
+pub proof fn a_goal_fits_any_evening(word: Str, won: Game, evening: Evening) {
+  require Game(word).leads_to(won) and won.team().has_scored() and won.cars_passed() <= evening.cars
+  claim any other: Game {
+    Game(word, evening: evening).leads_to(other)
+      and other.teams == won.teams
+      and other.partings == won.partings
+  }
+
+  prove Game(word, evening: evening).leads_to(Game { ..won, evening })
+}
+
 // Undoes the latest move, if there is one.
 pub fn Game.take_back(edit self) {
   spec was_parted = old @phase() == :running_on

@@ -1,7 +1,7 @@
 // Which words can start a match, and what to offer in place of one that can't.
 import unicode
 import ./coach { is_a_win, quickest_win }
-import ./game { Evening, Game }
+import ./game { Evening, Game, a_goal_fits_any_evening }
 import ./words { Vocabulary, is_word }
 
 // What `par_of` says of every word that it accepts, a word and its par to a line. A search for each
@@ -56,6 +56,23 @@ pub fn par_of(word: Str) -> Int fails Refusal {
   won = quickest_win(Game(word), :everyday) else fail Refusal.no_win_in_time
   if not Evening.usual.has_time_for(won.cars_passed()) { fail Refusal.no_win_in_time }
   won.cars_passed()
+}
+
+// Nobody is offered a winter evening that they can't win before its last car.
+pub proof fn winter_can_be_won_in_time(word: Str) {
+  claim if par_of(word) returns par and Evening.winter.has_time_for(par) {
+    any won: Game {
+      Game(word, evening: :winter).leads_to(won)
+        and won.team().has_scored()
+        and won.cars_passed() < 4
+    }
+  }
+
+  if par_of(word) returns par and Evening.winter.has_time_for(par) {
+    if quickest_win(Game(word), :everyday) returns some(won) {
+      a_goal_fits_any_evening(word, won, :winter)
+    }
+  }
 }
 
 // The same par with no search, or none if the word can't kick off.

@@ -98,11 +98,12 @@ pub fn Season.drop_refused_moves(edit self, occasion: Occasion) {
 
 // A change to the word list can raise a par, until the saved evening has no time for it.
 pub fn Season.is_evening_too_short(self, billing: Billing) -> Bool {
-  @records.get(billing.occasion.key()) is some(record) and not record.evening.has_time_for(billing.par)
+  @records.get(billing.occasion.key()) is some(record)
+    and not record.evening.has_time_for(billing.par)
 }
 
 pub fn Season.call_off_winter(edit self, occasion: Occasion) {
-  claim @game(occasion).evening == :usual
+  claim if @records.get(occasion.key()) is some(record) { record.evening == :usual }
 
   // It never costs a move, a win or a streak, or touches another match.
   claim @records.get(occasion.key())?.moves == (old @records).get(occasion.key())?.moves

@@ -13,10 +13,13 @@ spec fn can_be_won(game: Game) -> Bool {
   any won: Game { game.leads_to(won) and won.team().has_scored() }
 }
 
-// The move is legal, and is the next one in some match that ends in a goal.
+// The move is legal, and is the next one in some match that ends in a goal before this one's dusk.
 spec fn keeps_a_goal_on(game: Game, move: Move) -> Bool {
   game.is_legal(move) and any won: Game {
-    game.leads_to(won) and won.team().has_scored() and won.moves().get(game.moves().size) == move
+    game.leads_to(won)
+      and won.team().has_scored()
+      and won.cars_passed() <= (if game.evening == :winter { 4 } else { 6 })
+      and won.moves().get(game.moves().size) == move
   }
 }
 
