@@ -31,9 +31,8 @@ pub type Game {
   // The ball starts at the front.
   claim @teams.size >= 1 and @teams[0].ball == 0
   // The team runs on once for each car, and no car comes after dusk.
-  claim @teams.size - 1
-    <= @partings.size
-    <= min(@teams.size, if @evening == :winter { 4 } else { 6 })
+  claim @teams.size - 1 <= @partings.size <= @teams.size
+  claim @partings.size <= if @evening == :winter { 4 } else { 6 }
   // Every car was let through by two words, and none comes after a goal.
   claim every i in 0..@partings.size {
     is_parting(@teams[i].row, @partings[i]) and not @teams[i].has_scored()

@@ -1,5 +1,4 @@
-// The row of shops, which has one for each car of a usual evening, and one more if the inn needs
-// it.
+// The row of shops, with one for each car of a usual evening, and one more if the inn needs it.
 import viewport
 import ../play
 import ../rules/game { Evening }
