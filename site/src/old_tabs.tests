@@ -1,12 +1,17 @@
 // A page that's left open while another tab plays with another word list.
 import json
+import random
 import test_tabs { BrowserTab, css }
+import ./rules/fixtures { Fixture, solution }
 import ./rules/game { Move }
 import ./rules/helpers { played, sides_of }
 import ./rules/lineup { cast }
 import ./rules/season { Record, Season }
 import ./rules/team { Team }
-import ./steps { choose, heading, messages, open_after, play_moves, quick_win, shirts }
+import ./steps {
+  choose, choose_day, follow_nan, heading, january_clock, messages, open_after, play_moves,
+  quick_win, shirts,
+}
 
 with test_tabs
 
@@ -64,4 +69,112 @@ test "an old page plays HEART as usual, and speaks of MEANT and TEARING as they'
   records = saved_season(tab).records
   expect records.get("heart")?.best == 2
   expect records.get("meant") == meant and records.get("tearing") == tearing
+}
+
+// The start of a win, with one move that this page's list refuses or a winter that it has no time
+// for. Backwards, none of these moves spells a word.
+fn from_another_list(edit dice: random.Rng) -> (Fixture, Record) {
+  fixture = [Fixture.groan, :today][dice.below(2)]
+  var moves = played("{fixture.kick_off()} {solution(fixture)}").moves()
+  if fixture == :today and dice.below(3) > 0 {
+    return (fixture, Record { moves: moves[..dice.below(moves.size)], evening: :winter })
+  }
+
+  refused = dice.below(4)
+  match edit moves[refused] {
+    :part(sides) => sides.reverse()
+    :run_on(row) => row.reverse()
+  }
+
+  (fixture, Record { moves: moves[..refused + 1 + dice.below(moves.size - refused)] })
+}
+
+fn try_a_change(tab: BrowserTab, way: Int) {
+  match way {
+    0 => if tab.is_enabled("Take back") { tab.click("Take back") }
+    1 => {
+      tab.click("Start again")
+      if tab.is_visible("Back to kick-off") { tab.click("Back to kick-off") }
+    }
+    2 if tab.is_visible("Winter evening") and tab.is_enabled("Winter evening") =>
+      tab.click("Winter evening")
+    else => follow_nan(tab, moves: 1)
+  }
+}
+
+test "whatever another list saves, and whatever an open page then does, the save keeps it" {
+  set_time_limit(120s)
+  var dice = random.new(u64(each(0..16)))
+  (fixture, record) = from_another_list(edit dice)
+  word = fixture.kick_off()
+  tab = open_after("")
+  if dice.below(2) == 0 { choose(tab, word) }
+  save_elsewhere(tab, fixture.name, record, is_heard: dice.below(2) == 0)
+  if not tab.has_text(css(".venue"), fixture.street) { choose(tab, word) }
+  for _ in 0..4 {
+    try_a_change(tab, dice.below(4))
+    expect saved_season(tab).records.get(fixture.name) == record
+  }
+
+  choose(tab, "HEART")
+  play_moves(tab, "^^vvv")
+  choose(tab, word)
+  expect messages(tab) == [needs_reloading(word)]
+  records = saved_season(tab).records
+  expect records.get(fixture.name) == record and records.get("heart")?.moves.size == 1
+}
+
+test "a match that was in the save as the page loaded is kept too, once another tab has saved it" {
+  (key, word, loaded, changed) = each(
+    ("meant", "MEANT", Record { moves: ramen_win()[..2] }, Record { moves: ramen_win()[..3] }),
+    (
+      "today",
+      "TODAY",
+      Record { evening: :winter },
+      Record { evening: :winter, moves: played("TODAY TO+DAY").moves() },
+    ),
+  )
+
+  tab = open_after("")
+  season = Season { records: Map.of([key], it => (Text(it), loaded)) }
+  tab.store(:local, "season", json.encode(season), is_heard: false)
+  tab.reload()
+  way = each("changed", "changed back", "dropped here, and played again")
+  if way == "dropped here, and played again" {
+    choose(tab, word)
+    tab.click("Dismiss")
+  } else {
+    save_elsewhere(tab, key, changed)
+  }
+
+  if way != "changed" { save_elsewhere(tab, key, loaded) }
+  choose(tab, word)
+  expect messages(tab) == [needs_reloading(word)]
+  expect saved_season(tab).records.get(key) == if way == "changed" { changed } else { loaded }
+}
+
+test "a page that has asked to be reloaded only watches that match, even once it could follow" {
+  tab = open_after("")
+  choose(tab, "MEANT")
+  for moves in [2, 1] {
+    save_elsewhere(tab, "meant", Record { moves: ramen_win()[..moves] })
+  }
+
+  play_moves(tab, "TAMER")
+  expect saved_season(tab).records.get("meant")?.moves == ramen_win()[..1]
+  save_elsewhere(tab, "meant", Record { moves: played("MEANT ME+ANT TAMER").moves() })
+  expect shirts(tab, "road") == "TAMER" and messages(tab) == [needs_reloading("MEANT")]
+}
+
+test "a day that another tab has played with a word that can't kick off here asks for a reload"
+    with Clock = january_clock("11T08:00") {
+  tab = open_after("")
+  is_open = each(true, false)
+  if is_open { choose_day(tab, 0) }
+  record = Record { moves: [:part(sides_of(0b01100, 5))], word: "RAMEN" }
+  save_elsewhere(tab, "day 2027-01-11", record)
+  if not is_open { choose_day(tab, 0) }
+  expect messages(tab) == [needs_reloading("RAMEN")]
+  season = saved_season(tab)
+  expect season.records.get("day 2027-01-11") == record and season.latest == "day 2027-01-11"
 }

@@ -146,6 +146,11 @@ pub fn Season.update(edit self, occasion: Occasion, seen: Game, game: Game, toda
   claim result == ((old self).game(occasion) == seen)
   claim identical(self, if result { recorded(old self, occasion, game, today) } else { old self })
 
+  // No saved move is ever replaced unseen, even one that this word list refuses.
+  claim if result and (old @records).get(occasion.key()) is some(record) {
+    record.moves == seen.moves()
+  }
+
   if @game(occasion) != seen { return false }
   @record(occasion, game, today)
   true
