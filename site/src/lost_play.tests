@@ -6,7 +6,8 @@ import ./rules/game { Game }
 import ./rules/helpers { january, played, run_on_as, sides_of }
 import ./rules/season { Record, Season }
 import ./steps {
-  choose, choose_day, follow_nan, january_clock, messages, play_moves, results, shirts, streaks,
+  choose, choose_day, follow_nan, january_clock, messages, needs_reloading, play_moves, results,
+  shirts, streaks,
 }
 
 with test_tabs
@@ -73,7 +74,12 @@ test "wherever a won match stops replaying, and however it's opened, it says so 
   tab = open_save(if way == "by another tab" { unplayed } else { json.encode(season) })
   if way != "on a visit" { expect messages(tab) == [] }
   if way == "from the list" { choose(tab, "GROAN") }
-  if way == "by another tab" { tab.store(:local, "season", json.encode(season)) }
+  if way == "by another tab" {
+    tab.store(:local, "season", json.encode(season))
+    expect messages(tab) == if told.is_empty() { told } else { [needs_reloading("GROAN")] }
+    tab.reload()
+  }
+
   expect messages(tab) == told
 
   tab.reload()
@@ -210,6 +216,11 @@ test "a winter match whose par has risen above 3 goes back to six cars, and says
   }
 
   if way == "while asleep" { play_moves(tab, "^^vvv") }
+  if is_saved_later {
+    expect messages(tab) == [needs_reloading("TODAY")]
+    tab.reload()
+  }
+
   expect messages(tab) == ["Winter is off in your TODAY match, since its par is now 4."]
   expect shirts(tab, "road") == "TOADS" and tab.texts(css(".clock")) == ["5 cars till dusk"]
   tab.reload()

@@ -9,15 +9,11 @@ import ./rules/lineup { cast }
 import ./rules/season { Record, Season }
 import ./rules/team { Team }
 import ./steps {
-  choose, choose_day, follow_nan, heading, january_clock, messages, open_after, play_moves,
-  quick_win, shirts,
+  choose, choose_day, follow_nan, heading, january_clock, messages, needs_reloading, open_after,
+  play_moves, quick_win, shirts,
 }
 
 with test_tabs
-
-fn needs_reloading(word: Str) -> Text {
-  "Your {word} match was played with another word list, so this page needs reloading."
-}
 
 fn saved_season(tab: BrowserTab) -> Season {
   json.decode<Season>(tab.stored(:local, "season") else return Season {})
@@ -96,8 +92,10 @@ fn try_a_change(tab: BrowserTab, way: Int) {
       tab.click("Start again")
       if tab.is_visible("Back to kick-off") { tab.click("Back to kick-off") }
     }
-    2 if tab.is_visible("Winter evening") and tab.is_enabled("Winter evening") =>
+    2 if tab.count(css(".winter-switch :enabled")) == 1 => {
       tab.click("Winter evening")
+      expect not tab.is_visible(css(".winter-switch :checked"))
+    }
     else => follow_nan(tab, moves: 1)
   }
 }

@@ -18,6 +18,13 @@ import ./today
 live saved = storage.slot("season", Season {}, on.outside_change: follow_other_tabs())
 pub live season = @saved.value
 
+// The records that are still as the page found them, which are the only ones that it may mend.
+var loaded = @season.records
+
+// The matches that another tab has played with another word list. Until it's reloaded, this page
+// only watches them.
+var watched = Set<Occasion>()
+
 pub var billing = @season.bill(@season.latest_occasion()) catch _ { first_match }
 pub live occasion = @billing.occasion
 pub var game = @season.game(@occasion)
@@ -44,8 +51,8 @@ tested claim @jumps.row == @team.row and @huddle.team == @team
 // The match on the screen is the one that's saved, whichever tab saved it.
 tested claim @game == @season.game(@occasion)
 
-// Everyday words can win it from the kick-off before its last car.
-tested claim @billing.par < @game.evening.cars
+// If it can be played here, everyday words can win it from the kick-off before its last car.
+tested claim @billing.par < @game.evening.cars or @watched.has(@occasion)
 
 // Only the draft for the current phase ever has anything in it.
 tested claim if @jumps.is_started() { @phase == :parting }
@@ -139,25 +146,45 @@ fn show_saved_match() {
 // Each loss is saved as it's reported, so that it isn't reported again.
 fn report_lost_play() {
   @saved.read_again()  // A tab that slept mustn't save over a loss that it hasn't seen.
+  records = @season.records
+  @loaded.retain((key, record) => records.get(key) == record)
 
   // A tab with another word list may have played this day first, and those moves aren't lost.
   if @season.word(@occasion) != @billing.word { resume(@occasion) }
-  opened = @occasion
-
-  if @season.is_evening_too_short(@billing) {
-    @saved.change(it => it.call_off_winter(opened))
-    show_saved_match()
-    tell("Winter is off in your {@billing.word} match, since its par is now {@billing.par}.")
-  }
 
   // With no room to save, the text stays unreadable after the new season has begun.
   if @saved.is_unreadable and @saved.found is none {
-    @saved.set(Season { latest: opened.key() })
+    @saved.set(Season { latest: @occasion.key() })
     tell("Your saved season couldn't be read, so a new one has begun.")
-  } else if @season.has_refused_move(opened) {
-    @saved.change(it => it.drop_refused_moves(opened))
+  } else if not @season.can_follow(@billing) {
+    if is_saved_since_loading(@occasion) { ask_for_a_reload(@occasion) } else { mend_the_match() }
+    show_saved_match()
+  }
+}
+
+fn is_saved_since_loading(played: Occasion) -> Bool {
+  @season.records.get(played.key()) != @loaded.get(played.key())
+}
+
+fn ask_for_a_reload(played: Occasion) {
+  if @watched.has(played) { return }
+  @watched.add(played)
+  tell(
+    "Your {@season.word(played)} match was played with another word list, "
+      + "so this page needs reloading."
+  )
+}
+
+fn mend_the_match() {
+  (billed, record) = (@billing, @loaded.swap_remove(@occasion.key()))
+  lost = @saved.change(it => it.mend(billed, record))
+  if lost.winter {
+    tell("Winter is off in your {billed.word} match, since its par is now {billed.par}.")
+  }
+
+  if lost.moves {
     tell(
-      "Your {@billing.word} match used a word that's no longer in the list, "
+      "Your {billed.word} match used a word that's no longer in the list, "
         + "so its later moves were dropped."
     )
   }
@@ -175,7 +202,9 @@ fn follow_other_tabs() {
 fn change_match(changed: Game) -> Bool {
   (played, seen, date) = (@occasion, @game, today.catch_up())
   report_lost_play()
-  is_changed = played == @occasion and @saved.change(it => it.update(played, seen, changed, date))
+  is_changed = played == @occasion
+    and not @watched.has(played)
+    and @saved.change(it => it.update(played, seen, changed, date))
   show_saved_match()
   is_changed
 }
@@ -211,7 +240,11 @@ pub fn choose_evening(evening: Evening) {
 // Picks a match up where it was left. One that can't kick off leaves the open match alone.
 pub fn kick_off(chosen: Occasion) fails Refusal {
   @saved.read_again()
-  @billing = @season.bill(chosen)
+  @billing = @season.bill(chosen) catch refusal {
+    if is_saved_since_loading(chosen) { ask_for_a_reload(chosen) }
+    fail refusal
+  }
+
   report_lost_play()
   @saved.change(it => it.latest = chosen.key())
   show_saved_match()
@@ -224,8 +257,13 @@ pub fn open(chosen: Occasion) {
 // Here there's no open match to leave alone, so one that can't kick off gives way to the first.
 fn resume(left: Occasion) {
   @billing = @season.bill(left) catch refusal {
-    tell_refusal(left, refusal)
-    @saved.change(it => it.latest = first_match.occasion.key())
+    if is_saved_since_loading(left) {
+      ask_for_a_reload(left)
+    } else {
+      tell_refusal(left, refusal)
+      @saved.change(it => it.latest = first_match.occasion.key())
+    }
+
     first_match
   }
 

@@ -89,6 +89,10 @@ pub fn messages(tab: BrowserTab) -> List<Text> {
   tab.texts(css(".toasts [data-kind]")).map(toast => toast.replace(" ×", ""))
 }
 
+pub fn needs_reloading(word: Str) -> Text {
+  "Your {word} match was played with another word list, so this page needs reloading."
+}
+
 pub fn streaks(tab: BrowserTab) -> Text {
   tab.click("Matches")
   text = tab.texts(css(".streak")).join("")

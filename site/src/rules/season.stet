@@ -72,7 +72,7 @@ pub fn Season.game(self, occasion: Occasion) -> Game {
 }
 
 // A saved move stops counting if its word leaves the list.
-pub fn Season.has_refused_move(self, occasion: Occasion) -> Bool {
+fn Season.has_refused_move(self, occasion: Occasion) -> Bool {
   claim result == (@records.get(occasion.key()) is some(it) and it.moves != @game(occasion).moves())
 
   record = @records.get(occasion.key()) else return false
@@ -80,7 +80,7 @@ pub fn Season.has_refused_move(self, occasion: Occasion) -> Bool {
 }
 
 // Keeps just the moves that can still be replayed.
-pub fn Season.drop_refused_moves(edit self, occasion: Occasion) {
+fn Season.drop_refused_moves(edit self, occasion: Occasion) {
   claim if (old @records).has(occasion.key()) {
     @records.get(occasion.key())?.moves == (old self).game(occasion).moves()
   }
@@ -97,12 +97,12 @@ pub fn Season.drop_refused_moves(edit self, occasion: Occasion) {
 }
 
 // A change to the word list can raise a par, until the saved evening has no time for it.
-pub fn Season.is_evening_too_short(self, billing: Billing) -> Bool {
+fn Season.is_evening_too_short(self, billing: Billing) -> Bool {
   @records.get(billing.occasion.key()) is some(record)
     and not record.evening.has_time_for(billing.par)
 }
 
-pub fn Season.call_off_winter(edit self, occasion: Occasion) {
+fn Season.call_off_winter(edit self, occasion: Occasion) {
   claim if @records.get(occasion.key()) is some(record) { record.evening == :usual }
 
   // It never costs a move, a win or a streak, or touches another match.
@@ -114,6 +114,38 @@ pub fn Season.call_off_winter(edit self, occasion: Occasion) {
   }
 
   if edit @records.get(occasion.key()) is some(record) { record.evening = :usual }
+}
+
+// Whether this word list can follow the match just as it's saved.
+pub fn Season.can_follow(self, billing: Billing) -> Bool {
+  not @has_refused_move(billing.occasion) and not @is_evening_too_short(billing)
+}
+
+pub data Losses { winter: Bool = false, moves: Bool = false }
+
+// Cuts a match back to what this word list can follow, if it's still the record that the page
+// `loaded`. Any other has been saved since, by a tab whose list may be the newer one.
+pub fn Season.mend(edit self, billing: Billing, loaded: Record?) -> Losses {
+  spec key = billing.occasion.key()
+  spec is_as_loaded = (old @records).get(key) == loaded
+  claim is_as_loaded or identical(self, old self)
+  claim (result.winter or result.moves) == (is_as_loaded and not (old self).can_follow(billing))
+
+  // Nothing is lost without being reported.
+  claim result.moves or @records.get(key)?.moves == (old @records).get(key)?.moves
+  claim result.winter or @records.get(key)?.evening == (old @records).get(key)?.evening
+
+  // It never costs a win or a streak, or touches another match.
+  claim @won_on_the_day == old @won_on_the_day
+  claim every other: Occasion { @best(other) == (old self).best(other) }
+  claim every name: Text { name == key or @records.get(name) == (old @records).get(name) }
+
+  if @records.get(billing.occasion.key()) != loaded { return Losses {} }
+  winter = @is_evening_too_short(billing)
+  if winter { @call_off_winter(billing.occasion) }
+  moves = @has_refused_move(billing.occasion)
+  if moves { @drop_refused_moves(billing.occasion) }
+  Losses { winter, moves }
 }
 
 // A save can be edited by hand, so it may have any number here.
@@ -143,7 +175,7 @@ pub fn Season.next_to_win(self, after: Fixture) -> Fixture? {
 // Records a match that has changed from `seen`. Returns false if the season has some other match
 // by now, so that nobody's moves are replaced by a tab that hasn't seen them.
 pub fn Season.update(edit self, occasion: Occasion, seen: Game, game: Game, today: Date) -> Bool {
-  claim result == ((old self).game(occasion) == seen)
+  claim result == ((old self).game(occasion) == seen and not (old self).has_refused_move(occasion))
   claim identical(self, if result { recorded(old self, occasion, game, today) } else { old self })
 
   // No saved move is ever replaced unseen, even one that this word list refuses.
@@ -151,7 +183,7 @@ pub fn Season.update(edit self, occasion: Occasion, seen: Game, game: Game, toda
     record.moves == seen.moves()
   }
 
-  if @game(occasion) != seen { return false }
+  if @game(occasion) != seen or @has_refused_move(occasion) { return false }
   @record(occasion, game, today)
   true
 }
