@@ -1,18 +1,29 @@
 // What a small phone shows without scrolling, whichever way up it's held.
 import json
-import test_tabs { BrowserTab, css }
+import test_tabs { BrowserTab, css, open_blank_tab }
 import ./rules/fixtures { Fixture }
 import ./rules/season { Record, Season }
-import ./steps { choose, follow_nan, heading, open_after, play_moves, shirts, type_word }
+import ./steps {
+  choose, choose_day, follow_nan, heading, play_moves, quick_win, shirts, start_friendly, type_word,
+}
 
 with test_tabs
 
 type Phone { tab: BrowserTab, width: Int, height: Int }
 
 // Animations are off, so that everything is measured where it comes to rest.
-fn open_match(word: Str, width: Int, height: Int, save: Str? = none) -> Phone {
-  tab = open_after("")
+fn open_match(
+  word: Str,
+  width: Int,
+  height: Int,
+  save: Str? = none,
+  has_touch: Bool = false,
+) -> Phone {
+  tab = open_blank_tab()
+  if has_touch { tab.add_touch_screen() }
+  tab.store(:local, "muted", "true")
   tab.store(:local, "season", save)
+  tab.visit("/")
   tab.set_reduced_motion(true)
   choose(tab, word)
   tab.resize(width, height)
@@ -34,6 +45,28 @@ fn Phone.count_in_view(self, target: Str) -> Int {
 fn Phone.covers(self, front: Str, back: Str) -> Bool {
   behind = @tab.bounding_boxes(css(back))
   @tab.bounding_boxes(css(front)).any(box => behind.any(other => box.overlaps(other)))
+}
+
+fn Phone.scrolls(self) -> Bool {
+  @tab.overflows_horizontally(css("html")) or @count_in_view(css("main")) == 0
+}
+
+test "a goal's buttons fit a touch screen, in a cup, a day's match or a friendly" {
+  set_time_limit(120s)
+  (width, height) = each((360, 640), (800, 360))
+  phone = open_match("HEART", width, height, has_touch: true)
+  tab = phone.tab
+  play_moves(tab, quick_win)
+  for next in ["day", "friendly", "none"] {
+    expect heading(tab).starts_with("Goal!") and not phone.scrolls()
+    for button in ["Copy report", "Take back", "Next match"] {
+      expect phone.count_in_view(button) == 1
+    }
+
+    if next == "day" { choose_day(tab, 0) }
+    if next == "friendly" { start_friendly(tab, "PLAYER") }
+    follow_nan(tab)
+  }
 }
 
 test "EAR & DRUM can run back on without scrolling" {
