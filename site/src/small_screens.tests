@@ -11,27 +11,29 @@ with test_tabs
 
 type Phone { tab: BrowserTab, width: Int, height: Int }
 
+// A touch screen has larger controls, so each size is tried with one and without.
+table Screen     | width: Int | height: Int | has_touch: Bool {
+  upright        | 360        | 640         | false
+  upright_touch  | 360        | 640         | true
+  sideways       | 800        | 360         | false
+  sideways_touch | 800        | 360         | true
+}
+
 // Animations are off, so that everything is measured where it comes to rest.
-fn open_match(
-  word: Str,
-  width: Int,
-  height: Int,
-  save: Str? = none,
-  has_touch: Bool = false,
-) -> Phone {
+fn open_match(word: Str, screen: Screen, save: Str? = none) -> Phone {
   tab = open_blank_tab()
-  if has_touch { tab.add_touch_screen() }
+  if screen.has_touch { tab.add_touch_screen() }
   tab.store(:local, "muted", "true")
   tab.store(:local, "season", save)
   tab.visit("/")
   tab.set_reduced_motion(true)
   choose(tab, word)
-  tab.resize(width, height)
-  Phone { tab, width, height }
+  tab.resize(screen.width, screen.height)
+  Phone { tab, width: screen.width, height: screen.height }
 }
 
-fn open_eardrum(width: Int, height: Int, save: Str? = none) -> Phone {
-  open_match("EARDRUM", width, height, save: save)
+fn open_eardrum(screen: Screen, save: Str? = none) -> Phone {
+  open_match("EARDRUM", screen, save: save)
 }
 
 fn Phone.count_in_view(self, target: Str) -> Int {
@@ -53,8 +55,7 @@ fn Phone.scrolls(self) -> Bool {
 
 test "a goal's buttons fit a touch screen, in a cup, a day's match or a friendly" {
   set_time_limit(120s)
-  (width, height) = each((360, 640), (800, 360))
-  phone = open_match("HEART", width, height, has_touch: true)
+  phone = open_match("HEART", each(:upright_touch, :sideways_touch))
   tab = phone.tab
   play_moves(tab, quick_win)
   for next in ["day", "friendly", "none"] {
@@ -70,8 +71,8 @@ test "a goal's buttons fit a touch screen, in a cup, a day's match or a friendly
 }
 
 test "EAR & DRUM can run back on without scrolling" {
-  (width, height) = each((360, 640), (800, 360))
-  phone = open_eardrum(width, height)
+  screen = Screen.all[each(0..Screen.all.size)]
+  phone = open_eardrum(screen)
   play_moves(phone.tab, "^^^vvvv")
   for button in ["Ask Nan", "Take back", "Play on"] { expect phone.count_in_view(button) == 1 }
   expect phone.count_in_view(css(".player")) == 7 and phone.count_in_view(css(".spot")) == 7
@@ -90,8 +91,8 @@ fn Phone.expect_vehicle_in_view(self) {
 
 test "enough of the waiting vehicle shows to recognise it, and it hides no child" {
   set_time_limit(120s)
-  (width, height) = each((360, 640), (800, 360))
-  phone = open_eardrum(width, height)
+  screen = Screen.all[each(0..Screen.all.size)]
+  phone = open_eardrum(screen)
   for word in ["EARDRUM", "PIRATE", "TODAY"] {
     choose(phone.tab, word)
     phone.expect_vehicle_in_view()
@@ -102,7 +103,7 @@ test "enough of the waiting vehicle shows to recognise it, and it hides no child
 
 test "the vehicle's bay doesn't push the goal off a screen of any width" {
   set_time_limit(120s)
-  tab = open_eardrum(360, 640).tab
+  tab = open_eardrum(each(:upright, :upright_touch)).tab
   for width in 320..=1000 by 40 {
     tab.resize(width, 900)
     phone = Phone { tab, width, height: 900 }
@@ -112,7 +113,8 @@ test "the vehicle's bay doesn't push the goal off a screen of any width" {
 
 fn Phone.expect_playable(self) {
   // A page that had scrolled, or a street that ran under the panel, would pass the counts.
-  expect @tab.bounding_box(css("main")).y == 0.0
+  expect @tab.bounding_box(css("main")).y == 0.0 and not @scrolls()
+  expect not @tab.overflows_horizontally(css(".buttons, .buttons > *"))
   expect not @covers(".panel, aside", ".terrace, .road, .crowd")
 
   expect @count_in_view(css(".player")) == 7 + @tab.count(css(".newcomer"))
@@ -135,8 +137,8 @@ fn Phone.expect_playable(self) {
 
 test "every phase of a seven-a-side match fits a small phone" {
   set_time_limit(240s)
-  (width, height) = each((360, 640), (800, 360))
-  phone = open_eardrum(width, height)
+  screen = Screen.all[each(0..Screen.all.size)]
+  phone = open_eardrum(screen)
   tab = phone.tab
   phone.expect_playable()
   there_and_back = "DREAMER ^v^vv^^ REREADS ^vv^v^v"
@@ -156,8 +158,8 @@ test "every phase of a seven-a-side match fits a small phone" {
 
 test "a foul, a word that won't split, Nan and a message all fit a small phone" {
   set_time_limit(120s)
-  (width, height) = each((360, 640), (800, 360))
-  phone = open_eardrum(width, height, save: "[oops")
+  screen = Screen.all[each(0..Screen.all.size)]
+  phone = open_eardrum(screen, save: "[oops")
   tab = phone.tab
   play_moves(tab, "^^^vvvv MEASURE")
   expect phone.count_in_view(css(".toasts [data-kind]")) == 1 and tab.is_disabled("Play on")
@@ -173,9 +175,9 @@ test "a foul, a word that won't split, Nan and a message all fit a small phone" 
 
 test "the goal that lifts all three cups fits a small phone" {
   set_time_limit(120s)
-  (width, height) = each((360, 640), (800, 360))
+  screen = Screen.all[each(0..Screen.all.size)]
   records = Map.of(Fixture.all, fixture => (Text(fixture.name), Record { best: 5 }))
-  phone = open_eardrum(width, height, save: json.encode(Season { records }))
+  phone = open_eardrum(screen, save: json.encode(Season { records }))
   play_moves(phone.tab, "^^^vvvv DREAMER ^v^vv^^ REREADS ^vv^v^v SMEARED ^vv^vv^ MEASURE")
   expect phone.count_in_view(css(".treble")) == 1
   phone.expect_playable()
@@ -183,9 +185,9 @@ test "the goal that lifts all three cups fits a small phone" {
 
 test "a tap turns winter on with no scrolling, and Nan then wins LEARNED and the third cup" {
   set_time_limit(120s)
-  (width, height) = each((360, 640), (800, 360))
+  screen = Screen.all[each(0..Screen.all.size)]
   records = Map.of(Fixture.all, fixture => (Text(fixture.name), Record { best: 5 }))
-  phone = open_match("LEARNED", width, height, save: json.encode(Season { records }))
+  phone = open_match("LEARNED", screen, save: json.encode(Season { records }))
   tab = phone.tab
   expect phone.count_in_view(css(".winter-switch")) == 1
   expect not phone.covers(".winter-switch", ".scoreboard, nav, .shout, .arrow")
@@ -200,7 +202,7 @@ test "a tap turns winter on with no scrolling, and Nan then wins LEARNED and the
 // This has the longest date, and GREASED is played in the street with the longest name.
 test "a day's longest results fit a small phone, in winter or not" {
   set_time_limit(240s)
-  (width, height) = each((360, 640), (800, 360))
+  screen = Screen.all[each(0..Screen.all.size)]
   (word, moves) = each(
     ("GREASED", "^^^vv^^ AGENDER ^vvvvvv ANGERED ^v^vv^v AVENGED ^vvv^^v EVADING"),
     (
@@ -211,7 +213,7 @@ test "a day's longest results fit a small phone, in winter or not" {
 
   var season = Season { latest: "day 2027-09-29" }
   season.records["day 2027-09-29"] = Record { word }
-  phone = open_eardrum(width, height)
+  phone = open_eardrum(screen)
   tab = phone.tab
   tab.store(:local, "season", json.encode(season))
   tab.reload()
@@ -229,7 +231,7 @@ test "a day's longest results fit a small phone, in winter or not" {
 
 test "Matches opens on today's match and the streak, and a friendly is typed in it alone" {
   set_time_limit(120s)
-  phone = open_eardrum(360, 640)
+  phone = open_eardrum(each(:upright, :upright_touch))
   tab = phone.tab
   play_moves(tab, "^^^vvvv")
   tab.click("Matches")
