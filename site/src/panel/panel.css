@@ -59,7 +59,9 @@ q { color: var(--paper); font: italic .98rem / 1.3 var(--font-heading); }
   h2 { font-size: 1.05rem; }
   p { min-height: 2.7em; font-size: .9rem; }
   .buttons, button { flex: 1 1 auto; }
-  button { padding-inline: 8px; }
+
+  /* The look's larger text for a touch screen wouldn't fit three buttons in a row. */
+  button { padding-inline: 8px; font-size: .875rem; }
   button :global(svg) { display: none; }
   .primary { min-width: 8.5rem; }
 }
@@ -70,6 +72,7 @@ q { color: var(--paper); font: italic .98rem / 1.3 var(--font-heading); }
   h2 { font-size: .95rem; line-height: 1.6rem; }
   p { font-size: .8rem; }
   .buttons { flex-wrap: nowrap; }
+  button { white-space: normal; }
   .treble, .day { font-size: .8rem; }
   aside { min-height: 52px; padding: 2px 12px; }
   q { font-size: .75rem; }
@@ -79,7 +82,7 @@ q { color: var(--paper); font: italic .98rem / 1.3 var(--font-heading); }
   .panel { padding-inline: 8px; }
   .buttons { gap: 6px; }
   .buttons, button { flex: 1 1 auto; }
-  button, .primary { min-width: 0; padding: 0 4px; font-size: .8rem; white-space: normal; }
+  button, .primary { min-width: 0; padding: 0 4px; font-size: .8rem; }
   button :global(svg), aside :global(svg) { display: none; }
   aside { flex: 1 0 auto; }
 
