@@ -173,6 +173,23 @@ test "a foul, a word that won't split, Nan and a message all fit a small phone" 
   phone.expect_playable()
 }
 
+const not_saved = "Your changes couldn't be saved on this device."
+
+// The page's own messages, and those that Stet shows for it.
+const any_message = ".toasts [data-kind], #notices > *"
+
+test "the message that a move couldn't be saved covers nothing that's played with" {
+  set_time_limit(120s)
+  phone = open_match("HEART", Screen.all[each(0..Screen.all.size)])
+  tab = phone.tab
+  tab.set_storage_full(true)
+  play_moves(tab, "^^vvv")
+  expect phone.count_in_view(css("span", text: not_saved)) == 1
+  expect not phone.covers(any_message, ".player, .goal, .crowd, .buttons, .gold")
+  tab.click("Dismiss")
+  expect not tab.is_visible(not_saved)
+}
+
 test "the goal that lifts all three cups fits a small phone" {
   set_time_limit(120s)
   screen = Screen.all[each(0..Screen.all.size)]
