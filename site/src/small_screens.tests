@@ -4,10 +4,14 @@ import test_tabs { BrowserTab, css, open_blank_tab }
 import ./rules/fixtures { Fixture }
 import ./rules/season { Record, Season }
 import ./steps {
-  choose, choose_day, follow_nan, heading, play_moves, quick_win, shirts, start_friendly, type_word,
+  choose, choose_day, follow_nan, heading, needs_reloading, play_moves, quick_win, shirts,
+  start_friendly, type_word,
 }
 
 with test_tabs
+
+// The page's own messages, and those that Stet shows for it.
+const any_message = ".toasts [data-kind], #notices > *"
 
 type Phone { tab: BrowserTab, width: Int, height: Int }
 
@@ -125,13 +129,17 @@ fn Phone.expect_playable(self) {
 
   if @tab.count(css(".shout")) == 1 { @expect_vehicle_in_view() }
 
+  if @tab.is_visible(css(any_message)) {
+    expect not @covers("#notices, {any_message}", ".player, .spot, .goal, .crowd, .panel")
+  }
+
   signs = @tab.count(css(".gold"))
   if signs == 0 { return }
   newest = @tab.bounding_boxes(css(".gold"))[signs - 1]
   terrace = @tab.bounding_box(css(".terrace"))
   expect newest.x >= terrace.x and newest.x + newest.width <= terrace.x + terrace.width
   expect newest.y >= terrace.y and newest.height >= 20.0
-  in_front = @tab.bounding_boxes(css(".player, .shout, .nan, .toasts [data-kind]"))
+  in_front = @tab.bounding_boxes(css(".player, .shout, .nan, #notices, {any_message}"))
   expect not in_front.any(box => box.overlaps(newest))
 }
 
@@ -175,9 +183,6 @@ test "a foul, a word that won't split, Nan and a message all fit a small phone" 
 
 const not_saved = "Your changes couldn't be saved on this device."
 
-// The page's own messages, and those that Stet shows for it.
-const any_message = ".toasts [data-kind], #notices > *"
-
 test "the message that a move couldn't be saved covers nothing that's played with" {
   set_time_limit(120s)
   phone = open_match("HEART", Screen.all[each(0..Screen.all.size)])
@@ -188,6 +193,43 @@ test "the message that a move couldn't be saved covers nothing that's played wit
   expect not phone.covers(any_message, ".player, .goal, .crowd, .buttons, .gold")
   tab.click("Dismiss")
   expect not tab.is_visible(not_saved)
+}
+
+test "however many messages pile up, the match is playable and each can be read in its turn" {
+  set_time_limit(240s)
+  var records = Map.of(Fixture.all, fixture => (Text(fixture.name), Record { best: 5 }))
+  records["eardrum"] = Record { moves: [:part([])], evening: :winter }
+  phone = open_eardrum(Screen.all[each(0..Screen.all.size)], save: json.encode(Season { records }))
+  tab = phone.tab
+  records["eardrum"] = Record {}
+  records["tearing"] = Record { evening: :winter }
+  tab.store(:local, "season", json.encode(Season { records }))
+  for link in ["TEARING", "MAMMOTH", "EARDRUM"] { tab.visit("/#{link}") }
+  var unread: List<Text> = [
+    "Winter is off in your EARDRUM match, since its par is now 4.",
+    "Your EARDRUM match used a word that's no longer in the list, so its later moves were dropped.",
+    needs_reloading("TEARING"),
+    "That match won't open. Everyday words can't win MAMMOTH before the last car.",
+    not_saved,
+  ]
+
+  tab.set_storage_full(true)
+  there_and_back = "DREAMER ^v^vv^^ REREADS ^vv^v^v"
+  play_moves(tab, "^^^vvvv")
+  phone.expect_playable()
+  play_moves(tab, "{there_and_back} {there_and_back} SMEARED ^vv^vv^")
+  if each(false, true) { play_moves(tab, "MEASURE") }
+  while not unread.is_empty() {
+    phone.expect_playable()
+    shown = if tab.is_visible(not_saved) { "#notices" } else { ".toasts :nth-child(1 of .toast)" }
+    expect phone.count_in_view(css(shown)) == 1
+    expect not tab.is_visible(not_saved) or not phone.covers("#notices", ".toasts [data-kind]")
+    message = unread.find_where(it => tab.has_text(css(shown), it)) else panic("it's unexpected")
+    _ = unread.remove(message)
+    tab.click(css("{shown} button"))
+  }
+
+  expect not tab.is_visible(css(any_message))
 }
 
 test "the goal that lifts all three cups fits a small phone" {
