@@ -130,7 +130,7 @@ fn Phone.expect_playable(self) {
   if @tab.count(css(".shout")) == 1 { @expect_vehicle_in_view() }
 
   if @tab.is_visible(css(any_message)) {
-    expect not @covers("#notices, {any_message}", ".player, .spot, .goal, .crowd, .panel")
+    expect not @covers("#notices, {any_message}", ".player, .spot, .goal, .crowd, .panel, .nan")
   }
 
   signs = @tab.count(css(".gold"))
@@ -176,9 +176,11 @@ test "a foul, a word that won't split, Nan and a message all fit a small phone" 
   tab.press("escape")
   play_moves(tab, "ERRATUM")
   expect heading(tab) == "ERRATUM won't split"
-  for button in ["Dismiss", "Ask Nan"] { tab.click(button) }
-  expect phone.count_in_view(css(".nan")) == 1
-  phone.expect_playable()
+  for button in ["Ask Nan", "Dismiss"] {
+    tab.click(button)
+    expect phone.count_in_view(css(".nan")) == 1
+    phone.expect_playable()
+  }
 }
 
 const not_saved = "Your changes couldn't be saved on this device."
@@ -216,6 +218,8 @@ test "however many messages pile up, the match is playable and each can be read 
   tab.set_storage_full(true)
   there_and_back = "DREAMER ^v^vv^^ REREADS ^vv^v^v"
   play_moves(tab, "^^^vvvv")
+  phone.expect_playable()
+  tab.click("Ask Nan")
   phone.expect_playable()
   play_moves(tab, "{there_and_back} {there_and_back} SMEARED ^vv^vv^")
   if each(false, true) { play_moves(tab, "MEASURE") }
