@@ -54,6 +54,27 @@ test "a foul is explained, and can't be played" {
   expect tab.count(css(".is-word")) == 0
 }
 
+test "a team that has the ball's letter twice is told what's wrong with the word itself" {
+  set_time_limit(120s)
+  capping = ("PARTING", "^^v^vvv RAPPING ^^^vvvv CAPPING ^^^vvvv")
+  rereads = ("EARDRUM", "^^^vvvv DREAMER ^v^vv^^ REREADS ^vv^v^v")
+  ((kick_off, moves), word, reason) = each(
+    (capping, "PACKING", "PACKING is a word, but the ball can only move two places for each car."),
+    (capping, "PARKING", "Only one bystander can come on for each car."),
+    (capping, "CANNING", "P has the ball, and can't be swapped."),
+    (capping, "CAPPING", "They were CAPPING before. It has to be a new word."),
+    (capping, "CAMPING", "The ball stays where it is."),
+    (rereads, "BARDERS", "BARDERS isn't in the word list."),
+    (rereads, "CARDERS", "The ball gains 1 place."),
+  )
+
+  tab = open_after("")
+  choose(tab, kick_off)
+  play_moves(tab, moves)
+  type_word(tab, word)
+  expect advice(tab) == reason and tab.is_enabled("Play on") == (word is "CAMPING" | "CARDERS")
+}
+
 test "a fair word says what it does for the ball" {
   (moves, word, outlook) = each(
     ("^^vvv", "OTHER", "The ball gains 2 places."),
