@@ -57,6 +57,17 @@ pub fn Position.next(self, words: Set<Text>) -> List<Position> {
   found
 }
 
+// What the player is told of a word that can't run on, which is the first thing that's wrong with it.
+pub fn Position.reason_against(self, word: Str, words: Set<Text>) -> Text? {
+  letter = @word[@ball]
+  if not word.bytes.has(letter) { return "{Char(letter)} has the ball, and can't be swapped." }
+  if not is_one_swap_at_most(@word, word) { return "Only one bystander can come on for each car." }
+  if not words.has(word) { return "{word} isn't in the word list." }
+  if word == @word { return "They were {word} before. It has to be a new word." }
+  if word.bytes[max(0, @ball - 2)..min(word.size, @ball + 3)].has(letter) { return none }
+  "{word} is a word, but the ball can only move two places for each car."
+}
+
 pub fn dusk_after(is_winter: Bool) -> Int {
   if is_winter { 4 } else { 6 }
 }
