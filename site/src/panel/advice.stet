@@ -2,7 +2,7 @@
 import ../drafts/huddle { Huddle }
 import ../drafts/jumps { Jumps }
 import ../rules/game { Game }
-import ../rules/lineup { Foul, is_in_reach, line_up }
+import ../rules/lineup { Foul, foul_in, is_in_reach, line_up }
 import ../rules/parting { can_part }
 import ../rules/team { Team }
 import ../rules/words { is_word }
@@ -29,7 +29,11 @@ pub fn for_parting(jumps: Jumps) -> Text {
 pub fn for_running_on(game: Game, huddle: Huddle) -> Text {
   before = game.team()
   row = huddle.finished() else return "Tap or type a new word, with one bystander if you like."
-  after = line_up(before, row) catch foul { return explain(foul, huddle.pattern(), before) }
+  after = line_up(before, row) catch _ {
+    foul = foul_in(before, row) else panic("a huddle is fair whenever its word can be")
+    return explain(foul, huddle.pattern(), before)
+  }
+
   if after.has_scored() { return "That puts the ball at the end of the word. Shoot!" }
   progress = describe_gain(after.ball - before.ball)
   if game.cars_to_come() == 0 {

@@ -41,6 +41,16 @@ pub fn is_in_reach(team: Team, place: Int) -> Bool { (place - team.ball).abs() <
 pub fn line_up(before: Team, row: [Child]) -> Team fails Foul {
   claim succeeds == any ball in 0..row.size { can_follow(before, Team { row, ball }) }
   claim if succeeds { result.row == row and can_follow(before, result) }
+  claim if fails :miscounted { row.size != before.row.size or has_repeat(row) }
+  claim if fails :ball_left_behind { not row.has(before.carrier()) }
+  claim if fails :two_swaps { row.count(child => not before.row.has(child)) > 1 }
+  claim if fails :not_a_word { not is_word(spell(row)) }
+  claim if fails :same_word { spell(row) == before.word() }
+  claim if fails :out_of_reach {
+    is_word(spell(row))
+      and row.find(before.carrier()) is some(ball)
+      and not is_in_reach(before, ball)
+  }
 
   if row.size != before.row.size or has_repeat(row) { fail Foul.miscounted }
   ball = row.find(before.carrier()) else fail Foul.ball_left_behind
@@ -93,6 +103,60 @@ pub fn cast(team: Team, word: Str, ball: Int) -> List<Child> {
   }
 
   row
+}
+
+// The first thing that's wrong with the row's word, whichever children were to wear its letters.
+pub fn foul_in(team: Team, row: [Child]) -> Foul? {
+  require row.size == team.row.size
+  claim (result is none) == any fair: Team { can_follow(team, fair) and fair.word() == spell(row) }
+  claim if result is some(foul) { is_true_of(foul, team, row) }
+
+  (word, letter) = (spell(row), team.carrier().letter)
+  proof a_word_has_its_rows_letters(row)
+  prove every fair: Team {
+    if can_follow(team, fair) and fair.word() == word {
+      row[fair.ball].letter == letter and is_in_reach(team, fair.ball)
+    }
+  }
+
+  anywhere = row.find_where(child => child.letter == letter) else return :ball_left_behind
+  places = List.filled_by(row.size, place => place)
+  ball = places.find_where(it => row[it].letter == letter and is_in_reach(team, it)) else anywhere
+  best = cast(team, word, ball)
+  prove spell(best) == word and best[ball] == team.carrier()
+  prove best.find(team.carrier()) == ball
+  prove every other: List<Child> {
+    if spell(other) == word and not has_repeat(other) {
+      best.count(child => not team.row.has(child)) <= other.count(child => not team.row.has(child))
+    }
+  } by {
+    no_row_has_fewer_bystanders(team, best, team, other)
+  }
+
+  _ = line_up(team, best) catch foul {
+    prove is_true_of(foul, team, row)
+    return foul
+  }
+
+  prove can_follow(team, Team { row: best, ball })
+  none
+}
+
+spec fn is_true_of(foul: Foul, team: Team, row: [Child]) -> Bool {
+  match foul {
+    :miscounted => false
+    :ball_left_behind => every child in row { child.letter != team.carrier().letter }
+    :two_swaps => every other: List<Child> {
+      if spell(other) == spell(row) and not has_repeat(other) {
+        other.count(child => not team.row.has(child)) > 1
+      }
+    }
+    :not_a_word => not is_word(spell(row))
+    :same_word => spell(row) == team.word()
+    :out_of_reach => is_word(spell(row)) and every place, child in row {
+      child.letter != team.carrier().letter or place < team.ball - 2 or place > team.ball + 2
+    }
+  }
 }
 
 // The fair row may follow the team itself, or other children in the same shirts.

@@ -57,7 +57,8 @@ pub fn Position.next(self, words: Set<Text>) -> List<Position> {
   found
 }
 
-// What the player is told of a word that can't run on, which is the first thing that's wrong with it.
+// What the player is told of a word that can't run on, which is the first thing that's wrong with
+// it.
 pub fn Position.reason_against(self, word: Str, words: Set<Text>) -> Text? {
   letter = @word[@ball]
   if not word.bytes.has(letter) { return "{Char(letter)} has the ball, and can't be swapped." }

@@ -138,7 +138,9 @@ pub fn Season.mend(edit self, billing: Billing, loaded: Record?) -> Losses {
   // It never costs a win or a streak, or touches another match.
   claim @won_on_the_day == old @won_on_the_day
   claim every other: Occasion { @best(other) == (old self).best(other) }
-  claim every name: Text { name == key or @records.get(name) == (old @records).get(name) }
+  claim every name: Text {
+    name == key or @records.get(name) == (old @records).get(name)
+  }
 
   if @records.get(billing.occasion.key()) != loaded { return Losses {} }
   winter = @is_evening_too_short(billing)
