@@ -1,6 +1,9 @@
 // Where the ball goes, in a word that has its letter more than once.
 import test_tabs { BrowserTab, css, wait }
-import ./steps { advice, follow_nan, heading, open_after, play_moves, start_friendly, type_word }
+import ./rules/helpers { played, position_of }
+import ./rules/model { Position, listed }
+import ./steps { advice, heading, open_after, play_moves, start_friendly, type_word }
+import ./story/hint { hint_for }
 
 with test_tabs
 
@@ -60,4 +63,74 @@ test "the ball's child stays where they were dragged or tapped, whatever Nan say
   place_the_ball(tab, place, way)
   type_word(tab, "RIPING")
   expect heading(tab) == "Run back on as RIPPING" and advice(tab) == outlook
+}
+
+// Types the word, round any place that the ball's child is tapped into first.
+fn make_word(tab: BrowserTab, word: Str, by_hand: Int?) {
+  tab.press("escape")
+  place = by_hand else return type_word(tab, word)
+  place_the_ball(tab, place + 1, "tapped")
+  type_word(tab, word[..place] + word[place + 1..])
+}
+
+test "the ball goes where it was put if that's fair, or else where Nan says, or else forward" {
+  set_time_limit(240s)
+  (script, moves) = each(
+    ("PAINING PINING+A NIPPING NIP+PING", "v^vvvvv NIPPING ^^^vvvv"),
+    ("TODAY TO+DAY TOADS TO+ADS STOAT SAT+TO", "^^vvv TOADS ^^vvv STOAT ^vv^^"),
+    ("EARDRUM EAR+DRUM", "^^^vvvv"),
+  )
+
+  game = played(script)
+  :run_on(hers, _) = hint_for(game) else panic("she can win from here")
+  (fair, letter) = (position_of(game).next(listed(:generous)), game.team().carrier().letter)
+  twice = fair.map(it => copy it.word).filter(word => word.bytes.count(it => it == letter) > 1)
+  tab = open_after("")
+  tab.set_reduced_motion(true)
+  start_friendly(tab, game.teams[0].word())
+  play_moves(tab, moves)
+  has_clue = each(false, true)
+  if has_clue { tab.click("Ask Nan") }
+  for word in twice[..min(3, twice.size)] + [hers.word()] {
+    for place in 0..=word.size {
+      by_hand: Int? = if place < word.size { place } else { none }
+      if by_hand is not none and word[place] != letter { continue }
+      make_word(tab, word, by_hand)
+      ball = if fair.has(Position { word, ball: place }) {
+        place
+      } else if has_clue and word == hers.word() {
+        hers.ball
+      } else {
+        fair.filter(it => it.word == word).map(it => it.ball).max() else panic("it's a fair word")
+      }
+
+      expect heading(tab) == "Run back on as {word}" and tab.is_enabled("Play on")
+      expect tab.is_visible("{Char(letter)} with the ball, in place {ball + 1}")
+    }
+  }
+}
+
+test "a ball's child who is called back and typed on again is no longer held in place" {
+  tab = open_nipping()
+  place_the_ball(tab, 3, "tapped")
+  tab.press(each("backspace", "escape"))
+  type_word(tab, "RIPPING")
+  expect advice(tab) == gains
+}
+
+test "Nan's word has the ball where she says, even if it's finished before she's asked" {
+  tab = open_nipping()
+  type_word(tab, "RIPPING")
+  tab.click("Ask Nan")
+  expect advice(tab) == stays
+}
+
+test "a word that's typed over the one that Nan lined up has the ball as far forward as it may go" {
+  tab = open_nipping()
+  for button in ["Ask Nan", "Show me"] { tab.click(button) }
+  expect advice(tab) == stays
+  wait(1s)
+  tab.click("R, in place 1")
+  type_word(tab, "T")
+  expect heading(tab) == "Run back on as TIPPING" and advice(tab) == gains
 }
