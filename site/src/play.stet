@@ -108,6 +108,11 @@ pub fn jump_next(side: Side) {
 
 pub fn type_letter(letter: Letter) {
   if @phase == :running_on { @huddle.type_letter(letter) }
+  heed_nan()
+}
+
+fn heed_nan() {
+  if @offered_hint is some(:run_on(next, _)) { @huddle.heed(next) }
 }
 
 pub fn choose_spot(place: Int) { @huddle.choose(place) }
@@ -119,6 +124,8 @@ pub fn tap(child: Child) {
     :running_on => @huddle.send_back(child)
     :won | :dusk => return
   }
+
+  heed_nan()
 }
 
 // Puts a child down on a pavement, or else at a place in the road.
@@ -129,6 +136,8 @@ pub fn drop(child: Child, side: Side?, place: Int) {
     :running_on => @huddle.send_back(child)
     :won | :dusk => return
   }
+
+  heed_nan()
 }
 
 pub fn recall_last() {
@@ -276,17 +285,14 @@ fn tell_refusal(refused: Occasion, refusal: Refusal) {
 
 pub fn toggle_hint() {
   @offered_hint = if @offered_hint is none { hint_for(@game) } else { none }
+  heed_nan()
 }
 
 // A hinted move is only drafted, so that the player still gets to play it.
 pub fn follow_hint() {
   match @offered_hint.take() else return {
     :part(sides) => for place, side in sides { @jumps.send(place, side) }
-    :run_on(next, _) => {
-      // A full row could be recast when it was only halfway to hers.
-      clear_draft()
-      for place, child in next.row { @huddle.put(child, place) }
-    }
+    :run_on(next, _) => @huddle = Huddle.as_shown(@team, next)
     :go_back(earlier) => _ = change_match(earlier)
   }
 }

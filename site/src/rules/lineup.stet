@@ -75,6 +75,7 @@ pub fn cast(team: Team, word: Str, ball: Int) -> List<Child> {
   claim result.map(child => child.letter) == letters_of(word)
   claim not has_repeat(result)
   claim if result.get(ball)?.letter == team.carrier().letter { result[ball] == team.carrier() }
+  claim every place, child in result { child != team.carrier() or place == ball }
   claim every child in result {
     team.row.has(child) or is_used_up(team, result, child.letter)
   }
