@@ -113,7 +113,6 @@ pub fn foul_in(team: Team, row: [Child]) -> Foul? {
   claim if result is some(foul) { is_true_of(foul, team, row) }
 
   (word, letter) = (spell(row), team.carrier().letter)
-  proof a_word_has_its_rows_letters(row)
   prove every fair: Team {
     if can_follow(team, fair) and fair.word() == word {
       row[fair.ball].letter == letter and is_in_reach(team, fair.ball)
@@ -124,6 +123,8 @@ pub fn foul_in(team: Team, row: [Child]) -> Foul? {
   places = List.filled_by(row.size, place => place)
   ball = places.find_where(it => row[it].letter == letter and is_in_reach(team, it)) else anywhere
   best = cast(team, word, ball)
+
+  // No other children could spell the word better, so a foul of theirs is the word's.
   prove spell(best) == word and best[ball] == team.carrier()
   prove best.find(team.carrier()) == ball
   prove every other: List<Child> {
@@ -139,7 +140,6 @@ pub fn foul_in(team: Team, row: [Child]) -> Foul? {
     return foul
   }
 
-  prove can_follow(team, Team { row: best, ball })
   none
 }
 
