@@ -56,6 +56,16 @@ test "choosing an offer kicks it off" {
   expect shirts(tab, "road") == "REFUND" and tab.count(css("dialog")) == 0
 }
 
+test "only letters count towards a word's length, and an offer of a cup's word opens that match" {
+  tab = open_after("")
+  choose(tab, "GROAN")
+  start_friendly(tab, "HEART!")
+  expect tab.texts(css("form [role=alert]")) == ["HEART! isn't in the word list."]
+  expect tab.texts(css(".offers button")) == ["EARTH", "HEART", "HEARD"]
+  tab.click(css(".offers button", text: "HEART"))
+  expect tab.texts(css(".venue")) == ["Jubilee Street · par 2"] and results(tab, "friendlies") == []
+}
+
 test "friendlies are listed by their latest move, and resume where they were left" {
   tab = open_after("")
   start_friendly(tab, "PLAYER")

@@ -1,5 +1,5 @@
 import test_tabs { css, open_tab }
-import ./steps { open_after, quick_win, six_partings }
+import ./steps { jump, open_after, quick_win, shirts, six_partings }
 
 with test_tabs
 
@@ -25,6 +25,15 @@ test "the sound stays off after a reload" {
   tab.click("Turn sound off")
   tab.reload()
   expect tab.is_visible("Turn sound on")
+}
+
+test "Start again asks no question at the kick-off, and calls the children back" {
+  tab = open_after("")
+  jump(tab, "^^v")
+  expect (shirts(tab, "far"), shirts(tab, "near")) == ("HE", "A")
+  tab.click("Start again")
+  expect not tab.is_visible("Back to kick-off")
+  expect shirts(tab, "road") == "HEART" and tab.is_disabled("Take back")
 }
 
 test "a slip on Start again doesn't lose a match that's under way" {

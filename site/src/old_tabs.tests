@@ -10,7 +10,7 @@ import ./rules/season { Record, Season }
 import ./rules/team { Team }
 import ./steps {
   choose, choose_day, follow_nan, heading, january_clock, messages, needs_reloading, open_after,
-  play_moves, quick_win, shirts,
+  play_moves, quick_win, results, shirts, start_friendly,
 }
 
 with test_tabs
@@ -175,4 +175,31 @@ test "a day that another tab has played with a word that can't kick off here ask
   expect messages(tab) == [needs_reloading("RAMEN")]
   season = saved_season(tab)
   expect season.records.get("day 2027-01-11") == record and season.latest == "day 2027-01-11"
+}
+
+test "a friendly that another tab has played with a word that isn't listed here asks for a reload" {
+  tab = open_after("")
+  record = Record { moves: [:part(sides_of(0b01100, 5))] }
+  save_elsewhere(tab, "friendly RAMEN", record)
+  expect messages(tab) == []
+  start_friendly(tab, "RAMEN")
+  expect tab.texts(css("form [role=alert]")) == ["RAMEN isn't in the word list."]
+  expect messages(tab) == [needs_reloading("RAMEN")]
+  tab.click("Close")
+  expect shirts(tab, "road") == "HEART"
+  expect saved_season(tab).records.get("friendly RAMEN") == record
+}
+
+test "a winter match that loses its later moves keeps its winter and its result" {
+  var season = Season { latest: "meant" }
+  season.records["meant"] = Record { moves: ramen_win()[..2], best: 2, evening: :winter }
+  tab = open_after("")
+  tab.store(:local, "season", json.encode(season), is_heard: false)
+  tab.reload()
+  expect messages(tab) == [
+    "Your MEANT match used a word that's no longer in the list, so its later moves were dropped.",
+  ]
+
+  expect tab.texts(css(".scoreboard p")) == ["Albion Terrace · par 2 · winter", "3 cars till dusk"]
+  expect results(tab, "cup")[2] == "MEANT: Won in 2, on par"
 }

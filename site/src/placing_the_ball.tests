@@ -134,3 +134,30 @@ test "a word that's typed over the one that Nan lined up has the ball as far for
   type_word(tab, "T")
   expect heading(tab) == "Run back on as TIPPING" and advice(tab) == gains
 }
+
+test "a child who's dragged onto the ball's child places the ball by hand, for the next word too" {
+  tab = open_nipping()
+  type_word(tab, "RIPPING")
+  expect advice(tab) == gains
+  wait(1s)
+  is_dragged = each(true, false)
+  if is_dragged {
+    tab.drag("P, in place 3", css(".carrier"))
+    wait(1s)
+    expect advice(tab) == stays
+  }
+
+  tab.click("R, in place 1")
+  type_word(tab, "T")
+  expect heading(tab) == "Run back on as TIPPING"
+  expect advice(tab) == if is_dragged { stays } else { gains }
+}
+
+test "the ball stays where Nan said, once she has been sent away" {
+  tab = open_nipping()
+  tab.click("Ask Nan")
+  type_word(tab, "RIPPING")
+  expect advice(tab) == stays and tab.count(css(".nan")) == 1
+  tab.click("Ask Nan")
+  expect advice(tab) == stays and tab.count(css(".nan")) == 0
+}

@@ -1,7 +1,9 @@
 // Several tabs that have the same match open.
 import random
 import test_tabs { BrowserTab, css, open_tab }
-import ./steps { choose, heading, open_after, play_moves, shirts, six_partings, type_word }
+import ./steps {
+  choose, heading, messages, open_after, play_moves, shirts, six_partings, type_word,
+}
 
 with test_tabs
 
@@ -61,4 +63,24 @@ test "a half-made move outlasts another tab's moves in a different match" {
   choose(second, "GROAN")
   play_moves(second, "^v^vv")
   expect heading(first) == "Run back on as OTH__"
+}
+
+test "a tab keeps its match while another opens a second, and reloads into that one" {
+  (first, second) = (open_after("^^vvv OTHER"), open_tab("/"))
+  choose(second, "GROAN")
+  expect shirts(first, "road") == "OTHER"
+  first.reload()
+  expect shirts(first, "road") == "GROAN"
+  choose(first, "HEART")
+  expect shirts(first, "road") == "OTHER"
+}
+
+test "another tab's move clears a half-made one, and sends Nan away" {
+  (first, second) = (open_after("^^vvv"), open_tab("/"))
+  first.click("Ask Nan")
+  type_word(first, "OT")
+  expect heading(first) == "Run back on as OT___" and first.count(css(".nan")) == 1
+  play_moves(second, "HATER")
+  expect shirts(first, "road") == "HATER" and heading(first) == "Split into ? & ?"
+  expect first.count(css(".nan")) == 0 and messages(first) == []
 }
