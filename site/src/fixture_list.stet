@@ -64,7 +64,7 @@ view FriendlyForm() {
   var refused: (Text, Refusal)? = none
 
   fn kick_off(word: Str) {
-    play.kick_off(Occasion.for_word(word)) catch refusal {
+    play.current.open_or_fail(Occasion.for_word(word)) catch refusal {
       @refused = (word, refusal)
       return Window.scroll_into_view("friendly")
     }
@@ -105,7 +105,7 @@ view Tie(occasion: Occasion) {
   var refusal: Refusal? = none
 
   fn choose() {
-    play.kick_off(occasion) catch reason {
+    play.current.open_or_fail(occasion) catch reason {
       @refusal = reason
       return
     }

@@ -150,7 +150,7 @@ view NextMatch() {
 
 fn move_on() {
   if play.occasion is :cup(fixture) and play.season.next_to_win(fixture) is some(next) {
-    play.open(:cup(next))
+    play.current.open_or_explain(:cup(next))
   } else {
     fixture_list.open()
   }
