@@ -52,6 +52,14 @@ task see_the_car_off {
   @is_car_passing = false
 }
 
+// While Nan's clue is showing, her word has the ball where she says, however it was made.
+task heed_nan {
+  run while @offered_hint is some(:run_on(clue, _))
+  restart on @huddle
+
+  @huddle.heed(clue)
+}
+
 fn drafted_move() -> Move? {
   if @jumps.finished() is some(sides) { :part(sides) } else { :run_on(try @huddle.finished()) }
 }
@@ -71,11 +79,6 @@ pub fn jump_next(side: Side) {
 
 pub fn type_letter(letter: Letter) {
   if @phase == :running_on { @huddle.type_letter(letter) }
-  heed_nan()
-}
-
-fn heed_nan() {
-  if @offered_hint is some(:run_on(next, _)) { @huddle.heed(next) }
 }
 
 pub fn choose_spot(place: Int) { @huddle.choose(place) }
@@ -87,8 +90,6 @@ pub fn tap(child: Child) {
     :running_on => @huddle.send_back(child)
     :won | :dusk => return
   }
-
-  heed_nan()
 }
 
 // Puts a child down on a pavement, or else at a place in the road.
@@ -99,8 +100,6 @@ pub fn drop(child: Child, side: Side?, place: Int) {
     :running_on => @huddle.send_back(child)
     :won | :dusk => return
   }
-
-  heed_nan()
 }
 
 pub fn recall_last() {
@@ -146,7 +145,6 @@ pub fn choose_evening(evening: Evening) {
 
 pub fn toggle_hint() {
   @offered_hint = if @offered_hint is none { hint_for(@game) } else { none }
-  heed_nan()
 }
 
 // A hinted move is only drafted, so that the player still gets to play it.
