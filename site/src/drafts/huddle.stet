@@ -2,6 +2,9 @@
 import ../rules/lineup { a_cast_is_fair_if_any_row_is, can_follow, cast, line_up }
 import ../rules/team { Child, Letter, Team, a_word_has_its_rows_letters, newcomer, spell }
 
+// What the claims here mean, and their longer proofs.
+part proofs/huddle
+
 pub type Huddle {
   pub readonly team: Team,
   pub readonly spots: List<Child?>,
@@ -19,10 +22,9 @@ pub fn Huddle.new(team: Team) -> Huddle { Huddle { team, spots: List.filled(team
 
 // The children as Nan lines them up, so nobody has been placed by the player.
 pub fn Huddle.as_shown(team: Team, next: Team) -> Huddle {
-  var huddle = Huddle(team)
-  for place, child in next.row { huddle.put(child, place) }
-  huddle.placed = none
-  huddle
+  require is_fair(team, next.row)
+
+  Huddle { team, spots: next.row.map(child => some(child)) }
 }
 
 fn Huddle.children(self) -> List<Child> { @spots.filter_map(spot => spot) }
@@ -83,7 +85,8 @@ pub fn Huddle.put(edit self, child: Child, place: Int) {
 
   @chosen = none
   if full_row(@spots) is some(row) and not is_fair(@team, row) {
-    recast(@team, edit @spots, edit @placed)
+    @spots = recast(@team, @spots, @placed)
+    @placed = still_placed(@team, @spots, @placed)
   }
 }
 
@@ -97,53 +100,6 @@ pub fn Huddle.recall_last(edit self) {
   before_cursor = @spots[..@cursor() else @spots.size].filter_map(spot => spot)
   @send_back(before_cursor.last() else (@children().last() else return))
   @chosen = none
-}
-
-// The letter has gone where the cursor was, and every other letter has stayed where it was.
-spec fn Huddle.has_gained(self, letter: Letter, before: Huddle) -> Bool {
-  @team == before.team and every place, spot in @spots {
-    spot?.letter
-      == if before.cursor() == place { some(letter) } else { before.spots[place]?.letter }
-  }
-}
-
-// A finished word is only refused if no fair row spells it.
-spec fn is_fair_if_it_can_be(team: Team, spots: [Child?]) -> Bool {
-  row = full_row(spots) else return true
-  every other: Team {
-    if can_follow(team, other) and other.word() == spell(row) {
-      any ball in 0..row.size { can_follow(team, Team { row, ball }) }
-    }
-  }
-}
-
-spec fn has_ball_at(team: Team, spots: [Child?], place: Int) -> Bool {
-  0 <= place < spots.size and spots[place] == team.carrier()
-}
-
-// The word is finished, and some fair row spells it with the ball in this place.
-spec fn ball_may_go(team: Team, spots: [Child?], place: Int) -> Bool {
-  full_row(spots) is some(row) and any fair: Team {
-    can_follow(team, fair) and fair.word() == spell(row) and fair.ball == place
-  }
-}
-
-// The ball's child is still placed there, unless the finished word isn't fair that way.
-spec fn Huddle.holds_the_ball_at(self, place: Int) -> Bool {
-  @placed == place or (@finished() is not none and not ball_may_go(@team, @spots, place))
-}
-
-// The ball is where it's wanted if the word is fair that way, or else as far forward as it may go.
-spec fn is_ball_settled(team: Team, spots: [Child?], wanted: Int?) -> Bool {
-  if wanted is some(place) and ball_may_go(team, spots, place) {
-    return has_ball_at(team, spots, place)
-  }
-
-  every place in 0..spots.size {
-    if ball_may_go(team, spots, place) {
-      any ball in place..spots.size { has_ball_at(team, spots, ball) }
-    }
-  }
 }
 
 pub fn Huddle.add(edit self, child: Child) {
@@ -161,7 +117,8 @@ pub fn Huddle.type_letter(edit self, letter: Letter) {
   waiting = @team.row.first_where(child => child.letter == letter and @place_of(child) is none)
   @spots[place] = waiting else @bystander(letter)
   @chosen = none
-  recast(@team, edit @spots, edit @placed)
+  @spots = recast(@team, @spots, @placed)
+  @placed = still_placed(@team, @spots, @placed)
 }
 
 // If the word is Nan's, the ball goes where she says, unless its child has been placed by hand.
@@ -175,8 +132,7 @@ pub fn Huddle.heed(edit self, clue: Team) {
 
   row = @finished() else return
   if @placed is none and spell(row) == clue.word() and row[clue.ball] != @team.carrier() {
-    var wanted: Int? = clue.ball
-    recast(@team, edit @spots, edit wanted)
+    @spots = recast(@team, @spots, clue.ball)
   }
 }
 
@@ -187,50 +143,44 @@ fn is_fair(team: Team, row: [Child]) -> Bool {
   true
 }
 
-// A word doesn't say which of two children with the same letter stands where. So this looks for a
-// fair way to spell a finished word. If that can't have the ball where it's `wanted`, that place is
-// given up, and the ball goes as far forward as it can.
-fn recast(team: Team, edit spots: List<Child?>, edit wanted: Int?) {
+// A word doesn't say which of two children with the same letter stands where. So this finds a fair
+// way to spell a finished word, and leaves the spots as they are if there's none.
+fn recast(team: Team, spots: [Child?], wanted: Int?) -> List<Child?> {
   require if wanted is some(place) { 0 <= place < spots.size }
-  claim every place, spot in spots { spot?.letter == (old spots)[place]?.letter }
-  claim is_fair_if_it_can_be(team, spots)
-  claim is_ball_settled(team, spots, old wanted)
-  claim if old wanted is some(place) and ball_may_go(team, spots, place) { wanted == place }
-  claim if full_row(old spots) is none { wanted == old wanted }
-  claim if wanted is some(place) {
-    old wanted == place and (spots == old spots or has_ball_at(team, spots, place))
+  claim result.size == spots.size
+  claim every place, spot in result { spot?.letter == spots[place]?.letter }
+  claim is_fair_if_it_can_be(team, result)
+  claim is_ball_settled(team, result, wanted)
+  claim if full_row(spots) is none { result == spots }
+
+  drafted = full_row(spots) else return spots
+  ball = place_for_the_ball(team, spell(drafted), wanted) else return spots
+  row = cast(team, spell(drafted), ball)
+  proof a_fair_cast_fills_the_spots(team, drafted, row, ball)
+  row.map(child => some(child))
+}
+
+// Where it's `wanted` if the word is fair that way, or else as far forward as it may go.
+fn place_for_the_ball(team: Team, word: Str, wanted: Int?) -> Int? {
+  claim if result is some(ball) {
+    0 <= ball < word.size and is_fair(team, cast(team, word, ball))
   }
 
-  drafted = full_row(spots) else return
-  word = spell(drafted)
-  proof a_word_has_its_rows_letters(drafted)
-  rows = List.filled_by(word.size, place => cast(team, word, place))
-  prove every row in rows { spell(row) == word }
-  prove every other: Team {
-    if can_follow(team, other) and other.word() == word {
-      can_follow(team, Team { row: rows[other.ball], ball: other.ball })
+  claim every fair: Team {
+    if can_follow(team, fair) and fair.word() == word {
+      result is some(ball) and (ball == wanted or (fair.ball != wanted and fair.ball <= ball))
     }
-  } by {
-    a_cast_is_fair_if_any_row_is(team, team, other)
   }
 
-  forward = rows.find_last_where(it => is_fair(team, it)) else {
-    // Stating this keeps the proof short.
-    prove every other: Team { not can_follow(team, other) or other.word() != word }
-    return
-  }
+  proof a_cast_is_fair_wherever_a_row_is(team, word)
+  rows = List.filled_by(word.size, place => cast(team, word, place))
+  if wanted is some(place) and is_fair(team, rows[place]) { return place }
+  rows.find_last_where(row => is_fair(team, row))
+}
 
-  prove every place, it in rows {
-    if is_fair(team, it) { can_follow(team, Team { row: it, ball: place }) }
-  }
+// A ball's child whom `recast` has moved no longer counts as placed by hand.
+fn still_placed(team: Team, spots: [Child?], placed: Int?) -> Int? {
+  claim if result is some(place) { placed == place and has_ball_at(team, spots, place) }
 
-  if wanted is some(place) and not is_fair(team, rows[place]) { wanted = none }
-  ball = wanted else forward
-  row = rows[ball]
-  spots = row.map(child => some(child))
-  prove full_row(spots) == row  // So does this.
-  prove has_ball_at(team, spots, ball)
-  prove every place in 0..spots.size {
-    ball_may_go(team, spots, place) == is_fair(team, rows[place])
-  }
+  if spots[try placed] == team.carrier() { placed } else { none }
 }
