@@ -2,7 +2,7 @@
 import ../drafts/huddle { Huddle }
 import ../drafts/jumps { Jumps }
 import ../rules/game { Game }
-import ../rules/lineup { Foul, foul_in, is_in_reach, line_up }
+import ../rules/lineup { Foul, foul_in, is_in_reach }
 import ../rules/parting { can_part }
 import ../rules/team { Team }
 import ../rules/words { is_word }
@@ -29,11 +29,12 @@ pub fn for_parting(jumps: Jumps) -> Text {
 pub fn for_running_on(game: Game, huddle: Huddle) -> Text {
   before = game.team()
   row = huddle.finished() else return "Tap or type a new word, with one bystander if you like."
-  after = line_up(before, row) catch _ {
-    foul = foul_in(before, row) else panic("a huddle is fair whenever its word can be")
-    return explain(foul, huddle.pattern(), before)
-  }
 
+  // The reason is the word's and not the row's, since a typist doesn't choose who wears a letter.
+  if foul_in(before, row) is some(foul) { return explain(foul, huddle.pattern(), before) }
+
+  ball = row.find(before.carrier()) else panic("a huddle is fair whenever its word can be")
+  after = Team { row, ball }
   if after.has_scored() { return "That puts the ball at the end of the word. Shoot!" }
   progress = describe_gain(after.ball - before.ball)
   if game.cars_to_come() == 0 {
@@ -73,7 +74,6 @@ fn describe_gain(places: Int) -> Text {
 
 fn explain(foul: Foul, word: Str, team: Team) -> Text {
   match foul {
-    :miscounted => "Each place needs a child of its own."
     :ball_left_behind => "{team.carrier().shirt()} has the ball, and can't be swapped."
     :two_swaps => "Only one bystander can come on for each car."
     :not_a_word => "{word} isn't in the word list."

@@ -8,7 +8,11 @@ part proofs/lineup
 pub const reach = 2
 
 // What's wrong with a row that wants to run on.
-pub type Foul = miscounted | ball_left_behind | two_swaps | not_a_word | same_word | out_of_reach
+pub type Foul = ball_left_behind | two_swaps | not_a_word | same_word | out_of_reach
+
+// A row that hasn't a child of its own for each place. A save may hold one, but no player can make
+// one.
+pub type Miscounted {}
 
 // The rule, as the brief gives it.
 pub spec fn can_follow(before: Team, after: Team) -> Bool {
@@ -38,10 +42,10 @@ fn has_repeat(row: [Child]) -> Bool {
 pub fn is_in_reach(team: Team, place: Int) -> Bool { (place - team.ball).abs() <= reach }
 
 // The team that this row makes, if it may follow the one before.
-pub fn line_up(before: Team, row: [Child]) -> Team fails Foul {
+pub fn line_up(before: Team, row: [Child]) -> Team fails Foul | Miscounted {
   claim succeeds == any ball in 0..row.size { can_follow(before, Team { row, ball }) }
   claim if succeeds { result.row == row and can_follow(before, result) }
-  claim if fails :miscounted { row.size != before.row.size or has_repeat(row) }
+  claim if fails Miscounted {} { row.size != before.row.size or has_repeat(row) }
   claim if fails :ball_left_behind { not row.has(before.carrier()) }
   claim if fails :two_swaps { row.count(child => not before.row.has(child)) > 1 }
   claim if fails :not_a_word { not is_word(spell(row)) }
@@ -52,7 +56,7 @@ pub fn line_up(before: Team, row: [Child]) -> Team fails Foul {
       and not is_in_reach(before, ball)
   }
 
-  if row.size != before.row.size or has_repeat(row) { fail Foul.miscounted }
+  if row.size != before.row.size or has_repeat(row) { fail Miscounted {} }
   ball = row.find(before.carrier()) else fail Foul.ball_left_behind
   if row.count(child => not before.row.has(child)) > 1 { fail Foul.two_swaps }
   if not is_word(spell(row)) { fail Foul.not_a_word }
@@ -112,40 +116,29 @@ pub fn foul_in(team: Team, row: [Child]) -> Foul? {
   claim (result is none) == any fair: Team { can_follow(team, fair) and fair.word() == spell(row) }
   claim if result is some(foul) { is_true_of(foul, team, row) }
 
-  (word, letter) = (spell(row), team.carrier().letter)
-  prove every fair: Team {
-    if can_follow(team, fair) and fair.word() == word {
-      row[fair.ball].letter == letter and is_in_reach(team, fair.ball)
-    }
-  }
-
-  anywhere = row.find_where(child => child.letter == letter) else return :ball_left_behind
-  places = List.filled_by(row.size, place => place)
-  ball = places.find_where(it => row[it].letter == letter and is_in_reach(team, it)) else anywhere
-  best = cast(team, word, ball)
-
-  // No other children could spell the word better, so a foul of theirs is the word's.
-  prove spell(best) == word and best[ball] == team.carrier()
-  prove best.find(team.carrier()) == ball
-  prove every other: List<Child> {
-    if spell(other) == word and not has_repeat(other) {
-      best.count(child => not team.row.has(child)) <= other.count(child => not team.row.has(child))
-    }
-  } by {
-    no_row_has_fewer_bystanders(team, best, team, other)
-  }
-
-  _ = line_up(team, best) catch foul {
-    prove is_true_of(foul, team, row)
+  proof no_fair_row_spells_a_foul(team, row)
+  ball = best_place_for_the_ball(team, row) else return :ball_left_behind
+  best = cast(team, spell(row), ball)
+  proof no_children_spell_it_better(team, row, best, ball)
+  _ = line_up(team, best) catch failure {
+    prove failure is Foul(_)  // A cast is never miscounted.
+    Foul(foul) = failure else never
     return foul
   }
 
   none
 }
 
+// A place in the row that has the ball's letter, and is in reach if any such place is.
+fn best_place_for_the_ball(team: Team, row: [Child]) -> Int? {
+  letter = team.carrier().letter
+  anywhere = try row.find_where(child => child.letter == letter)
+  places = List.filled_by(row.size, place => place)
+  places.find_where(it => row[it].letter == letter and is_in_reach(team, it)) else anywhere
+}
+
 spec fn is_true_of(foul: Foul, team: Team, row: [Child]) -> Bool {
   match foul {
-    :miscounted => false
     :ball_left_behind => every child in row { child.letter != team.carrier().letter }
     :two_swaps => every other: List<Child> {
       if spell(other) == spell(row) and not has_repeat(other) {

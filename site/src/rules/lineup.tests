@@ -13,7 +13,7 @@ expect run_on(Team("FRIEND"), "DEFEAT", 2) fails Foul.two_swaps
 expect run_on(Team("FRIEND"), "DINNER", 0) fails Foul.ball_left_behind
 expect run_on(Team("FRIEND"), "RIFEND", 2) fails Foul.not_a_word
 expect run_on(Team("FRIEND"), "FRIEND", 0) fails Foul.same_word
-expect run_on(Team("FRIEND"), "FRIED", 0) fails Foul.miscounted
+expect run_on(Team("FRIEND"), "FRIED", 0) fails Miscounted {}
 
 test "the ball moves two places at most, either way" {
   expect run_on(Team("HEART"), "LATHE", 3) fails Foul.out_of_reach
@@ -29,7 +29,7 @@ test "the ball can't be slipped to a child with the same letter" {
   expect line_up(Team("SHAME"), [h, a, m, e, twin]) fails Foul.ball_left_behind
   ashes = line_up(Team("SHAME"), [a, s, h, e, twin])
   expect ashes.ball == 1 and not ashes.has_scored()
-  expect line_up(Team("SHAME"), [a, s, h, e, s]) fails Foul.miscounted
+  expect line_up(Team("SHAME"), [a, s, h, e, s]) fails Miscounted {}
 }
 
 test "a cast spells its word with as few bystanders as it can" (from: u16, to: u16) {

@@ -27,3 +27,39 @@ proof fn no_row_has_fewer_bystanders(team: Team, row: [Child], twin: Team, other
   prove row.count(child => not team.row.has(child)) + ours.size <= places
   prove places <= other.count(child => not twin.row.has(child)) + theirs.size
 }
+
+proof fn no_fair_row_spells_a_foul(team: Team, row: [Child]) {
+  claim every foul: Foul {
+    every fair: Team {
+      not (is_true_of(foul, team, row) and can_follow(team, fair) and fair.word() == spell(row))
+    }
+  }
+
+  prove every fair: Team {
+    if can_follow(team, fair) and fair.word() == spell(row) {
+      row[fair.ball].letter == team.carrier().letter and is_in_reach(team, fair.ball)
+    }
+  }
+}
+
+// So a foul of the cast's is the word's.
+proof fn no_children_spell_it_better(team: Team, row: [Child], best: [Child], ball: Int) {
+  require 0 <= ball < row.size and row[ball].letter == team.carrier().letter
+  require best == cast(team, spell(row), ball)
+  claim spell(best) == spell(row) and best.find(team.carrier()) == ball
+  claim every other: List<Child> {
+    if spell(other) == spell(row) and not has_repeat(other) {
+      best.count(child => not team.row.has(child)) <= other.count(child => not team.row.has(child))
+    }
+  }
+
+  a_word_has_its_rows_letters(row)
+  prove spell(best) == spell(row) and best[ball] == team.carrier()
+  prove every other: List<Child> {
+    if spell(other) == spell(row) and not has_repeat(other) {
+      best.count(child => not team.row.has(child)) <= other.count(child => not team.row.has(child))
+    }
+  } by {
+    no_row_has_fewer_bystanders(team, best, team, other)
+  }
+}
