@@ -97,7 +97,7 @@ pub helper current_match(on.show) {
     if @season.word(@occasion) != @billing.word { reopen_or_open_first(@occasion) }
 
     @save.replace_if_unreadable(@occasion)
-    if not @season.can_follow(@billing) {
+    if not @season.fits_the_word_list(@billing) {
       @save.mend_or_watch(@billing)
       show_as_saved()
     }

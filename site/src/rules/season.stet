@@ -79,45 +79,14 @@ fn Season.has_refused_move(self, occasion: Occasion) -> Bool {
   @game(occasion).moves().size < record.moves.size
 }
 
-// Keeps just the moves that can still be replayed.
-fn Season.drop_refused_moves(edit self, occasion: Occasion) {
-  claim if (old @records).has(occasion.key()) {
-    @records.get(occasion.key())?.moves == (old self).game(occasion).moves()
-  }
-
-  // It never costs a win or a streak, or touches another match.
-  claim @won_on_the_day == old @won_on_the_day
-  claim every other: Occasion { @best(other) == (old self).best(other) }
-  claim every name: Text {
-    name == occasion.key() or @records.get(name) == (old @records).get(name)
-  }
-
-  kept = @game(occasion).moves()
-  if edit @records.get(occasion.key()) is some(record) { record.moves = kept }
-}
-
 // A change to the word list can raise a par, until the saved evening has no time for it.
 fn Season.is_evening_too_short(self, billing: Billing) -> Bool {
   @records.get(billing.occasion.key()) is some(record)
     and not record.evening.has_time_for(billing.par)
 }
 
-fn Season.call_off_winter(edit self, occasion: Occasion) {
-  claim if @records.get(occasion.key()) is some(record) { record.evening == :usual }
-
-  // It never costs a move, a win or a streak, or touches another match.
-  claim @records.get(occasion.key())?.moves == (old @records).get(occasion.key())?.moves
-  claim @won_on_the_day == old @won_on_the_day
-  claim every other: Occasion { @best(other) == (old self).best(other) }
-  claim every name: Text {
-    name == occasion.key() or @records.get(name) == (old @records).get(name)
-  }
-
-  if edit @records.get(occasion.key()) is some(record) { record.evening = :usual }
-}
-
 // Whether this word list can follow the match just as it's saved.
-pub fn Season.can_follow(self, billing: Billing) -> Bool {
+pub fn Season.fits_the_word_list(self, billing: Billing) -> Bool {
   not @has_refused_move(billing.occasion) and not @is_evening_too_short(billing)
 }
 
@@ -129,11 +98,21 @@ pub fn Season.mend(edit self, billing: Billing, loaded: Record?) -> Losses {
   spec key = billing.occasion.key()
   spec is_as_loaded = (old @records).get(key) == loaded
   claim is_as_loaded or identical(self, old self)
-  claim (result.winter or result.moves) == (is_as_loaded and not (old self).can_follow(billing))
+  claim (result.winter or result.moves)
+    == (is_as_loaded and not (old self).fits_the_word_list(billing))
 
   // Nothing is lost without being reported.
   claim result.moves or @records.get(key)?.moves == (old @records).get(key)?.moves
   claim result.winter or @records.get(key)?.evening == (old @records).get(key)?.evening
+
+  // Winter gives way to the usual evening, and just the moves that can still be replayed are kept.
+  claim if result.winter { @records.get(key)?.evening == :usual }
+  claim if result.moves {
+    @records.get(key) is some(mended)
+      and (old @records).get(key) is some(before)
+      and mended.moves
+        == replay((old self).word(billing.occasion), mended.evening, before.moves).moves()
+  }
 
   // It never costs a win or a streak, or touches another match.
   claim @won_on_the_day == old @won_on_the_day
@@ -142,11 +121,16 @@ pub fn Season.mend(edit self, billing: Billing, loaded: Record?) -> Losses {
     name == key or @records.get(name) == (old @records).get(name)
   }
 
-  if @records.get(billing.occasion.key()) != loaded { return Losses {} }
+  occasion = billing.occasion
+  if @records.get(occasion.key()) != loaded { return Losses {} }
   winter = @is_evening_too_short(billing)
-  if winter { @call_off_winter(billing.occasion) }
-  moves = @has_refused_move(billing.occasion)
-  if moves { @drop_refused_moves(billing.occasion) }
+  if winter and edit @records.get(occasion.key()) is some(record) { record.evening = :usual }
+  moves = @has_refused_move(occasion)
+  if moves {
+    kept = @game(occasion).moves()
+    if edit @records.get(occasion.key()) is some(record) { record.moves = kept }
+  }
+
   Losses { winter, moves }
 }
 
@@ -175,7 +159,8 @@ pub fn Season.next_to_win(self, after: Fixture) -> Fixture? {
 }
 
 // Records a match that has changed from `seen`. Returns false if the season has some other match
-// by now, so that nobody's moves are replaced by a tab that hasn't seen them.
+// by now, or has a move in it that this word list refuses. So nobody's moves are replaced by a tab
+// that hasn't seen them.
 pub fn Season.update(edit self, occasion: Occasion, seen: Game, game: Game, today: Date) -> Bool {
   claim result == ((old self).game(occasion) == seen and not (old self).has_refused_move(occasion))
   claim identical(self, if result { recorded(old self, occasion, game, today) } else { old self })
@@ -204,13 +189,9 @@ fn Season.record(edit self, occasion: Occasion, game: Game, today: Date) {
 
   claim if not is_goal { @best(occasion) == (old self).best(occasion) }
 
-  // Every other match keeps its moves, its evening and its result.
+  // Every other match keeps its moves, its evening and its result, since no two share a key.
   claim every name: Text {
     name == occasion.key() or @records.get(name) == (old @records).get(name)
-  }
-
-  claim every other: Occasion {
-    other == occasion or @records.get(other.key()) == (old @records).get(other.key())
   }
 
   // A day counts once it's won on its own date, and nothing else makes it count or stop counting.
