@@ -1,5 +1,5 @@
 import test_tabs { css, open_tab }
-import ./steps { advice, heading, jump, open_after, part, shirts, type_word }
+import ./steps { advice, heading, jump, open_after, open_muted, part, shirts, type_word }
 
 with test_tabs
 
@@ -54,8 +54,7 @@ test "Enter does nothing to a typed move that can't be played, whatever had the 
   set_time_limit(120s)
   move = each("^v", "^^^^v", "OT", "THARE")
   for stop in 1..=if move.has('^') { 10 } else { 16 } {
-    tab = open_tab("/", browser: "stop {stop}")
-    tab.store(:local, "muted", "true")
+    tab = open_muted(browser: "stop {stop}")
     if not move.has('^') { part(tab, "^^vvv") }
     tab.focus("How to play")
     for _ in 1..stop { tab.press("tab") }

@@ -1,16 +1,12 @@
 import json
-import test_tabs { BrowserTab, css, open_tab }
+import test_tabs { css, open_tab }
+import ./rules/helpers { having_won }
 import ./rules/season { Record, Season }
 import ./steps {
-  choose, heading, open_after, play_moves, quick_win, shirts, six_partings, type_word,
+  choose, heading, open_after, play_moves, quick_win, results, shirts, six_partings, type_word,
 }
 
 with test_tabs
-
-fn first_results(tab: BrowserTab) -> List<Text> {
-  tab.click("Matches")
-  tab.texts(css(".cup .result"))[..3]
-}
 
 test "a match is kept through a reload, and while another is played" {
   tab = open_after("^^vvv OTHER ^vvv^")
@@ -26,11 +22,12 @@ test "the best result outlasts a slower win" {
   tab.click("Start again")
   tab.click("Back to kick-off")
   play_moves(tab, "{six_partings} EARTH")
-  expect first_results(tab) == ["Won in 2, on par", "Par 2", "Par 2"]
+  expect results(tab, "cup")[..3] == ["HEART: Won in 2, on par", "GROAN: Par 2", "MEANT: Par 2"]
 }
 
 test "a match that ends at dusk is still to be won" {
-  expect first_results(open_after("{six_partings} THERE")) == ["Par 2", "Par 2", "Par 2"]
+  tab = open_after("{six_partings} THERE")
+  expect results(tab, "cup")[..3] == ["HEART: Par 2", "GROAN: Par 2", "MEANT: Par 2"]
 }
 
 test "a double click on the winning move doesn't skip the goal" {
@@ -49,7 +46,8 @@ test "two tabs that play at once both keep their wins" {
   play_moves(first, "^vvv^ EARTH")
   first.click("Next match")
   expect shirts(first, "road") == "MEANT"
-  expect first_results(second) == ["Won in 2, on par", "Won in 2, on par", "Par 2"]
+  expect results(second, "cup")[..3]
+    == ["HEART: Won in 2, on par", "GROAN: Won in 2, on par", "MEANT: Par 2"]
 }
 
 test "a tab that was left open doesn't wipe the moves that another has played" {
@@ -76,10 +74,9 @@ test "a saved result that no match could have isn't taken for a win" {
   season.records["groan"] = Record { best: 6 }
   tab = open_after("")
   tab.store(:local, "season", json.encode(season))
-  expect first_results(tab) == ["Par 2", "Won in 6, 4 over par", "Par 2"]
-  tab.click("Close")
+  expect results(tab, "cup")[..3] == ["HEART: Par 2", "GROAN: Won in 6, 4 over par", "MEANT: Par 2"]
   play_moves(tab, quick_win)
-  expect first_results(tab)[0] == "Won in 2, on par"
+  expect results(tab, "cup")[0] == "HEART: Won in 2, on par"
 }
 
 test "a saved match plays on when there's no more room, and is saved once there is" {
@@ -93,9 +90,8 @@ test "a saved match plays on when there's no more room, and is saved once there 
 }
 
 test "the last win lifts its cup, and all three" {
-  records = Map.of(Fixture.all[1..], fixture => (Text(fixture.name), Record { best: 5 }))
   tab = open_after("")
-  tab.store(:local, "season", json.encode(Season { records }))
+  tab.store(:local, "season", json.encode(having_won(Fixture.all[1..])))
   tab.click("Matches")
   expect tab.count(css(".lifted")) == 2
   tab.click("Close")

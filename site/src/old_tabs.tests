@@ -4,20 +4,17 @@ import random
 import test_tabs { BrowserTab, css }
 import ./rules/fixtures { Fixture, solution }
 import ./rules/game { Move }
-import ./rules/helpers { played, sides_of }
+import ./rules/helpers { played, sides_of, spoil }
 import ./rules/lineup { cast }
-import ./rules/season { Record, Season }
+import ./rules/season { Record }
 import ./rules/team { Team }
 import ./steps {
-  choose, choose_day, follow_nan, heading, january_clock, messages, needs_reloading, open_after,
-  play_moves, quick_win, results, shirts, start_friendly,
+  choose, choose_day, dropped_from, follow_nan, heading, january_clock, messages, needs_reloading,
+  open_after, open_muted, part, play_moves, quick_win, results, save_of, saved_season, shirts,
+  start_friendly,
 }
 
 with test_tabs
-
-fn saved_season(tab: BrowserTab) -> Season {
-  json.decode<Season>(tab.stored(:local, "season") else return Season {})
-}
 
 fn save_elsewhere(tab: BrowserTab, key: Str, record: Record, is_heard: Bool = true) {
   var season = saved_season(tab)
@@ -46,10 +43,7 @@ test "RAMEN outlasts whatever is tried on an old page, but not a page that loads
   expect saved_season(tab).records.get("meant") == record
 
   tab.reload()
-  expect messages(tab) == [
-    "Your MEANT match used a word that's no longer in the list, so its later moves were dropped.",
-  ]
-
+  expect messages(tab) == [dropped_from("MEANT")]
   expect saved_season(tab).records.get("meant")?.moves == ramen_win()[..1]
 }
 
@@ -68,7 +62,7 @@ test "an old page plays HEART as usual, and speaks of MEANT and TEARING as they'
 }
 
 // The start of a win, with one move that this page's list refuses or a winter that it has no time
-// for. Backwards, none of these moves spells a word.
+// for.
 fn from_another_list(edit dice: random.Rng) -> (Fixture, Record) {
   fixture = [Fixture.groan, :today][dice.below(2)]
   var moves = played("{fixture.kick_off()} {solution(fixture)}").moves()
@@ -77,11 +71,7 @@ fn from_another_list(edit dice: random.Rng) -> (Fixture, Record) {
   }
 
   refused = dice.below(4)
-  match edit moves[refused] {
-    :part(sides) => sides.reverse()
-    :run_on(row) => row.reverse()
-  }
-
+  spoil(edit moves[refused])
   (fixture, Record { moves: moves[..refused + 1 + dice.below(moves.size - refused)] })
 }
 
@@ -133,10 +123,7 @@ test "a match that was in the save as the page loaded is kept too, once another 
     ),
   )
 
-  tab = open_after("")
-  season = Season { records: Map.of([key], it => (Text(it), loaded)) }
-  tab.store(:local, "season", json.encode(season), is_heard: false)
-  tab.reload()
+  tab = open_muted(save: save_of(key, loaded, latest: "heart"))
   way = each("changed", "changed back", "dropped here, and played again")
   if way == "dropped here, and played again" {
     choose(tab, word)
@@ -191,15 +178,9 @@ test "a friendly that another tab has played with a word that isn't listed here 
 }
 
 test "a winter match that loses its later moves keeps its winter and its result" {
-  var season = Season { latest: "meant" }
-  season.records["meant"] = Record { moves: ramen_win()[..2], best: 2, evening: :winter }
-  tab = open_after("")
-  tab.store(:local, "season", json.encode(season), is_heard: false)
-  tab.reload()
-  expect messages(tab) == [
-    "Your MEANT match used a word that's no longer in the list, so its later moves were dropped.",
-  ]
-
+  record = Record { moves: ramen_win()[..2], best: 2, evening: :winter }
+  tab = open_muted(save: save_of("meant", record))
+  expect messages(tab) == [dropped_from("MEANT")]
   expect tab.texts(css(".scoreboard p")) == ["Albion Terrace · par 2 · winter", "3 cars till dusk"]
   expect results(tab, "cup")[2] == "MEANT: Won in 2, on par"
 }

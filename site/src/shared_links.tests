@@ -1,20 +1,13 @@
 // Reports that are copied, and the readers who follow their links.
-import test_tabs { BrowserTab, css, open_blank_tab, open_tab, wait }
+import test_tabs { css, open_tab, wait }
 import ./steps {
   choose, choose_day, copied_report, follow_nan, heading, january_clock, messages, open_after,
-  play_moves, player_win, results, shirts, start_friendly, streaks,
+  open_muted, play_moves, player_win, results, shirts, start_friendly, streaks,
 }
 
 with test_tabs
 
 const orbit_day = "/#2027-01-11/ORBIT"
-
-fn new_reader(link: Str) -> BrowserTab {
-  tab = open_blank_tab(browser: "reader")
-  tab.store(:local, "muted", "true")
-  tab.visit(link)
-  tab
-}
 
 test "a friendly's link opens it with the reader's own moves, and only once" {
   sender = open_after("")
@@ -22,7 +15,7 @@ test "a friendly's link opens it with the reader's own moves, and only once" {
   play_moves(sender, player_win)
   expect copied_report(sender).ends_with("THE ASLEEP, FREE HOUSE\n/#PLAYER")
 
-  reader = new_reader("/#PLAYER")
+  reader = open_muted(address: "/#PLAYER", browser: "reader")
   expect shirts(reader, "road") == "PLAYER" and messages(reader) == []
   reader.reload()
   play_moves(reader, "^vvv^^ REPEAL")
@@ -51,7 +44,7 @@ test "a damaged or refused link gets a message, and the page opens as usual" {
     ("/#%E0%A4%A", "That link is damaged."),
   )
 
-  reader = new_reader(link)
+  reader = open_muted(address: link, browser: "reader")
   expect shirts(reader, "road") == "HEART" and messages(reader) == [message]
   choose(reader, "GROAN")
   reader.reload()
@@ -75,7 +68,7 @@ test "a day's report gives away no move" with Clock = january_clock("11T08:00") 
 test "a day's link opens that day while it's listed, and otherwise a friendly" {
   (day, section) = each((10, "friendlies"), (11, "days"), (17, "days"), (18, "friendlies"))
   with Clock = january_clock("{day}T08:00") {
-    reader = new_reader(orbit_day)
+    reader = open_muted(address: orbit_day, browser: "reader")
     follow_nan(reader, moves: 1)
     reader.click("Matches")
     expect reader.texts(css(".{section} [aria-current=true] strong")) == ["ORBIT"]
@@ -84,7 +77,7 @@ test "a day's link opens that day while it's listed, and otherwise a friendly" {
 
 test "winning tomorrow's word as a friendly doesn't play tomorrow's match"
     with Clock = january_clock("10T08:00") {
-  reader = new_reader(orbit_day)
+  reader = open_muted(address: orbit_day, browser: "reader")
   follow_nan(reader)
   wait(24h)
   choose_day(reader, 0)

@@ -1,11 +1,12 @@
 // What a small phone shows without scrolling, whichever way up it's held.
 import json
-import test_tabs { BrowserTab, css, open_blank_tab }
+import test_tabs { BrowserTab, css }
 import ./rules/fixtures { Fixture }
-import ./rules/season { Record, Season }
+import ./rules/helpers { having_won }
+import ./rules/season { Record }
 import ./steps {
-  choose, choose_day, follow_nan, heading, needs_reloading, play_moves, quick_win, shirts,
-  start_friendly, type_word,
+  choose, choose_day, dropped_from, follow_nan, heading, needs_reloading, open_muted, part,
+  play_moves, quick_win, save_of, shirts, start_friendly, type_word,
 }
 
 with test_tabs
@@ -24,12 +25,8 @@ table Screen     | width: Int | height: Int | has_touch: Bool {
 }
 
 // Animations are off, so that everything is measured where it comes to rest.
-fn open_match(word: Str, screen: Screen, save: Str? = none) -> Phone {
-  tab = open_blank_tab()
-  if screen.has_touch { tab.add_touch_screen() }
-  tab.store(:local, "muted", "true")
-  tab.store(:local, "season", save)
-  tab.visit("/")
+fn open_phone(word: Str, screen: Screen, save: Str? = none) -> Phone {
+  tab = open_muted(save: save, has_touch: screen.has_touch)
   tab.set_reduced_motion(true)
   choose(tab, word)
   tab.resize(screen.width, screen.height)
@@ -37,7 +34,7 @@ fn open_match(word: Str, screen: Screen, save: Str? = none) -> Phone {
 }
 
 fn open_eardrum(screen: Screen, save: Str? = none) -> Phone {
-  open_match("EARDRUM", screen, save: save)
+  open_phone("EARDRUM", screen, save: save)
 }
 
 fn Phone.count_in_view(self, target: Str) -> Int {
@@ -59,7 +56,7 @@ fn Phone.scrolls(self) -> Bool {
 
 test "a goal's buttons fit a touch screen, in a cup, a day's match or a friendly" {
   set_time_limit(120s)
-  phone = open_match("HEART", each(:upright_touch, :sideways_touch))
+  phone = open_phone("HEART", each(:upright_touch, :sideways_touch))
   tab = phone.tab
   play_moves(tab, quick_win)
   for next in ["day", "friendly", "none"] {
@@ -187,7 +184,7 @@ const not_saved = "Your changes couldn't be saved on this device."
 
 test "the message that a move couldn't be saved covers nothing that's played with" {
   set_time_limit(120s)
-  phone = open_match("HEART", Screen.all[each(0..Screen.all.size)])
+  phone = open_phone("HEART", Screen.all[each(0..Screen.all.size)])
   tab = phone.tab
   tab.set_storage_full(true)
   play_moves(tab, "^^vvv")
@@ -199,17 +196,17 @@ test "the message that a move couldn't be saved covers nothing that's played wit
 
 test "however many messages pile up, the match is playable and each can be read in its turn" {
   set_time_limit(240s)
-  var records = Map.of(Fixture.all, fixture => (Text(fixture.name), Record { best: 5 }))
-  records["eardrum"] = Record { moves: [:part([])], evening: :winter }
-  phone = open_eardrum(Screen.all[each(0..Screen.all.size)], save: json.encode(Season { records }))
+  var season = having_won(Fixture.all)
+  season.records["eardrum"] = Record { moves: [:part([])], evening: :winter }
+  phone = open_eardrum(Screen.all[each(0..Screen.all.size)], save: json.encode(season))
   tab = phone.tab
-  records["eardrum"] = Record {}
-  records["tearing"] = Record { evening: :winter }
-  tab.store(:local, "season", json.encode(Season { records }))
+  season.records["eardrum"] = Record {}
+  season.records["tearing"] = Record { evening: :winter }
+  tab.store(:local, "season", json.encode(season))
   for link in ["TEARING", "MAMMOTH", "EARDRUM"] { tab.visit("/#{link}") }
   var unread: List<Text> = [
     "Winter is off in your EARDRUM match, since its par is now 4.",
-    "Your EARDRUM match used a word that's no longer in the list, so its later moves were dropped.",
+    dropped_from("EARDRUM"),
     needs_reloading("TEARING"),
     "That match won't open. Everyday words can't win MAMMOTH before the last car.",
     not_saved,
@@ -239,8 +236,7 @@ test "however many messages pile up, the match is playable and each can be read 
 test "the goal that lifts all three cups fits a small phone" {
   set_time_limit(120s)
   screen = Screen.all[each(0..Screen.all.size)]
-  records = Map.of(Fixture.all, fixture => (Text(fixture.name), Record { best: 5 }))
-  phone = open_eardrum(screen, save: json.encode(Season { records }))
+  phone = open_eardrum(screen, save: json.encode(having_won(Fixture.all)))
   play_moves(phone.tab, "^^^vvvv DREAMER ^v^vv^^ REREADS ^vv^v^v SMEARED ^vv^vv^ MEASURE")
   expect phone.count_in_view(css(".treble")) == 1
   phone.expect_playable()
@@ -249,8 +245,7 @@ test "the goal that lifts all three cups fits a small phone" {
 test "a tap turns winter on with no scrolling, and Nan then wins LEARNED and the third cup" {
   set_time_limit(120s)
   screen = Screen.all[each(0..Screen.all.size)]
-  records = Map.of(Fixture.all, fixture => (Text(fixture.name), Record { best: 5 }))
-  phone = open_match("LEARNED", screen, save: json.encode(Season { records }))
+  phone = open_phone("LEARNED", screen, save: json.encode(having_won(Fixture.all)))
   tab = phone.tab
   expect phone.count_in_view(css(".winter-switch")) == 1
   expect not phone.covers(".winter-switch", ".scoreboard, nav, .shout, .arrow")
@@ -274,11 +269,9 @@ test "a day's longest results fit a small phone, in winter or not" {
     ),
   )
 
-  var season = Season { latest: "day 2027-09-29" }
-  season.records["day 2027-09-29"] = Record { word }
   phone = open_eardrum(screen)
   tab = phone.tab
-  tab.store(:local, "season", json.encode(season))
+  tab.store(:local, "season", save_of("day 2027-09-29", Record { word }))
   tab.reload()
   if word == "GREASED" { tab.tap("Winter evening") }
   for move in moves.words() {

@@ -1,7 +1,9 @@
 // What the page tests do, and what they read back.
 import clock { FakeClock }
-import test_tabs { BrowserTab, css, open_tab, wait }
+import json
+import test_tabs { BrowserTab, css, open_blank_tab, wait }
 import time
+import ./rules/season { Record, Season }
 
 // "^" sends the next child to the far pavement, and "v" to the near one.
 pub fn jump(tab: BrowserTab, arrows: Str) {
@@ -39,12 +41,45 @@ pub fn play_moves(tab: BrowserTab, moves: Str) {
   }
 }
 
-// The first match, after these moves. It's muted, since sound needs the slower, real browser.
-pub fn open_after(moves: Str) -> BrowserTab {
-  tab = open_tab("/")
+// Sound needs the slower, real browser. With no `save`, the browser keeps any that it has.
+pub fn open_muted(
+  address: Str = "/",
+  save: Str? = none,
+  browser: Str = "tab",
+  has_touch: Bool = false,
+) -> BrowserTab {
+  tab = open_blank_tab(browser: browser)
+  if has_touch { tab.add_touch_screen() }
   tab.store(:local, "muted", "true")
+  if save is not none { tab.store(:local, "season", save) }
+  tab.visit(address)
+  tab
+}
+
+// The first match, after these moves.
+pub fn open_after(moves: Str) -> BrowserTab {
+  tab = open_muted()
   play_moves(tab, moves)
   tab
+}
+
+// A save that has one match, which was the last to be open unless `latest` names another.
+pub fn save_of(key: Str, record: Record, latest: Str? = none) -> Text {
+  var season = Season { latest: latest else key }
+  season.records[key] = record
+  json.encode(season)
+}
+
+pub fn saved_season(tab: BrowserTab) -> Season {
+  json.decode<Season>(tab.stored(:local, "season") else return Season {})
+}
+
+// Replaces the tab's save with one that's made by playing a new season. A tab that's asleep doesn't
+// hear of it.
+pub fn play_elsewhere(tab: BrowserTab, is_asleep: Bool, play: fn(BrowserTab)) {
+  elsewhere = open_muted(browser: "elsewhere")
+  play(elsewhere)
+  tab.store(:local, "season", elsewhere.stored(:local, "season"), is_heard: not is_asleep)
 }
 
 pub fn choose(tab: BrowserTab, word: Str) {
@@ -91,6 +126,10 @@ pub fn messages(tab: BrowserTab) -> List<Text> {
 
 pub fn needs_reloading(word: Str) -> Text {
   "Your {word} match was played with another word list, so this page needs reloading."
+}
+
+pub fn dropped_from(word: Str) -> Text {
+  "Your {word} match used a word that's no longer in the list, so its later moves were dropped."
 }
 
 pub fn streaks(tab: BrowserTab) -> Text {

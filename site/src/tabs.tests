@@ -2,7 +2,8 @@
 import random
 import test_tabs { BrowserTab, css, open_tab }
 import ./steps {
-  choose, heading, messages, open_after, play_moves, shirts, six_partings, type_word,
+  choose, heading, messages, open_after, play_elsewhere, play_moves, shirts, six_partings,
+  type_word,
 }
 
 with test_tabs
@@ -41,10 +42,7 @@ test "two tabs play one match between them, whatever each does in its turn" {
 
 test "a tab that slept through another's moves catches up, and doesn't save over them" {
   asleep = open_after("^^vvv")
-  elsewhere = open_tab("/", browser: "another")
-  elsewhere.click("Turn sound off")
-  play_moves(elsewhere, "^^vvv OTHER ^vvv^ THERE")
-  asleep.store(:local, "season", elsewhere.stored(:local, "season"), is_heard: false)
+  play_elsewhere(asleep, is_asleep: true, tab => play_moves(tab, "^^vvv OTHER ^vvv^ THERE"))
   match each(0..4) {
     0 => play_moves(asleep, "CHART")
     1 => asleep.click("Take back")

@@ -1,8 +1,8 @@
 // The match of the day, on the page.
-import test_tabs { BrowserTab, css, open_blank_tab, open_tab, wait }
+import test_tabs { BrowserTab, css, open_blank_tab, wait }
 import ./steps {
-  choose_day, follow_nan, heading, january_clock, open_after, results, shirts, start_friendly,
-  streaks,
+  choose_day, follow_nan, heading, january_clock, open_after, play_elsewhere, results, shirts,
+  start_friendly, streaks,
 }
 
 with test_tabs
@@ -99,12 +99,10 @@ test "a goal just after midnight is a win, but doesn't start a streak"
 
 test "another tab doesn't undo a day that counts, even one that slept through the goal"
     with Clock = january_clock("11T08:00") {
-  (tab, elsewhere) = (open_after(""), open_tab("/", browser: "another"))
-  elsewhere.click("Turn sound off")
-  win_day(elsewhere, 0)
+  tab = open_after("")
   choose_day(tab, each(0, 1))
   follow_nan(tab, moves: 1)
-  tab.store(:local, "season", elsewhere.stored(:local, "season"), is_heard: each(true, false))
+  play_elsewhere(tab, is_asleep: each(false, true), other => win_day(other, 0))
   if tab.is_enabled("Take back") { tab.click("Take back") }
   follow_nan(tab, moves: 1)
   for button in ["Start again", "Back to kick-off"] { tab.click(button) }

@@ -4,7 +4,8 @@ import test_tabs { BrowserTab, css, open_tab, role, wait }
 import ./rules/helpers { played }
 import ./steps {
   advice, choose, choose_day, copied_report, follow_nan, heading, january_clock, jump, messages,
-  open_after, play_moves, player_win, quick_win, results, shirts, start_friendly, type_word,
+  open_after, open_muted, play_elsewhere, play_moves, player_win, quick_win, results, shirts,
+  start_friendly, type_word,
 }
 
 with test_tabs
@@ -52,14 +53,16 @@ test "winter is fixed while a move stands, outlasts a reload and Start again, an
 }
 
 test "a tab that slept can't change the evening under another's move, or play in the wrong one" {
-  (asleep, elsewhere) = (open_after(""), open_tab("/", browser: "another"))
-  elsewhere.click("Turn sound off")
+  asleep = open_after("")
   is_moved_elsewhere = each(true, false)
-  if is_moved_elsewhere { play_moves(elsewhere, "^^vvv") } else { elsewhere.click(switch) }
-  asleep.store(:local, "season", elsewhere.stored(:local, "season"), is_heard: false)
+  play_elsewhere(asleep, is_asleep: true, tab => {
+    if is_moved_elsewhere { play_moves(tab, "^^vvv") } else { tab.click(switch) }
+  })
+
+  saved = asleep.stored(:local, "season")
   if is_moved_elsewhere { asleep.click(switch) } else { play_moves(asleep, "^^vvv") }
   expect clock(asleep) == if is_moved_elsewhere { "5 cars till dusk" } else { "4 cars till dusk" }
-  expect asleep.stored(:local, "season") == elsewhere.stored(:local, "season")
+  expect asleep.stored(:local, "season") == saved
 }
 
 test "a save from before there was winter opens where it was, with six cars" {
@@ -161,8 +164,7 @@ test "the fourth car is a winter evening's last, and the street, the advice and 
   expect heading(tab).starts_with("Dusk") and shirts(tab, "road") == "THERE"
   expect clock(tab) == "0 cars till dusk" and is_winter(tab) and tab.count(css(".car")) == 0
 
-  usual = open_tab("/", browser: "usual")
-  usual.click("Turn sound off")
+  usual = open_muted(browser: "usual")
   play_moves(usual, three_cars)
   expect usual.is_visible("Car!") and not usual.has_text(css("q"), "bath time")
   play_moves(usual, "^vvv^ THERE")

@@ -3,10 +3,11 @@
 import random
 import time { Date }
 import ./fixtures { Fixture }
-import ./game { Evening, Game }
+import ./game { Evening, Game, Move }
 import ./lineup { cast }
 import ./model { Position, dusk_after, fewest_cars, splits }
 import ./parting { Side, partings, word_on }
+import ./season { Record, Season }
 
 // In 2027, when the 11th is a Monday.
 pub fn january(day: Int) -> Date { Date { year: 2027, month: 1, day } }
@@ -41,6 +42,19 @@ pub fn played(script: Str, evening: Evening = :usual) -> Game {
   }
 
   game
+}
+
+// Turns a move backwards. In the matches that the tests spoil, it then spells no word.
+pub fn spoil(edit move: Move) {
+  match edit move {
+    :part(sides) => sides.reverse()
+    :run_on(row) => row.reverse()
+  }
+}
+
+// A season in which each of these has been won in five cars.
+pub fn having_won(fixtures: [Fixture]) -> Season {
+  Season { records: Map.of(fixtures, fixture => (Text(fixture.name), Record { best: 5 })) }
 }
 
 pub fn position_of(game: Game) -> Position {

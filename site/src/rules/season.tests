@@ -1,9 +1,5 @@
-import ./helpers { january, played, wander }
+import ./helpers { having_won, january, played, wander }
 import ./model { listed }
-
-fn having_won(fixtures: [Fixture]) -> Season {
-  Season { records: Map.of(fixtures, fixture => (Text(fixture.name), Record { best: 5 })) }
-}
 
 expect having_won([:heart, :groan]).next_to_win(:heart) == :meant
 expect having_won([:heart, :eardrum]).next_to_win(:eardrum) == :groan
