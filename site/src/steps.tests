@@ -120,6 +120,11 @@ pub fn follow_nan(tab: BrowserTab, moves: Int = 12) {
   }
 }
 
+pub fn win_day(tab: BrowserTab, days_ago: Int) {
+  choose_day(tab, days_ago)
+  follow_nan(tab)
+}
+
 pub fn messages(tab: BrowserTab) -> List<Text> {
   tab.texts(css(".toasts [data-kind]")).map(toast => toast.replace(" ×", ""))
 }

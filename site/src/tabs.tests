@@ -1,9 +1,9 @@
-// Several tabs that have the same match open.
+// Several tabs that share a save. word_lists.tests has those whose word lists differ.
 import random
 import test_tabs { BrowserTab, css, open_tab }
 import ./steps {
-  choose, heading, messages, open_after, play_elsewhere, play_moves, shirts, six_partings,
-  type_word,
+  choose, choose_day, follow_nan, heading, january_clock, messages, open_after, play_elsewhere,
+  play_moves, results, shirts, six_partings, streaks, type_word, win_day,
 }
 
 with test_tabs
@@ -81,4 +81,53 @@ test "another tab's move clears a half-made one, and sends Nan away" {
   play_moves(second, "HATER")
   expect shirts(first, "road") == "HATER" and heading(first) == "Split into ? & ?"
   expect first.count(css(".nan")) == 0 and messages(first) == []
+}
+
+test "two tabs that play at once both keep their wins" {
+  set_time_limit(120s)
+  (first, second) = (open_tab("/"), open_tab("/"))
+  choose(second, "GROAN")
+  play_moves(first, "^^vvv OTHER")
+  play_moves(second, "^v^vv WAGON ^^^vv WRONG")
+  play_moves(first, "^vvv^ EARTH")
+  first.click("Next match")
+  expect shirts(first, "road") == "MEANT"
+  expect results(second, "cup")[..3]
+    == ["HEART: Won in 2, on par", "GROAN: Won in 2, on par", "MEANT: Par 2"]
+}
+
+test "a tab that was left open doesn't wipe the moves that another has played" {
+  idle = open_tab("/")
+  busy = open_after("^^vvv OTHER")
+  idle.press("up")
+  idle.click("Take back")
+  busy.reload()
+  expect busy.texts(css(".gold")) == ["HE & ART"] and shirts(busy, "road") == "OTHER"
+}
+
+test "a tab that slept can't change the evening under another's move, or play in the wrong one" {
+  asleep = open_after("")
+  is_moved_elsewhere = each(true, false)
+  play_elsewhere(asleep, is_asleep: true, tab => {
+    if is_moved_elsewhere { play_moves(tab, "^^vvv") } else { tab.click("Winter evening") }
+  })
+
+  saved = asleep.stored(:local, "season")
+  if is_moved_elsewhere { asleep.click("Winter evening") } else { play_moves(asleep, "^^vvv") }
+  cars = if is_moved_elsewhere { 5 } else { 4 }
+  expect asleep.texts(css(".clock")) == ["{cars} cars till dusk"]
+  expect asleep.stored(:local, "season") == saved
+}
+
+test "another tab doesn't undo a day that counts, even one that slept through the goal"
+    with Clock = january_clock("11T08:00") {
+  tab = open_after("")
+  choose_day(tab, each(0, 1))
+  follow_nan(tab, moves: 1)
+  play_elsewhere(tab, is_asleep: each(false, true), other => win_day(other, 0))
+  if tab.is_enabled("Take back") { tab.click("Take back") }
+  follow_nan(tab, moves: 1)
+  for button in ["Start again", "Back to kick-off"] { tab.click(button) }
+  tab.reload()
+  expect streaks(tab) == "Streak 1, longest 1"
 }

@@ -1,16 +1,11 @@
 // The match of the day, on the page.
 import test_tabs { BrowserTab, css, open_blank_tab, wait }
 import ./steps {
-  choose_day, follow_nan, heading, january_clock, open_after, play_elsewhere, results, shirts,
-  start_friendly, streaks,
+  choose_day, follow_nan, heading, january_clock, open_after, results, shirts, start_friendly,
+  streaks, win_day,
 }
 
 with test_tabs
-
-fn win_day(tab: BrowserTab, days_ago: Int) {
-  choose_day(tab, days_ago)
-  follow_nan(tab)
-}
 
 fn is_marked(tab: BrowserTab) -> Bool { tab.count(css(".marked[aria-label=Matches]")) == 1 }
 
@@ -95,19 +90,6 @@ test "a goal just after midnight is a win, but doesn't start a streak"
   follow_nan(tab, moves: 1)
   expect results(tab, "days")[1] == "ORBIT: Won in 2, on par"
   expect streaks(tab) == "Streak 0, longest 0" and is_marked(tab)
-}
-
-test "another tab doesn't undo a day that counts, even one that slept through the goal"
-    with Clock = january_clock("11T08:00") {
-  tab = open_after("")
-  choose_day(tab, each(0, 1))
-  follow_nan(tab, moves: 1)
-  play_elsewhere(tab, is_asleep: each(false, true), other => win_day(other, 0))
-  if tab.is_enabled("Take back") { tab.click("Take back") }
-  follow_nan(tab, moves: 1)
-  for button in ["Start again", "Back to kick-off"] { tab.click(button) }
-  tab.reload()
-  expect streaks(tab) == "Streak 1, longest 1"
 }
 
 test "a day's result names the day and the streak as it is now, and a friendly's names neither"

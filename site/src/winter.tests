@@ -1,11 +1,8 @@
 // Matches on a winter evening, on the page.
-import json
 import test_tabs { BrowserTab, css, open_tab, role, wait }
-import ./rules/helpers { played }
 import ./steps {
-  advice, choose, choose_day, copied_report, follow_nan, heading, january_clock, jump, messages,
-  open_after, open_muted, play_elsewhere, play_moves, player_win, quick_win, results, shirts,
-  start_friendly, type_word,
+  advice, choose, choose_day, copied_report, follow_nan, heading, january_clock, jump, open_after,
+  open_muted, play_moves, player_win, quick_win, results, shirts, start_friendly, type_word,
 }
 
 with test_tabs
@@ -50,29 +47,6 @@ test "winter is fixed while a move stands, outlasts a reload and Start again, an
   for it in [tab, second] {
     expect not it.is_checked(switch) and clock(it) == "6 cars till dusk"
   }
-}
-
-test "a tab that slept can't change the evening under another's move, or play in the wrong one" {
-  asleep = open_after("")
-  is_moved_elsewhere = each(true, false)
-  play_elsewhere(asleep, is_asleep: true, tab => {
-    if is_moved_elsewhere { play_moves(tab, "^^vvv") } else { tab.click(switch) }
-  })
-
-  saved = asleep.stored(:local, "season")
-  if is_moved_elsewhere { asleep.click(switch) } else { play_moves(asleep, "^^vvv") }
-  expect clock(asleep) == if is_moved_elsewhere { "5 cars till dusk" } else { "4 cars till dusk" }
-  expect asleep.stored(:local, "season") == saved
-}
-
-test "a save from before there was winter opens where it was, with six cars" {
-  game = played("HEART HE+ART OTHER OR+THE THERE THE+RE OTHER OR+THE THERE THE+RE OTHER")
-  moves = json.encode(game.moves())
-  tab = open_after("")
-  tab.store(:local, "season", `{"latest":"heart","records":{"heart":{"moves":` + moves + "}}}")
-  tab.reload()
-  expect shirts(tab, "road") == "OTHER" and clock(tab) == "1 car till dusk"
-  expect not is_winter(tab) and messages(tab) == []
 }
 
 test "turning winter on doesn't list a friendly, and it's still on when that's opened again" {

@@ -1,186 +1,0 @@
-// A page that's left open while another tab plays with another word list.
-import json
-import random
-import test_tabs { BrowserTab, css }
-import ./rules/fixtures { Fixture, solution }
-import ./rules/game { Move }
-import ./rules/helpers { played, sides_of, spoil }
-import ./rules/lineup { cast }
-import ./rules/season { Record }
-import ./rules/team { Team }
-import ./steps {
-  choose, choose_day, dropped_from, follow_nan, heading, january_clock, messages, needs_reloading,
-  open_after, open_muted, part, play_moves, quick_win, results, save_of, saved_season, shirts,
-  start_friendly,
-}
-
-with test_tabs
-
-fn save_elsewhere(tab: BrowserTab, key: Str, record: Record, is_heard: Bool = true) {
-  var season = saved_season(tab)
-  season.records[key] = record
-  season.latest = key
-  tab.store(:local, "season", json.encode(season), is_heard: is_heard)
-}
-
-// ME & ANT, RAMEN, RAN & ME, CREAM. This page's list has no RAMEN.
-fn ramen_win() -> List<Move> {
-  parted = played("MEANT ME+ANT")
-  ramen = Team { row: cast(parted.team(), "RAMEN", 2), ball: 2 }
-  parted.moves()
-    + [:run_on(ramen.row), :part(sides_of(0b01100, 5)), :run_on(cast(ramen, "CREAM", 4))]
-}
-
-test "RAMEN outlasts whatever is tried on an old page, but not a page that loads without it" {
-  tab = open_after("")
-  choose(tab, "MEANT")
-  record = Record { moves: ramen_win()[..2] }
-  save_elsewhere(tab, "meant", record)
-  expect messages(tab) == [needs_reloading("MEANT")]
-  play_moves(tab, "MEANS")
-  for button in ["Take back", "Start again", "Back to kick-off"] { tab.click(button) }
-  expect messages(tab) == [needs_reloading("MEANT")]
-  expect saved_season(tab).records.get("meant") == record
-
-  tab.reload()
-  expect messages(tab) == [dropped_from("MEANT")]
-  expect saved_season(tab).records.get("meant")?.moves == ramen_win()[..1]
-}
-
-test "an old page plays HEART as usual, and speaks of MEANT and TEARING as they're opened" {
-  tab = open_after("")
-  (meant, tearing) = (Record { moves: ramen_win(), best: 2 }, Record { evening: :winter })
-  save_elsewhere(tab, "meant", meant)
-  save_elsewhere(tab, "tearing", tearing)
-  play_moves(tab, quick_win)
-  expect messages(tab) == [] and heading(tab) == "Goal! You won in 2 cars, on par"
-  for word in ["MEANT", "TEARING"] { choose(tab, word) }
-  expect messages(tab) == [needs_reloading("TEARING"), needs_reloading("MEANT")]
-  records = saved_season(tab).records
-  expect records.get("heart")?.best == 2
-  expect records.get("meant") == meant and records.get("tearing") == tearing
-}
-
-// The start of a win, with one move that this page's list refuses or a winter that it has no time
-// for.
-fn from_another_list(edit dice: random.Rng) -> (Fixture, Record) {
-  fixture = [Fixture.groan, :today][dice.below(2)]
-  var moves = played("{fixture.kick_off()} {solution(fixture)}").moves()
-  if fixture == :today and dice.below(3) > 0 {
-    return (fixture, Record { moves: moves[..dice.below(moves.size)], evening: :winter })
-  }
-
-  refused = dice.below(4)
-  spoil(edit moves[refused])
-  (fixture, Record { moves: moves[..refused + 1 + dice.below(moves.size - refused)] })
-}
-
-fn try_a_change(tab: BrowserTab, way: Int) {
-  match way {
-    0 => if tab.is_enabled("Take back") { tab.click("Take back") }
-    1 => {
-      tab.click("Start again")
-      if tab.is_visible("Back to kick-off") { tab.click("Back to kick-off") }
-    }
-    2 if tab.count(css(".winter-switch :enabled")) == 1 => {
-      tab.click("Winter evening")
-      expect not tab.is_visible(css(".winter-switch :checked"))
-    }
-    else => follow_nan(tab, moves: 1)
-  }
-}
-
-test "whatever another list saves, and whatever an open page then does, the save keeps it" {
-  set_time_limit(120s)
-  var dice = random.new(u64(each(0..16)))
-  (fixture, record) = from_another_list(edit dice)
-  word = fixture.kick_off()
-  tab = open_after("")
-  if dice.below(2) == 0 { choose(tab, word) }
-  save_elsewhere(tab, fixture.name, record, is_heard: dice.below(2) == 0)
-  if not tab.has_text(css(".venue"), fixture.street) { choose(tab, word) }
-  for _ in 0..4 {
-    try_a_change(tab, dice.below(4))
-    expect saved_season(tab).records.get(fixture.name) == record
-  }
-
-  choose(tab, "HEART")
-  play_moves(tab, "^^vvv")
-  choose(tab, word)
-  expect messages(tab) == [needs_reloading(word)]
-  records = saved_season(tab).records
-  expect records.get(fixture.name) == record and records.get("heart")?.moves.size == 1
-}
-
-test "a match that was in the save as the page loaded is kept too, once another tab has saved it" {
-  (key, word, loaded, changed) = each(
-    ("meant", "MEANT", Record { moves: ramen_win()[..2] }, Record { moves: ramen_win()[..3] }),
-    (
-      "today",
-      "TODAY",
-      Record { evening: :winter },
-      Record { evening: :winter, moves: played("TODAY TO+DAY").moves() },
-    ),
-  )
-
-  tab = open_muted(save: save_of(key, loaded, latest: "heart"))
-  way = each("changed", "changed back", "dropped here, and played again")
-  if way == "dropped here, and played again" {
-    choose(tab, word)
-    tab.click("Dismiss")
-  } else {
-    save_elsewhere(tab, key, changed)
-  }
-
-  if way != "changed" { save_elsewhere(tab, key, loaded) }
-  choose(tab, word)
-  expect messages(tab) == [needs_reloading(word)]
-  expect saved_season(tab).records.get(key) == if way == "changed" { changed } else { loaded }
-}
-
-test "a page that has asked to be reloaded only watches that match, even once it could follow" {
-  tab = open_after("")
-  choose(tab, "MEANT")
-  for moves in [2, 1] {
-    save_elsewhere(tab, "meant", Record { moves: ramen_win()[..moves] })
-  }
-
-  play_moves(tab, "TAMER")
-  expect saved_season(tab).records.get("meant")?.moves == ramen_win()[..1]
-  save_elsewhere(tab, "meant", Record { moves: played("MEANT ME+ANT TAMER").moves() })
-  expect shirts(tab, "road") == "TAMER" and messages(tab) == [needs_reloading("MEANT")]
-}
-
-test "a day that another tab has played with a word that can't kick off here asks for a reload"
-    with Clock = january_clock("11T08:00") {
-  tab = open_after("")
-  is_open = each(true, false)
-  if is_open { choose_day(tab, 0) }
-  record = Record { moves: [:part(sides_of(0b01100, 5))], word: "RAMEN" }
-  save_elsewhere(tab, "day 2027-01-11", record)
-  if not is_open { choose_day(tab, 0) }
-  expect messages(tab) == [needs_reloading("RAMEN")]
-  season = saved_season(tab)
-  expect season.records.get("day 2027-01-11") == record and season.latest == "day 2027-01-11"
-}
-
-test "a friendly that another tab has played with a word that isn't listed here asks for a reload" {
-  tab = open_after("")
-  record = Record { moves: [:part(sides_of(0b01100, 5))] }
-  save_elsewhere(tab, "friendly RAMEN", record)
-  expect messages(tab) == []
-  start_friendly(tab, "RAMEN")
-  expect tab.texts(css("form [role=alert]")) == ["RAMEN isn't in the word list."]
-  expect messages(tab) == [needs_reloading("RAMEN")]
-  tab.click("Close")
-  expect shirts(tab, "road") == "HEART"
-  expect saved_season(tab).records.get("friendly RAMEN") == record
-}
-
-test "a winter match that loses its later moves keeps its winter and its result" {
-  record = Record { moves: ramen_win()[..2], best: 2, evening: :winter }
-  tab = open_muted(save: save_of("meant", record))
-  expect messages(tab) == [dropped_from("MEANT")]
-  expect tab.texts(css(".scoreboard p")) == ["Albion Terrace · par 2 · winter", "3 cars till dusk"]
-  expect results(tab, "cup")[2] == "MEANT: Won in 2, on par"
-}
