@@ -56,58 +56,81 @@ test "a winter match that loses its later moves keeps its winter and its result"
   expect results(tab, "cup")[2] == "MEANT: Won in 2, on par"
 }
 
-test "wherever a won match stops replaying, and however it's opened, it says so once and stays won" {
-  set_time_limit(120s)
+// GROAN won in two cars, and its four moves, of which this page can only follow the first `kept`.
+fn groan_win(kept: Int) -> Record {
   var moves = played("GROAN {solution(Fixture.groan)}").moves()
-  kept = each(0..=moves.size)
-  told: List<Text> = if kept < moves.size { [dropped_from("GROAN")] } else { [] }
-  if edit moves.get(kept) is some(move) { spoil(edit move) }
+  if kept < moves.size { spoil(edit moves[kept]) }
+  Record { moves, best: 2 }
+}
 
-  way = each("on a visit", "from the list", "by another tab")
-  var season = Season { latest: if way == "from the list" { "heart" } else { "groan" } }
-  unplayed = json.encode(season)
-  season.records["groan"] = Record { moves, best: 2 }
-  tab = open_muted(save: if way == "by another tab" { unplayed } else { json.encode(season) })
-  if way != "on a visit" { expect messages(tab) == [] }
-  if way == "from the list" { choose(tab, "GROAN") }
-  if way == "by another tab" {
-    tab.store(:local, "season", json.encode(season))
-    expect messages(tab) == if told.is_empty() { told } else { [needs_reloading("GROAN")] }
-    tab.reload()
-  }
-
-  expect messages(tab) == told
-
+fn expect_groan_to_reload_quietly(tab: BrowserTab, kept: Int) {
   tab.reload()
   expect messages(tab) == [] and tab.count(css(".passed")) == (kept + 1) / 2
   tab.click("Matches")
   expect tab.texts(css(".won strong, .won .result")) == ["GROAN", "Won in 2, on par"]
 }
 
-test "a winter match whose par has risen above 3 goes back to six cars, and says so once" {
+test "wherever the open match stops replaying, the page says so once as it loads, and it stays won" {
   set_time_limit(120s)
-  way = each("on a visit", "from the list", "by another tab", "while asleep")
-  var season = Season { latest: if way == "from the list" { "heart" } else { "today" } }
-  unplayed = json.encode(season)
-  moves = played("TODAY TO+DAY TOADS").moves()
-  season.records["today"] = Record { moves, best: 3, evening: :winter }
-  is_saved_later = way is "by another tab" | "while asleep"
-  tab = open_muted(save: if is_saved_later { unplayed } else { json.encode(season) })
-  if way == "from the list" { choose(tab, "TODAY") }
-  if is_saved_later {
-    tab.store(:local, "season", json.encode(season), is_heard: way == "by another tab")
-  }
+  kept = each(0..4)
+  tab = open_muted(save: save_of("groan", groan_win(kept)))
+  expect messages(tab) == [dropped_from("GROAN")]
+  expect_groan_to_reload_quietly(tab, kept)
+}
 
-  if way == "while asleep" { play_moves(tab, "^^vvv") }
-  if is_saved_later {
-    expect messages(tab) == [needs_reloading("TODAY")]
-    tab.reload()
-  }
+test "wherever another match stops replaying, the page says so once as it's chosen" {
+  set_time_limit(120s)
+  kept = each(0..4)
+  tab = open_muted(save: save_of("groan", groan_win(kept), latest: "heart"))
+  expect messages(tab) == []
+  choose(tab, "GROAN")
+  expect messages(tab) == [dropped_from("GROAN")]
+  expect_groan_to_reload_quietly(tab, kept)
+}
 
+test "a won match that still replays gets no message, however it's opened" {
+  set_time_limit(120s)
+  visited = open_muted(save: save_of("groan", groan_win(4)), browser: "visited")
+
+  chosen = open_muted(save: save_of("groan", groan_win(4), latest: "heart"), browser: "chosen")
+  expect messages(chosen) == []
+  choose(chosen, "GROAN")
+
+  following = open_muted(save: json.encode(Season { latest: "groan" }), browser: "following")
+  expect messages(following) == []
+  save_elsewhere(following, "groan", groan_win(4))
+  expect messages(following) == []
+  following.reload()
+
+  for tab in [visited, chosen, following] {
+    expect messages(tab) == []
+    expect_groan_to_reload_quietly(tab, 4)
+  }
+}
+
+// From a list in which TODAY's par was 3.
+fn today_in_winter() -> Record {
+  Record { moves: played("TODAY TO+DAY TOADS").moves(), best: 3, evening: :winter }
+}
+
+// TODAY is back to six cars with its moves and its result, and the page says so once.
+fn expect_winter_called_off(tab: BrowserTab) {
   expect messages(tab) == ["Winter is off in your TODAY match, since its par is now 4."]
   expect shirts(tab, "road") == "TOADS" and tab.texts(css(".clock")) == ["5 cars till dusk"]
   tab.reload()
   expect messages(tab) == [] and results(tab, "cup")[5] == "TODAY: Won in 3, 1 under par"
+}
+
+test "winter is called off as the page loads, if the open match's par has risen above 3" {
+  set_time_limit(120s)
+  expect_winter_called_off(open_muted(save: save_of("today", today_in_winter())))
+}
+
+test "winter is called off as a match is chosen, if its par has risen above 3" {
+  set_time_limit(120s)
+  tab = open_muted(save: save_of("today", today_in_winter(), latest: "heart"))
+  choose(tab, "TODAY")
+  expect_winter_called_off(tab)
 }
 
 test "a best result keeps its cars when the par falls" {
@@ -198,6 +221,37 @@ test "RAMEN outlasts whatever is tried on an old page, but not a page that loads
   tab.reload()
   expect messages(tab) == [dropped_from("MEANT")]
   expect saved_season(tab).records.get("meant")?.moves == ramen_win()[..1]
+}
+
+test "wherever another tab's win stops replaying, it's only cut back after a reload" {
+  set_time_limit(120s)
+  kept = each(0..4)
+  tab = open_muted(save: json.encode(Season { latest: "groan" }))
+  expect messages(tab) == []
+  save_elsewhere(tab, "groan", groan_win(kept))
+  expect messages(tab) == [needs_reloading("GROAN")]
+  tab.reload()
+  expect messages(tab) == [dropped_from("GROAN")]
+  expect_groan_to_reload_quietly(tab, kept)
+}
+
+test "another tab's winter that's too short is only called off after a reload" {
+  set_time_limit(120s)
+  tab = open_muted(save: json.encode(Season { latest: "today" }))
+  save_elsewhere(tab, "today", today_in_winter())
+  expect messages(tab) == [needs_reloading("TODAY")]
+  tab.reload()
+  expect_winter_called_off(tab)
+}
+
+test "a tab that slept through such a winter asks for the reload at its next move" {
+  set_time_limit(120s)
+  tab = open_muted(save: json.encode(Season { latest: "today" }))
+  save_elsewhere(tab, "today", today_in_winter(), is_heard: false)
+  play_moves(tab, "^^vvv")
+  expect messages(tab) == [needs_reloading("TODAY")]
+  tab.reload()
+  expect_winter_called_off(tab)
 }
 
 test "an old page plays HEART as usual, and speaks of MEANT and TEARING as they're opened" {
