@@ -103,22 +103,3 @@ button:hover { background: #fff; }
   nav { gap: 4px; }
   button { padding-inline: 8px; }
 }
-
-@media (max-width: 640px) and (max-height: 700px),
-  (560px <= width <= 1000px) and (max-height: 500px) {
-  header { row-gap: 4px; padding-block: 4px 2px; }
-}
-
-/* With a phone on its side, there's only room for one row. */
-@media (560px <= width <= 1000px) and (max-height: 500px) {
-  header { grid-template-columns: auto 1fr auto; align-items: center; gap: 6px; padding: 2px 6px; }
-  h1 { padding-inline: 1em; font-size: .6rem; text-align: center; white-space: normal; }
-
-  .scoreboard {
-    grid-area: auto;
-    display: grid;
-    justify-content: center;
-    padding-block: 0;
-    font-size: .74rem;
-  }
-}

@@ -65,27 +65,3 @@ q { color: var(--paper); font: italic .98rem / 1.3 var(--font-heading); }
   button :global(svg) { display: none; }
   .primary { min-width: 8.5rem; }
 }
-
-@media (max-width: 640px) and (max-height: 700px),
-  (560px <= width <= 1000px) and (max-height: 500px) {
-  .panel { row-gap: 4px; padding-block: 4px 6px; }
-  h2 { font-size: .95rem; line-height: 1.6rem; }
-  p { font-size: .8rem; }
-  .buttons { flex-wrap: nowrap; }
-  button { white-space: normal; }
-  .treble, .day { font-size: .8rem; }
-  aside { min-height: 52px; padding: 2px 12px; }
-  q { font-size: .75rem; }
-}
-
-@media (560px <= width <= 1000px) and (max-height: 500px) {
-  .panel { padding-inline: 8px; }
-  .buttons { gap: 6px; }
-  .buttons, button { flex: 1 1 auto; }
-  button, .primary { min-width: 0; padding: 0 4px; font-size: .8rem; }
-  button :global(svg), aside :global(svg) { display: none; }
-  aside { flex: 1 0 auto; }
-
-  /* If this changed width with its label, a double click could land on "Take back". */
-  .primary { flex: 0 0 32%; }
-}

@@ -51,8 +51,4 @@ button:enabled span { translate: 0 -5%; }
   .wanted { --seat-width: calc(100vw / 13.6); }
 }
 
-@media (560px <= width <= 1000px) and (max-height: 500px) {
-  .crowd { --seat-width: min(100vw / 26.6, var(--child) * .5); grid-area: 3 / 1 / auto / -1; }
-}
-
 @keyframes mexican-wave { to { translate: 0 -16%; } }

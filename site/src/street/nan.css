@@ -24,13 +24,4 @@ svg { flex: none; width: 58px; }
 p { margin: 0; font: clamp(.8rem, 2.4vw, 1rem) / 1.3 var(--font-heading); }
 button { flex: none; }
 
-/* A small phone may have no upstairs, so she leans in over the menu. */
-@media (max-width: 640px) and (max-height: 700px),
-  (560px <= width <= 1000px) and (max-height: 500px) {
-  .nan { inset: 2px 4px auto; }
-  svg { width: 40px; }
-  .speech { padding-block: 4px; }
-  p { font-size: .75rem; }
-}
-
 @keyframes lean-out { from { opacity: 0; translate: 0 10px; } }

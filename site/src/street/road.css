@@ -108,10 +108,6 @@
   .shout { top: calc(var(--child) * -.66); right: auto; left: 6px; }
 }
 
-@media (560px <= width <= 1000px) and (max-height: 500px) {
-  .road { grid-area: 2 / 1; }
-}
-
 /* If this animated `left`, a car that was waved through as it arrived would skip its drive. */
 @keyframes arrive { from { transform: translateX(-40vw); } }
 @keyframes shout { from { scale: 0; } }

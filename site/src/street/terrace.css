@@ -1,3 +1,4 @@
+/* Where the shops don't fit, site/small_phones.css has them scroll. */
 .terrace { position: relative; display: flex; justify-content: center; overflow-x: clip; }
 
 .shop, .house {
@@ -17,28 +18,4 @@
 .glass {
   fill: color-mix(in srgb, #ffd873 clamp(0%, var(--evening) * 600% - 300%, 100%), #46607a);
   transition: fill 3s;
-}
-
-/* Once the shops no longer fit, they scroll sideways. Where the screen is short as well, the
-   upper floors give way, down to the top of the signs. */
-@media (max-width: 915px), (560px <= width <= 1000px) and (max-height: 500px) {
-  .terrace {
-    flex: 1 0 auto;
-    align-items: end;
-    justify-content: start;
-    height: calc(var(--narrow-shop) * .69);
-    max-height: calc(var(--narrow-shop) * 1.15);
-    overflow: auto hidden;
-    scrollbar-width: none;
-    scroll-behavior: smooth;
-  }
-
-  .shop { width: var(--narrow-shop); }
-  .house { display: none; }
-}
-
-/* With a phone on its side, the doorsteps give way too. */
-@media (560px <= width <= 1000px) and (max-height: 500px) {
-  .terrace { height: calc(var(--narrow-shop) * .6); max-height: calc(var(--narrow-shop) * 1.06); }
-  .shop { margin-bottom: calc(var(--narrow-shop) * -.09); }
 }
