@@ -10,6 +10,25 @@ test "the first match opens with its word in the road, and six empty shops" {
   expect tab.count(css(".notice")) == 6
 }
 
+test "the README's match runs as it's shown" {
+  tab = open_muted()
+  jump(tab, "^^vvv")
+  expect (shirts(tab, "far"), shirts(tab, "near")) == ("HE", "ART")
+  tab.press("enter")
+  expect tab.texts(css(".gold")) == ["HE & ART"]
+  type_word(tab, "OTHER")
+  expect advice(tab) == "The ball gains 2 places." and tab.texts(css(".newcomer")) == ["O"]
+  tab.press("enter")
+  expect tab.is_visible("Car!")
+  jump(tab, "^vvv^")
+  expect (shirts(tab, "far"), shirts(tab, "near")) == ("OR", "THE")
+  tab.press("enter")
+  type_word(tab, "EARTH")
+  expect advice(tab) == "That puts the ball at the end of the word. Shoot!"
+  tab.press("enter")
+  expect heading(tab) == "Goal! You won in 2 cars, on par"
+}
+
 test "children are sent to the pavements by their arrows, or by a click on them" {
   tab = open_tab("/")
   tab.click("T in place 5 to the near pavement")
