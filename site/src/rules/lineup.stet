@@ -87,6 +87,7 @@ pub fn cast(team: Team, word: Str, ball: Int) -> List<Child> {
   carrier = team.carrier()
   var row = List<Child>()
   for place, letter in letters_of(word) {
+    // The claims above hold of the row so far.
     invariant row.size == place
     invariant every i in 0..place { row[i].letter == letters_of(word)[i] }
     invariant every i in 0..place {
@@ -121,8 +122,8 @@ pub fn foul_in(team: Team, row: [Child]) -> Foul? {
   best = cast(team, spell(row), ball)
   proof no_children_spell_it_better(team, row, best, ball)
   _ = line_up(team, best) catch failure {
-    prove failure is Foul(_)  // A cast is never miscounted.
-    Foul(foul) = failure else never
+    prove failure is Foul(it) and is_true_of(it, team, row)
+    Foul(foul) = failure else never  // A cast is never miscounted.
     return foul
   }
 

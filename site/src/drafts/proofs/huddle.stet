@@ -70,6 +70,4 @@ proof fn a_fair_cast_fills_the_spots(team: Team, drafted: [Child], row: [Child],
   require row == cast(team, spell(drafted), ball) and is_fair(team, row)
   claim full_row(row.map(child => some(child))) == row
   claim spell(row) == spell(drafted) and can_follow(team, Team { row, ball })
-
-  a_word_has_its_rows_letters(drafted)
 }

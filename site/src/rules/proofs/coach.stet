@@ -135,9 +135,8 @@ proof fn the_wins_next_team_is_reached(
   require start.leads_to(game) and not game.team().has_scored() and search.has_explored(game)
   claim car + 1 < won.teams.size and search.has_reached(won.teams[car + 1])
 
-  the_goal_is_in_reach(won, car + 1)
-
   // The win scores in time, so its next team is never cut for being too far back.
+  the_goal_is_in_reach(won, car + 1)
   prove is_worth_trying(game, won.teams[car + 1], search.vocabulary)
   if game.phase() != :running_on {
     prove game.phase() == :parting and car >= start.partings.size

@@ -18,6 +18,4 @@ proof fn a_replay_goes_all_the_way(game: Game, again: Game) {
   claim again == game
 
   the_same_moves_make_the_same_teams(game, again)
-  car = again.teams.size - 1
-  prove again.team() == game.teams[car]
 }

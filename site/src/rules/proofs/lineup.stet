@@ -53,8 +53,6 @@ proof fn no_children_spell_it_better(team: Team, row: [Child], best: [Child], ba
     }
   }
 
-  a_word_has_its_rows_letters(row)
-  prove spell(best) == spell(row) and best[ball] == team.carrier()
   prove every other: List<Child> {
     if spell(other) == spell(row) and not has_repeat(other) {
       best.count(child => not team.row.has(child)) <= other.count(child => not team.row.has(child))
