@@ -4,7 +4,8 @@
    On its side, it's 560 to 1000 wide and at most 500 high.
 
    A media query can't be given a name, so the blocks repeat those numbers, and no other sheet has
-   them. This sheet comes before the views' own, so each selector names a parent to outrank theirs. */
+   them. This sheet comes before the views' own, so its selectors name a parent to outrank
+   theirs. */
 
 /* Upright or on its side. */
 @media (max-width: 640px) and (max-height: 700px),
@@ -106,7 +107,10 @@
   .scene .road { grid-area: 2 / 1; }
 
   /* The crowd stays in one row, even while it's wanted. */
-  .scene .crowd { --seat-width: min(100vw / 26.6, var(--child) * .5); grid-area: 3 / 1 / auto / -1; }
+  .scene .crowd {
+    --seat-width: min(100vw / 26.6, var(--child) * .5);
+    grid-area: 3 / 1 / auto / -1;
+  }
 
   /* The masthead only has room for one row. */
   .skyline > header {
